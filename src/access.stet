@@ -1,0 +1,71 @@
+// Who is calling, and which rows they may reach. A statement takes each table from one of these
+// functions, so a handler can't forget to test the caller's role.
+
+import error
+import json { Json }
+import keys
+import sql { Row }
+import server/auth
+import server/db { Tx }
+import server/http { SignedIn }
+import server/tables
+import server/verbs
+
+// ## Callers
+
+// No role includes another, so that one person can't both hand out stock and write it off.
+pub type Role = crew_leader | storekeeper | engineer | manager
+pub Role is Json
+pub Role is Row
+
+// The first migration adds this account, which is a manager's.
+const admin_id: Str = "1"
+
+data Account is Row { id: Int, role: Role }
+
+// The admin's token is a setting. Every other is stored, as its hash.
+pub fn sign_in(request: http.SignInRequest, admin_token: keys.Key) -> auth.SignIn<Text> {
+  proof = auth.verify_key("ADMIN_TOKEN", request.bearer(), admin_token) catch e {
+    return auth.key_unavailable(e)
+  }
+
+  if proof is not none {
+    return auth.by_proof_lookup(proof, _ => :found(copy admin_id, 0))
+  }
+
+  auth.by_hash(request.bearer(), hash => {
+    owner = Accounts.whole().find_by_token<Account>("token_hash", hash) else return :unknown
+    :found("{owner.id}", 0)
+  })
+}
+
+// Every handler's first parameter.
+pub check User { pub id: Int, role: Role }
+
+pub User is verbs.Caller<Text> {
+  checks = ["account"]
+
+  fn admit(take by: SignedIn<Text>, _given: (), edit tx: Tx) -> User {
+    id = by.id.to_int() else panic("sign_in names a caller by their account's id")
+    account = tx.find<Account>(Accounts.rows(), id) else panic("an account is never deleted")
+    User { id, role: account.role }
+  }
+}
+
+fn User.must_be(self, role: Role) {
+  if @role != role { fail error.forbidden("this takes the role {role}") }
+}
+
+// ## Accounts
+
+pub type Accounts {}
+
+Accounts is tables.Shared {
+  name = "account"
+  fixed = ["role"]
+}
+
+pub fn managed_accounts(user: User) -> sql.Writable<Accounts, sql.Everyone> {
+  user.must_be(:manager)
+  Accounts.rows()
+}
