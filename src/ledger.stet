@@ -1,0 +1,150 @@
+// What a crew is charged with, worked out from its paperwork. An *account* here is the movements of
+// one part, on one job, by one crew. Nothing depends on the order in which they were recorded.
+import json { Json }
+import sql { Row }
+
+// `reused` and `salvaged` are old parts from the damaged line, which were put up again or handed
+// in. The others are new stock.
+pub type Kind = issued | installed | returned | written_off | reused | salvaged
+pub Kind is Json
+pub Kind is Row
+
+pub type Amount = Int where 0 <= it <= 1_000_000_000_000
+
+// One line of a slip or a report.
+pub data Movement {
+  entry_id: Int,
+  crew_id: Int,
+  job_id: Int,
+  part: Text,
+  kind: Kind,
+  at: Moment,  // When it happened, which may be long before it was recorded.
+  quantity: Amount,
+  // How much of an issue went to other jobs, or of an install came from them.
+  transferred: Amount = 0,
+} where transferred <= quantity
+
+pub Movement is Row
+
+pub data Balance {
+  issued: Int,
+  transferred_in: Int,
+  installed: Int,  // Leaves out what's `unexplained`.
+  returned: Int,
+  transferred_out: Int,
+  written_off: Int,
+  charged: Int,      // The surplus, which the crew still has to account for.
+  unexplained: Int,  // The deficit, which was put up but came from no known issue.
+  reused: Int,
+  salvaged: Int,
+}
+
+pub Balance is Json
+
+fn total(account: [Movement], kind: Kind) -> Int {
+  account.sum(movement => if movement.kind == kind { movement.quantity } else { 0 })
+}
+
+fn total_transferred(account: [Movement], kind: Kind) -> Int {
+  account.sum(movement => if movement.kind == kind { movement.transferred } else { 0 })
+}
+
+// What a movement adds to the new stock that the crew holds for its job.
+pub spec fn effect(movement: Movement) -> Int {
+  match movement.kind {
+    :issued => movement.quantity - movement.transferred
+    :installed => movement.transferred - movement.quantity
+    :returned | :written_off => -movement.quantity
+    :reused | :salvaged => 0
+  }
+}
+
+pub fn balance(account: [Movement]) -> Balance {
+  // Every issued part is in exactly one place.
+  claim result.issued + result.transferred_in
+    == result.installed
+      + result.returned
+      + result.transferred_out
+      + result.written_off
+      + result.charged
+
+  // The crew is charged with just what it should still hold.
+  claim result.charged == max(account.sum(effect), 0)
+  claim result.unexplained == max(-account.sum(effect), 0)
+
+  issued = total(account, :issued)
+  used = total(account, :installed)
+  returned = total(account, :returned)
+  written_off = total(account, :written_off)
+  transferred_in = total_transferred(account, :installed)
+  transferred_out = total_transferred(account, :issued)
+  held = issued + transferred_in - used - returned - transferred_out - written_off
+  unexplained = max(-held, 0)
+  Balance {
+    issued,
+    transferred_in,
+    installed: used - unexplained,
+    returned,
+    transferred_out,
+    written_off,
+    charged: max(held, 0),
+    unexplained,
+    reused: total(account, :reused),
+    salvaged: total(account, :salvaged),
+  }
+}
+
+// An old part changes nothing in a balance but the counts of old parts.
+pub proof fn salvage_is_never_a_return(
+  account: [Movement],
+  before: [Movement],
+  old_part: Movement,
+) {
+  require old_part.kind is :reused | :salvaged
+  require account == before + [old_part]
+
+  claim Balance { ..balance(account), reused: 0, salvaged: 0 }
+    == Balance { ..balance(before), reused: 0, salvaged: 0 }
+}
+
+// Whether this takes new stock off the crew's hands without putting it on a pole.
+fn Kind.is_credit(self) -> Bool { self is :returned | :written_off }
+
+// Whether everything that was returned or written off had been drawn by then, and wasn't
+// transferred.
+pub fn are_credits_backed(account: [Movement]) -> Bool {
+  account.all(credit => not credit.kind.is_credit() or creditable_at(account, credit.at) >= 0)
+}
+
+fn creditable_at(account: [Movement], at: Moment) -> Int {
+  account.sum(movement => {
+    if movement.at > at {
+      0
+    } else if movement.kind is :issued {
+      movement.quantity - movement.transferred
+    } else if movement.kind.is_credit() {
+      -movement.quantity
+    } else {
+      0
+    }
+  })
+}
+
+pub type Refusal = more_than_charged(Int) | not_yet_drawn
+
+// Why `new` can't be added to its account, if it can't. An install is never refused for want of
+// stock, since its issue slip may come later.
+pub fn refusal(account: [Movement], new: Movement) -> Refusal? {
+  // Nobody is credited with parts that they don't hold.
+  claim if result is none and new.kind is :returned | :written_off {
+    account.sum(effect) + effect(new) >= 0 or new.quantity == 0
+  }
+
+  claim if new.kind is not (:returned | :written_off) { result is none }
+
+  if not new.kind.is_credit() { return none }
+  charged = balance(account).charged
+  if new.quantity > charged { return :more_than_charged(charged) }
+  if not are_credits_backed(account + [new]) { return :not_yet_drawn }
+  none
+}
