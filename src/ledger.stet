@@ -108,7 +108,7 @@ pub proof fn salvage_is_never_a_return(
 }
 
 // Whether this takes new stock off the crew's hands without putting it on a pole.
-fn Kind.is_credit(self) -> Bool { self is :returned | :written_off }
+pub fn Kind.is_credit(self) -> Bool { self is :returned | :written_off }
 
 // Whether everything that was returned or written off had been drawn by then, and wasn't
 // transferred.
