@@ -21,7 +21,7 @@ pub Role is Row
 // The first migration adds this account, which is a manager's.
 const admin_id: Str = "1"
 
-data Account is Row { id: Int, role: Role }
+data Account is Row { id: Int, role: Role, crew_id: Int? }
 
 // The admin's token is a setting. Every other is stored, as its hash.
 pub fn sign_in(request: http.SignInRequest, admin_token: keys.Key) -> auth.SignIn<Text> {
@@ -39,8 +39,8 @@ pub fn sign_in(request: http.SignInRequest, admin_token: keys.Key) -> auth.SignI
   })
 }
 
-// Every handler's first parameter.
-pub check User { pub id: Int, role: Role }
+// Every handler's first parameter. Only a crew leader has a crew.
+pub check User { pub id: Int, role: Role, crew_id: Int? }
 
 pub User is verbs.Caller<Text> {
   checks = ["account"]
@@ -48,7 +48,7 @@ pub User is verbs.Caller<Text> {
   fn admit(take by: SignedIn<Text>, _given: (), edit tx: Tx) -> User {
     id = by.id.to_int() else panic("sign_in names a caller by their account's id")
     account = tx.find<Account>(Accounts.rows(), id) else panic("an account is never deleted")
-    User { id, role: account.role }
+    User { id, role: account.role, crew_id: account.crew_id }
   }
 }
 
@@ -56,16 +56,30 @@ fn User.must_be(self, role: Role) {
   if @role != role { fail error.forbidden("this takes the role {role}") }
 }
 
-// ## Accounts
+// ## Accounts and crews
 
 pub type Accounts {}
 
 Accounts is tables.Shared {
   name = "account"
-  fixed = ["role"]
+  fixed = ["role", "crew_id"]
 }
 
 pub fn managed_accounts(user: User) -> sql.Writable<Accounts, sql.Everyone> {
   user.must_be(:manager)
   Accounts.rows()
+}
+
+pub type Crews {}
+Crews is tables.Shared { name = "crew" }
+
+// The office sees every crew, and a leader only their own.
+pub fn crews(user: User) -> sql.Rows<Crews> {
+  if user.crew_id is some(id) { return Crews.rows().where("id = {id}").read_only() }
+  Crews.rows().read_only()
+}
+
+pub fn managed_crews(user: User) -> sql.Writable<Crews, sql.Everyone> {
+  user.must_be(:manager)
+  Crews.rows()
 }

@@ -16,3 +16,31 @@ test "only a manager adds accounts" {
     expect manager().post("/accounts", `{"name":" ","role":"manager"}`).status() == 400
   })
 }
+
+test "a crew leader has a crew, and nobody else does" {
+  with_server(() => {
+    _ = scene.new_crew("Alpha")
+    for body in [
+      `{"name":"Bo","role":"crew_leader"}`,
+      `{"name":"Bo","role":"crew_leader","crew_id":9}`,
+      `{"name":"Bo","role":"engineer","crew_id":1}`,
+    ] {
+      reply = manager().post("/accounts", body)
+      expect reply.status() == 400 and reply.text_at("field") == "crew_id"
+    }
+
+    expect manager().get("/accounts").json_at("items.1")
+      == `{"id":2,"name":"Alpha","role":"crew_leader","crew_id":1}`
+  })
+}
+
+test "a token ends when it's replaced or revoked" {
+  with_server(() => {
+    first = new_user("Ely", "engineer")
+    expect first.post("/accounts/2/token", "").status() == 403
+    second = with_token("Ely", manager().post("/accounts/2/token", "").text_at("token"))
+    expect first.get("/crews").status() == 401 and second.get("/crews").status() == 200
+    expect manager().delete("/accounts/2/token").status() == 204
+    expect second.get("/crews").status() == 401
+  })
+}

@@ -24,5 +24,18 @@ pub Migrations is db.Schema {
         insert into account (name, role) values ('admin', 'manager')
         """,
     ),
+    db.step(
+      "create_crew",
+      """
+        create table crew (
+          id bigserial primary key,
+          name text not null,
+          cooperative text not null,
+          unique (cooperative, name));
+        alter table account
+          add crew_id bigint references crew,
+          add constraint only_leaders_have_crews check ((role = 'crew_leader') = (crew_id is not null))
+        """,
+    ),
   ]
 }

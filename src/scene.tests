@@ -3,7 +3,7 @@
 import json
 import keys { FakeKeys }
 import server/db { Schema }
-import server/scenarios { TestClient, as_user }
+import server/scenarios { Reply, TestClient, as_user }
 import server/test_db
 import ./database
 import ./main
@@ -26,4 +26,21 @@ pub fn manager() -> TestClient { with_token("admin", admin_token) }
 pub fn new_user(name: Str, role: Str) -> TestClient {
   body = json.object().put("name", name).put("role", role).finish()
   with_token(name, manager().post("/accounts", body).text_at("token"))
+}
+
+// Returns the id in the reply to a request that has to succeed.
+pub fn added(reply: Reply) -> Int {
+  expect reply.status() == 201
+  reply.int_at("id")
+}
+
+pub data Crew { id: Int, leader: TestClient }
+
+pub fn new_crew(name: Str) -> Crew {
+  id = added(
+    manager()
+      .post("/crews", json.object().put("name", name).put("cooperative", "BOHECO I").finish())
+  )
+  body = json.object().put("name", name).put("role", "crew_leader").put("crew_id", id).finish()
+  Crew { id, leader: with_token(name, manager().post("/accounts", body).text_at("token")) }
 }
