@@ -56,6 +56,8 @@ fn User.must_be(self, role: Role) {
   if @role != role { fail error.forbidden("this takes the role {role}") }
 }
 
+pub type Editable<T: sql.Named> = sql.Writable<T, sql.Everyone>
+
 // ## Accounts and crews
 
 pub type Accounts {}
@@ -65,7 +67,7 @@ Accounts is tables.Shared {
   fixed = ["role", "crew_id"]
 }
 
-pub fn managed_accounts(user: User) -> sql.Writable<Accounts, sql.Everyone> {
+pub fn managed_accounts(user: User) -> Editable<Accounts> {
   user.must_be(:manager)
   Accounts.rows()
 }
@@ -79,7 +81,35 @@ pub fn crews(user: User) -> sql.Rows<Crews> {
   Crews.rows().read_only()
 }
 
-pub fn managed_crews(user: User) -> sql.Writable<Crews, sql.Everyone> {
+pub fn managed_crews(user: User) -> Editable<Crews> {
   user.must_be(:manager)
   Crews.rows()
 }
+
+// ## The catalog and the plan
+// Everyone reads these, and only engineers change them.
+
+fn as_engineer<T: tables.Shared>(user: User) -> Editable<T> {
+  user.must_be(:engineer)
+  T.rows()
+}
+
+pub type Parts {}
+Parts is tables.Shared { name = "part" }
+pub fn parts(_: User) -> sql.Rows<Parts> { Parts.rows().read_only() }
+pub fn editable_parts(user: User) -> Editable<Parts> { as_engineer<Parts>(user) }
+
+pub type Substitutes {}
+Substitutes is tables.Shared { name = "substitute" }
+pub fn substitutes(_: User) -> sql.Rows<Substitutes> { Substitutes.rows().read_only() }
+pub fn editable_substitutes(user: User) -> Editable<Substitutes> { as_engineer<Substitutes>(user) }
+
+pub type Assemblies {}
+Assemblies is tables.Shared { name = "assembly" }
+pub fn assemblies(_: User) -> sql.Rows<Assemblies> { Assemblies.rows().read_only() }
+pub fn editable_assemblies(user: User) -> Editable<Assemblies> { as_engineer<Assemblies>(user) }
+
+pub type Components {}
+Components is tables.Shared { name = "component" }
+pub fn components(_: User) -> sql.Rows<Components> { Components.rows().read_only() }
+pub fn editable_components(user: User) -> Editable<Components> { as_engineer<Components>(user) }

@@ -1,5 +1,4 @@
 // The visiting crews.
-import error
 import json { Json }
 import sql { Row }
 import server/db { Page, Tx }
@@ -21,7 +20,7 @@ fn add_crew(user: User, edit tx: Tx, new: NewCrew) -> Created<Added> {
       insert into {access.managed_crews(user)} (name, cooperative) values ({new.name}, {new.cooperative})
       on conflict do nothing returning id
       """)
-      else fail error.conflict("that cooperative has a crew of this name", code: "already_exists")
+      else fail fields.taken("name")
   )
 }
 

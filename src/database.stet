@@ -37,5 +37,23 @@ pub Migrations is db.Schema {
           add constraint only_leaders_have_crews check ((role = 'crew_leader') = (crew_id is not null))
         """,
     ),
+    db.step(
+      "create_catalog",
+      """
+        create table part (code text primary key, name text not null, unit text not null);
+        create table substitute (
+          part text not null references part,
+          substitute text not null references part,
+          approved_by bigint not null references account,
+          primary key (part, substitute),
+          check (part <> substitute));
+        create table assembly (code text primary key, name text not null);
+        create table component (
+          assembly text not null references assembly,
+          part text not null references part,
+          quantity bigint not null check (quantity > 0),
+          primary key (assembly, part))
+        """,
+    ),
   ]
 }

@@ -19,6 +19,27 @@ fn is_written(text: Str, most: Int) -> Bool {
   not unicode.trim(text).is_empty() and text.char_count() <= most
 }
 
+// Names a part, an assembly, a job, a pole or a slip. It has one spelling, so that a slip can't be
+// entered twice as "mct-7" and "MCT-7".
+pub type Code = Text
+  where is_code(it),
+    "must be 1 to 40 capital letters, digits, dashes or dots, and begin with a letter or a digit"
+
+fn is_code(text: Str) -> Bool {
+  1 <= text.size <= 40
+    and text[0] is 'A'..='Z' | '0'..='9'
+    and text.bytes.all(byte => byte is 'A'..='Z' | '0'..='9' | '-' | '.')
+}
+
+// A whole number of a part's unit.
+pub type Quantity = Int where 1 <= it <= 1_000_000
+
+pub type Parts = Map<Code, Quantity> where it.size <= 200, "can have at most 200 parts"
+
+pub fn taken(field: Str) -> error.Error {
+  error.with_field(error.conflict("is already in use", code: "already_exists"), field)
+}
+
 pub fn invalid(field: Str, take reason: error.Sentence) -> error.Error {
   error.with_field(error.bad_request(reason), field)
 }

@@ -12,11 +12,13 @@ import server/http
 import ./access
 import ./accounts
 import ./database
+import ./catalog
 import ./crews
 
 fn add_routes(edit router: http.Router<Text>) {
   accounts.add_routes(edit router)
   crews.add_routes(edit router)
+  catalog.add_routes(edit router)
   router.health("/healthz", () => true)
 }
 

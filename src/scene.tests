@@ -44,3 +44,28 @@ pub fn new_crew(name: Str) -> Crew {
   body = json.object().put("name", name).put("role", "crew_leader").put("crew_id", id).finish()
   Crew { id, leader: with_token(name, manager().post("/accounts", body).text_at("token")) }
 }
+
+// Adds a few parts and assemblies, and returns the engineer who did.
+pub fn new_catalog() -> TestClient {
+  engineer = new_user("Ely", "engineer")
+  for (code, unit) in [
+    ("BOLT", "pc"),
+    ("PIN", "pc"),
+    ("POST", "pc"),
+    ("ARM", "pc"),
+    ("WIRE", "m"),
+  ] {
+    body =
+      json.object().put("code", code).put("name", code.lower_ascii()).put("unit", unit).finish()
+    expect engineer.post("/parts", body).status() == 201
+  }
+
+  for body in [
+    `{"code":"A1","name":"Single phase","parts":{"BOLT":2,"PIN":1}}`,
+    `{"code":"C1","name":"Three phase","parts":{"ARM":1,"BOLT":4,"PIN":3}}`,
+  ] {
+    expect engineer.post("/assemblies", body).status() == 201
+  }
+
+  engineer
+}

@@ -1,0 +1,121 @@
+// The parts, the standard assemblies that they make up, and their approved substitutes.
+import error
+import json { Json }
+import sql { Row }
+import server/db { Page, Tx }
+import server/http
+import server/verbs { Verbs }
+import ./access { User }
+import ./fields { Code, Name, Paging, Parts }
+
+pub fn add_routes(edit router: http.Router<Text>) {
+  router.change("POST /parts", add_part)
+  router.query("GET /parts", list_parts)
+  router.change("PUT /parts/:part/substitutes/:substitute", approve_substitute)
+  router.change("DELETE /parts/:part/substitutes/:substitute", withdraw_substitute)
+
+  // An assembly never changes, since poles were planned and built by it. A revision gets a new
+  // code.
+  router.change("POST /assemblies", add_assembly)
+  router.query("GET /assemblies", list_assemblies)
+}
+
+// ## Parts
+
+data NewPart is Json { code: Code, name: Name, unit: Name }
+
+fn add_part(user: User, edit tx: Tx, new: NewPart) -> http.Response {
+  added = tx.execute_and_count("""
+    insert into {access.editable_parts(user)} (code, name, unit)
+    values ({new.code}, {new.name}, {new.unit}) on conflict do nothing
+    """)
+  if added == 0 { fail fields.taken("code") }
+  http.empty(201)
+}
+
+data Part is Json, Row { code: Text, name: Text, unit: Text, substitutes: List<Text> }
+
+fn list_parts(user: User, edit tx: Tx, paging: Paging) -> Page<Part> {
+  parts: sql.Rows<Part> = """
+    select code, name, unit,
+      array(select substitute from {access.substitutes(user)}
+            where substitute.part = part.code order by 1) as substitutes
+    from {access.parts(user)}
+    """
+  tx.page<Part>(parts, "code", paging.page())
+}
+
+// Fails with 400 unless each of `codes`, from the request's `field`, is a part.
+pub fn check_parts(user: User, edit tx: Tx, field: Str, codes: [Code]) {
+  known = tx.all<Text>("select code from {access.parts(user)} where code = any({codes})")
+  if codes.first_where(code => not known.has(code)) is some(code) {
+    fail fields.invalid("{field}.{code}", "names no part")
+  }
+}
+
+// ## Substitutes
+
+// The approval goes one way: `substitute` may be put up where an assembly calls for `part`.
+fn approve_substitute(user: User, edit tx: Tx, part: Code, substitute: Code) {
+  approvals = access.editable_substitutes(user)
+  if part == substitute {
+    fail error.bad_request("a part isn't a substitute for itself")
+  }
+
+  if unit_of(user, edit tx, part) != unit_of(user, edit tx, substitute) {
+    fail error.conflict(
+      "a substitute goes one for one, so it needs the same unit",
+      code: "other_unit",
+    )
+  }
+
+  tx.execute("""
+    insert into {approvals} (part, substitute, approved_by) values ({part}, {substitute}, {user.id})
+    on conflict do nothing
+    """)
+}
+
+fn unit_of(user: User, edit tx: Tx, part: Str) -> Text {
+  error.found(tx.one<Text>("select unit from {access.parts(user)} where code = {part}"))
+}
+
+// Reports that already used the substitute stand.
+fn withdraw_substitute(user: User, edit tx: Tx, part: Code, substitute: Code) {
+  tx.must_change("""
+    delete from {access.editable_substitutes(user)}
+    where part = {part} and substitute = {substitute}
+    """)
+}
+
+// ## Assemblies
+
+data NewAssembly is Json { code: Code, name: Name, parts: Parts }
+
+// How many of a part go into one assembly.
+pub data Component is Row { assembly: Text, part: Text, quantity: fields.Quantity }
+
+fn add_assembly(user: User, edit tx: Tx, new: NewAssembly) -> http.Response {
+  assemblies = access.editable_assemblies(user)
+  if new.parts.is_empty() { fail fields.invalid("parts", "can't be empty") }
+  check_parts(user, edit tx, "parts", new.parts.keys())
+  added = tx.execute_and_count("""
+    insert into {assemblies} (code, name) values ({new.code}, {new.name}) on conflict do nothing
+    """)
+  if added == 0 { fail fields.taken("code") }
+
+  components = new.parts.map((part, quantity) => Component { assembly: new.code, part, quantity })
+  _ = tx.insert_all(access.editable_components(user), components)
+  http.empty(201)
+}
+
+data Assembly is Json, Row { code: Text, name: Text, parts: json.AsText<Map<Text, Int>> }
+
+fn list_assemblies(user: User, edit tx: Tx, paging: Paging) -> Page<Assembly> {
+  assemblies: sql.Rows<Assembly> = """
+    select code, name,
+      (select coalesce(json_object_agg(part, quantity order by part), '\{}') from {access.components(user)}
+       where component.assembly = assembly.code) as parts
+    from {access.assemblies(user)}
+    """
+  tx.page<Assembly>(assemblies, "code", paging.page())
+}
