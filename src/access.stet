@@ -113,3 +113,24 @@ pub type Components {}
 Components is tables.Shared { name = "component" }
 pub fn components(_: User) -> sql.Rows<Components> { Components.rows().read_only() }
 pub fn editable_components(user: User) -> Editable<Components> { as_engineer<Components>(user) }
+
+pub type Lines {}
+Lines is tables.Shared { name = "line" }
+pub fn lines(_: User) -> sql.Rows<Lines> { Lines.rows().read_only() }
+pub fn editable_lines(user: User) -> Editable<Lines> { as_engineer<Lines>(user) }
+
+pub type Jobs {}
+Jobs is tables.Shared { name = "job" }
+pub fn jobs(_: User) -> sql.Rows<Jobs> { Jobs.rows().read_only() }
+pub fn editable_jobs(user: User) -> Editable<Jobs> { as_engineer<Jobs>(user) }
+
+pub type Poles {}
+Poles is tables.Shared { name = "pole" }
+pub fn poles(_: User) -> sql.Rows<Poles> { Poles.rows().read_only() }
+pub fn editable_poles(user: User) -> Editable<Poles> { as_engineer<Poles>(user) }
+
+// A task is how many of one assembly a pole needs.
+pub type Tasks {}
+Tasks is tables.Shared { name = "task" }
+pub fn tasks(_: User) -> sql.Rows<Tasks> { Tasks.rows().read_only() }
+pub fn editable_tasks(user: User) -> Editable<Tasks> { as_engineer<Tasks>(user) }

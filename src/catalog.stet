@@ -108,6 +108,14 @@ fn add_assembly(user: User, edit tx: Tx, new: NewAssembly) -> http.Response {
   http.empty(201)
 }
 
+// Like `check_parts`.
+pub fn check_assemblies(user: User, edit tx: Tx, field: Str, codes: [Code]) {
+  known = tx.all<Text>("select code from {access.assemblies(user)} where code = any({codes})")
+  if codes.first_where(code => not known.has(code)) is some(code) {
+    fail fields.invalid("{field}.{code}", "names no assembly")
+  }
+}
+
 data Assembly is Json, Row { code: Text, name: Text, parts: json.AsText<Map<Text, Int>> }
 
 fn list_assemblies(user: User, edit tx: Tx, paging: Paging) -> Page<Assembly> {

@@ -55,5 +55,27 @@ pub Migrations is db.Schema {
           primary key (assembly, part))
         """,
     ),
+    db.step(
+      "create_plan",
+      """
+        create table line (id bigserial primary key, name text not null unique);
+        create table job (
+          id bigserial primary key,
+          line_id bigint not null references line,
+          number text not null unique);
+        create index job_by_line on job (line_id, id);
+        create table pole (
+          id bigserial primary key,
+          job_id bigint not null references job,
+          tag text not null,
+          unique (job_id, tag),
+          unique (job_id, id));
+        create table task (
+          pole_id bigint not null references pole,
+          assembly text not null references assembly,
+          planned bigint not null check (planned >= 0),
+          primary key (pole_id, assembly))
+        """,
+    ),
   ]
 }

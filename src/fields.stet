@@ -36,6 +36,10 @@ pub type Quantity = Int where 1 <= it <= 1_000_000
 
 pub type Parts = Map<Code, Quantity> where it.size <= 200, "can have at most 200 parts"
 
+// How many of each assembly are on one pole.
+pub type Assemblies = Map<Code, Count> where it.size <= 50, "can have at most 50 assemblies"
+pub type Count = Int where 1 <= it <= 1_000
+
 pub fn taken(field: Str) -> error.Error {
   error.with_field(error.conflict("is already in use", code: "already_exists"), field)
 }

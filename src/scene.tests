@@ -69,3 +69,18 @@ pub fn new_catalog() -> TestClient {
 
   engineer
 }
+
+// A line with two jobs. Job 1 has pole 1, which needs two A1 and a C1. Job 2 has pole 2, which
+// needs three A1.
+pub data Storm { engineer: TestClient, keeper: TestClient, crew: Crew }
+
+pub fn new_storm() -> Storm {
+  engineer = new_catalog()
+  line = added(engineer.post("/lines", `{"name":"Feeder 3"}`))
+  for (number, assemblies) in [("WO-1", `{"A1":2,"C1":1}`), ("WO-2", `{"A1":3}`)] {
+    job = added(engineer.post("/lines/{line}/jobs", json.object().put("number", number).finish()))
+    _ = added(engineer.post("/jobs/{job}/poles", `{"tag":"P-1","assemblies":` + assemblies + "}"))
+  }
+
+  Storm { engineer, keeper: new_user("Sol", "storekeeper"), crew: new_crew("Alpha") }
+}
