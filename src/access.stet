@@ -39,17 +39,19 @@ pub fn sign_in(request: http.SignInRequest, admin_token: keys.Key) -> auth.SignI
   })
 }
 
-// Every handler's first parameter. Only a crew leader has a crew.
+// Anyone with an account. Only a crew leader has a crew.
 pub check User { pub id: Int, role: Role, crew_id: Int? }
 
 pub User is verbs.Caller<Text> {
   checks = ["account"]
 
-  fn admit(take by: SignedIn<Text>, _given: (), edit tx: Tx) -> User {
-    id = by.id.to_int() else panic("sign_in names a caller by their account's id")
-    account = tx.find<Account>(Accounts.rows(), id) else panic("an account is never deleted")
-    User { id, role: account.role, crew_id: account.crew_id }
-  }
+  fn admit(take by: SignedIn<Text>, _given: (), edit tx: Tx) -> User { find_user(by, edit tx) }
+}
+
+fn find_user(caller: SignedIn<Text>, edit tx: Tx) -> User {
+  id = caller.id.to_int() else panic("sign_in names a caller by their account's id")
+  account = tx.find<Account>(Accounts.rows(), id) else panic("an account is never deleted")
+  User { id, role: account.role, crew_id: account.crew_id }
 }
 
 fn User.must_be(self, role: Role) {
@@ -134,3 +136,63 @@ pub type Tasks {}
 Tasks is tables.Shared { name = "task" }
 pub fn tasks(_: User) -> sql.Rows<Tasks> { Tasks.rows().read_only() }
 pub fn editable_tasks(user: User) -> Editable<Tasks> { as_engineer<Tasks>(user) }
+
+// ## A crew's books
+
+// A caller who may see this crew's paperwork. As a handler's first parameter, it's for the crew in
+// the path. To a leader, other crews don't exist.
+pub check Books { pub user: User, pub crew_id: Int }
+
+data CrewInPath { crew_id: Int }
+
+pub Books is verbs.Caller<Text> {
+  checks = ["account", "own crew or office"]
+
+  fn admit(take by: SignedIn<Text>, given: CrewInPath, edit tx: Tx) -> Books {
+    open_books(find_user(by, edit tx), edit tx, given.crew_id)
+  }
+}
+
+pub fn open_books(user: User, edit tx: Tx, crew_id: Int) -> Books {
+  Books {
+    user,
+    crew_id: error.found(tx.one<Int>("select id from {crews(user)} where id = {crew_id}")),
+  }
+}
+
+pub type EntryKind = issue_slip
+pub EntryKind is Json
+pub EntryKind is Row
+
+table may_record(role: Role, kind: EntryKind) -> Bool {
+  :storekeeper | :issue_slip => true
+  _            | _           => false
+}
+
+fn of_crew<T: tables.Shared>(books: Books) -> Editable<T> {
+  T.rows().restrict_to("crew_id = {books.crew_id}")
+}
+
+fn as_recorder<T: tables.Shared>(books: Books, kind: EntryKind) -> Editable<T> {
+  if not may_record(books.user.role, kind) {
+    fail error.forbidden("your role doesn't handle a {kind}")
+  }
+
+  of_crew<T>(books)
+}
+
+pub type Entries {}
+Entries is tables.Shared { name = "entry" }
+pub fn entries(books: Books) -> sql.Rows<Entries> { of_crew<Entries>(books).read_only() }
+
+pub fn editable_entries(books: Books, kind: EntryKind) -> Editable<Entries> {
+  as_recorder<Entries>(books, kind).restrict_to("kind = {kind}")
+}
+
+pub type Movements {}
+Movements is tables.Shared { name = "movement" }
+pub fn movements(books: Books) -> sql.Rows<Movements> { of_crew<Movements>(books).read_only() }
+
+pub fn editable_movements(books: Books, kind: EntryKind) -> Editable<Movements> {
+  as_recorder<Movements>(books, kind)
+}

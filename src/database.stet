@@ -77,5 +77,30 @@ pub Migrations is db.Schema {
           primary key (pole_id, assembly))
         """,
     ),
+    db.step(
+      "create_entries",
+      """
+        create table entry (
+          id bigserial primary key,
+          crew_id bigint not null references crew,
+          job_id bigint not null references job,
+          kind text not null,
+          at timestamptz not null,
+          slip text,
+          recorded_by bigint not null references account,
+          recorded_at timestamptz not null default now(),
+          unique (crew_id, id));
+        create unique index slip_entered_once on entry (kind, slip);
+        create table movement (
+          entry_id bigint not null,
+          crew_id bigint not null,
+          part text not null references part,
+          kind text not null,
+          quantity bigint not null check (quantity > 0),
+          primary key (crew_id, part, entry_id, kind),
+          foreign key (crew_id, entry_id) references entry (crew_id, id));
+        create index movement_by_entry on movement (entry_id)
+        """,
+    ),
   ]
 }

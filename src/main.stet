@@ -12,6 +12,9 @@ import server/http
 import ./access
 import ./accounts
 import ./database
+import ./statements
+import ./stock
+import ./entries
 import ./plan
 import ./catalog
 import ./crews
@@ -21,6 +24,9 @@ fn add_routes(edit router: http.Router<Text>) {
   crews.add_routes(edit router)
   catalog.add_routes(edit router)
   plan.add_routes(edit router)
+  entries.add_routes(edit router)
+  stock.add_routes(edit router)
+  statements.add_routes(edit router)
   router.health("/healthz", () => true)
 }
 

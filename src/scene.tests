@@ -84,3 +84,34 @@ pub fn new_storm() -> Storm {
 
   Storm { engineer, keeper: new_user("Sol", "storekeeper"), crew: new_crew("Alpha") }
 }
+
+// An hour of the day before the scene begins.
+pub fn hour(number: Int) -> Text { "2027-02-28T{number.zero_pad(2)}:00:00+08:00" }
+
+// A slip's body, with `rest` as its other members.
+pub fn slip(number: Str, job: Int, at_hour: Int, rest: Str) -> Text {
+  """
+    \{"slip":"{number}","job_id":{job},"at":"{hour(at_hour)}",{rest}}
+    """
+}
+
+pub fn Storm.path(self, rest: Str) -> Text { "/crews/{@crew.id}/{rest}" }
+
+pub fn Storm.issue(self, number: Str, job: Int, at_hour: Int, parts: Str) -> Reply {
+  @keeper.post(@path("issues"), slip(number, job, at_hour, `"parts":` + parts))
+}
+
+pub fn Storm.statement(self) -> Reply { @crew.leader.get(@path("statement")) }
+
+// The crew's totals for a part, as what's charged and what's unexplained.
+pub fn Storm.owes(self, part: Str) -> (Int, Int) {
+  statement = @statement()
+  for index in 0..statement.int_at("unaccounted.size") {
+    row = "unaccounted.{index}"
+    if statement.text_at("{row}.part") == part {
+      return (statement.int_at("{row}.charged"), statement.int_at("{row}.unexplained"))
+    }
+  }
+
+  (0, 0)
+}

@@ -1,0 +1,87 @@
+// A crew's paperwork. Each slip or report is an entry, whose lines are movements of parts.
+import error
+import format
+import json { Json }
+import sql { Row }
+import server/db { Page, Tx }
+import server/http
+import server/verbs { Verbs }
+import ./access { Books, EntryKind }
+import ./fields { Added, Paging }
+import ./ledger { Amount, Kind, Movement }
+import ./plan { Job }
+
+pub fn add_routes(edit router: http.Router<Text>) {
+  router.query("GET /crews/:crew_id/entries", list_entries)
+  router.query("GET /crews/:crew_id/entries/:entry_id", show_entry)
+}
+
+// ## Recording
+
+pub data NewEntry { kind: EntryKind, job_id: Int, at: Moment, slip: Text? = none }
+
+pub data Item is Json, Row { part: Text, kind: Kind, quantity: Amount }
+
+data MovementRow is Row { entry_id: Int, crew_id: Int, item: Item }
+
+pub fn items_of(kind: Kind, parts: fields.Parts) -> List<Item> {
+  parts.map((part, quantity) => Item { part, kind, quantity })
+}
+
+// Every entry is saved here.
+pub fn record(books: Books, edit tx: Tx, new: NewEntry, items: [Item]) -> Added {
+  entries = access.editable_entries(books, new.kind)
+  if items.is_empty() { fail error.bad_request("it has to list at least one part") }
+  if new.at > Clock.now() { fail fields.invalid("at", "is in the future") }
+  if tx.find<Job>(access.jobs(books.user), new.job_id) is none {
+    fail fields.invalid("job_id", "names no job")
+  }
+
+  added = tx.execute_one<Added>("""
+    insert into {entries} (crew_id, job_id, kind, at, slip, recorded_by)
+    values ({books.crew_id}, {new.job_id}, {new.kind}, {new.at}, {new.slip}, {books.user.id})
+    on conflict do nothing returning id
+    """)
+  entry = added else fail fields.taken("slip")
+
+  rows = items.map(item => MovementRow { entry_id: entry.id, crew_id: books.crew_id, item })
+  _ = tx.insert_all(access.editable_movements(books, new.kind), rows)
+  entry
+}
+
+// ## Reading
+
+// All that the ledger counts for a crew.
+pub fn movements(books: Books) -> sql.Rows<Movement> {
+  """
+    select entry_id, entry.crew_id, job_id, part, movement.kind, at, quantity, 0 as transferred
+    from {access.movements(books)} join {access.entries(books)} on entry.id = movement.entry_id
+    """
+}
+
+data Entry is Json, Row {
+  id: Int,
+  kind: EntryKind,
+  job_id: Int,
+  at: Moment,
+  slip: Text?,
+  recorded_by: Int,
+  recorded_at: Moment,
+}
+
+fn list_entries(books: Books, edit tx: Tx, paging: Paging) -> Page<Entry> {
+  tx.page<Entry>(access.entries(books), "id", paging.page())
+}
+
+data EntryInFull is Json { entry: format.Flat<Entry>, movements: List<Item> }
+
+fn show_entry(books: Books, edit tx: Tx, entry_id: Int) -> EntryInFull {
+  entry = error.found(tx.find<Entry>(access.entries(books), entry_id))
+  EntryInFull {
+    entry: format.Flat(entry),
+    movements: tx.all<Item>("""
+      select part, kind, quantity from {access.movements(books)}
+      where entry_id = {entry_id} order by part, kind
+      """),
+  }
+}

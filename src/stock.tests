@@ -1,0 +1,67 @@
+import keys
+import tasks
+import server/scenarios
+import ./scene { Storm, added, new_crew, new_storm, slip, with_server }
+
+with scenarios
+with keys.Keys, keys.KeyChecks = scene.server_keys()
+
+test "an issue is charged to its crew and its job" {
+  with_server(() => {
+    storm = new_storm()
+    expect storm.statement().body == `{"is_cleared":true,"unaccounted":[],"accounts":[]}`
+    id = added(storm.issue("I-1", 2, 8, `{"PIN":3,"BOLT":10}`))
+    _ = added(storm.issue("I-2", 1, 7, `{"BOLT":5}`))
+
+    statement = storm.statement()
+    expect statement.json_at("is_cleared") == "false"
+    expect storm.owes("BOLT") == (15, 0) and storm.owes("PIN") == (3, 0)
+    expect statement.int_at("accounts.1.job_id") == 2
+      and statement.int_at("accounts.1.charged") == 10
+
+    entry = storm.keeper.get(storm.path("entries/{id}"))
+    expect entry.text_at("slip") == "I-1" and entry.text_at("at") == "2027-02-28T00:00:00.000Z"
+    expect entry.json_at("movements.0") == `{"part":"BOLT","kind":"issued","quantity":10}`
+    expect storm.keeper.get(storm.path("entries")).int_at("items.size") == 2
+  })
+}
+
+test "an issue names a real job, real parts and a time that has passed" {
+  with_server(() => {
+    storm = new_storm()
+    expect storm.issue("I-1", 9, 8, `{"BOLT":1}`).text_at("field") == "job_id"
+    expect storm.issue("I-1", 1, 8, `{"NUT":1}`).text_at("field") == "parts.NUT"
+    expect storm.issue("I-1", 1, 8, `{}`).status() == 400
+    expect storm.issue("I-1", 1, 8, `{"BOLT":-1}`).status() == 400
+
+    body = slip("I-1", 1, 8, `"parts":{"BOLT":1}`)
+    expect storm.keeper.post(storm.path("issues"), body.replace("2027", "2028")).text_at("field")
+      == "at"
+    expect storm.owes("BOLT") == (0, 0)
+  })
+}
+
+test "a slip that's entered twice at once is charged once, to one crew" {
+  with_server(() => {
+    storm = new_storm()
+    storms = [storm, Storm { ..storm, crew: new_crew("Bravo") }]
+    statuses = tasks.map_index(2, index => storms[index].issue("I-1", 1, 8, `{"BOLT":4}`).status())
+    expect statuses.sorted() == [201, 409]
+    expect storms.sum(one => one.owes("BOLT").0) == 4
+  })
+}
+
+test "only a storekeeper issues, and a leader can't see another crew's books" {
+  with_server(() => {
+    (storm, bravo) = (new_storm(), new_crew("Bravo"))
+    id = added(storm.issue("I-1", 1, 8, `{"BOLT":4}`))
+    for client in [storm.crew.leader, storm.engineer, scene.manager()] {
+      expect client.post(storm.path("issues"), slip("I-2", 1, 8, `"parts":{"BOLT":1}`)).status()
+        == 403
+    }
+
+    expect bravo.leader.get(storm.path("statement")).status() == 404
+    expect bravo.leader.get("/crews/{bravo.id}/entries/{id}").status() == 404
+    expect storm.keeper.get("/crews/9/statement").status() == 404
+  })
+}
