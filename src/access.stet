@@ -160,13 +160,14 @@ pub fn open_books(user: User, edit tx: Tx, crew_id: Int) -> Books {
   }
 }
 
-pub type EntryKind = issue_slip
+pub type EntryKind = issue_slip | return_slip | write_off
 pub EntryKind is Json
 pub EntryKind is Row
 
 table may_record(role: Role, kind: EntryKind) -> Bool {
-  :storekeeper | :issue_slip => true
-  _            | _           => false
+  :storekeeper | :issue_slip or :return_slip => true
+  :manager     | :write_off                  => true
+  _            | _                           => false
 }
 
 fn of_crew<T: tables.Shared>(books: Books) -> Editable<T> {

@@ -102,5 +102,11 @@ pub Migrations is db.Schema {
         create index movement_by_entry on movement (entry_id)
         """,
     ),
+    db.step(
+      "add_entry_reason",
+      """
+        alter table entry add reason text
+        """,
+    ),
   ]
 }

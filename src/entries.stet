@@ -18,7 +18,13 @@ pub fn add_routes(edit router: http.Router<Text>) {
 
 // ## Recording
 
-pub data NewEntry { kind: EntryKind, job_id: Int, at: Moment, slip: Text? = none }
+pub data NewEntry {
+  kind: EntryKind,
+  job_id: Int,
+  at: Moment,
+  slip: Text? = none,
+  reason: Text? = none,
+}
 
 pub data Item is Json, Row { part: Text, kind: Kind, quantity: Amount }
 
@@ -38,15 +44,49 @@ pub fn record(books: Books, edit tx: Tx, new: NewEntry, items: [Item]) -> Added 
   }
 
   added = tx.execute_one<Added>("""
-    insert into {entries} (crew_id, job_id, kind, at, slip, recorded_by)
-    values ({books.crew_id}, {new.job_id}, {new.kind}, {new.at}, {new.slip}, {books.user.id})
+    insert into {entries} (crew_id, job_id, kind, at, slip, reason, recorded_by)
+    values ({books.crew_id}, {new.job_id}, {new.kind}, {new.at}, {new.slip}, {new.reason},
+      {books.user.id})
     on conflict do nothing returning id
     """)
   entry = added else fail fields.taken("slip")
+  check_credits(books, edit tx, entry.id, new, items)
 
   rows = items.map(item => MovementRow { entry_id: entry.id, crew_id: books.crew_id, item })
   _ = tx.insert_all(access.editable_movements(books, new.kind), rows)
   entry
+}
+
+fn check_credits(books: Books, edit tx: Tx, entry_id: Int, new: NewEntry, items: [Item]) {
+  credits = items.filter(item => item.kind.is_credit())
+  if credits.is_empty() { return }
+
+  accounts = accounts_of(books, edit tx, new.job_id, credits.map(item => copy item.part))
+  for Item { part, kind, quantity } in credits {
+    credit = Movement {
+      entry_id,
+      crew_id: books.crew_id,
+      job_id: new.job_id,
+      part,
+      kind,
+      at: new.at,
+      quantity,
+    }
+
+    refusal = ledger.refusal(accounts.get(part) else [], credit) else continue
+    problem = match refusal {
+      :more_than_charged(charged) => error.conflict(
+        "the crew is only charged with {charged} on this job",
+        code: "more_than_charged",
+      )
+      :not_yet_drawn => error.conflict(
+        "the crew didn't have that many to give up at that time",
+        code: "not_yet_drawn",
+      )
+    }
+
+    fail error.with_field(problem, "{if kind is :returned { "new" } else { "parts" }}.{part}")
+  }
 }
 
 // ## Reading
@@ -59,12 +99,20 @@ pub fn movements(books: Books) -> sql.Rows<Movement> {
     """
 }
 
+// The movements on one job of each of `parts` that has any.
+fn accounts_of(books: Books, edit tx: Tx, job_id: Int, parts: [Text]) -> Map<Text, List<Movement>> {
+  tx.all<Movement>(
+    "select * from {movements(books)} where job_id = {job_id} and part = any({parts})"
+  ).group_by(movement => copy movement.part)
+}
+
 data Entry is Json, Row {
   id: Int,
   kind: EntryKind,
   job_id: Int,
   at: Moment,
   slip: Text?,
+  reason: Text?,
   recorded_by: Int,
   recorded_at: Moment,
 }

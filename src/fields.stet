@@ -14,6 +14,7 @@ pub Added is Json
 pub Added is Row
 
 pub type Name = Text where is_written(it, 100), "must have 1 to 100 characters"
+pub type Reason = Text where is_written(it, 1_000), "must have 1 to 1000 characters"
 
 fn is_written(text: Str, most: Int) -> Bool {
   not unicode.trim(text).is_empty() and text.char_count() <= most

@@ -101,6 +101,27 @@ pub fn Storm.issue(self, number: Str, job: Int, at_hour: Int, parts: Str) -> Rep
   @keeper.post(@path("issues"), slip(number, job, at_hour, `"parts":` + parts))
 }
 
+pub fn Storm.give_back(
+  self,
+  number: Str,
+  job: Int,
+  at_hour: Int,
+  new: Str,
+  salvaged: Str = `{}`,
+) -> Reply {
+  @keeper.post(
+    @path("returns"),
+    slip(number, job, at_hour, `"new":` + new + `,"salvaged":` + salvaged),
+  )
+}
+
+pub fn Storm.write_off(self, number: Str, job: Int, at_hour: Int, parts: Str) -> Reply {
+  manager().post(
+    @path("write-offs"),
+    slip(number, job, at_hour, `"reason":"Lost in the flood","parts":` + parts),
+  )
+}
+
 pub fn Storm.statement(self) -> Reply { @crew.leader.get(@path("statement")) }
 
 // The crew's totals for a part, as what's charged and what's unexplained.

@@ -65,3 +65,49 @@ test "only a storekeeper issues, and a leader can't see another crew's books" {
     expect storm.keeper.get("/crews/9/statement").status() == 404
   })
 }
+
+test "returns and write-offs clear a crew, and salvage doesn't" {
+  with_server(() => {
+    storm = new_storm()
+    _ = added(storm.issue("I-1", 1, 8, `{"BOLT":10}`))
+    _ = added(storm.give_back("R-1", 1, 9, `{}`, salvaged: `{"BOLT":25,"ARM":1}`))
+    expect storm.owes("BOLT") == (10, 0) and storm.owes("ARM") == (0, 0)
+
+    _ = added(storm.give_back("R-2", 1, 9, `{"BOLT":7}`, salvaged: `{"BOLT":2}`))
+    _ = added(storm.write_off("W-1", 1, 10, `{"BOLT":3}`))
+    statement = storm.statement()
+    expect statement.json_at("is_cleared") == "true"
+    expect ["returned", "written_off", "salvaged"].map(
+      name => statement.int_at("accounts.1.{name}")
+    ) == [7, 3, 27]
+  })
+}
+
+test "a slip is refused whole if the crew didn't hold one of its parts" {
+  with_server(() => {
+    storm = new_storm()
+    _ = added(storm.issue("I-1", 1, 8, `{"BOLT":10,"PIN":1}`))
+
+    too_many = storm.give_back("R-1", 1, 9, `{"BOLT":10,"PIN":2}`)
+    expect too_many.status() == 409 and too_many.text_at("field") == "new.PIN"
+    expect storm.give_back("R-1", 2, 9, `{"BOLT":1}`).text_at("code") == "more_than_charged"
+    expect storm.give_back("R-1", 1, 7, `{"BOLT":1}`).text_at("code") == "not_yet_drawn"
+    expect storm.write_off("W-1", 1, 9, `{"BOLT":11}`).text_at("field") == "parts.BOLT"
+    expect storm.owes("BOLT") == (10, 0)
+    expect storm.give_back("R-1", 1, 9, `{"BOLT":10}`).status() == 201
+  })
+}
+
+test "the same parts can't be returned and written off at once" {
+  with_server(() => {
+    storm = new_storm()
+    _ = added(storm.issue("I-1", 1, 8, `{"BOLT":10}`))
+    statuses = tasks.map_index(3, index => {
+      if index == 0 { return storm.write_off("W-1", 1, 9, `{"BOLT":6}`).status() }
+      storm.give_back("R-{index}", 1, 9, `{"BOLT":6}`).status()
+    })
+
+    expect statuses.sorted() == [201, 409, 409]
+    expect storm.owes("BOLT") == (4, 0)
+  })
+}
