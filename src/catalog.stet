@@ -6,6 +6,7 @@ import server/db { Page, Tx }
 import server/http
 import server/verbs { Verbs }
 import ./access { User }
+import ./bills { Component }
 import ./fields { Code, Name, Paging, Parts }
 
 pub fn add_routes(edit router: http.Router<Text>) {
@@ -90,9 +91,6 @@ fn withdraw_substitute(user: User, edit tx: Tx, part: Code, substitute: Code) {
 // ## Assemblies
 
 data NewAssembly is Json { code: Code, name: Name, parts: Parts }
-
-// How many of a part go into one assembly.
-pub data Component is Row { assembly: Text, part: Text, quantity: fields.Quantity }
 
 fn add_assembly(user: User, edit tx: Tx, new: NewAssembly) -> http.Response {
   assemblies = access.editable_assemblies(user)
