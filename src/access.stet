@@ -134,7 +134,6 @@ pub fn editable_poles(user: User) -> Editable<Poles> { as_engineer<Poles>(user) 
 // A task is how many of one assembly a pole needs.
 pub type Tasks {}
 Tasks is tables.Shared { name = "task" }
-pub fn tasks(_: User) -> sql.Rows<Tasks> { Tasks.rows().read_only() }
 pub fn editable_tasks(user: User) -> Editable<Tasks> { as_engineer<Tasks>(user) }
 
 // ## A crew's books
@@ -160,14 +159,15 @@ pub fn open_books(user: User, edit tx: Tx, crew_id: Int) -> Books {
   }
 }
 
-pub type EntryKind = issue_slip | return_slip | write_off
+pub type EntryKind = issue_slip | return_slip | write_off | build_report
 pub EntryKind is Json
 pub EntryKind is Row
 
 table may_record(role: Role, kind: EntryKind) -> Bool {
-  :storekeeper | :issue_slip or :return_slip => true
-  :manager     | :write_off                  => true
-  _            | _                           => false
+  :storekeeper              | :issue_slip or :return_slip => true
+  :manager                  | :write_off                  => true
+  :crew_leader or :engineer | :build_report               => true
+  _                         | _                           => false
 }
 
 fn of_crew<T: tables.Shared>(books: Books) -> Editable<T> {
@@ -196,4 +196,35 @@ pub fn movements(books: Books) -> sql.Rows<Movements> { of_crew<Movements>(books
 
 pub fn editable_movements(books: Books, kind: EntryKind) -> Editable<Movements> {
   as_recorder<Movements>(books, kind)
+}
+
+// The assemblies in each build report.
+pub type Work {}
+Work is tables.Shared { name = "work" }
+pub fn work(books: Books) -> sql.Rows<Work> { of_crew<Work>(books).read_only() }
+pub fn editable_work(books: Books) -> Editable<Work> { as_recorder<Work>(books, :build_report) }
+
+pub type Substitutions {}
+Substitutions is tables.Shared { name = "substitution" }
+
+pub fn substitutions(books: Books) -> sql.Rows<Substitutions> {
+  of_crew<Substitutions>(books).read_only()
+}
+
+pub fn editable_substitutions(books: Books) -> Editable<Substitutions> {
+  as_recorder<Substitutions>(books, :build_report)
+}
+
+// ## Across crews
+
+pub data Progress is Row { pole_id: Int, assembly: Text, planned: Int, built: Int }
+
+// Everyone sees how much of a pole is built, but not by whom.
+pub fn progress(_: User) -> sql.Rows<Progress> {
+  """
+    select pole_id, assembly, planned,
+      (select coalesce(sum(work.count), 0)::bigint from {Work.rows()}
+       where work.pole_id = task.pole_id and work.assembly = task.assembly) as built
+    from {Tasks.rows()} where planned > 0
+    """
 }

@@ -6,7 +6,7 @@ import server/db { Page, Tx }
 import server/http
 import server/verbs { Verbs }
 import ./access { User }
-import ./bills { Component }
+import ./bills { Component, Tally }
 import ./fields { Code, Name, Paging, Parts }
 
 pub fn add_routes(edit router: http.Router<Text>) {
@@ -112,6 +112,14 @@ pub fn check_assemblies(user: User, edit tx: Tx, field: Str, codes: [Code]) {
   if codes.first_where(code => not known.has(code)) is some(code) {
     fail fields.invalid("{field}.{code}", "names no assembly")
   }
+}
+
+// The standard parts for these assemblies.
+pub fn expand(user: User, edit tx: Tx, assemblies: Tally) -> Tally {
+  components = tx.all<Component>(
+    "select * from {access.components(user)} where assembly = any({assemblies.keys()})"
+  )
+  bills.expand(assemblies, components)
 }
 
 data Assembly is Json, Row { code: Text, name: Text, parts: json.AsText<Map<Text, Int>> }

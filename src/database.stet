@@ -1,5 +1,6 @@
 // The tables. `stet test` checks every statement in the program against them.
 import server/db
+import server/db_rules
 import server/idempotency_sql
 
 pub type Migrations {}
@@ -107,6 +108,43 @@ pub Migrations is db.Schema {
       """
         alter table entry add reason text
         """,
+    ),
+    db.step(
+      "create_work",
+      """
+        alter table entry
+          add pole_id bigint,
+          add foreign key (job_id, pole_id) references pole (job_id, id),
+          add constraint only_reports_have_poles check ((kind = 'build_report') = (pole_id is not null));
+        create unique index report_entered_once on entry (crew_id, pole_id, at);
+        create table work (
+          entry_id bigint not null,
+          crew_id bigint not null,
+          pole_id bigint not null,
+          assembly text not null,
+          count bigint not null check (count > 0),
+          primary key (entry_id, assembly),
+          foreign key (crew_id, entry_id) references entry (crew_id, id),
+          foreign key (pole_id, assembly) references task);
+        create index work_by_task on work (pole_id, assembly);
+        create table substitution (
+          entry_id bigint not null,
+          crew_id bigint not null,
+          part text not null references part,
+          substitute text not null references part,
+          quantity bigint not null check (quantity > 0),
+          foreign key (crew_id, entry_id) references entry (crew_id, id));
+        create index substitution_by_entry on substitution (entry_id)
+        """,
+    ),
+    db_rules.always(
+      "built_as_planned",
+      "task",
+      """
+        planned >= (select coalesce(sum(work.count), 0) from work
+                    where work.pole_id = task.pole_id and work.assembly = task.assembly)
+        """,
+      message: "more of an assembly would be reported built than the pole's plan has",
     ),
   ]
 }

@@ -7,6 +7,7 @@ import server/db { Page, Tx }
 import server/http
 import server/verbs { Verbs }
 import ./access { Books, EntryKind }
+import ./bills { Substitution, Tally }
 import ./fields { Added, Paging }
 import ./ledger { Amount, Kind, Movement }
 import ./plan { Job }
@@ -23,6 +24,7 @@ pub data NewEntry {
   job_id: Int,
   at: Moment,
   slip: Text? = none,
+  pole_id: Int? = none,
   reason: Text? = none,
 }
 
@@ -44,12 +46,14 @@ pub fn record(books: Books, edit tx: Tx, new: NewEntry, items: [Item]) -> Added 
   }
 
   added = tx.execute_one<Added>("""
-    insert into {entries} (crew_id, job_id, kind, at, slip, reason, recorded_by)
-    values ({books.crew_id}, {new.job_id}, {new.kind}, {new.at}, {new.slip}, {new.reason},
-      {books.user.id})
+    insert into {entries} (crew_id, job_id, kind, at, slip, pole_id, reason, recorded_by)
+    values ({books.crew_id}, {new.job_id}, {new.kind}, {new.at}, {new.slip}, {new.pole_id},
+      {new.reason}, {books.user.id})
     on conflict do nothing returning id
     """)
-  entry = added else fail fields.taken("slip")
+
+  // A slip is known by its number, and a report by its crew, its pole and its time.
+  entry = added else fail fields.taken(if new.slip is none { "at" } else { "slip" })
   check_credits(books, edit tx, entry.id, new, items)
 
   rows = items.map(item => MovementRow { entry_id: entry.id, crew_id: books.crew_id, item })
@@ -112,6 +116,7 @@ data Entry is Json, Row {
   job_id: Int,
   at: Moment,
   slip: Text?,
+  pole_id: Int?,
   reason: Text?,
   recorded_by: Int,
   recorded_at: Moment,
@@ -121,15 +126,30 @@ fn list_entries(books: Books, edit tx: Tx, paging: Paging) -> Page<Entry> {
   tx.page<Entry>(access.entries(books), "id", paging.page())
 }
 
-data EntryInFull is Json { entry: format.Flat<Entry>, movements: List<Item> }
+data Built is Row { assembly: Text, count: Int }
+
+data EntryInFull is Json {
+  entry: format.Flat<Entry>,
+  movements: List<Item>,
+  assemblies: Tally,
+  substitutions: List<Substitution>,
+}
 
 fn show_entry(books: Books, edit tx: Tx, entry_id: Int) -> EntryInFull {
   entry = error.found(tx.find<Entry>(access.entries(books), entry_id))
+  built = tx.all<Built>(
+    "select * from {access.work(books)} where entry_id = {entry_id} order by assembly"
+  )
   EntryInFull {
     entry: format.Flat(entry),
     movements: tx.all<Item>("""
       select part, kind, quantity from {access.movements(books)}
       where entry_id = {entry_id} order by part, kind
+      """),
+    assemblies: Map.of(built, work => (copy work.assembly, work.count)),
+    substitutions: tx.all<Substitution>("""
+      select * from {access.substitutions(books)}
+      where entry_id = {entry_id} order by part, substitute
       """),
   }
 }

@@ -12,6 +12,7 @@ import server/http
 import ./access
 import ./accounts
 import ./database
+import ./builds
 import ./statements
 import ./stock
 import ./entries
@@ -27,6 +28,7 @@ fn add_routes(edit router: http.Router<Text>) {
   entries.add_routes(edit router)
   stock.add_routes(edit router)
   statements.add_routes(edit router)
+  builds.add_routes(edit router)
   router.health("/healthz", () => true)
 }
 

@@ -74,7 +74,8 @@ fn add_pole(user: User, edit tx: Tx, job_id: Int, new: NewPole) -> Created<Added
 
 data NewPlan is Json { assemblies: Assemblies }
 
-// A pole that was listed by mistake gets an empty plan.
+// A pole that was listed by mistake gets an empty plan. The database refuses a plan that has less
+// than was built.
 fn replan_pole(user: User, edit tx: Tx, pole_id: Int, new: NewPlan) {
   pole = error.found(tx.find<Added>(access.editable_poles(user), pole_id))
   save_plan(user, edit tx, pole.id, new.assemblies)
@@ -93,15 +94,19 @@ fn save_plan(user: User, edit tx: Tx, pole_id: Int, assemblies: Assemblies) {
   }
 }
 
-data Pole is Json, Row { id: Int, tag: Text, planned: json.AsText<Map<Text, Int>> }
+type Counts = json.AsText<Map<Text, Int>>
+
+data Pole is Json, Row { id: Int, tag: Text, planned: Counts, built: Counts }
 
 fn list_poles(user: User, edit tx: Tx, job_id: Int, paging: Paging) -> Page<Pole> {
   job = error.found(tx.find<Job>(access.jobs(user), job_id))
   poles: sql.Rows<Pole> = """
-    select id, tag,
-      (select coalesce(json_object_agg(assembly, planned order by assembly), '\{}')
-       from {access.tasks(user)} where task.pole_id = pole.id and planned > 0) as planned
-    from {access.poles(user)} where job_id = {job.id}
+    select id, tag, coalesce(planned, '\{}') as planned, coalesce(built, '\{}') as built
+    from {access.poles(user)}, lateral (
+      select json_object_agg(assembly, planned order by assembly) as planned,
+        json_object_agg(assembly, built order by assembly) as built
+      from {access.progress(user)} where pole_id = pole.id) counts
+    where job_id = {job.id}
     """
   tx.page<Pole>(poles, "id", paging.page())
 }

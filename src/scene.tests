@@ -122,6 +122,17 @@ pub fn Storm.write_off(self, number: Str, job: Int, at_hour: Int, parts: Str) ->
   )
 }
 
+// A build report's body, which may go on with other members after `assemblies`.
+pub fn report(pole: Int, at_hour: Int, assemblies: Str) -> Text {
+  """
+    \{"pole_id":{pole},"at":"{hour(at_hour)}","assemblies":{assemblies}}
+    """
+}
+
+pub fn Storm.build(self, pole: Int, at_hour: Int, assemblies: Str) -> Reply {
+  @crew.leader.post(@path("builds"), report(pole, at_hour, assemblies))
+}
+
 pub fn Storm.statement(self) -> Reply { @crew.leader.get(@path("statement")) }
 
 // The crew's totals for a part, as what's charged and what's unexplained.
