@@ -215,6 +215,15 @@ pub fn editable_substitutions(books: Books) -> Editable<Substitutions> {
   as_recorder<Substitutions>(books, :build_report)
 }
 
+pub type Transfers {}
+Transfers is tables.Shared { name = "transfer" }
+pub fn transfers(books: Books) -> sql.Rows<Transfers> { of_crew<Transfers>(books).read_only() }
+
+pub fn editable_transfers(books: Books) -> Editable<Transfers> {
+  books.user.must_be(:engineer)
+  of_crew<Transfers>(books)
+}
+
 // ## Across crews
 
 pub data Progress is Row { pole_id: Int, assembly: Text, planned: Int, built: Int }

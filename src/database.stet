@@ -146,5 +146,32 @@ pub Migrations is db.Schema {
         """,
       message: "more of an assembly would be reported built than the pole's plan has",
     ),
+    db.step(
+      "create_transfer",
+      """
+        create table transfer (
+          id bigserial primary key,
+          crew_id bigint not null,
+          part text not null references part,
+          quantity bigint not null check (quantity > 0),
+          issue_id bigint not null,
+          build_id bigint not null,
+          recorded_by bigint not null references account,
+          recorded_at timestamptz not null default now(),
+          constraint drawn_by_the_crew foreign key (crew_id, issue_id) references entry (crew_id, id),
+          constraint used_by_the_crew foreign key (crew_id, build_id) references entry (crew_id, id));
+        create index transfer_by_crew on transfer (crew_id, id);
+        create index transfer_by_issue on transfer (issue_id, part);
+        create index transfer_by_build on transfer (build_id, part)
+        """,
+    ),
+    db_rules.on_insert(
+      "drawn_before_use",
+      "transfer",
+      """
+        (select at from entry where id = new.issue_id and kind = 'issue_slip')
+          < (select at from entry where id = new.build_id and kind = 'build_report')
+        """,
+    ),
   ]
 }

@@ -98,9 +98,19 @@ fn check_credits(books: Books, edit tx: Tx, entry_id: Int, new: NewEntry, items:
 // All that the ledger counts for a crew.
 pub fn movements(books: Books) -> sql.Rows<Movement> {
   """
-    select entry_id, entry.crew_id, job_id, part, movement.kind, at, quantity, 0 as transferred
+    select entry_id, entry.crew_id, job_id, part, movement.kind, at, quantity,
+      (select coalesce(sum(transfer.quantity), 0)::bigint from {access.transfers(books)}
+       where transfer.part = movement.part
+         and ((movement.kind = 'issued' and issue_id = movement.entry_id)
+           or (movement.kind = 'installed' and build_id = movement.entry_id))) as transferred
     from {access.movements(books)} join {access.entries(books)} on entry.id = movement.entry_id
     """
+}
+
+// The crew's movements of each part, in order of the parts' codes.
+pub fn books_by_part(books: Books, edit tx: Tx) -> Map<Text, List<Movement>> {
+  tx.all<Movement>("select * from {movements(books)} order by part")
+    .group_by(movement => copy movement.part)
 }
 
 // The movements on one job of each of `parts` that has any.

@@ -12,6 +12,7 @@ import server/http
 import ./access
 import ./accounts
 import ./database
+import ./transfers
 import ./builds
 import ./statements
 import ./stock
@@ -29,6 +30,7 @@ fn add_routes(edit router: http.Router<Text>) {
   stock.add_routes(edit router)
   statements.add_routes(edit router)
   builds.add_routes(edit router)
+  transfers.add_routes(edit router)
   router.health("/healthz", () => true)
 }
 

@@ -133,6 +133,16 @@ pub fn Storm.build(self, pole: Int, at_hour: Int, assemblies: Str) -> Reply {
   @crew.leader.post(@path("builds"), report(pole, at_hour, assemblies))
 }
 
+pub fn Storm.transfer(self, part: Str, quantity: Int, issue_id: Int, build_id: Int) -> Reply {
+  body = json.object().put("part", part).put("quantity", quantity)
+  @engineer.post(
+    @path("transfers"),
+    body.put("issue_id", issue_id).put("build_id", build_id).finish(),
+  )
+}
+
+pub fn Storm.proposals(self) -> Reply { @crew.leader.get(@path("proposals")) }
+
 pub fn Storm.statement(self) -> Reply { @crew.leader.get(@path("statement")) }
 
 // The crew's totals for a part, as what's charged and what's unexplained.

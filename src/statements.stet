@@ -5,8 +5,9 @@ import server/db { Tx }
 import server/http
 import server/verbs { Verbs }
 import ./access { Books }
+import ./borrowing
 import ./entries
-import ./ledger { Balance, Movement }
+import ./ledger { Balance }
 
 pub fn add_routes(edit router: http.Router<Text>) {
   router.query("GET /crews/:crew_id/statement", show_statement)
@@ -14,31 +15,29 @@ pub fn add_routes(edit router: http.Router<Text>) {
 
 data Statement is Json { is_cleared: Bool, unaccounted: List<Unaccounted>, accounts: List<Account> }
 
-// One part, over all of the crew's jobs. A surplus doesn't offset a deficit until it's transferred.
-data Unaccounted { part: Text, charged: Int, unexplained: Int }
+// One part, over all of the crew's jobs. A surplus doesn't offset a deficit until it's transferred,
+// and `proposed` is how far both would fall if all of the proposals were accepted.
+data Unaccounted { part: Text, charged: Int, unexplained: Int, proposed: Int }
 
 data Account { job_id: Int, part: Text, balance: format.Flat<Balance> }
 
 fn show_statement(books: Books, edit tx: Tx) -> Statement {
-  movements = tx.all<Movement>("select * from {entries.movements(books)}")
-  var accounts = movements
-    .group_by(movement => (copy movement.part, movement.job_id))
-    .map(((part, job_id), account) => Account {
-      job_id,
-      part,
-      balance: format.Flat(ledger.balance(account)),
-    })
+  var unaccounted = List<Unaccounted>(), accounts = List<Account>()
+  for part, book in entries.books_by_part(books, edit tx) {
+    var charged = 0, unexplained = 0
+    for job_id, account in book.group_by(movement => movement.job_id) {
+      balance = ledger.balance(account)
+      charged += balance.charged
+      unexplained += balance.unexplained
+      accounts.push(Account { job_id, part, balance: format.Flat(balance) })
+    }
 
-  accounts.sort_by(account => (account.part[..], account.job_id))
+    if charged > 0 or unexplained > 0 {
+      proposed = borrowing.propose(book).sum(transfer => transfer.quantity)
+      unaccounted.push(Unaccounted { part, charged, unexplained, proposed })
+    }
+  }
 
-  unaccounted = accounts
-    .chunks_by(account => account.part[..])
-    .map(of_part => Unaccounted {
-      part: of_part[0].part,
-      charged: of_part.sum(account => account.balance.value.charged),
-      unexplained: of_part.sum(account => account.balance.value.unexplained),
-    })
-    .filter(total => total.charged > 0 or total.unexplained > 0)
-
+  accounts.sort_by(account => account.job_id)
   Statement { is_cleared: unaccounted.is_empty(), unaccounted, accounts }
 }
