@@ -232,8 +232,10 @@ pub data Progress is Row { pole_id: Int, assembly: Text, planned: Int, built: In
 pub fn progress(_: User) -> sql.Rows<Progress> {
   """
     select pole_id, assembly, planned,
-      (select coalesce(sum(work.count), 0)::bigint from {Work.rows()}
-       where work.pole_id = task.pole_id and work.assembly = task.assembly) as built
+      (select coalesce(sum(work.count), 0)::bigint
+       from {Work.rows()} join {Entries.rows()} on entry.id = work.entry_id
+       where work.pole_id = task.pole_id and work.assembly = task.assembly
+         and entry.voided_at is null) as built
     from {Tasks.rows()} where planned > 0
     """
 }

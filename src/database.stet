@@ -173,5 +173,66 @@ pub Migrations is db.Schema {
           < (select at from entry where id = new.build_id and kind = 'build_report')
         """,
     ),
+    db_rules.drop("built_as_planned"),
+    db.step(
+      "add_voids",
+      """
+        alter table entry
+          add voided_by bigint references account,
+          add voided_at timestamptz,
+          add void_reason text,
+          add check (num_nulls(voided_by, voided_at, void_reason) in (0, 3));
+        alter table transfer
+          add voided_by bigint references account,
+          add voided_at timestamptz,
+          add void_reason text,
+          add check (num_nulls(voided_by, voided_at, void_reason) in (0, 3));
+        drop index slip_entered_once, report_entered_once;
+        create unique index slip_entered_once on entry (kind, slip) where voided_at is null;
+        create unique index report_entered_once on entry (crew_id, pole_id, at) where voided_at is null
+        """,
+    ),
+    db_rules.always(
+      "built_within_plan",
+      "task",
+      """
+        planned >= (select coalesce(sum(work.count), 0)
+                    from work join entry on entry.id = work.entry_id
+                    where work.pole_id = task.pole_id and work.assembly = task.assembly
+                      and entry.voided_at is null)
+        """,
+      message: "more of an assembly would be reported built than the pole's plan has",
+    ),
+    db_rules.on_update(
+      "entry_is_only_voided",
+      "entry",
+      """
+        old.voided_at is null
+          and (new.id, new.crew_id, new.job_id, new.kind, new.at, new.slip, new.pole_id,
+               new.reason, new.recorded_by, new.recorded_at)
+          is not distinct from
+              (old.id, old.crew_id, old.job_id, old.kind, old.at, old.slip, old.pole_id,
+               old.reason, old.recorded_by, old.recorded_at)
+        """,
+    ),
+    db_rules.on_update(
+      "transfer_is_only_voided",
+      "transfer",
+      """
+        old.voided_at is null
+          and (new.id, new.crew_id, new.part, new.quantity, new.issue_id, new.build_id,
+               new.recorded_by, new.recorded_at)
+            = (old.id, old.crew_id, old.part, old.quantity, old.issue_id, old.build_id,
+               old.recorded_by, old.recorded_at)
+        """,
+    ),
+    db_rules.on_update("movement_is_final", "movement", "false"),
+    db_rules.on_update("work_is_final", "work", "false"),
+    db_rules.on_update("substitution_is_final", "substitution", "false"),
+    db_rules.on_delete("entry_is_kept", "entry", "false"),
+    db_rules.on_delete("transfer_is_kept", "transfer", "false"),
+    db_rules.on_delete("movement_is_kept", "movement", "false"),
+    db_rules.on_delete("work_is_kept", "work", "false"),
+    db_rules.on_delete("substitution_is_kept", "substitution", "false"),
   ]
 }

@@ -100,10 +100,11 @@ pub fn movements(books: Books) -> sql.Rows<Movement> {
   """
     select entry_id, entry.crew_id, job_id, part, movement.kind, at, quantity,
       (select coalesce(sum(transfer.quantity), 0)::bigint from {access.transfers(books)}
-       where transfer.part = movement.part
+       where transfer.part = movement.part and transfer.voided_at is null
          and ((movement.kind = 'issued' and issue_id = movement.entry_id)
            or (movement.kind = 'installed' and build_id = movement.entry_id))) as transferred
     from {access.movements(books)} join {access.entries(books)} on entry.id = movement.entry_id
+    where entry.voided_at is null
     """
 }
 
@@ -114,7 +115,12 @@ pub fn books_by_part(books: Books, edit tx: Tx) -> Map<Text, List<Movement>> {
 }
 
 // The movements on one job of each of `parts` that has any.
-fn accounts_of(books: Books, edit tx: Tx, job_id: Int, parts: [Text]) -> Map<Text, List<Movement>> {
+pub fn accounts_of(
+  books: Books,
+  edit tx: Tx,
+  job_id: Int,
+  parts: [Text],
+) -> Map<Text, List<Movement>> {
   tx.all<Movement>(
     "select * from {movements(books)} where job_id = {job_id} and part = any({parts})"
   ).group_by(movement => copy movement.part)
@@ -130,6 +136,9 @@ data Entry is Json, Row {
   reason: Text?,
   recorded_by: Int,
   recorded_at: Moment,
+  voided_by: Int?,
+  voided_at: Moment?,
+  void_reason: Text?,
 }
 
 fn list_entries(books: Books, edit tx: Tx, paging: Paging) -> Page<Entry> {

@@ -12,6 +12,7 @@ import server/http
 import ./access
 import ./accounts
 import ./database
+import ./voids
 import ./transfers
 import ./builds
 import ./statements
@@ -31,6 +32,7 @@ fn add_routes(edit router: http.Router<Text>) {
   statements.add_routes(edit router)
   builds.add_routes(edit router)
   transfers.add_routes(edit router)
+  voids.add_routes(edit router)
   router.health("/healthz", () => true)
 }
 

@@ -157,3 +157,8 @@ pub fn Storm.owes(self, part: Str) -> (Int, Int) {
 
   (0, 0)
 }
+
+// `what` is a path below the crew's, such as "entries/3".
+pub fn Storm.void(self, client: TestClient, what: Str) -> Reply {
+  client.post(@path("{what}/void"), `{"reason":"Misread the slip"}`)
+}

@@ -88,6 +88,9 @@ data Accepted is Json, Row {
   build_id: Int,
   recorded_by: Int,
   recorded_at: Moment,
+  voided_by: Int?,
+  voided_at: Moment?,
+  void_reason: Text?,
 }
 
 fn list_transfers(books: Books, edit tx: Tx, paging: Paging) -> Page<Accepted> {

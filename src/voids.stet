@@ -1,0 +1,66 @@
+// Mistakes are voided and entered again. What's void no longer counts, but stays on record.
+import error
+import json { Json }
+import sql { Row }
+import server/db { Tx }
+import server/http
+import server/verbs { Verbs }
+import ./access { Books, EntryKind }
+import ./entries
+import ./fields { Reason }
+import ./ledger
+
+pub fn add_routes(edit router: http.Router<Text>) {
+  router.change("POST /crews/:crew_id/entries/:entry_id/void", void_entry)
+  router.change("POST /crews/:crew_id/transfers/:transfer_id/void", void_transfer)
+}
+
+data Why is Json { reason: Reason }
+
+data Entry is Row { id: Int, kind: EntryKind, job_id: Int, voided_at: Moment? }
+
+// Whoever may record an entry of its kind may void it.
+fn void_entry(books: Books, edit tx: Tx, entry_id: Int, why: Why) {
+  entry = error.found(tx.find<Entry>(access.entries(books), entry_id))
+  editable = access.editable_entries(books, entry.kind)
+  if entry.voided_at is not none { fail already_void() }
+
+  transfer_id = tx.one<Int>("""
+    select id from {access.transfers(books)}
+    where {entry_id} in (issue_id, build_id) and voided_at is null order by id limit 1
+    """)
+  if transfer_id is some(id) {
+    fail error.conflict("void transfer {id} first", code: "in_use")
+  }
+
+  tx.must_change("""
+    update {editable} set voided_by = {books.user.id}, voided_at = now(), void_reason = {why.reason}
+    where id = {entry_id}
+    """)
+
+  if entry.kind is :issue_slip { check_credits_still_backed(books, edit tx, entry) }
+}
+
+fn check_credits_still_backed(books: Books, edit tx: Tx, voided: Entry) {
+  parts = tx.all<Text>("select part from {access.movements(books)} where entry_id = {voided.id}")
+  accounts = entries.accounts_of(books, edit tx, voided.job_id, parts)
+  if not accounts.all((_, account) => ledger.are_credits_backed(account)) {
+    fail error.conflict("void the returns and write-offs of its parts first", code: "in_use")
+  }
+}
+
+data Transfer is Row { id: Int, voided_at: Moment? }
+
+fn void_transfer(books: Books, edit tx: Tx, transfer_id: Int, why: Why) {
+  transfers = access.editable_transfers(books)
+  if error.found(tx.find<Transfer>(transfers, transfer_id)).voided_at is not none {
+    fail already_void()
+  }
+
+  tx.must_change("""
+    update {transfers} set voided_by = {books.user.id}, voided_at = now(), void_reason = {why.reason}
+    where id = {transfer_id}
+    """)
+}
+
+fn already_void() -> error.Error { error.conflict("it's void already", code: "already_void") }
