@@ -152,7 +152,7 @@ pub Books is verbs.Caller<Text> {
   }
 }
 
-pub fn open_books(user: User, edit tx: Tx, crew_id: Int) -> Books {
+fn open_books(user: User, edit tx: Tx, crew_id: Int) -> Books {
   Books {
     user,
     crew_id: error.found(tx.one<Int>("select id from {crews(user)} where id = {crew_id}")),
@@ -238,4 +238,13 @@ pub fn progress(_: User) -> sql.Rows<Progress> {
          and entry.voided_at is null) as built
     from {Tasks.rows()} where planned > 0
     """
+}
+
+// The books of each crew that has paperwork on one of these jobs, which only the office may ask
+// for.
+pub fn books_on_jobs(user: User, edit tx: Tx, job_ids: [Int]) -> List<Books> {
+  if user.role is :crew_leader { fail error.forbidden("this shows what other crews hold") }
+  crew_ids =
+    tx.all<Int>("select distinct crew_id from {Entries.rows()} where job_id = any({job_ids})")
+  crew_ids.map(crew_id => Books { user, crew_id })
 }

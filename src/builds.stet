@@ -6,7 +6,7 @@ import server/db { Tx }
 import server/http { Created }
 import server/verbs { Verbs }
 import ./access { Books }
-import ./bills { Approval, Substitution, Tally }
+import ./bills { Substitution, Tally }
 import ./catalog
 import ./entries { Item, NewEntry }
 import ./fields { Added, Assemblies, Parts }
@@ -72,11 +72,8 @@ fn parts_used(books: Books, edit tx: Tx, report: Report) -> List<Item> {
   assemblies = Map.of_pairs(report.assemblies.map((code, count) => (Text(code), Int(count))))
   reused = Map.of_pairs(report.reused.map((code, quantity) => (Text(code), Int(quantity))))
   standard = catalog.expand(books.user, edit tx, assemblies)
-  approvals = tx.all<Approval>("""
-    select part, substitute from {access.substitutes(books.user)}
-    where part = any({report.substitutions.map(made => copy made.part)})
-    """)
-
+  approvals =
+    catalog.approvals(books.user, edit tx, report.substitutions.map(made => Text(made.part)))
   new = bills.new_stock(
     bills.substitute(standard, report.substitutions, approvals),
     reused,

@@ -6,7 +6,7 @@ import server/db { Page, Tx }
 import server/http
 import server/verbs { Verbs }
 import ./access { User }
-import ./bills { Component, Tally }
+import ./bills { Approval, Component, Tally }
 import ./fields { Code, Name, Paging, Parts }
 
 pub fn add_routes(edit router: http.Router<Text>) {
@@ -58,7 +58,7 @@ pub fn check_parts(user: User, edit tx: Tx, field: Str, codes: [Code]) {
 
 // The approval goes one way: `substitute` may be put up where an assembly calls for `part`.
 fn approve_substitute(user: User, edit tx: Tx, part: Code, substitute: Code) {
-  approvals = access.editable_substitutes(user)
+  substitutes = access.editable_substitutes(user)
   if part == substitute {
     fail error.bad_request("a part isn't a substitute for itself")
   }
@@ -71,7 +71,7 @@ fn approve_substitute(user: User, edit tx: Tx, part: Code, substitute: Code) {
   }
 
   tx.execute("""
-    insert into {approvals} (part, substitute, approved_by) values ({part}, {substitute}, {user.id})
+    insert into {substitutes} (part, substitute, approved_by) values ({part}, {substitute}, {user.id})
     on conflict do nothing
     """)
 }
@@ -85,6 +85,14 @@ fn withdraw_substitute(user: User, edit tx: Tx, part: Code, substitute: Code) {
   tx.must_change("""
     delete from {access.editable_substitutes(user)}
     where part = {part} and substitute = {substitute}
+    """)
+}
+
+// The substitutes that are approved for any of `parts`.
+pub fn approvals(user: User, edit tx: Tx, parts: [Text]) -> List<Approval> {
+  tx.all<Approval>("""
+    select part, substitute from {access.substitutes(user)}
+    where part = any({parts}) order by substitute
     """)
 }
 

@@ -234,5 +234,11 @@ pub Migrations is db.Schema {
     db_rules.on_delete("movement_is_kept", "movement", "false"),
     db_rules.on_delete("work_is_kept", "work", "false"),
     db_rules.on_delete("substitution_is_kept", "substitution", "false"),
+    db.step(
+      "index_entry_by_job",
+      """
+        create index entry_by_job on entry (job_id, crew_id)
+        """,
+    ),
   ]
 }

@@ -12,6 +12,7 @@ import server/http
 import ./access
 import ./accounts
 import ./database
+import ./needs
 import ./voids
 import ./transfers
 import ./builds
@@ -33,6 +34,7 @@ fn add_routes(edit router: http.Router<Text>) {
   builds.add_routes(edit router)
   transfers.add_routes(edit router)
   voids.add_routes(edit router)
+  needs.add_routes(edit router)
   router.health("/healthz", () => true)
 }
 

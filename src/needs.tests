@@ -1,0 +1,56 @@
+import keys
+import server/scenarios
+import ./scene { Storm, added, new_crew, new_storm, with_server }
+
+with scenarios
+with keys.Keys, keys.KeyChecks = scene.server_keys()
+
+// A part's row in a line's needs, as what's needed, what's with the crews and what's left to draw.
+fn need(storm: Storm, index: Int) -> List<Int> {
+  needs = storm.keeper.get("/lines/1/needs")
+  ["needed", "with_crews", "to_draw"].map(name => needs.int_at("parts.{index}.{name}"))
+}
+
+test "a line's needs fall as its poles are built" {
+  with_server(() => {
+    storm = new_storm()
+    expect storm.crew.leader.get("/lines/1/needs").status() == 403
+    expect storm.keeper.get("/lines/1/needs").json_at("assemblies") == `{"A1":5,"C1":1}`
+    expect [0, 1, 2].map(index => need(storm, index)) == [[1, 0, 1], [14, 0, 14], [8, 0, 8]]
+
+    _ = added(storm.build(2, 10, `{"A1":3}`))
+    _ = added(storm.build(1, 11, `{"C1":1}`))
+    needs = storm.keeper.get("/lines/1/needs")
+    expect needs.int_at("poles") == 2 and needs.int_at("poles_left") == 1
+    expect needs.json_at("assemblies") == `{"A1":2}` and need(storm, 0) == [4, 0, 4]
+
+    _ = added(storm.build(1, 12, `{"A1":2}`))
+    expect storm.keeper.get("/lines/1/needs").body
+      == `{"poles":2,"poles_left":0,"assemblies":{},"parts":[]}`
+  })
+}
+
+test "what crews hold for a line needn't be drawn, unless it's up on another job's pole" {
+  with_server(() => {
+    storm = new_storm()
+    bravo = Storm { ..storm, crew: new_crew("Bravo") }
+    issue = added(storm.issue("I-1", 1, 8, `{"BOLT":10}`))
+    _ = added(bravo.issue("I-2", 2, 8, `{"BOLT":1,"ARM":5,"POST":2}`))
+    _ = added(bravo.give_back("R-1", 2, 9, `{}`, salvaged: `{"BOLT":50}`))
+    expect need(storm, 0) == [1, 5, 0] and need(storm, 1) == [14, 11, 3]
+
+    expect storm.engineer.put("/parts/PIN/substitutes/POST", "").status() == 204
+    expect storm.keeper.get("/lines/1/needs").json_at("parts.2.substitutes_with_crews")
+      == `{"POST":2}`
+
+    // Another line's stock doesn't count here, and its pole takes four of this line's bolts.
+    _ = added(storm.engineer.post("/lines", `{"name":"Feeder 4"}`))
+    job = added(storm.engineer.post("/lines/2/jobs", `{"number":"WO-3"}`))
+    pole = added(storm.engineer.post("/jobs/{job}/poles", `{"tag":"Q-1","assemblies":{"A1":2}}`))
+    _ = added(bravo.issue("I-3", job, 8, `{"BOLT":100}`))
+    build = added(storm.build(pole, 10, `{"A1":2}`))
+    expect need(storm, 1) == [14, 7, 7]
+    _ = added(storm.transfer("BOLT", 4, issue, build))
+    expect need(storm, 1) == [14, 7, 7]
+  })
+}
