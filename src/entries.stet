@@ -95,35 +95,66 @@ fn check_credits(books: Books, edit tx: Tx, entry_id: Int, new: NewEntry, items:
 
 // ## Reading
 
-// All that the ledger counts for a crew.
-pub fn movements(books: Books) -> sql.Rows<Movement> {
-  """
-    select entry_id, entry.crew_id, job_id, part, movement.kind, at, quantity,
-      (select coalesce(sum(transfer.quantity), 0)::bigint from {access.transfers(books)}
-       where transfer.part = movement.part and transfer.voided_at is null
-         and ((movement.kind = 'issued' and issue_id = movement.entry_id)
-           or (movement.kind = 'installed' and build_id = movement.entry_id))) as transferred
-    from {access.movements(books)} join {access.entries(books)} on entry.id = movement.entry_id
-    where entry.voided_at is null
-    """
+data Header is Row { id: Int, job_id: Int, at: Moment }
+data Transferred is Row { part: Text, issue_id: Int, build_id: Int, quantity: Amount }
+
+// All that the ledger counts for a crew, by part and in order of their codes. It's for every part,
+// unless `only` lists some. The tables are joined here, because they grow faster after a storm than
+// Postgres updates its statistics, and it then picks plans that take seconds.
+pub fn books_by_part(books: Books, edit tx: Tx, only: [Text]? = none) -> Map<Text, List<Movement>> {
+  var lines = access.movements(books), transfers = access.transfers(books)
+  if only is some(parts) {
+    lines = lines.where("part = any({parts})")
+    transfers = transfers.where("part = any({parts})")
+  }
+
+  headers = tx.all<Header>("select * from {access.entries(books)} where voided_at is null")
+  unvoided = Map.of(headers, header => (header.id, header))
+  transferred =
+    by_movement(tx.all<Transferred>("select * from {transfers} where voided_at is null"))
+
+  var by_part = Map<Text, List<Movement>>()
+  for MovementRow { entry_id, crew_id, item } in tx.all<MovementRow>(
+    "select * from {lines} order by part"
+  ) {
+    Header { job_id, at, .. } = unvoided.get(entry_id) else continue
+    Item { part, kind, quantity } = item
+    by_part.get_or_insert(part, []).push(Movement {
+      entry_id,
+      crew_id,
+      job_id,
+      part,
+      kind,
+      at,
+      quantity,
+      transferred: transferred.get((copy part, entry_id, kind)) else 0,
+    })
+  }
+
+  by_part
 }
 
-// The crew's movements of each part, in order of the parts' codes.
-pub fn books_by_part(books: Books, edit tx: Tx) -> Map<Text, List<Movement>> {
-  tx.all<Movement>("select * from {movements(books)} order by part")
-    .group_by(movement => copy movement.part)
+// Each transfer counts at both of its ends.
+fn by_movement(transfers: [Transferred]) -> Map<(Text, Int, Kind), Int> {
+  var totals = Map<(Text, Int, Kind), Int>()
+  for Transferred { part, issue_id, build_id, quantity } in transfers {
+    totals.get_or_insert((copy part, issue_id, :issued), 0) += quantity
+    totals.get_or_insert((copy part, build_id, :installed), 0) += quantity
+  }
+
+  totals
 }
 
-// The movements on one job of each of `parts` that has any.
+// Like `books_by_part`, for one job.
 pub fn accounts_of(
   books: Books,
   edit tx: Tx,
   job_id: Int,
   parts: [Text],
 ) -> Map<Text, List<Movement>> {
-  tx.all<Movement>(
-    "select * from {movements(books)} where job_id = {job_id} and part = any({parts})"
-  ).group_by(movement => copy movement.part)
+  var accounts = books_by_part(books, edit tx, parts)
+  for _, edit account in accounts { account.retain(movement => movement.job_id == job_id) }
+  accounts
 }
 
 data Entry is Json, Row {

@@ -24,8 +24,6 @@ pub data Movement {
   transferred: Amount = 0,
 } where transferred <= quantity
 
-pub Movement is Row
-
 pub data Balance {
   issued: Int,
   transferred_in: Int,

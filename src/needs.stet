@@ -74,9 +74,7 @@ fn held_on_jobs(user: User, edit tx: Tx, job_ids: [Int], parts: [Text]) -> Tally
   jobs = Set.of(job_ids)
   var held = Tally()
   for books in access.books_on_jobs(user, edit tx, job_ids) {
-    movements =
-      tx.all<Movement>("select * from {entries.movements(books)} where part = any({parts})")
-    for part, book in movements.group_by(movement => copy movement.part) {
+    for part, book in entries.books_by_part(books, edit tx, parts) {
       held.get_or_insert(part, 0) += in_hand(book, jobs)
     }
   }

@@ -11,7 +11,7 @@ import ./access { Books }
 import ./borrowing
 import ./entries
 import ./fields { Added, Code, Paging }
-import ./ledger { Amount, Movement }
+import ./ledger { Amount }
 
 pub fn add_routes(edit router: http.Router<Text>) {
   router.query("GET /crews/:crew_id/proposals", list_proposals)
@@ -59,11 +59,12 @@ data NewTransfer is Json { part: Code, quantity: Moved, issue_id: Int, build_id:
 // The engineer may take less than was proposed, or name another slip that would do as well.
 fn accept_transfer(books: Books, edit tx: Tx, new: NewTransfer) -> Created<Added> {
   transfers = access.editable_transfers(books)
-  book = tx.all<Movement>("select * from {entries.movements(books)} where part = {new.part}")
-  largest = borrowing.largest_transfer(book, new.issue_id, new.build_id) else fail error.conflict(
-    "that slip has no surplus that explains a deficit in that report",
-    code: "not_explained",
-  )
+  by_part = entries.books_by_part(books, edit tx, [Text(new.part)])
+  largest = borrowing.largest_transfer(by_part.get(new.part) else [], new.issue_id, new.build_id)
+    else fail error.conflict(
+      "that slip has no surplus that explains a deficit in that report",
+      code: "not_explained",
+    )
 
   if new.quantity > largest.quantity {
     fail error.conflict(
