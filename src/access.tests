@@ -1,0 +1,131 @@
+import json
+import keys
+import server/access_test { Customer }
+import server/scenarios
+import server/test_db
+import ./scene { Storm, added, manager, new_crew, new_storm, new_user, with_server }
+
+with scenarios
+with keys.Keys, keys.KeyChecks = scene.server_keys()
+
+// Each request would work, and its own role goes last. Build reports have two roles, and are tried
+// in builds.tests.
+test "each write is refused to every role but its own" {
+  with_server(() => {
+    storm = new_storm()
+    _ = added(storm.issue("I-1", 1, 8, `{"BOLT":10}`))
+    _ = added(storm.build(2, 10, `{"A1":1}`))
+    _ = added(storm.issue("I-2", 2, 8, `{"ARM":1}`))
+    bolt = scene.slip("S-1", 1, 11, `"parts":{"BOLT":1}`)
+    why = `{"reason":"A mistake"}`
+    clients = [
+      (Role.crew_leader, storm.crew.leader),
+      (Role.storekeeper, storm.keeper),
+      (Role.engineer, storm.engineer),
+      (Role.manager, manager()),
+    ]
+
+    writes: List<(Role, Text, Text)> = [
+      (:manager, "POST /accounts", `{"name":"Bo","role":"engineer"}`),
+      (:manager, "POST /accounts/5/token", ""),
+      (:manager, "DELETE /accounts/5/token", ""),
+      (:manager, "POST /crews", `{"name":"Bravo","cooperative":"CEBECO II"}`),
+      (:engineer, "POST /parts", `{"code":"NUT","name":"Nut","unit":"pc"}`),
+      (:engineer, "PUT /parts/PIN/substitutes/POST", ""),
+      (:engineer, "DELETE /parts/PIN/substitutes/POST", ""),
+      (:engineer, "POST /assemblies", `{"code":"E1","name":"Guy","parts":{"BOLT":1}}`),
+      (:engineer, "POST /lines", `{"name":"Feeder 4"}`),
+      (:engineer, "POST /lines/1/jobs", `{"number":"WO-3"}`),
+      (:engineer, "POST /jobs/1/poles", `{"tag":"P-2","assemblies":{"A1":1}}`),
+      (:engineer, "PUT /poles/1/assemblies", `{"assemblies":{"A1":1}}`),
+      (:storekeeper, "POST /crews/1/issues", bolt),
+      (:storekeeper, "POST /crews/1/returns", bolt.replace("parts", "new")),
+      (:manager, "POST /crews/1/write-offs", bolt.replace(`"parts"`, `"reason":"Lost","parts"`)),
+      (
+        :engineer,
+        "POST /crews/1/transfers",
+        `{"part":"BOLT","quantity":1,"issue_id":1,"build_id":2}`,
+      ),
+      (:engineer, "POST /crews/1/transfers/1/void", why),
+      (:storekeeper, "POST /crews/1/entries/3/void", why),
+    ]
+
+    for (role, route, body) in writes {
+      (method, path) = route.cut(' ')
+      for (other, client) in clients.sorted_by(((other, _)) => other == role) {
+        status = client.call(method, path else panic("a route has a path"), body).status()
+        expect if other == role { status is 201 | 204 } else { status == 403 }
+      }
+    }
+  })
+}
+
+fn with_storm(steps: fn()) {
+  with_server(() => {
+    _ = new_storm()
+    steps()
+  })
+}
+
+fn set_up_crew(name: Str) -> Customer {
+  storm = Storm {
+    engineer: new_user("Ely", "engineer"),
+    keeper: new_user("Sol", "storekeeper"),
+    crew: new_crew(name),
+  }
+
+  id = storm.crew.id
+  pole = added(
+    storm.engineer.post(
+      "/jobs/2/poles",
+      json.object().put("tag", "Q-{id}").object("assemblies", json.object().put("A1", 99)).finish(),
+    )
+  )
+  issue = added(storm.issue("I-{name.upper_ascii()}", 1, 8, `{"BOLT":` + "{50 + id}}"))
+  build = added(storm.build(pole, 10, `{"A1":3}`))
+  for _ in 0..2 { _ = added(storm.transfer("BOLT", 1, issue, build)) }
+  _ = storm.void(storm.crew.leader, "entries/{added(storm.build(pole, 11, `{"A1":1}`))}")
+  _ = added(storm.build(pole, 12, `{"A1":1}`))
+  _ = added(storm.give_back("R-{id}", 1, 13, `{"BOLT":1}`))
+  _ = added(storm.write_off("W-{id}", 1, 13, `{"BOLT":1}`))
+  _ = storm.void(storm.engineer, "transfers/{added(storm.transfer("BOLT", 1, issue, build))}")
+  _ = storm.engineer.put("/parts/PIN/substitutes/POST", "")
+  _ = storm.engineer.delete("/parts/PIN/substitutes/POST")
+  Customer {
+    people: [storm.crew.leader],
+    staff: [manager(), storm.engineer, storm.keeper],
+    staff_only: [
+      "/accounts/*",
+      "/lines/:line_id/needs",
+      "/parts/:part/substitutes/:substitute",
+      "/poles/*",
+      "/crews/:crew_id/issues",
+      "/crews/:crew_id/returns",
+      "/crews/:crew_id/write-offs",
+      "POST /crews/:crew_id/transfers/*",
+    ],
+    never_changes: [
+      ([storm.crew.leader], "select * from entry where kind <> 'build_report'"),
+      ([storm.crew.leader], "select * from transfer"),
+      ([storm.crew.leader], "select * from task"),
+    ],
+  }
+}
+
+// This finds each route by itself, including any that's added later.
+test "each route keeps crews apart" {
+  set_time_limit(5m)
+  access_test.run(
+    with_storm,
+    set_up_crew,
+    [
+      :shared("/parts/*"),
+      :shared("/assemblies"),
+      :shared("/lines/*"),
+      :shared("/jobs/*"),
+      :shared("/poles/*"),
+      :shared_input("POST /crews/:crew_id/builds", "pole_id"),
+    ],
+    read_rows: test_db.rows,
+  )
+}
