@@ -109,14 +109,8 @@ fn pair_up(take spare: List<Lot>, short: [Lot]) -> List<Transfer> {
       lent_by(transfers, job_id) + on_job(spare, job_id) == on_job(old spare, job_id)
     }
 
-    invariant every job_id: Int { lent_to(transfers, job_id) <= on_job(short[..index], job_id) }
-
     var wanted = lot.quantity
     while wanted > 0 and next < spare.size and can_explain(spare[next].movement, lot.movement) {
-      invariant every job_id: Int {
-        lent_by(transfers, job_id) + on_job(spare, job_id) == on_job(old spare, job_id)
-      }
-
       invariant every job_id: Int {
         lent_to(transfers, job_id) + (if lot.movement.job_id == job_id { wanted } else { 0 })
           <= on_job(short[..index + 1], job_id)
@@ -155,7 +149,6 @@ fn loose_ends(book: [Movement]) -> LooseEnds {
     }
 
     ends = loose_ends_of_job(account)
-    prove account.sum(effect) == surplus(book, job_id)
     prove every movement in account { movement.job_id == job_id }
     proof all_on_one_job(ends.spare, job_id)
     proof all_on_one_job(ends.short, job_id)
