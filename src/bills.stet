@@ -10,7 +10,11 @@ pub Component is Row
 // A quantity for each part, or a count for each assembly.
 pub type Tally = Map<Text, Int>
 
-pub fn count_of(tally: Tally, code: Str) -> Int { tally.get(code) else 0 }
+pub fn count_of(tally: Tally, code: Str) -> Int {
+  claim result == if tally.has(code) { tally[code] } else { 0 }
+
+  tally.get(code) else 0
+}
 
 // The standard parts for these assemblies. `components` has to have all of theirs.
 pub fn expand(assemblies: Tally, components: [Component]) -> Tally {

@@ -79,3 +79,19 @@ test "a retry doesn't transfer twice, even if a reply is lost" {
     expect storm.owes("BOLT") == (4, 4)
   })
 }
+
+test "times are compared across offsets, to the microsecond, and however old" {
+  with_server(() => {
+    storm = new_storm()
+    _ = added(storm.build(2, 10, `{"A1":3}`))  // That's 02:00 in UTC.
+    for index, (at, proposals) in [
+      ("2027-02-27T21:00:00-05:00", 0),
+      ("2027-02-28T01:59:59.999999Z", 1),
+      ("0001-01-01T00:00:00Z", 2),
+    ] {
+      body = scene.slip("I-{index}", 1, 8, `"parts":{"BOLT":1}`).replace(scene.hour(8), at)
+      _ = added(storm.keeper.post(storm.path("issues"), body))
+      expect storm.proposals().int_at("proposals.size") == proposals
+    }
+  })
+}
