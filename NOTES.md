@@ -18,3 +18,23 @@
 5. A part stands in for another only if an engineer approved that.
 6. A crew leader sees only their own crew's books, and can't issue, return, transfer or write off stock.
 7. Paperwork is never lost or rewritten. A mistake is voided, and stays on record with who voided it and why.
+
+## Other rules
+
+- Any crew may draw for, and build on, any job. A slip is for one job, and is taken or refused whole.
+- A slip's number is unique among the cooperative's slips of its kind, so warehouses that share numbers need a prefix. A crew can't report the same pole twice for the same moment.
+- `at` can't be in the future. A return or a write-off may be at the same moment as its issue, but not earlier.
+- A build report is never refused for want of stock. If it comes late, it can leave a deficit on a job whose surplus was already returned, written off or transferred. Those stand until someone voids them.
+- A job's own installs and returns have first claim on its issues. Only what's then left is proposed to other jobs, oldest first.
+- An engineer may accept part of a proposal, or name another of the crew's slips that could explain the same install.
+- A proposal is always for the very part that the report names. If a crew put up a substitute, its report has to say so.
+- A crew is cleared when nothing is charged or unexplained on any of its jobs. Nothing is locked then, so late paperwork can reopen it.
+- An entry can't be voided while a transfer names it, nor an issue while a return or a write-off needs its parts. A void is final, and frees the slip's number.
+- A substitute is approved one way, needs the same unit, and can't itself be replaced in the same report. The approval has to stand when the report is entered, and withdrawing it leaves earlier reports alone.
+- Salvage that's handed in isn't limited by what was issued. Reused parts aren't matched against it.
+- Parts and assemblies can't be changed or deleted. A revised standard gets a new code.
+- A pole's tag is unique within its job. Its plan can't go below what's built, and a pole with an empty plan is left out of its line's counts.
+- `with_crews` is what's charged on the line's jobs, less what's proposed for transfer from them. It includes lost parts until they're written off. Substitutes in hand are listed, but don't lower `to_draw`.
+- No role includes another. `ADMIN_TOKEN` is a manager's, and ends only when the setting changes.
+- Codes, job numbers, pole tags and slip numbers are 1 to 40 capital letters, digits, dashes or dots. Quantities are whole numbers of a part's unit.
+- A request is at most 64 KiB. A list in one has at most 200 parts, of up to 1,000,000 each, or 200 substitutions, or 50 assemblies, of up to 1,000 each. A name has up to 100 characters, and a reason 1,000.

@@ -1,3 +1,103 @@
 # Storm Repair Material Closeout
 
-An HTTP service, on Postgres, that matches the materials issued to visiting line crews against the poles that they rebuilt.
+An HTTP service, on Postgres, that matches the materials issued to visiting line crews against the poles that they rebuilt. Engineers list the damage, storekeepers record issues and returns, and crew leaders report what they built, often days after the fact. The service expands assemblies into parts, proposes transfers where one job's surplus explains another's deficit, and shows what each line still needs and what each crew hasn't accounted for.
+
+NOTES.md has the open questions and the finer rules.
+
+## Running it
+
+Build it with `stet build`, and give it an empty database on Postgres 14 or later. It creates its own tables, and listens on `HOST` and `PORT`, or 127.0.0.1:8080. `ADMIN_TOKEN` signs in the first manager.
+
+    export ADMIN_TOKEN=$(openssl rand -hex 16)
+    DATABASE_URL=postgres://closeout@localhost/closeout tmp/main
+
+For a trial, `kit/bin/with-database tmp/main` runs it on a development database.
+
+## An example
+
+A crew draws ten bolts for job 1, and uses two of them on job 2. This needs curl, jq and the same `ADMIN_TOKEN`.
+
+```sh
+call() { curl -sS "127.0.0.1:8080$2" -H "Authorization: Bearer $1" ${3:+--json "$3"}; echo; }
+account() { call $ADMIN_TOKEN /accounts "$1" | jq -r .token; }
+
+call $ADMIN_TOKEN /crews '{"name":"Alpha","cooperative":"BOHECO I"}'
+ENGINEER=$(account '{"name":"Ely","role":"engineer"}')
+KEEPER=$(account '{"name":"Sol","role":"storekeeper"}')
+LEADER=$(account '{"name":"Lito","role":"crew_leader","crew_id":1}')
+
+call $ENGINEER /parts '{"code":"BOLT","name":"Machine bolt, 5/8 x 10 in","unit":"pc"}'
+call $ENGINEER /assemblies '{"code":"A1","name":"Single-phase tangent","parts":{"BOLT":2}}'
+call $ENGINEER /lines '{"name":"Feeder 3"}'
+call $ENGINEER /lines/1/jobs '{"number":"WO-1"}'
+call $ENGINEER /lines/1/jobs '{"number":"WO-2"}'
+call $ENGINEER /jobs/2/poles '{"tag":"P-17","assemblies":{"A1":2}}'
+
+call $KEEPER /crews/1/issues '{"slip":"MCT-1","job_id":1,"at":"2026-11-20T07:00:00+08:00","parts":{"BOLT":10}}'
+call $LEADER /crews/1/builds '{"pole_id":1,"at":"2026-11-20T15:00:00+08:00","assemblies":{"A1":1}}'
+call $LEADER /crews/1/proposals      # 2 bolts, from job 1 to job 2
+call $ENGINEER /crews/1/transfers '{"part":"BOLT","quantity":2,"issue_id":1,"build_id":2}'
+call $KEEPER /crews/1/returns '{"slip":"MRT-1","job_id":1,"at":"2026-11-21T09:00:00+08:00","new":{"BOLT":7},"salvaged":{"BOLT":5}}'
+call $LEADER /crews/1/statement      # 1 bolt is still charged
+call $ENGINEER /lines/1/needs        # 2 are needed, the crew has 1, so 1 is left to draw
+```
+
+## The API
+
+Requests carry a bearer token and JSON. `parts`, `new`, `salvaged` and `reused` map a part's code to a quantity, and `assemblies` maps an assembly's code to a count. `at` is when it happened, in RFC 3339. A member with a `?` may be left out.
+
+| Write | Who | Body |
+|-|-|-|
+| `POST /accounts` | manager | `name`, `role` (`manager`, `engineer`, `storekeeper` or `crew_leader`), and a leader's `crew_id`. The reply has the token |
+| `POST`, `DELETE /accounts/:id/token` | manager | None. Replaces or revokes the token |
+| `POST /crews` | manager | `name`, `cooperative` |
+| `POST /parts` | engineer | `code`, `name`, `unit` |
+| `PUT`, `DELETE /parts/:part/substitutes/:substitute` | engineer | None. Approves or withdraws a substitute |
+| `POST /assemblies` | engineer | `code`, `name`, `parts` |
+| `POST /lines` | engineer | `name` |
+| `POST /lines/:id/jobs` | engineer | `number` |
+| `POST /jobs/:id/poles` | engineer | `tag`, `assemblies` |
+| `PUT /poles/:id/assemblies` | engineer | `assemblies` |
+| `POST /crews/:id/issues` | storekeeper | `slip`, `job_id`, `at`, `parts` |
+| `POST /crews/:id/returns` | storekeeper | `slip`, `job_id`, `at`, `new?`, `salvaged?` |
+| `POST /crews/:id/builds` | its leader, or an engineer | `pole_id`, `at`, `assemblies`, `reused?`, and `substitutions?`, a list of `{part, substitute, quantity}` |
+| `POST /crews/:id/write-offs` | manager | `slip`, `job_id`, `at`, `parts`, `reason` |
+| `POST /crews/:id/transfers` | engineer | A proposal's `part`, `quantity`, `issue_id` and `build_id` |
+| `POST /crews/:id/entries/:id/void` | whoever may record that kind of entry | `reason` |
+| `POST /crews/:id/transfers/:id/void` | engineer | `reason` |
+
+| Read, with `GET` | Who | Shows |
+|-|-|-|
+| `/crews/:id/statement` | its leader, or the office | Whether the crew `is_cleared`, each part that's `unaccounted`, and the `accounts` of every part on every job |
+| `/crews/:id/proposals` | the same | The transfers that would explain its deficits |
+| `/crews/:id/entries`, `/crews/:id/entries/:id`, `/crews/:id/transfers` | the same | Its slips, reports and transfers, void ones too |
+| `/lines/:id/needs` | the office | The poles and assemblies left, and for each part what's `needed`, `with_crews` and `to_draw` |
+| `/parts`, `/assemblies`, `/lines`, `/lines/:id/jobs`, `/jobs/:id/poles` | everyone | The catalog, the plan and what's built |
+| `/crews` | everyone | Every crew, or for a leader their own |
+| `/accounts` | manager | The accounts |
+| `/healthz` | no token needed | That it's up |
+
+"The office" is every role but crew leaders. In a statement, `charged` is a job's surplus, and `unexplained` is its deficit: parts that were put up but that no issue or transfer covers.
+
+A list comes as `{items, next}`. Pass `next` as `?after=` for the following page. A refusal is `{error, code?, field?}`, with 400 for a bad request and 409 for one that the books don't allow. Send an `Idempotency-Key` header to retry a write safely.
+
+## What's proved, and what's tested
+
+Proved, of the functions that do the sums, for whatever paperwork they're given:
+
+- For each crew, job and part, issued + transferred in = installed + returned + transferred out + written off + charged. What's charged is exactly the new stock that's left over, and what's unexplained is exactly the shortfall.
+- Salvaged and reused parts change none of those figures.
+- A return or a write-off that's allowed is no more than the crew is charged with on that job.
+- A transfer that's proposed or allowed goes from an issue to a later install, of the same part, by the same crew, on another job. Neither it nor all of the proposals together move more than the one job has over or the other is short.
+- Assemblies expand to exactly their parts. Each substitution that's allowed is among the approvals, and swaps one for one.
+
+Only tested:
+
+- Loading the right rows for those functions, acting on their answers, and the totals in replies. One test compares the whole server with a plain model, across voids and crashes.
+- That proposals miss nothing that they could explain, can be accepted in any order, and never lend a part that its own job had used or returned.
+- That nothing is returned before it was drawn, and what a line still needs.
+- Who may see and do what, and requests that race or are retried.
+
+The database also checks, at every write, that a slip is entered once, that no more is built than planned, that a transfer's issue and report are one crew's and in that order, and that recorded paperwork is never edited or deleted, apart from being marked void.
+
+test/typhoon.py runs the built server through 800 poles from eight clients at once, and then through the largest requests. With `POLES=300`, which makes 9,600 poles, no request took a second on four cores.
