@@ -57,6 +57,15 @@ pub spec fn effect(movement: Movement) -> Int {
   }
 }
 
+// How many parts the account's lines of one kind list, and how many of those were transferred.
+spec fn listed(account: [Movement], kind: Kind) -> Int {
+  account.filter(movement => movement.kind == kind).sum(movement => movement.quantity)
+}
+
+spec fn listed_as_transferred(account: [Movement], kind: Kind) -> Int {
+  account.filter(movement => movement.kind == kind).sum(movement => movement.transferred)
+}
+
 pub fn balance(account: [Movement]) -> Balance {
   // Every issued part is in exactly one place.
   claim result.issued + result.transferred_in
@@ -69,6 +78,16 @@ pub fn balance(account: [Movement]) -> Balance {
   // The crew is charged with just what it should still hold.
   claim result.charged == max(account.sum(effect), 0)
   claim result.unexplained == max(-account.sum(effect), 0)
+
+  // Each other figure shows the paperwork of its own kind, and no other.
+  claim result.issued == listed(account, :issued)
+  claim result.installed + result.unexplained == listed(account, :installed)
+  claim result.returned == listed(account, :returned)
+  claim result.written_off == listed(account, :written_off)
+  claim result.reused == listed(account, :reused)
+  claim result.salvaged == listed(account, :salvaged)
+  claim result.transferred_out == listed_as_transferred(account, :issued)
+  claim result.transferred_in == listed_as_transferred(account, :installed)
 
   issued = total(account, :issued)
   used = total(account, :installed)
