@@ -127,13 +127,70 @@ pub proof fn salvage_is_never_a_return(
 // Whether this takes new stock off the crew's hands without putting it on a pole.
 pub fn Kind.is_credit(self) -> Bool { self is :returned | :written_off }
 
+// The new stock that had been drawn by `at`, less what was transferred from those slips.
+pub spec fn drawn_by(account: [Movement], at: Moment) -> Int {
+  account.sum(movement => {
+    if movement.kind == :issued and movement.at <= at {
+      movement.quantity - movement.transferred
+    } else {
+      0
+    }
+  })
+}
+
+pub spec fn credited_by(account: [Movement], at: Moment) -> Int {
+  account.sum(movement => {
+    if movement.kind is :returned | :written_off and movement.at <= at {
+      movement.quantity
+    } else {
+      0
+    }
+  })
+}
+
+// At no moment had more been returned or written off than had been drawn.
+pub spec fn is_backed(account: [Movement]) -> Bool {
+  every at: Moment { credited_by(account, at) <= drawn_by(account, at) }
+}
+
 // Whether everything that was returned or written off had been drawn by then, and wasn't
 // transferred.
 pub fn are_credits_backed(account: [Movement]) -> Bool {
+  claim result == is_backed(account)
+
+  proof backed_at_each_credit(account)
   account.all(credit => not credit.kind.is_credit() or creditable_at(account, credit.at) >= 0)
 }
 
+// Between two credits, only what's drawn can grow, so it's enough to look at their moments.
+proof fn backed_at_each_credit(account: [Movement]) {
+  claim is_backed(account) == every credit in account {
+    if credit.kind is :returned | :written_off {
+      credited_by(account, credit.at) <= drawn_by(account, credit.at)
+    }
+  }
+
+  if every credit in account {
+    if credit.kind is :returned | :written_off {
+      credited_by(account, credit.at) <= drawn_by(account, credit.at)
+    }
+  } {
+    prove every at: Moment { credited_by(account, at) <= drawn_by(account, at) } by {
+      credits =
+        account.filter(credit => credit.kind is :returned | :written_off and credit.at <= at)
+      if credits.max_by(credit => credit.at) is some(last) {
+        prove credited_by(account, at) == credited_by(account, last.at)
+        prove drawn_by(account, last.at) <= drawn_by(account, at)
+      } else {
+        prove credited_by(account, at) == 0
+      }
+    }
+  }
+}
+
 fn creditable_at(account: [Movement], at: Moment) -> Int {
+  claim result == drawn_by(account, at) - credited_by(account, at)
+
   account.sum(movement => {
     if movement.at > at {
       0
@@ -157,11 +214,47 @@ pub fn refusal(account: [Movement], new: Movement) -> Refusal? {
     account.sum(effect) + effect(new) >= 0 or new.quantity == 0
   }
 
+  // A credit is allowed just if the crew is charged with that many, and had drawn them in time.
+  claim if new.kind is :returned | :written_off {
+    (result is none) == (new.quantity <= max(account.sum(effect), 0) and is_backed(account + [new]))
+  }
+
   claim if new.kind is not (:returned | :written_off) { result is none }
+  claim if result is some(:more_than_charged(charged)) {
+    charged == max(account.sum(effect), 0) and charged < new.quantity
+  }
 
   if not new.kind.is_credit() { return none }
   charged = balance(account).charged
   if new.quantity > charged { return :more_than_charged(charged) }
   if not are_credits_backed(account + [new]) { return :not_yet_drawn }
   none
+}
+
+// A crew can always hand back, or be relieved of, what it's charged with, once it has drawn it.
+pub proof fn what_is_charged_can_be_cleared(account: [Movement], new: Movement) {
+  require is_backed(account)
+  require every movement in account { movement.at <= new.at }
+  require new.quantity <= account.sum(effect)
+
+  claim refusal(account, new) is none
+}
+
+// The parts in a balance never add up by way of a negative figure.
+pub proof fn what_is_transferred_in_is_installed(account: [Movement]) {
+  require is_backed(account)
+
+  claim 0 <= balance(account).transferred_in <= balance(account).installed
+
+  prove listed_as_transferred(account, :installed) >= 0
+  prove listed_as_transferred(account, :installed) <= listed(account, :installed)
+
+  if account.max_by(movement => movement.at) is some(last) {
+    prove credited_by(account, last.at) <= drawn_by(account, last.at)
+    prove account.sum(effect)
+      == drawn_by(account, last.at)
+        - credited_by(account, last.at)
+        + listed_as_transferred(account, :installed)
+        - listed(account, :installed)
+  }
 }
