@@ -49,6 +49,12 @@ pub Substitution is Row
 // Each holds the substitution's position, or the part, that's at fault.
 pub type Mismatch = not_approved(Size) | more_than_standard(Size) | more_than_put_up(Text)
 
+spec fn is_approved(made: Substitution, approvals: [Approval]) -> Bool {
+  any approval in approvals {
+    approval.part == made.part and approval.substitute == made.substitute
+  }
+}
+
 spec fn replaced(substitutions: [Substitution], part: Str) -> Int {
   substitutions.sum(made => if made.part == part { made.quantity } else { 0 })
 }
@@ -59,12 +65,14 @@ spec fn stood_in(substitutions: [Substitution], part: Str) -> Int {
 
 // The parts that were put up. Only a standard part can be replaced, so approvals don't chain.
 pub fn substitute(standard: Tally, substitutions: [Substitution], approvals: [Approval]) -> Tally {
-  claim if succeeds {
-    every made in substitutions {
-      any approval in approvals {
-        approval.part == made.part and approval.substitute == made.substitute
-      }
-    }
+  // It's refused just if one isn't approved, or they replace more of a part than there is.
+  claim succeeds == every made in substitutions {
+    is_approved(made, approvals)
+      and replaced(substitutions, made.part) <= count_of(standard, made.part)
+  }
+
+  claim if fails Mismatch.not_approved(index) {
+    index < substitutions.size and not is_approved(substitutions[index], approvals)
   }
 
   claim every part: Text {
@@ -79,6 +87,8 @@ pub fn substitute(standard: Tally, substitutions: [Substitution], approvals: [Ap
     invariant every part: Text {
       count_of(parts, part) == count_of(standard, part) - replaced(substitutions[..index], part)
     }
+
+    invariant every earlier in substitutions[..index] { count_of(parts, earlier.part) >= 0 }
 
     if not approvals.has(Approval { part: made.part, substitute: made.substitute }) {
       fail Mismatch.not_approved(index)
@@ -104,6 +114,7 @@ pub fn substitute(standard: Tally, substitutions: [Substitution], approvals: [Ap
 
 // The new stock among the parts that were put up, if `reused` of them were old.
 pub fn new_stock(put_up: Tally, reused: Tally) -> Tally {
+  claim succeeds == every part, quantity in reused { quantity <= count_of(put_up, part) }
   claim every part: Text {
     if succeeds {
       count_of(result, part) == count_of(put_up, part) - count_of(reused, part)
