@@ -1,12 +1,10 @@
 // Finds where one job's surplus explains another's deficit. A *book* here is one crew's movements
 // of one part, on all of its jobs.
 import ./ledger { Amount, Movement, effect }
+import ./lots { Lines, Lot, are_from, in_order, is_among, parts_in, untransferred_in }
 
 // Parts that were drawn by `issue`, for one job, and put up by `install`, on another.
 pub data Transfer { issue: Movement, install: Movement, quantity: Amount }
-
-// Some of the parts in a movement.
-data Lot { movement: Movement, quantity: Amount }
 
 // `spare` was drawn and is still charged. `short` was put up when its job had none in hand.
 data LooseEnds { spare: List<Lot>, short: List<Lot> }
@@ -38,20 +36,13 @@ spec fn surplus(book: [Movement], job_id: Int) -> Int {
   book.filter(movement => movement.job_id == job_id).sum(effect)
 }
 
-spec fn lent_by(transfers: [Transfer], job_id: Int) -> Int {
-  transfers.sum(transfer => if transfer.issue.job_id == job_id { transfer.quantity } else { 0 })
+// How many parts the transfers take from those lines, and how many they bring to them.
+pub spec fn lent(transfers: [Transfer], lines: Lines) -> Int {
+  transfers.sum(transfer => if is_among(transfer.issue, lines) { transfer.quantity } else { 0 })
 }
 
-spec fn lent_to(transfers: [Transfer], job_id: Int) -> Int {
-  transfers.sum(transfer => if transfer.install.job_id == job_id { transfer.quantity } else { 0 })
-}
-
-spec fn on_job(lots: [Lot], job_id: Int) -> Int {
-  lots.sum(lot => if lot.movement.job_id == job_id { lot.quantity } else { 0 })
-}
-
-spec fn are_from(lots: [Lot], book: [Movement]) -> Bool {
-  every lot in lots { book.has(lot.movement) }
+spec fn borrowed(transfers: [Transfer], lines: Lines) -> Int {
+  transfers.sum(transfer => if is_among(transfer.install, lines) { transfer.quantity } else { 0 })
 }
 
 // Transfers that explain as much of the book's deficits as can be. Each can be accepted whether or
@@ -60,8 +51,23 @@ pub fn propose(book: [Movement]) -> List<Transfer> {
   claim every transfer in result { is_drawn_before_use(transfer, book) }
 
   // Accepting them all leaves no lender short, and no borrower with parts that it never had.
-  claim every job_id: Int { lent_by(result, job_id) <= max(surplus(book, job_id), 0) }
-  claim every job_id: Int { lent_to(result, job_id) <= max(-surplus(book, job_id), 0) }
+  claim every job_id: Int {
+    lent(result, :on_job(job_id)) <= max(surplus(book, job_id), 0)
+  }
+
+  claim every job_id: Int {
+    borrowed(result, :on_job(job_id)) <= max(-surplus(book, job_id), 0)
+  }
+
+  // With the transfers that it has already, no slip lends more than it issued, and no report
+  // borrows more than it put up.
+  claim every id: Int {
+    lent(result, :in_entry(id)) <= untransferred_in(book, :issued, :in_entry(id))
+  }
+
+  claim every id: Int {
+    borrowed(result, :in_entry(id)) <= untransferred_in(book, :installed, :in_entry(id))
+  }
 
   ends = loose_ends(book)
   pair_up(in_order(ends.spare), in_order(ends.short))
@@ -78,6 +84,11 @@ pub fn largest_transfer(book: [Movement], issue_id: Int, build_id: Int) -> Trans
   claim if result is some(transfer) {
     transfer.quantity <= max(surplus(book, transfer.issue.job_id), 0)
       and transfer.quantity <= max(-surplus(book, transfer.install.job_id), 0)
+  }
+
+  claim if result is some(transfer) {
+    transfer.quantity <= untransferred_in(book, :issued, :in_entry(issue_id))
+      and transfer.quantity <= untransferred_in(book, :installed, :in_entry(build_id))
   }
 
   ends = loose_ends(book)
@@ -100,20 +111,20 @@ fn pair_up(take spare: List<Lot>, short: [Lot]) -> List<Transfer> {
       and short.any(lot => lot.movement == transfer.install)
   }
 
-  claim every job_id: Int { lent_by(result, job_id) <= on_job(old spare, job_id) }
-  claim every job_id: Int { lent_to(result, job_id) <= on_job(short, job_id) }
+  claim every lines: Lines { lent(result, lines) <= parts_in(old spare, lines) }
+  claim every lines: Lines { borrowed(result, lines) <= parts_in(short, lines) }
 
   var transfers = List<Transfer>(), next: Size = 0
   for index, lot in short {
-    invariant every job_id: Int {
-      lent_by(transfers, job_id) + on_job(spare, job_id) == on_job(old spare, job_id)
+    invariant every lines: Lines {
+      lent(transfers, lines) + parts_in(spare, lines) == parts_in(old spare, lines)
     }
 
     var wanted = lot.quantity
     while wanted > 0 and next < spare.size and can_explain(spare[next].movement, lot.movement) {
-      invariant every job_id: Int {
-        lent_to(transfers, job_id) + (if lot.movement.job_id == job_id { wanted } else { 0 })
-          <= on_job(short[..index + 1], job_id)
+      invariant every lines: Lines {
+        borrowed(transfers, lines) + (if is_among(lot.movement, lines) { wanted } else { 0 })
+          <= parts_in(short[..index + 1], lines)
       }
 
       quantity = min(wanted, spare[next].quantity)
@@ -130,41 +141,56 @@ fn pair_up(take spare: List<Lot>, short: [Lot]) -> List<Transfer> {
 fn loose_ends(book: [Movement]) -> LooseEnds {
   claim are_from(result.spare, book) and are_from(result.short, book)
   claim every job_id: Int {
-    on_job(result.spare, job_id) <= max(surplus(book, job_id), 0)
+    parts_in(result.spare, :on_job(job_id)) <= max(surplus(book, job_id), 0)
   }
 
   claim every job_id: Int {
-    on_job(result.short, job_id) <= max(-surplus(book, job_id), 0)
+    parts_in(result.short, :on_job(job_id)) <= max(-surplus(book, job_id), 0)
+  }
+
+  claim every lines: Lines {
+    parts_in(result.spare, lines) <= untransferred_in(book, :issued, lines)
+  }
+
+  claim every lines: Lines {
+    parts_in(result.short, lines) <= untransferred_in(book, :installed, lines)
   }
 
   var all = LooseEnds { spare: [], short: [] }
   accounts = book.group_by(movement => movement.job_id)
   for job_id, account in accounts {
     invariant every other: Int {
-      on_job(all.spare, other) <= if _rest.has(other) { 0 } else { max(surplus(book, other), 0) }
+      parts_in(all.spare, :on_job(other))
+        <= if _rest.has(other) { 0 } else { max(surplus(book, other), 0) }
     }
 
     invariant every other: Int {
-      on_job(all.short, other) <= if _rest.has(other) { 0 } else { max(-surplus(book, other), 0) }
+      parts_in(all.short, :on_job(other))
+        <= if _rest.has(other) { 0 } else { max(-surplus(book, other), 0) }
+    }
+
+    invariant every lines: Lines {
+      parts_in(all.spare, lines)
+        <= untransferred_in(book.filter(movement => not _rest.has(movement.job_id)), :issued, lines)
+    }
+
+    invariant every lines: Lines {
+      parts_in(all.short, lines) <= untransferred_in(
+        book.filter(movement => not _rest.has(movement.job_id)),
+        :installed,
+        lines,
+      )
     }
 
     ends = loose_ends_of_job(account)
     prove every movement in account { movement.job_id == job_id }
-    proof all_on_one_job(ends.spare, job_id)
-    proof all_on_one_job(ends.short, job_id)
+    proof lots.all_on_one_job(ends.spare, job_id)
+    proof lots.all_on_one_job(ends.short, job_id)
     all.spare.extend(ends.spare)
     all.short.extend(ends.short)
   }
 
   all
-}
-
-proof fn all_on_one_job(lots: [Lot], job_id: Int) {
-  require every lot in lots { lot.movement.job_id == job_id }
-
-  claim every other: Int {
-    on_job(lots, other) == if other == job_id { lots.sum(lot => lot.quantity) } else { 0 }
-  }
 }
 
 // A job's own needs come first, and each takes the latest issue that it could have come from. That
@@ -174,70 +200,24 @@ fn loose_ends_of_job(account: [Movement]) -> LooseEnds {
   claim result.spare.sum(lot => lot.quantity) <= max(account.sum(effect), 0)
   claim result.short.sum(lot => lot.quantity) <= max(-account.sum(effect), 0)
 
-  var in_hand = untransferred(account, :issued)
+  claim every lines: Lines {
+    parts_in(result.spare, lines) <= untransferred_in(account, :issued, lines)
+  }
+
+  claim every lines: Lines {
+    parts_in(result.short, lines) <= untransferred_in(account, :installed, lines)
+  }
+
+  var in_hand = lots.untransferred(account, :issued)
 
   // These go before the installs, since they can't have been borrowed.
-  for credit in account {
-    if credit.kind.is_credit() { _ = use_up(edit in_hand, credit.at, credit.quantity) }
-  }
-
-  var short = List<Lot>()
-  for lot in untransferred(account, :installed) {
-    quantity = use_up(edit in_hand, lot.movement.at, lot.quantity)
-    if quantity > 0 { short.push(Lot { movement: lot.movement, quantity }) }
-  }
+  _ = lots.meet(edit in_hand, lots.credits(account))
+  short = lots.meet(edit in_hand, lots.untransferred(account, :installed))
 
   // A job that ran short and was issued replacements later has both, and they cancel out.
   balance = ledger.balance(account)
   LooseEnds {
-    spare: first_parts(in_hand, balance.charged),
-    short: first_parts(short.reversed(), balance.unexplained),
+    spare: lots.first_parts(in_hand, balance.charged),
+    short: lots.first_parts(short.reversed(), balance.unexplained),
   }
-}
-
-fn untransferred(account: [Movement], kind: ledger.Kind) -> List<Lot> {
-  claim are_from(result, account)
-
-  in_order(
-    account
-      .filter(movement => movement.kind == kind and movement.transferred < movement.quantity)
-      .map(movement => Lot { movement, quantity: movement.quantity - movement.transferred })
-  )
-}
-
-fn in_order(lots: [Lot]) -> List<Lot> {
-  lots.sorted_by(lot => (lot.movement.at, lot.movement.entry_id))
-}
-
-// Takes `wanted` parts from the latest lots that were drawn by `at`, and returns how many it
-// lacked.
-fn use_up(edit in_hand: List<Lot>, at: Moment, wanted: Amount) -> Amount {
-  claim every lot in in_hand { (old in_hand).any(before => before.movement == lot.movement) }
-
-  var lacking = wanted, index = in_hand.partition_point(lot => lot.movement.at <= at)
-  while lacking > 0 and index > 0 {
-    index -= 1
-    taken = min(lacking, in_hand[index].quantity)
-    lacking -= taken
-    in_hand[index].quantity -= taken
-    if in_hand[index].quantity == 0 { _ = in_hand.remove(index) }
-  }
-
-  lacking
-}
-
-// The lots that hold the first `count` parts.
-fn first_parts(lots: [Lot], count: Int) -> List<Lot> {
-  claim every part in result { lots.any(lot => lot.movement == part.movement) }
-  claim result.sum(lot => lot.quantity) <= max(count, 0)
-
-  var kept = List<Lot>(), room = count
-  for lot in lots {
-    if room <= 0 { break }
-    quantity = min(room, lot.quantity)
-    kept.push(Lot { movement: lot.movement, quantity })
-    room -= quantity
-  }
-
-  kept
 }

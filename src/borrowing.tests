@@ -22,6 +22,18 @@ test "a part has to be drawn strictly before it's used" {
   expect proposed([moved(:issued, 2, 2), moved(:issued, 5, hour), install]) == [(2, 3, 2)]
 }
 
+test "a slip lends no more than it issued, and a report borrows no more than it put up" {
+  late_slip = [moved(:issued, 2, 1), moved(:installed, 12, 2, job: 2), moved(:issued, 10, 3)]
+  expect proposed(late_slip) == [(1, 2, 2)] and largest_transfer(late_slip, 1, 2)?.quantity == 2
+
+  early_pole = [
+    moved(:installed, 10, 1, job: 2),
+    moved(:issued, 12, 2),
+    moved(:installed, 2, 3, job: 2),
+  ]
+  expect proposed(early_pole) == [(2, 3, 2)] and largest_transfer(early_pole, 2, 3)?.quantity == 2
+}
+
 test "another crew's parts, other parts and old parts explain nothing" {
   (issue, install) = (moved(:issued, 5, 1), moved(:installed, 5, 3, job: 2))
   expect proposed([Movement { ..issue, crew_id: 2 }, install]).is_empty()
