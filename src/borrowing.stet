@@ -1,7 +1,11 @@
 // Finds where one job's surplus explains another's deficit. A *book* here is one crew's movements
 // of one part, on all of its jobs.
-import ./ledger { Amount, Movement, effect }
-import ./lots { Lines, Lot, are_from, in_order, is_among, parts_in, untransferred_in }
+part lemmas/borrowing
+
+import ./ledger { Amount, Kind, Movement, credited_by, drawn_by, effect, is_backed }
+import ./lots {
+  Lines, Lot, are_from, in_order, is_among, margin, parts_by, parts_in, total, untransferred_in,
+}
 
 // Parts that were drawn by `issue`, for one job, and put up by `install`, on another.
 pub data Transfer { issue: Movement, install: Movement, quantity: Amount }
@@ -31,9 +35,29 @@ spec fn is_drawn_before_use(transfer: Transfer, book: [Movement]) -> Bool {
     and drawn.at < used.at
 }
 
+spec fn account_of(book: [Movement], job_id: Int) -> [Movement] {
+  book.filter(movement => movement.job_id == job_id)
+}
+
 // What a job has over, or if that's negative, what it's short.
-spec fn surplus(book: [Movement], job_id: Int) -> Int {
-  book.filter(movement => movement.job_id == job_id).sum(effect)
+pub spec fn surplus(book: [Movement], job_id: Int) -> Int { account_of(book, job_id).sum(effect) }
+
+// The same, as it stood at one moment.
+spec fn held_at(account: [Movement], at: Moment) -> Int {
+  account.sum(movement => if movement.at <= at { effect(movement) } else { 0 })
+}
+
+spec fn is_never_short_by_over(account: [Movement], most: Int) -> Bool {
+  most >= 0 and every at: Moment { held_at(account, at) >= -most }
+}
+
+// The job can do without this many of the parts that it had drawn by `at`. Its returns and
+// write-offs are still covered then, and it's no shorter then than it ever was anyway.
+spec fn can_lend(account: [Movement], at: Moment, quantity: Int) -> Bool {
+  (not is_backed(account) or credited_by(account, at) <= drawn_by(account, at) - quantity)
+    and every most: Int {
+      if is_never_short_by_over(account, most) { held_at(account, at) - quantity >= -most }
+    }
 }
 
 // How many parts the transfers take from those lines, and how many they bring to them.
@@ -69,6 +93,11 @@ pub fn propose(book: [Movement]) -> List<Transfer> {
     borrowed(result, :in_entry(id)) <= untransferred_in(book, :installed, :in_entry(id))
   }
 
+  // No job lends a part that it used, returned or wrote off itself.
+  claim every job_id: Int, at: Moment {
+    can_lend(account_of(book, job_id), at, lent(result, :on_job_by(job_id, at)))
+  }
+
   ends = loose_ends(book)
   pair_up(in_order(ends.spare), in_order(ends.short))
 }
@@ -91,10 +120,22 @@ pub fn largest_transfer(book: [Movement], issue_id: Int, build_id: Int) -> Trans
       and transfer.quantity <= untransferred_in(book, :installed, :in_entry(build_id))
   }
 
+  claim every at: Moment {
+    if result is some(transfer) and at >= transfer.issue.at {
+      can_lend(account_of(book, transfer.issue.job_id), at, transfer.quantity)
+    }
+  }
+
   ends = loose_ends(book)
   spare = try ends.spare.first_where(lot => lot.movement.entry_id == issue_id)
   short = try ends.short.first_where(lot => lot.movement.entry_id == build_id)
   if not can_explain(spare.movement, short.movement) { return none }
+  prove every at: Moment {
+    if at >= spare.movement.at {
+      spare.quantity <= parts_in(ends.spare, :on_job_by(spare.movement.job_id, at))
+    }
+  }
+
   Transfer {
     issue: spare.movement,
     install: short.movement,
@@ -138,86 +179,115 @@ fn pair_up(take spare: List<Lot>, short: [Lot]) -> List<Transfer> {
   transfers
 }
 
+// Each lot is part of one of the book's issues or installs, and isn't transferred already.
+spec fn are_within(ends: LooseEnds, book: [Movement]) -> Bool {
+  are_from(ends.spare, book)
+    and are_from(ends.short, book)
+    and every lines: Lines {
+      parts_in(ends.spare, lines) <= untransferred_in(book, :issued, lines)
+    }
+    and every lines: Lines {
+      parts_in(ends.short, lines) <= untransferred_in(book, :installed, lines)
+    }
+}
+
+// What `ends` has on one job fits that job's account.
+spec fn are_ends_of_job(ends: LooseEnds, account: [Movement], job_id: Int) -> Bool {
+  parts_in(ends.spare, :on_job(job_id)) <= max(account.sum(effect), 0)
+    and parts_in(ends.short, :on_job(job_id)) <= max(-account.sum(effect), 0)
+    and every at: Moment {
+      can_lend(account, at, parts_in(ends.spare, :on_job_by(job_id, at)))
+    }
+}
+
 fn loose_ends(book: [Movement]) -> LooseEnds {
-  claim are_from(result.spare, book) and are_from(result.short, book)
-  claim every job_id: Int {
-    parts_in(result.spare, :on_job(job_id)) <= max(surplus(book, job_id), 0)
-  }
-
-  claim every job_id: Int {
-    parts_in(result.short, :on_job(job_id)) <= max(-surplus(book, job_id), 0)
-  }
-
-  claim every lines: Lines {
-    parts_in(result.spare, lines) <= untransferred_in(book, :issued, lines)
-  }
-
-  claim every lines: Lines {
-    parts_in(result.short, lines) <= untransferred_in(book, :installed, lines)
-  }
+  claim are_within(result, book)
+  claim every job_id: Int { are_ends_of_job(result, account_of(book, job_id), job_id) }
 
   var all = LooseEnds { spare: [], short: [] }
   accounts = book.group_by(movement => movement.job_id)
+  spec var done = List<Int>()
   for job_id, account in accounts {
     invariant every other: Int {
-      parts_in(all.spare, :on_job(other))
-        <= if _rest.has(other) { 0 } else { max(surplus(book, other), 0) }
+      done.has(other) == (accounts.has(other) and not _rest.has(other))
     }
 
-    invariant every other: Int {
-      parts_in(all.short, :on_job(other))
-        <= if _rest.has(other) { 0 } else { max(-surplus(book, other), 0) }
-    }
-
-    invariant every lines: Lines {
-      parts_in(all.spare, lines)
-        <= untransferred_in(book.filter(movement => not _rest.has(movement.job_id)), :issued, lines)
-    }
-
-    invariant every lines: Lines {
-      parts_in(all.short, lines) <= untransferred_in(
-        book.filter(movement => not _rest.has(movement.job_id)),
-        :installed,
-        lines,
-      )
-    }
+    invariant every lot in all.spare + all.short { done.has(lot.movement.job_id) }
+    invariant every other in done { are_ends_of_job(all, account_of(book, other), other) }
+    invariant are_within(all, on_jobs(book, done))
 
     ends = loose_ends_of_job(account)
     prove every movement in account { movement.job_id == job_id }
-    proof lots.all_on_one_job(ends.spare, job_id)
-    proof lots.all_on_one_job(ends.short, job_id)
+    prove account == account_of(book, job_id)
+    spec before = all
     all.spare.extend(ends.spare)
     all.short.extend(ends.short)
+    proof one_more_job(all, before, ends, book, done, job_id)
+    spec done = done + [job_id]
+  }
+
+  prove on_jobs(book, done) == book
+  prove every job_id: Int { are_ends_of_job(all, account_of(book, job_id), job_id) } by {
+    if not done.has(job_id) { no_ends(all, book, job_id) }
   }
 
   all
 }
 
+spec fn on_jobs(book: [Movement], job_ids: [Int]) -> [Movement] {
+  book.filter(movement => job_ids.has(movement.job_id))
+}
+
 // A job's own needs come first, and each takes the latest issue that it could have come from. That
 // leaves the earliest ones spare, which can explain the most.
 fn loose_ends_of_job(account: [Movement]) -> LooseEnds {
-  claim are_from(result.spare, account) and are_from(result.short, account)
-  claim result.spare.sum(lot => lot.quantity) <= max(account.sum(effect), 0)
-  claim result.short.sum(lot => lot.quantity) <= max(-account.sum(effect), 0)
-
-  claim every lines: Lines {
-    parts_in(result.spare, lines) <= untransferred_in(account, :issued, lines)
-  }
-
-  claim every lines: Lines {
-    parts_in(result.short, lines) <= untransferred_in(account, :installed, lines)
+  claim are_within(result, account)
+  claim every job_id: Int {
+    if account.all(movement => movement.job_id == job_id) {
+      are_ends_of_job(result, account, job_id)
+    }
   }
 
   var in_hand = lots.untransferred(account, :issued)
+  spec drawn = in_hand
+  (credits, installs) = (lots.credits(account), lots.untransferred(account, :installed))
+  prove every at: Moment {
+    margin(drawn, credits, at) == drawn_by(account, at) - credited_by(account, at)
+  }
+
+  prove every at: Moment {
+    margin(drawn, credits, at) - parts_by(installs, at) == held_at(account, at)
+  }
 
   // These go before the installs, since they can't have been borrowed.
-  _ = lots.meet(edit in_hand, lots.credits(account))
-  short = lots.meet(edit in_hand, lots.untransferred(account, :installed))
+  _unbacked = lots.meet(edit in_hand, credits)
+  spec kept = in_hand
+  short = lots.meet(edit in_hand, installs)
+  proof lots.in_two_rounds(in_hand, kept, drawn, credits, installs, total(_unbacked), total(short))
+  proof lots.lack_is_needed(kept, drawn, credits, total(_unbacked))
+  proof lots.lack_is_needed(in_hand, drawn, credits + installs, total(_unbacked) + total(short))
+  prove every at: Moment {
+    margin(drawn, credits + installs, at) == held_at(account, at)
+  }
+
+  prove if is_backed(account) { total(_unbacked) == 0 }
+  prove every at: Moment { can_lend(account, at, parts_by(in_hand, at)) }
 
   // A job that ran short and was issued replacements later has both, and they cancel out.
   balance = ledger.balance(account)
-  LooseEnds {
+  ends = LooseEnds {
     spare: lots.first_parts(in_hand, balance.charged),
     short: lots.first_parts(short.reversed(), balance.unexplained),
   }
+
+  prove are_within(ends, account)
+  prove every at: Moment { can_lend(account, at, parts_by(ends.spare, at)) }
+  prove every job_id: Int {
+    if account.all(movement => movement.job_id == job_id) { are_ends_of_job(ends, account, job_id) }
+  } by {
+    lots.all_on_one_job(ends.spare, job_id)
+    lots.all_on_one_job(ends.short, job_id)
+  }
+
+  ends
 }

@@ -1,21 +1,36 @@
 // Lots of parts, and how one job's needs use up the lots that it drew.
+part lemmas/lots
+
 import ./ledger { Amount, Kind, Movement }
 
 // Some of the parts in a movement.
 pub data Lot { movement: Movement, quantity: Amount }
 
 // The movements that a claim is about.
-pub type Lines = on_job(Int) | in_entry(Int)
+pub type Lines = on_job(Int) | in_entry(Int) | on_job_by(Int, Moment)
 
 pub spec fn is_among(movement: Movement, lines: Lines) -> Bool {
   match lines {
     :on_job(job_id) => movement.job_id == job_id
     :in_entry(entry_id) => movement.entry_id == entry_id
+    :on_job_by(job_id, at) => movement.job_id == job_id and movement.at <= at
   }
 }
 
 pub spec fn parts_in(lots: [Lot], lines: Lines) -> Int {
   lots.sum(lot => if is_among(lot.movement, lines) { lot.quantity } else { 0 })
+}
+
+pub spec fn parts_by(lots: [Lot], at: Moment) -> Int {
+  lots.sum(lot => if lot.movement.at <= at { lot.quantity } else { 0 })
+}
+
+pub spec fn total(lots: [Lot]) -> Int { lots.sum(lot => lot.quantity) }
+
+pub spec fn is_oldest_first(lots: [Lot]) -> Bool {
+  every later in 0..lots.size {
+    every earlier in 0..later { lots[earlier].movement.at <= lots[later].movement.at }
+  }
 }
 
 // How many parts those lines of one kind list, less what's been transferred from or to them.
@@ -39,17 +54,16 @@ spec fn are_within(kept: [Lot], lots: [Lot]) -> Bool {
     and every lines: Lines { parts_in(kept, lines) <= parts_in(lots, lines) }
 }
 
-pub proof fn all_on_one_job(lots: [Lot], job_id: Int) {
-  require every lot in lots { lot.movement.job_id == job_id }
-
-  claim every other: Int {
-    parts_in(lots, :on_job(other))
-      == if other == job_id { lots.sum(lot => lot.quantity) } else { 0 }
-  }
-}
-
 pub fn untransferred(account: [Movement], kind: Kind) -> List<Lot> {
-  claim are_from(result, account)
+  claim are_from(result, account) and is_oldest_first(result)
+  claim every at: Moment {
+    parts_by(result, at) == account.sum(movement => if movement.kind == kind and movement.at <= at {
+      movement.quantity - movement.transferred
+    } else {
+      0
+    })
+  }
+
   claim every lines: Lines {
     parts_in(result, lines) == untransferred_in(account, kind, lines)
   }
@@ -62,51 +76,117 @@ pub fn untransferred(account: [Movement], kind: Kind) -> List<Lot> {
 }
 
 pub fn credits(account: [Movement]) -> List<Lot> {
+  claim every at: Moment { parts_by(result, at) == ledger.credited_by(account, at) }
+
   account
     .filter(movement => movement.kind.is_credit())
     .map(movement => Lot { movement, quantity: movement.quantity })
 }
 
 pub fn in_order(lots: [Lot]) -> List<Lot> {
+  claim is_oldest_first(result) and is_permutation(result, lots)
+
   lots.sorted_by(lot => (lot.movement.at, lot.movement.entry_id))
+}
+
+// What would be left at `at` of the lots that were drawn by then, once the needs up to then are
+// met.
+pub spec fn margin(drawn: [Lot], needs: [Lot], at: Moment) -> Int {
+  parts_by(drawn, at) - parts_by(needs, at)
 }
 
 // Takes each of `needs` in turn from the lots in hand, and returns what they lacked.
 pub fn meet(edit in_hand: List<Lot>, needs: [Lot]) -> List<Lot> {
-  claim are_within(in_hand, old in_hand) and are_within(result, needs)
+  proved require is_oldest_first(in_hand)
+
+  claim are_within(in_hand, old in_hand) and is_oldest_first(in_hand) and are_within(result, needs)
+  claim is_what_is_left(in_hand, old in_hand, needs, total(result))
+  claim every at: Moment { parts_by(in_hand, at) <= parts_by(old in_hand, at) }
 
   var short = List<Lot>()
   for index, need in needs {
-    invariant are_within(in_hand, old in_hand) and are_within(short, needs[..index])
+    invariant are_within(in_hand, old in_hand)
+      and is_oldest_first(in_hand)
+      and are_within(short, needs[..index])
+    invariant is_what_is_left(in_hand, old in_hand, needs[..index], total(short))
+    invariant every at: Moment { parts_by(in_hand, at) <= parts_by(old in_hand, at) }
 
+    spec before = in_hand
     quantity = use_up(edit in_hand, need.movement.at, need.quantity)
+    proof one_more_need(in_hand, before, old in_hand, needs[..index], need, total(short), quantity)
+    prove needs[..index] + [need] == needs[..index + 1]
     if quantity > 0 { short.push(Lot { movement: need.movement, quantity }) }
   }
 
   short
 }
 
+// Of the parts that were drawn by any moment, as many are left as the needs can do without, then
+// and at every later moment. What the needs `lacked` is the most that they ever ran ahead.
+pub spec fn is_what_is_left(left: [Lot], drawn: [Lot], needs: [Lot], lacked: Int) -> Bool {
+  every at: Moment { parts_by(left, at) <= margin(drawn, needs, at) + lacked }
+    and every at: Moment { is_limited(left, drawn, needs, lacked, at) }
+    and (lacked == 0 or any at: Moment { parts_by(left, at) == 0 })
+}
+
+pub spec fn is_limited(left: [Lot], drawn: [Lot], needs: [Lot], lacked: Int, at: Moment) -> Bool {
+  opaque
+  any later: Moment {
+    later >= at and parts_by(left, at) >= margin(drawn, needs, later) + lacked
+  }
+}
+
+spec fn is_used_up(after: [Lot], before: [Lot], at: Moment, taken: Int) -> Bool {
+  every other: Moment {
+    parts_by(after, other)
+      == if other >= at {
+        parts_by(before, other) - taken
+      } else {
+        min(parts_by(before, other), parts_by(before, at) - taken)
+      }
+  }
+}
+
 // Takes `wanted` parts from the latest lots that were drawn by `at`, and returns how many it
 // lacked.
 fn use_up(edit in_hand: List<Lot>, at: Moment, wanted: Amount) -> Amount {
-  claim are_within(in_hand, old in_hand) and result <= wanted
+  proved require is_oldest_first(in_hand)
+
+  claim are_within(in_hand, old in_hand) and is_oldest_first(in_hand)
+  claim result == max(wanted - parts_by(old in_hand, at), 0)
+  claim is_used_up(in_hand, old in_hand, at, wanted - result)
 
   var lacking = wanted, index = in_hand.partition_point(lot => lot.movement.at <= at)
   while lacking > 0 and index > 0 {
+    invariant index <= in_hand.size and lacking <= wanted and is_oldest_first(in_hand)
+    invariant are_within(in_hand, old in_hand)
+    invariant every before in 0..index { in_hand[before].movement.at <= at }
+    invariant lacking == 0 or every after in index..in_hand.size { in_hand[after].movement.at > at }
+    invariant is_used_up(in_hand, old in_hand, at, wanted - lacking)
+
     index -= 1
+    spec before = in_hand
+    proof none_between(in_hand, index, at)
     taken = min(lacking, in_hand[index].quantity)
     lacking -= taken
     in_hand[index].quantity -= taken
     if in_hand[index].quantity == 0 { _ = in_hand.remove(index) }
+    prove every other: Moment {
+      parts_by(in_hand, other)
+        == parts_by(before, other) - if before[index].movement.at <= other { taken } else { 0 }
+    }
   }
 
+  prove lacking == 0 or parts_by(in_hand, at) == 0
+  prove parts_by(in_hand, at) >= 0
   lacking
 }
 
 // The lots that hold the first `count` parts.
 pub fn first_parts(lots: [Lot], count: Int) -> List<Lot> {
   claim are_within(result, lots)
-  claim result.sum(lot => lot.quantity) <= max(count, 0)
+  claim total(result) <= max(count, 0)
+  claim every at: Moment { parts_by(result, at) <= parts_by(lots, at) }
 
   var kept = List<Lot>(), room = count
   for lot in lots {
