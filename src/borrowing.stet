@@ -4,7 +4,8 @@ part lemmas/borrowing
 
 import ./ledger { Amount, Kind, Movement, credited_by, drawn_by, effect, is_backed }
 import ./lots {
-  Lines, Lot, are_from, in_order, is_among, margin, parts_by, parts_in, total, untransferred_in,
+  Lines, Lot, are_from, in_order, is_among, is_oldest_first, margin, parts_by, parts_in, total,
+  untransferred_in,
 }
 
 // Parts that were drawn by `issue`, for one job, and put up by `install`, on another.
@@ -60,6 +61,29 @@ spec fn can_lend(account: [Movement], at: Moment, quantity: Int) -> Bool {
     }
 }
 
+// The job has had this many parts over, ever since `at`.
+spec fn has_over_since(account: [Movement], at: Moment, quantity: Int) -> Bool {
+  every later: Moment {
+    if later >= at { held_at(account, later) >= quantity }
+  }
+}
+
+spec fn without_installs_after(account: [Movement], at: Moment) -> [Movement] {
+  account.filter(movement => movement.kind != :installed or movement.at <= at)
+}
+
+// This much of the job's deficit comes from what it put up after `at`.
+spec fn is_short_after(account: [Movement], at: Moment, quantity: Int) -> Bool {
+  is_backed(account)
+    and is_never_short_by_over(without_installs_after(account, at), -account.sum(effect) - quantity)
+}
+
+spec fn is_one_book(book: [Movement]) -> Bool {
+  every one in book {
+    every other in book { one.crew_id == other.crew_id and one.part == other.part }
+  }
+}
+
 // How many parts the transfers take from those lines, and how many they bring to them.
 pub spec fn lent(transfers: [Transfer], lines: Lines) -> Int {
   transfers.sum(transfer => if is_among(transfer.issue, lines) { transfer.quantity } else { 0 })
@@ -98,8 +122,34 @@ pub fn propose(book: [Movement]) -> List<Transfer> {
     can_lend(account_of(book, job_id), at, lent(result, :on_job_by(job_id, at)))
   }
 
+  // Nothing is missed: if one job has parts over from before another ran short of them, then the
+  // first lends that many, or the second is lent that many.
+  claim every lender: Int, borrower: Int, at: Moment, quantity: Int {
+    if is_one_book(book)
+        and has_over_since(account_of(book, lender), at, quantity)
+        and is_short_after(account_of(book, borrower), at, quantity) {
+      lent(result, :on_job_by(lender, at)) >= quantity
+        or borrowed(result, :on_job_after(borrower, at)) >= quantity
+    }
+  }
+
   ends = loose_ends(book)
-  pair_up(in_order(ends.spare), in_order(ends.short))
+  (spare, short) = (in_order(ends.spare), in_order(ends.short))
+  prove every lot in ends.spare { surplus(book, lot.movement.job_id) > 0 } by {
+    prove are_ends_of_job(ends, account_of(book, lot.movement.job_id), lot.movement.job_id)
+  }
+
+  prove every lot in ends.short { surplus(book, lot.movement.job_id) < 0 } by {
+    prove are_ends_of_job(ends, account_of(book, lot.movement.job_id), lot.movement.job_id)
+  }
+
+  prove if is_one_book(book) { only_time_matters(spare, short) }
+  prove every lines: Lines {
+    parts_in(spare, lines) == parts_in(ends.spare, lines)
+      and parts_in(short, lines) == parts_in(ends.short, lines)
+  }
+
+  pair_up(spare, short)
 }
 
 // The most that can be moved from one issue slip to one build report, if any can.
@@ -143,9 +193,19 @@ pub fn largest_transfer(book: [Movement], issue_id: Int, build_id: Int) -> Trans
   }
 }
 
+spec fn only_time_matters(spare: [Lot], short: [Lot]) -> Bool {
+  every from in spare {
+    every to in short {
+      can_explain(from.movement, to.movement) or from.movement.at >= to.movement.at
+    }
+  }
+}
+
 // Both lists are oldest first. An issue that's early enough for one install is early enough for all
 // the later ones, so no other pairing explains more.
 fn pair_up(take spare: List<Lot>, short: [Lot]) -> List<Transfer> {
+  proved require is_oldest_first(spare)
+
   claim every transfer in result {
     can_explain(transfer.issue, transfer.install)
       and (old spare).any(lot => lot.movement == transfer.issue)
@@ -154,6 +214,13 @@ fn pair_up(take spare: List<Lot>, short: [Lot]) -> List<Transfer> {
 
   claim every lines: Lines { lent(result, lines) <= parts_in(old spare, lines) }
   claim every lines: Lines { borrowed(result, lines) <= parts_in(short, lines) }
+  claim every lender: Int, borrower: Int, at: Moment {
+    if only_time_matters(old spare, short) {
+      lent(result, :on_job_by(lender, at)) == parts_in(old spare, :on_job_by(lender, at))
+        or borrowed(result, :on_job_after(borrower, at))
+          == parts_in(short, :on_job_after(borrower, at))
+    }
+  }
 
   var transfers = List<Transfer>(), next: Size = 0
   for index, lot in short {
@@ -161,11 +228,39 @@ fn pair_up(take spare: List<Lot>, short: [Lot]) -> List<Transfer> {
       lent(transfers, lines) + parts_in(spare, lines) == parts_in(old spare, lines)
     }
 
+    invariant spare.size == (old spare).size and next <= spare.size
+    invariant every place in 0..spare.size { spare[place].movement == (old spare)[place].movement }
+    invariant every place in 0..next { spare[place].quantity == 0 }
+    invariant every job_id: Int, at: Moment {
+      if only_time_matters(old spare, short)
+          and next < spare.size
+          and spare[next].movement.at <= at {
+        borrowed(transfers, :on_job_after(job_id, at))
+          == parts_in(short[..index], :on_job_after(job_id, at))
+      }
+    }
+
     var wanted = lot.quantity
     while wanted > 0 and next < spare.size and can_explain(spare[next].movement, lot.movement) {
       invariant every lines: Lines {
         borrowed(transfers, lines) + (if is_among(lot.movement, lines) { wanted } else { 0 })
           <= parts_in(short[..index + 1], lines)
+      }
+
+      invariant spare.size == (old spare).size and next <= spare.size
+      invariant every place in 0..spare.size {
+        spare[place].movement == (old spare)[place].movement
+      }
+
+      invariant every place in 0..next { spare[place].quantity == 0 }
+      invariant every job_id: Int, at: Moment {
+        if only_time_matters(old spare, short)
+            and next < spare.size
+            and spare[next].movement.at <= at {
+          borrowed(transfers, :on_job_after(job_id, at))
+              + (if is_among(lot.movement, :on_job_after(job_id, at)) { wanted } else { 0 })
+            == parts_in(short[..index + 1], :on_job_after(job_id, at))
+        }
       }
 
       quantity = min(wanted, spare[next].quantity)
@@ -176,6 +271,14 @@ fn pair_up(take spare: List<Lot>, short: [Lot]) -> List<Transfer> {
     }
   }
 
+  prove every job_id: Int, at: Moment {
+    if next == spare.size or spare[next].movement.at > at {
+      parts_in(spare, :on_job_by(job_id, at)) == 0
+    }
+  } by {
+    prove every lot in spare { lot.quantity == 0 or lot.movement.at > at }
+  }
+
   transfers
 }
 
@@ -183,6 +286,8 @@ fn pair_up(take spare: List<Lot>, short: [Lot]) -> List<Transfer> {
 spec fn are_within(ends: LooseEnds, book: [Movement]) -> Bool {
   are_from(ends.spare, book)
     and are_from(ends.short, book)
+    and every lot in ends.spare { lot.movement.kind == :issued }
+    and every lot in ends.short { lot.movement.kind == :installed }
     and every lines: Lines {
       parts_in(ends.spare, lines) <= untransferred_in(book, :issued, lines)
     }
@@ -197,6 +302,18 @@ spec fn are_ends_of_job(ends: LooseEnds, account: [Movement], job_id: Int) -> Bo
     and parts_in(ends.short, :on_job(job_id)) <= max(-account.sum(effect), 0)
     and every at: Moment {
       can_lend(account, at, parts_in(ends.spare, :on_job_by(job_id, at)))
+    }
+    and every lot in ends.spare { lot.movement.job_id != job_id or account.sum(effect) > 0 }
+    and every lot in ends.short { lot.movement.job_id != job_id or account.sum(effect) < 0 }
+    and every at: Moment, quantity: Int {
+      if has_over_since(account, at, quantity) {
+        parts_in(ends.spare, :on_job_by(job_id, at)) >= quantity
+      }
+    }
+    and every at: Moment, quantity: Int {
+      if is_short_after(account, at, quantity) {
+        parts_in(ends.short, :on_job_after(job_id, at)) >= quantity
+      }
     }
 }
 
@@ -278,6 +395,26 @@ fn loose_ends_of_job(account: [Movement]) -> LooseEnds {
   ends = LooseEnds {
     spare: lots.first_parts(in_hand, balance.charged),
     short: lots.first_parts(short.reversed(), balance.unexplained),
+  }
+
+  prove every at: Moment, quantity: Int {
+    if has_over_since(account, at, quantity) { parts_by(ends.spare, at) >= quantity }
+  } by {
+    prove lots.is_limited(in_hand, drawn, credits + installs, total(_unbacked) + total(short), at)
+    prove parts_by(in_hand, at) >= quantity
+    held_in_the_end(account, at)
+  }
+
+  prove every at: Moment, quantity: Int {
+    if is_short_after(account, at, quantity) {
+      total(ends.short) - parts_by(ends.short, at) >= quantity
+    }
+  } by {
+    held_in_the_end(account, at)
+    prove total(short) >= -account.sum(effect)
+    prove total(short.reversed()) == total(short)
+      and parts_by(short.reversed(), at) == parts_by(short, at)
+    early_installs(account, kept, drawn, credits, installs, at, -account.sum(effect) - quantity)
   }
 
   prove are_within(ends, account)

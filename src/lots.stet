@@ -7,13 +7,14 @@ import ./ledger { Amount, Kind, Movement }
 pub data Lot { movement: Movement, quantity: Amount }
 
 // The movements that a claim is about.
-pub type Lines = on_job(Int) | in_entry(Int) | on_job_by(Int, Moment)
+pub type Lines = on_job(Int) | in_entry(Int) | on_job_by(Int, Moment) | on_job_after(Int, Moment)
 
 pub spec fn is_among(movement: Movement, lines: Lines) -> Bool {
   match lines {
     :on_job(job_id) => movement.job_id == job_id
     :in_entry(entry_id) => movement.entry_id == entry_id
     :on_job_by(job_id, at) => movement.job_id == job_id and movement.at <= at
+    :on_job_after(job_id, at) => movement.job_id == job_id and movement.at > at
   }
 }
 
@@ -56,6 +57,7 @@ spec fn are_within(kept: [Lot], lots: [Lot]) -> Bool {
 
 pub fn untransferred(account: [Movement], kind: Kind) -> List<Lot> {
   claim are_from(result, account) and is_oldest_first(result)
+  claim every lot in result { lot.movement.kind == kind }
   claim every at: Moment {
     parts_by(result, at) == account.sum(movement => if movement.kind == kind and movement.at <= at {
       movement.quantity - movement.transferred
@@ -95,6 +97,12 @@ pub spec fn margin(drawn: [Lot], needs: [Lot], at: Moment) -> Int {
   parts_by(drawn, at) - parts_by(needs, at)
 }
 
+pub spec fn is_ahead_by_at_most(drawn: [Lot], needs: [Lot], until: Moment, most: Int) -> Bool {
+  most >= 0 and every at: Moment {
+    if at <= until { margin(drawn, needs, at) >= -most }
+  }
+}
+
 // Takes each of `needs` in turn from the lots in hand, and returns what they lacked.
 pub fn meet(edit in_hand: List<Lot>, needs: [Lot]) -> List<Lot> {
   proved require is_oldest_first(in_hand)
@@ -103,6 +111,13 @@ pub fn meet(edit in_hand: List<Lot>, needs: [Lot]) -> List<Lot> {
   claim is_what_is_left(in_hand, old in_hand, needs, total(result))
   claim every at: Moment { parts_by(in_hand, at) <= parts_by(old in_hand, at) }
 
+  // Needs that come oldest first lack no more by any moment than they had run ahead by then.
+  claim every at: Moment, most: Int {
+    if is_oldest_first(needs) and is_ahead_by_at_most(old in_hand, needs, at, most) {
+      parts_by(result, at) <= most
+    }
+  }
+
   var short = List<Lot>()
   for index, need in needs {
     invariant are_within(in_hand, old in_hand)
@@ -110,8 +125,26 @@ pub fn meet(edit in_hand: List<Lot>, needs: [Lot]) -> List<Lot> {
       and are_within(short, needs[..index])
     invariant is_what_is_left(in_hand, old in_hand, needs[..index], total(short))
     invariant every at: Moment { parts_by(in_hand, at) <= parts_by(old in_hand, at) }
+    invariant every at: Moment {
+      parts_by(in_hand, at) >= parts_by(old in_hand, at) - total(needs[..index]) + total(short)
+    }
+
+    invariant every at: Moment, most: Int {
+      if is_oldest_first(needs) and is_ahead_by_at_most(old in_hand, needs, at, most) {
+        parts_by(short, at) <= most
+      }
+    }
 
     spec before = in_hand
+    prove if is_oldest_first(needs) {
+      total(needs[..index]) + need.quantity <= parts_by(needs, need.movement.at)
+    } by {
+      first_are_by(needs, index)
+    }
+
+    prove every at: Moment { parts_by(short, at) <= total(short) }
+    prove margin(old in_hand, needs, need.movement.at)
+      == parts_by(old in_hand, need.movement.at) - parts_by(needs, need.movement.at)
     quantity = use_up(edit in_hand, need.movement.at, need.quantity)
     proof one_more_need(in_hand, before, old in_hand, needs[..index], need, total(short), quantity)
     prove needs[..index] + [need] == needs[..index + 1]
@@ -185,11 +218,41 @@ fn use_up(edit in_hand: List<Lot>, at: Moment, wanted: Amount) -> Amount {
 // The lots that hold the first `count` parts.
 pub fn first_parts(lots: [Lot], count: Int) -> List<Lot> {
   claim are_within(result, lots)
-  claim total(result) <= max(count, 0)
+  claim total(result) == min(total(lots), max(count, 0)) and (count > 0 or result.is_empty())
   claim every at: Moment { parts_by(result, at) <= parts_by(lots, at) }
+  claim every at: Moment {
+    if is_oldest_first(lots) {
+      parts_by(result, at) == min(parts_by(lots, at), max(count, 0))
+    }
+  }
 
   var kept = List<Lot>(), room = count
-  for lot in lots {
+  for index, lot in lots {
+    invariant are_within(kept, lots[..index]) and (count > 0 or kept.is_empty())
+    invariant total(kept) == min(total(lots[..index]), max(count, 0))
+      and room == count - total(kept)
+    invariant every at: Moment { parts_by(kept, at) <= parts_by(lots[..index], at) }
+    invariant every at: Moment {
+      if is_oldest_first(lots) {
+        parts_by(kept, at) == min(parts_by(lots[..index], at), max(count, 0))
+      }
+    }
+
+    prove every at: Moment {
+      if is_oldest_first(lots) and lot.movement.at <= at {
+        parts_by(lots[..index], at) == total(lots[..index])
+      }
+    }
+
+    prove every at: Moment {
+      if is_oldest_first(lots) and lot.movement.at > at { parts_by(lots[index..], at) == 0 }
+    }
+
+    prove every at: Moment {
+      parts_by(lots, at) == parts_by(lots[..index], at) + parts_by(lots[index..], at)
+        and parts_by(lots[index..], at) >= 0
+    }
+
     if room <= 0 { break }
     quantity = min(room, lot.quantity)
     kept.push(Lot { movement: lot.movement, quantity })

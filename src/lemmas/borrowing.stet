@@ -58,3 +58,58 @@ proof fn one_more_job(
     lots.none_on_job(ends.short, other)
   }
 }
+
+proof fn held_in_the_end(account: [Movement], at: Moment) {
+  claim any later: Moment {
+    later >= at and held_at(account, later) == account.sum(effect)
+  }
+
+  spec end = if account.max_by(movement => movement.at) is some(last) and last.at > at {
+    last.at
+  } else {
+    at
+  }
+
+  prove held_at(account, end) == account.sum(effect)
+}
+
+proof fn early_installs(
+  account: [Movement],
+  kept: [Lot],
+  drawn: [Lot],
+  credits: [Lot],
+  installs: [Lot],
+  until: Moment,
+  most: Int,
+) {
+  require lots.is_what_is_left(kept, drawn, credits, 0)
+  require every at: Moment {
+    margin(drawn, credits, at) == drawn_by(account, at) - credited_by(account, at)
+  }
+
+  require every at: Moment {
+    margin(drawn, credits, at) - parts_by(installs, at) == held_at(account, at)
+  }
+
+  require is_never_short_by_over(without_installs_after(account, until), most)
+
+  claim lots.is_ahead_by_at_most(kept, installs, until, most)
+
+  prove every at: Moment {
+    if at <= until { margin(kept, installs, at) >= -most }
+  } by {
+    prove lots.is_limited(kept, drawn, credits, 0, at)
+    prove every later: Moment {
+      if later >= at {
+        margin(drawn, credits, later) - parts_by(installs, at) >= -most
+      }
+    } by {
+      prove held_at(without_installs_after(account, until), later)
+        <= drawn_by(account, later)
+          - credited_by(account, later)
+          + held_at(account, at)
+          - drawn_by(account, at)
+          + credited_by(account, at)
+    }
+  }
+}

@@ -6,6 +6,9 @@ pub proof fn all_on_one_job(lots: [Lot], job_id: Int) {
 
   claim parts_in(lots, :on_job(job_id)) == total(lots)
   claim every at: Moment { parts_in(lots, :on_job_by(job_id, at)) == parts_by(lots, at) }
+  claim every at: Moment {
+    parts_in(lots, :on_job_after(job_id, at)) == total(lots) - parts_by(lots, at)
+  }
 }
 
 pub proof fn none_on_job(lots: [Lot], job_id: Int) {
@@ -13,6 +16,7 @@ pub proof fn none_on_job(lots: [Lot], job_id: Int) {
 
   claim parts_in(lots, :on_job(job_id)) == 0
   claim every at: Moment { parts_in(lots, :on_job_by(job_id, at)) == 0 }
+  claim every at: Moment { parts_in(lots, :on_job_after(job_id, at)) == 0 }
 }
 
 pub proof fn lack_is_needed(left: [Lot], drawn: [Lot], needs: [Lot], lacked: Int) {
@@ -112,4 +116,12 @@ proof fn none_between(lots: [Lot], index: Int, at: Moment) {
   claim every other: Moment {
     if lots[index].movement.at <= other <= at { parts_by(lots, other) == parts_by(lots, at) }
   }
+}
+
+proof fn first_are_by(lots: [Lot], index: Int) {
+  require 0 <= index < lots.size and is_oldest_first(lots)
+
+  claim total(lots[..index]) + lots[index].quantity <= parts_by(lots, lots[index].movement.at)
+
+  prove parts_by(lots[..index], lots[index].movement.at) == total(lots[..index])
 }
