@@ -4,8 +4,8 @@ part lemmas/borrowing
 
 import ./ledger { Amount, Kind, Movement, credited_by, drawn_by, effect, is_backed }
 import ./lots {
-  Lines, Lot, are_from, in_order, is_among, is_oldest_first, margin, parts_by, parts_in, total,
-  untransferred_in,
+  Lines, Lot, are_from, in_order, is_among, is_oldest_first, lines_of_entry, lots_of_entry, margin,
+  parts_by, parts_in, total, untransferred_in,
 }
 
 // Parts that were drawn by `issue`, for one job, and put up by `install`, on another.
@@ -193,6 +193,29 @@ pub fn largest_transfer(book: [Movement], issue_id: Int, build_id: Int) -> Trans
   }
 }
 
+// An engineer can accept any proposal. The database lists a part once for each kind in an entry.
+pub proof fn each_proposal_can_be_accepted(book: [Movement], proposal: Transfer) {
+  require every kind: Kind, id: Int { lines_of_entry(book, kind, id) <= 1 }
+  require propose(book).has(proposal)
+
+  claim largest_transfer(book, proposal.issue.entry_id, proposal.install.entry_id) is some(largest)
+    and largest.quantity >= proposal.quantity
+
+  spec ends = loose_ends(book)
+  prove ends.spare.any(lot => lot.movement == proposal.issue and lot.quantity >= proposal.quantity)
+  prove ends.short.any(
+    lot => lot.movement == proposal.install and lot.quantity >= proposal.quantity
+  )
+  lots.only_one_of_entry(ends.spare, proposal.issue.entry_id)
+  lots.only_one_of_entry(ends.short, proposal.install.entry_id)
+}
+
+spec fn is_between(transfer: Transfer, spare: [Lot], short: [Lot]) -> Bool {
+  can_explain(transfer.issue, transfer.install)
+    and spare.any(lot => lot.movement == transfer.issue and lot.quantity >= transfer.quantity)
+    and short.any(lot => lot.movement == transfer.install and lot.quantity >= transfer.quantity)
+}
+
 spec fn only_time_matters(spare: [Lot], short: [Lot]) -> Bool {
   every from in spare {
     every to in short {
@@ -206,12 +229,7 @@ spec fn only_time_matters(spare: [Lot], short: [Lot]) -> Bool {
 fn pair_up(take spare: List<Lot>, short: [Lot]) -> List<Transfer> {
   proved require is_oldest_first(spare)
 
-  claim every transfer in result {
-    can_explain(transfer.issue, transfer.install)
-      and (old spare).any(lot => lot.movement == transfer.issue)
-      and short.any(lot => lot.movement == transfer.install)
-  }
-
+  claim every transfer in result { is_between(transfer, old spare, short) }
   claim every lines: Lines { lent(result, lines) <= parts_in(old spare, lines) }
   claim every lines: Lines { borrowed(result, lines) <= parts_in(short, lines) }
   claim every lender: Int, borrower: Int, at: Moment {
@@ -224,12 +242,17 @@ fn pair_up(take spare: List<Lot>, short: [Lot]) -> List<Transfer> {
 
   var transfers = List<Transfer>(), next: Size = 0
   for index, lot in short {
+    invariant every transfer in transfers { is_between(transfer, old spare, short) }
     invariant every lines: Lines {
       lent(transfers, lines) + parts_in(spare, lines) == parts_in(old spare, lines)
     }
 
     invariant spare.size == (old spare).size and next <= spare.size
-    invariant every place in 0..spare.size { spare[place].movement == (old spare)[place].movement }
+    invariant every place in 0..spare.size {
+      spare[place].movement == (old spare)[place].movement
+        and spare[place].quantity <= (old spare)[place].quantity
+    }
+
     invariant every place in 0..next { spare[place].quantity == 0 }
     invariant every job_id: Int, at: Moment {
       if only_time_matters(old spare, short)
@@ -242,6 +265,8 @@ fn pair_up(take spare: List<Lot>, short: [Lot]) -> List<Transfer> {
 
     var wanted = lot.quantity
     while wanted > 0 and next < spare.size and can_explain(spare[next].movement, lot.movement) {
+      invariant wanted <= lot.quantity
+      invariant every transfer in transfers { is_between(transfer, old spare, short) }
       invariant every lines: Lines {
         borrowed(transfers, lines) + (if is_among(lot.movement, lines) { wanted } else { 0 })
           <= parts_in(short[..index + 1], lines)
@@ -250,6 +275,7 @@ fn pair_up(take spare: List<Lot>, short: [Lot]) -> List<Transfer> {
       invariant spare.size == (old spare).size and next <= spare.size
       invariant every place in 0..spare.size {
         spare[place].movement == (old spare)[place].movement
+          and spare[place].quantity <= (old spare)[place].quantity
       }
 
       invariant every place in 0..next { spare[place].quantity == 0 }
@@ -288,6 +314,12 @@ spec fn are_within(ends: LooseEnds, book: [Movement]) -> Bool {
     and are_from(ends.short, book)
     and every lot in ends.spare { lot.movement.kind == :issued }
     and every lot in ends.short { lot.movement.kind == :installed }
+    and every id: Int {
+      lots_of_entry(ends.spare, id) <= lines_of_entry(book, :issued, id)
+    }
+    and every id: Int {
+      lots_of_entry(ends.short, id) <= lines_of_entry(book, :installed, id)
+    }
     and every lines: Lines {
       parts_in(ends.spare, lines) <= untransferred_in(book, :issued, lines)
     }
@@ -355,8 +387,6 @@ spec fn on_jobs(book: [Movement], job_ids: [Int]) -> [Movement] {
   book.filter(movement => job_ids.has(movement.job_id))
 }
 
-// A job's own needs come first, and each takes the latest issue that it could have come from. That
-// leaves the earliest ones spare, which can explain the most.
 fn loose_ends_of_job(account: [Movement]) -> LooseEnds {
   claim are_within(result, account)
   claim every job_id: Int {
@@ -365,43 +395,19 @@ fn loose_ends_of_job(account: [Movement]) -> LooseEnds {
     }
   }
 
-  var in_hand = lots.untransferred(account, :issued)
-  spec drawn = in_hand
-  (credits, installs) = (lots.credits(account), lots.untransferred(account, :installed))
-  prove every at: Moment {
-    margin(drawn, credits, at) == drawn_by(account, at) - credited_by(account, at)
-  }
-
-  prove every at: Moment {
-    margin(drawn, credits, at) - parts_by(installs, at) == held_at(account, at)
-  }
-
-  // These go before the installs, since they can't have been borrowed.
-  _unbacked = lots.meet(edit in_hand, credits)
-  spec kept = in_hand
-  short = lots.meet(edit in_hand, installs)
-  proof lots.in_two_rounds(in_hand, kept, drawn, credits, installs, total(_unbacked), total(short))
-  proof lots.lack_is_needed(kept, drawn, credits, total(_unbacked))
-  proof lots.lack_is_needed(in_hand, drawn, credits + installs, total(_unbacked) + total(short))
-  prove every at: Moment {
-    margin(drawn, credits + installs, at) == held_at(account, at)
-  }
-
-  prove if is_backed(account) { total(_unbacked) == 0 }
-  prove every at: Moment { can_lend(account, at, parts_by(in_hand, at)) }
-
   // A job that ran short and was issued replacements later has both, and they cancel out.
+  left = after_own_needs(account)
   balance = ledger.balance(account)
   ends = LooseEnds {
-    spare: lots.first_parts(in_hand, balance.charged),
-    short: lots.first_parts(short.reversed(), balance.unexplained),
+    spare: lots.first_parts(left.spare, balance.charged),
+    short: lots.first_parts(left.short.reversed(), balance.unexplained),
   }
 
+  proof lots.in_reverse(left.short)
+  prove are_within(ends, account)
   prove every at: Moment, quantity: Int {
     if has_over_since(account, at, quantity) { parts_by(ends.spare, at) >= quantity }
   } by {
-    prove lots.is_limited(in_hand, drawn, credits + installs, total(_unbacked) + total(short), at)
-    prove parts_by(in_hand, at) >= quantity
     held_in_the_end(account, at)
   }
 
@@ -409,15 +415,8 @@ fn loose_ends_of_job(account: [Movement]) -> LooseEnds {
     if is_short_after(account, at, quantity) {
       total(ends.short) - parts_by(ends.short, at) >= quantity
     }
-  } by {
-    held_in_the_end(account, at)
-    prove total(short) >= -account.sum(effect)
-    prove total(short.reversed()) == total(short)
-      and parts_by(short.reversed(), at) == parts_by(short, at)
-    early_installs(account, kept, drawn, credits, installs, at, -account.sum(effect) - quantity)
   }
 
-  prove are_within(ends, account)
   prove every at: Moment { can_lend(account, at, parts_by(ends.spare, at)) }
   prove every job_id: Int {
     if account.all(movement => movement.job_id == job_id) { are_ends_of_job(ends, account, job_id) }
@@ -427,4 +426,42 @@ fn loose_ends_of_job(account: [Movement]) -> LooseEnds {
   }
 
   ends
+}
+
+// A job's own needs come first, and each takes the latest issue that it could have come from. That
+// leaves the earliest ones spare, which can explain the most.
+fn after_own_needs(account: [Movement]) -> LooseEnds {
+  claim are_within(result, account) and is_oldest_first(result.spare)
+  claim every at: Moment { can_lend(account, at, parts_by(result.spare, at)) }
+  claim every at: Moment, quantity: Int {
+    if has_over_since(account, at, quantity) { parts_by(result.spare, at) >= quantity }
+  }
+
+  claim if is_backed(account) { total(result.short) >= -account.sum(effect) }
+  claim every at: Moment, most: Int {
+    if is_backed(account) and is_never_short_by_over(without_installs_after(account, at), most) {
+      parts_by(result.short, at) <= most
+    }
+  }
+
+  var in_hand = lots.untransferred(account, :issued)
+  (credits, installs) = (lots.credits(account), lots.untransferred(account, :installed))
+  spec drawn = in_hand
+  prove are_lots_of(account, drawn, credits, installs)
+
+  // These go before the installs, since they can't have been borrowed.
+  _unbacked = lots.meet(edit in_hand, credits)
+  spec kept = in_hand
+  short = lots.meet(edit in_hand, installs)
+
+  proof own_needs_met(account, drawn, credits, installs, kept, in_hand, _unbacked, short)
+  prove every at: Moment, most: Int {
+    if is_backed(account) and is_never_short_by_over(without_installs_after(account, at), most) {
+      parts_by(short, at) <= most
+    }
+  } by {
+    early_installs(account, kept, drawn, credits, installs, at, most)
+  }
+
+  LooseEnds { spare: in_hand, short }
 }

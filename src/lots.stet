@@ -45,19 +45,32 @@ pub spec fn untransferred_in(book: [Movement], kind: Kind, lines: Lines) -> Int 
   })
 }
 
+pub spec fn lots_of_entry(lots: [Lot], entry_id: Int) -> Int {
+  lots.count(lot => lot.movement.entry_id == entry_id)
+}
+
+pub spec fn lines_of_entry(book: [Movement], kind: Kind, entry_id: Int) -> Int {
+  book.count(movement => movement.kind == kind and movement.entry_id == entry_id)
+}
+
 pub spec fn are_from(lots: [Lot], book: [Movement]) -> Bool {
   every lot in lots { book.has(lot.movement) }
 }
 
 // `kept` has nothing that `lots` didn't.
-spec fn are_within(kept: [Lot], lots: [Lot]) -> Bool {
+pub spec fn are_within(kept: [Lot], lots: [Lot]) -> Bool {
   every part in kept { lots.any(lot => lot.movement == part.movement) }
     and every lines: Lines { parts_in(kept, lines) <= parts_in(lots, lines) }
+    and every id: Int { lots_of_entry(kept, id) <= lots_of_entry(lots, id) }
 }
 
 pub fn untransferred(account: [Movement], kind: Kind) -> List<Lot> {
   claim are_from(result, account) and is_oldest_first(result)
   claim every lot in result { lot.movement.kind == kind }
+  claim every id: Int {
+    lots_of_entry(result, id) <= lines_of_entry(account, kind, id)
+  }
+
   claim every at: Moment {
     parts_by(result, at) == account.sum(movement => if movement.kind == kind and movement.at <= at {
       movement.quantity - movement.transferred

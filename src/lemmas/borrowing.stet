@@ -33,6 +33,12 @@ proof fn one_more_job(
   claim every other in done + [job_id] { are_ends_of_job(all, account_of(book, other), other) }
   claim are_within(all, on_jobs(book, done + [job_id]))
 
+  prove every kind: Kind, id: Int {
+    lines_of_entry(on_jobs(book, done + [job_id]), kind, id)
+      == lines_of_entry(on_jobs(book, done), kind, id)
+        + lines_of_entry(account_of(book, job_id), kind, id)
+  }
+
   prove every kind: Kind, lines: Lines {
     untransferred_in(on_jobs(book, done + [job_id]), kind, lines)
       == untransferred_in(on_jobs(book, done), kind, lines)
@@ -47,6 +53,19 @@ proof fn one_more_job(
     parts_in(all.short, lines) == parts_in(before.short, lines) + parts_in(ends.short, lines)
   }
 
+  prove every id: Int {
+    lots_of_entry(all.spare, id) == lots_of_entry(before.spare, id) + lots_of_entry(ends.spare, id)
+  }
+
+  prove every id: Int {
+    lots_of_entry(all.short, id) == lots_of_entry(before.short, id) + lots_of_entry(ends.short, id)
+  }
+
+  prove every movement in on_jobs(book, done) { on_jobs(book, done + [job_id]).has(movement) }
+  prove every movement in account_of(book, job_id) { on_jobs(book, done + [job_id]).has(movement) }
+  prove are_from(all.spare, on_jobs(book, done + [job_id]))
+  prove are_from(all.short, on_jobs(book, done + [job_id]))
+  prove are_within(all, on_jobs(book, done + [job_id]))
   prove every lot in ends.spare + ends.short { lot.movement.job_id == job_id }
   prove are_ends_of_job(all, account_of(book, job_id), job_id) by {
     lots.none_on_job(before.spare, job_id)
@@ -73,6 +92,54 @@ proof fn held_in_the_end(account: [Movement], at: Moment) {
   prove held_at(account, end) == account.sum(effect)
 }
 
+spec fn are_lots_of(account: [Movement], drawn: [Lot], credits: [Lot], installs: [Lot]) -> Bool {
+  every at: Moment {
+    margin(drawn, credits, at) == drawn_by(account, at) - credited_by(account, at)
+  }
+    and every at: Moment {
+      margin(drawn, credits, at) - parts_by(installs, at) == held_at(account, at)
+    }
+}
+
+// `kept` is what the credits leave of `drawn`, and `left` is what the installs leave of that.
+proof fn own_needs_met(
+  account: [Movement],
+  drawn: [Lot],
+  credits: [Lot],
+  installs: [Lot],
+  kept: [Lot],
+  left: [Lot],
+  unbacked: [Lot],
+  short: [Lot],
+) {
+  require are_lots_of(account, drawn, credits, installs)
+  require lots.is_what_is_left(kept, drawn, credits, total(unbacked))
+  require lots.is_what_is_left(left, kept, installs, total(short))
+  require every at: Moment { parts_by(left, at) <= parts_by(kept, at) }
+
+  claim if is_backed(account) {
+    total(unbacked) == 0 and total(short) >= -account.sum(effect)
+  }
+
+  claim every at: Moment { can_lend(account, at, parts_by(left, at)) }
+  claim every at: Moment, quantity: Int {
+    if has_over_since(account, at, quantity) { parts_by(left, at) >= quantity }
+  } by {
+    prove lots.is_limited(left, drawn, credits + installs, total(unbacked) + total(short), at)
+  }
+
+  lots.in_two_rounds(left, kept, drawn, credits, installs, total(unbacked), total(short))
+  lots.lack_is_needed(kept, drawn, credits, total(unbacked))
+  lots.lack_is_needed(left, drawn, credits + installs, total(unbacked) + total(short))
+  prove every at: Moment {
+    margin(drawn, credits + installs, at) == held_at(account, at)
+  }
+
+  prove every at: Moment { parts_by(left, at) >= 0 }
+  prove if is_backed(account) { total(unbacked) == 0 }
+  held_in_the_end(account, Moment.epoch())
+}
+
 proof fn early_installs(
   account: [Movement],
   kept: [Lot],
@@ -83,14 +150,7 @@ proof fn early_installs(
   most: Int,
 ) {
   require lots.is_what_is_left(kept, drawn, credits, 0)
-  require every at: Moment {
-    margin(drawn, credits, at) == drawn_by(account, at) - credited_by(account, at)
-  }
-
-  require every at: Moment {
-    margin(drawn, credits, at) - parts_by(installs, at) == held_at(account, at)
-  }
-
+  require are_lots_of(account, drawn, credits, installs)
   require is_never_short_by_over(without_installs_after(account, until), most)
 
   claim lots.is_ahead_by_at_most(kept, installs, until, most)

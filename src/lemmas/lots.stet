@@ -125,3 +125,18 @@ proof fn first_are_by(lots: [Lot], index: Int) {
 
   prove parts_by(lots[..index], lots[index].movement.at) == total(lots[..index])
 }
+
+pub proof fn only_one_of_entry(lots: [Lot], entry_id: Int) {
+  require lots_of_entry(lots, entry_id) <= 1
+
+  claim every one in lots {
+    every other in lots {
+      if one.movement.entry_id == entry_id and other.movement.entry_id == entry_id { one == other }
+    }
+  }
+}
+
+pub proof fn in_reverse(lots: [Lot]) {
+  claim are_within(lots.reversed(), lots) and total(lots.reversed()) == total(lots)
+  claim every at: Moment { parts_by(lots.reversed(), at) == parts_by(lots, at) }
+}
