@@ -1,4 +1,6 @@
 // What's still needed to finish a line.
+part lemmas/needs
+
 import error
 import json { Json }
 import sql { Row }
@@ -7,8 +9,8 @@ import server/http
 import server/row
 import server/verbs { Verbs }
 import ./access { User }
-import ./bills { Tally, count_of }
-import ./borrowing
+import ./bills { Approval, Tally, count_of }
+import ./borrowing { Transfer, lent, surplus }
 import ./catalog
 import ./entries
 import ./ledger { Movement }
@@ -49,7 +51,7 @@ fn show_needs(user: User, edit tx: Tx, line_id: Int) -> Needs {
 }
 
 fn parts_needed(user: User, edit tx: Tx, job_ids: [Int], needed: Tally) -> List<Need> {
-  parts = needed.keys().sorted()
+  parts = needed.keys()
   approvals = catalog.approvals(user, edit tx, parts)
   held = held_on_jobs(
     user,
@@ -57,7 +59,27 @@ fn parts_needed(user: User, edit tx: Tx, job_ids: [Int], needed: Tally) -> List<
     job_ids,
     parts + approvals.map(approval => copy approval.substitute),
   )
-  parts.map(part => Need {
+  needs_of(needed, held, approvals)
+}
+
+fn needs_of(needed: Tally, held: Tally, approvals: [Approval]) -> List<Need> {
+  // Each part that's needed is listed once, and no other is.
+  claim result.size == needed.size
+    and every part, _ in needed { result.any(need => need.part == part) }
+  claim every need in result {
+    needed.get(need.part) == need.needed and need.with_crews == count_of(held, need.part)
+  }
+
+  // Drawing `to_draw` finishes the line, and drawing any less doesn't.
+  claim every need in result {
+    need.to_draw >= 0 and need.with_crews + need.to_draw >= need.needed
+  }
+
+  claim every need in result {
+    need.to_draw == 0 or need.with_crews + need.to_draw == need.needed
+  }
+
+  needed.keys().sorted().map(part => Need {
     part,
     needed: needed[part],
     with_crews: count_of(held, part),
@@ -74,19 +96,72 @@ fn held_on_jobs(user: User, edit tx: Tx, job_ids: [Int], parts: [Text]) -> Tally
   jobs = Set.of(job_ids)
   var held = Tally()
   for books in access.books_on_jobs(user, edit tx, job_ids) {
-    for part, book in entries.books_by_part(books, edit tx, parts) {
-      held.get_or_insert(part, 0) += in_hand(book, jobs)
-    }
+    add_crew(edit held, entries.books_by_part(books, edit tx, parts), jobs)
   }
 
   held
 }
 
+fn add_crew(edit held: Tally, by_part: Map<Text, List<Movement>>, jobs: Set<Int>) {
+  claim every part, book in by_part {
+    count_of(held, part) == count_of(old held, part) + in_hand(book, jobs)
+  }
+
+  claim every part: Text {
+    by_part.has(part) or count_of(held, part) == count_of(old held, part)
+  }
+
+  for part, book in by_part { held.get_or_insert(part, 0) += in_hand(book, jobs) }
+}
+
+spec fn charged_on(book: [Movement], job_ids: [Int]) -> Int {
+  job_ids.sum(job_id => max(surplus(book, job_id), 0))
+}
+
+spec fn lent_from(transfers: [Transfer], job_ids: [Int]) -> Int {
+  job_ids.sum(job_id => lent(transfers, :on_job(job_id)))
+}
+
 // What's proposed for transfer is still charged to its job, but is already up on another's pole.
 fn in_hand(book: [Movement], jobs: Set<Int>) -> Int {
-  accounts =
-    book.filter(movement => jobs.has(movement.job_id)).group_by(movement => movement.job_id)
-  charged = accounts.values().sum(account => ledger.balance(account).charged)
-  lent = borrowing.propose(book).filter(transfer => jobs.has(transfer.issue.job_id))
-  charged - lent.sum(transfer => transfer.quantity)
+  claim result == charged_on(book, jobs.keys()) - lent_from(borrowing.propose(book), jobs.keys())
+
+  // A line never counts on more than a crew is charged with, and a crew's deficit never makes it
+  // draw more than it needs.
+  claim 0 <= result <= charged_on(book, jobs.keys())
+
+  accounts = book.group_by(movement => movement.job_id)
+  var charged = 0
+  spec var done = List<Int>()
+  for job_id, account in accounts {
+    invariant every other: Int {
+      done.has(other) == (accounts.has(other) and not _rest.has(other))
+    }
+
+    invariant charged == charged_so_far(book, jobs.keys(), done)
+
+    prove account == book.filter(movement => movement.job_id == job_id)
+    proof one_more_job(book, jobs.keys(), done, job_id)
+    if jobs.has(job_id) { charged += ledger.balance(account).charged }
+    spec done = done + [job_id]
+  }
+
+  prove every job_id in jobs.keys() { done.has(job_id) or surplus(book, job_id) == 0 } by {
+    prove done.has(job_id) or every movement in book { movement.job_id != job_id }
+  }
+
+  prove charged == charged_on(book, jobs.keys())
+  proposals = borrowing.propose(book)
+  proof lent_job_by_job(proposals, jobs.keys())
+  prove every job_id in jobs.keys() {
+    0 <= lent(proposals, :on_job(job_id)) <= max(surplus(book, job_id), 0)
+  }
+
+  from_here = proposals.filter(transfer => jobs.has(transfer.issue.job_id))
+  prove every transfer in proposals {
+    jobs.has(transfer.issue.job_id) == jobs.keys().has(transfer.issue.job_id)
+  }
+
+  prove from_here.sum(transfer => transfer.quantity) == lent_from(proposals, jobs.keys())
+  charged - from_here.sum(transfer => transfer.quantity)
 }
