@@ -5,9 +5,9 @@ import server/db { Tx }
 import server/http
 import server/verbs { Verbs }
 import ./access { Books }
-import ./borrowing
+import ./borrowing { surplus }
 import ./entries
-import ./ledger { Balance }
+import ./ledger { Balance, Movement, effect }
 
 pub fn add_routes(edit router: http.Router<Text>) {
   router.query("GET /crews/:crew_id/statement", show_statement)
@@ -22,16 +22,51 @@ data Unaccounted { part: Text, charged: Int, unexplained: Int, proposed: Int }
 data Account { job_id: Int, part: Text, balance: format.Flat<Balance> }
 
 fn show_statement(books: Books, edit tx: Tx) -> Statement {
+  statement_of(entries.books_by_part(books, edit tx))
+}
+
+// No job has any of the part over, and none is short of it.
+spec fn is_settled(book: [Movement]) -> Bool {
+  every job_id: Int { surplus(book, job_id) == 0 }
+}
+
+fn by_job(book: [Movement]) -> Map<Int, List<Movement>> {
+  claim every movement in book { result.has(movement.job_id) }
+  claim every job_id, account in result {
+    account == book.filter(movement => movement.job_id == job_id)
+  }
+
+  book.group_by(movement => movement.job_id)
+}
+
+// One job's surplus doesn't offset another's deficit.
+spec fn are_totals(charged: Int, unexplained: Int, book: [Movement]) -> Bool {
+  accounts = by_job(book).values()
+  charged == accounts.sum(account => max(account.sum(effect), 0))
+    and unexplained == accounts.sum(account => max(-account.sum(effect), 0))
+}
+
+fn statement_of(by_part: Map<Text, List<Movement>>) -> Statement {
+  claim result.is_cleared == every _, book in by_part { is_settled(book) }
+  claim every part, book in by_part {
+    result.unaccounted.any(row => row.part == part) == not is_settled(book)
+  }
+
+  claim every row in result.unaccounted {
+    by_part.get(row.part) is some(book) and are_totals(row.charged, row.unexplained, book)
+  }
+
   var unaccounted = List<Unaccounted>(), accounts = List<Account>()
-  for part, book in entries.books_by_part(books, edit tx) {
-    var charged = 0, unexplained = 0
-    for job_id, account in book.group_by(movement => movement.job_id) {
-      balance = ledger.balance(account)
-      charged += balance.charged
-      unexplained += balance.unexplained
-      accounts.push(Account { job_id, part, balance: format.Flat(balance) })
+  for part, book in by_part {
+    invariant every other, lines in by_part {
+      unaccounted.any(row => row.part == other) == (not _rest.has(other) and not is_settled(lines))
     }
 
+    invariant every row in unaccounted {
+      by_part.get(row.part) is some(lines) and are_totals(row.charged, row.unexplained, lines)
+    }
+
+    (charged, unexplained) = add_accounts(edit accounts, part, book)
     if charged > 0 or unexplained > 0 {
       proposed = borrowing.propose(book).sum(transfer => transfer.quantity)
       unaccounted.push(Unaccounted { part, charged, unexplained, proposed })
@@ -40,4 +75,26 @@ fn show_statement(books: Books, edit tx: Tx) -> Statement {
 
   accounts.sort_by(account => account.job_id)
   Statement { is_cleared: unaccounted.is_empty(), unaccounted, accounts }
+}
+
+// Adds the part's account on each job, and returns what's charged and what's unexplained in all.
+fn add_accounts(edit accounts: List<Account>, part: Str, book: [Movement]) -> (Int, Int) {
+  claim result.0 >= 0 and result.1 >= 0 and are_totals(result.0, result.1, book)
+  claim (result == (0, 0)) == is_settled(book)
+
+  var charged = 0, unexplained = 0
+  jobs = by_job(book)
+  for job_id, account in jobs {
+    invariant charged >= 0 and unexplained >= 0
+    invariant (charged == 0 and unexplained == 0)
+      == every other: Int { _rest.has(other) or surplus(book, other) == 0 }
+
+    balance = ledger.balance(account)
+    prove account.sum(effect) == surplus(book, job_id)
+    charged += balance.charged
+    unexplained += balance.unexplained
+    accounts.push(Account { job_id, part, balance: format.Flat(balance) })
+  }
+
+  (charged, unexplained)
 }
