@@ -240,5 +240,49 @@ pub Migrations is db.Schema {
         create index entry_by_job on entry (job_id, crew_id)
         """,
     ),
+
+    // Movements never change and a void is final, so only a new transfer can raise these totals. If
+    // the entry doesn't list the part, its quantity is null, which breaks the rule too. Each write
+    // takes a lock for every key that a rule's `where` looks it up by, so the part is left to
+    // `filter`: a report then takes one lock, and not one for each of its parts.
+    db_rules.on_insert(
+      "transfer_within_its_slip",
+      "transfer",
+      """
+        (select coalesce(sum(quantity), 0) from transfer
+         where issue_id = new.issue_id and part = new.part and voided_at is null)
+          <= (select sum(quantity) filter (where part = new.part and kind = 'issued')
+              from movement where entry_id = new.issue_id)
+        """,
+    ),
+    db_rules.on_insert(
+      "transfer_within_its_report",
+      "transfer",
+      """
+        (select coalesce(sum(quantity), 0) from transfer
+         where build_id = new.build_id and part = new.part and voided_at is null)
+          <= (select sum(quantity) filter (where part = new.part and kind = 'installed')
+              from movement where entry_id = new.build_id)
+        """,
+    ),
+
+    // These keep a live transfer from naming a void entry, whichever comes second. An `always`
+    // would be checked for each new entry too.
+    db_rules.on_insert(
+      "transfer_joins_live_entries_of_two_jobs",
+      "transfer",
+      """
+        (select job_id from entry where id = new.issue_id and voided_at is null)
+          <> (select job_id from entry where id = new.build_id and voided_at is null)
+        """,
+    ),
+    db_rules.on_update(
+      "void_entry_is_in_no_transfer",
+      "entry",
+      """
+        not exists (select 1 from transfer where issue_id = new.id and voided_at is null)
+          and not exists (select 1 from transfer where build_id = new.id and voided_at is null)
+        """,
+    ),
   ]
 }
