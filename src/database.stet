@@ -284,5 +284,57 @@ pub Migrations is db.Schema {
           and not exists (select 1 from transfer where build_id = new.id and voided_at is null)
         """,
     ),
+
+    // At no moment has a job returned or written off more of a part than it had drawn and not lent.
+    // A step from db_rules would cost every line of every report something, so these triggers wait
+    // for the three writes that can break it. They rely on transactions being serializable.
+    db.step(
+      "credits_are_backed",
+      """
+        create function check_credits() returns trigger language plpgsql as $$
+        declare
+          changed bigint;  -- the entry whose job is checked
+          parts text[];
+        begin
+          if tg_table_name = 'movement' then
+            changed := new.entry_id; parts := array[new.part];
+          elsif tg_table_name = 'transfer' then
+            changed := new.issue_id; parts := array[new.part];
+          else
+            changed := new.id; parts := array(select part from movement where entry_id = new.id);
+          end if;
+
+          if exists (
+            select from (
+              select sum(case when line.kind = 'issued' then line.quantity - line.lent
+                              else -line.quantity end)
+                       over (partition by line.part order by entry.at) as kept
+              from entry, lateral (
+                select part, kind, quantity,
+                  (select coalesce(sum(transfer.quantity), 0) from transfer
+                   where transfer.issue_id = entry.id and transfer.part = movement.part
+                     and transfer.voided_at is null) as lent
+                from movement
+                where entry_id = entry.id and part = any(parts)
+                  and kind in ('issued', 'returned', 'written_off')
+                offset 0  -- keeps this join order when the statistics are stale
+              ) line
+              where entry.job_id = (select job_id from entry where id = changed)
+                and entry.crew_id = new.crew_id and entry.kind <> 'build_report'
+                and entry.voided_at is null
+            ) moments where kept < 0
+          ) then
+            raise 'this breaks the rule credits_are_backed';
+          end if;
+          return null;
+        end $$;
+        create constraint trigger credits_are_backed after insert on movement initially deferred
+          for each row when (new.kind in ('returned', 'written_off')) execute function check_credits();
+        create constraint trigger credits_are_backed after insert on transfer initially deferred
+          for each row execute function check_credits();
+        create constraint trigger credits_are_backed after update on entry initially deferred
+          for each row when (new.kind <> 'build_report') execute function check_credits()
+        """,
+    ),
   ]
 }

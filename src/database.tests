@@ -5,15 +5,18 @@ import sql
 import server/db
 import server/scenarios
 import server/test_db
-import ./scene { added, new_storm, with_server }
+import ./scene { Storm, added, new_crew, new_storm, with_server }
 
 with scenarios
 with keys.Keys, keys.KeyChecks = scene.server_keys()
 
+// What `send` returns for a trigger's own `raise`, which only credits_are_backed has.
+const unbacked: Str = "P0001: it failed"
+
 // Returns "saved", or else the database's reason.
 fn send(statement: sql.Statement) -> Text {
   with db.Pool = db.new_pool(), db.Db = test_db.of_scene() {
-    _ = db.execute(statement) catch e { return "{e}" }
+    _ = db.execute(statement) catch e { return "{e.code}: {e}" }
   }
 
   "saved"
@@ -23,6 +26,18 @@ fn transfer(part: Str, quantity: Int, issue_id: Int, build_id: Int) -> Text {
   send("""
     insert into transfer (crew_id, part, quantity, issue_id, build_id, recorded_by)
     values (1, {part}, {quantity}, {issue_id}, {build_id}, 1)
+    """)
+}
+
+// Returns or writes off bolts on job 1.
+fn credit(kind: Str, quantity: Int, at_hour: Int) -> Text {
+  entry_kind = if kind == "returned" { "return_slip" } else { "write_off" }
+  send("""
+    with added as (
+      insert into entry (crew_id, job_id, kind, at, recorded_by)
+      values (1, 1, {entry_kind}, {scene.hour(at_hour)}::text::timestamptz, 1) returning id)
+    insert into movement (entry_id, crew_id, part, kind, quantity)
+    select id, 1, 'BOLT', {kind}, {quantity} from added
     """)
 }
 
@@ -41,7 +56,7 @@ test "the database keeps transfers within their slip and their report" {
   with_server(() => {
     storm = new_storm()
     small = added(storm.issue("I-1", 1, 8, `{"BOLT":2,"ARM":1}`))
-    large = added(storm.issue("I-2", 1, 9, `{"BOLT":10}`))
+    large = added(storm.issue("I-2", 1, 7, `{"BOLT":10}`))
     own = added(storm.issue("I-3", 2, 9, `{"BOLT":1}`))
     build = added(storm.build(2, 10, `{"A1":3}`))
 
@@ -73,5 +88,33 @@ test "the database keeps a live transfer from naming a void entry" {
     expect void_entry(entry).contains("void_entry_is_in_no_transfer")
     expect void_transfers() == "saved" and void_entry(entry) == "saved"
     expect transfer("BOLT", 1, issue, build).contains("transfer_joins_live_entries")
+  })
+}
+
+test "the database keeps returns, write-offs and transfers within what had been issued" {
+  kind = each("returned", "written_off")
+  with_server(() => {
+    storm = new_storm()
+    first = added(storm.issue("I-1", 1, 8, `{"BOLT":4,"PIN":9}`))
+    second = added(storm.issue("I-2", 1, 10, `{"BOLT":6}`))
+    build = added(storm.build(2, 12, `{"A1":3}`))
+
+    // Another job's bolts, another crew's and salvage don't count.
+    _ = added(storm.issue("I-3", 2, 1, `{"BOLT":9}`))
+    _ = added(Storm { ..storm, crew: new_crew("Bravo") }.issue("I-4", 1, 1, `{"BOLT":9}`))
+    _ = added(storm.give_back("R-1", 1, 1, `{}`, salvaged: `{"BOLT":9}`))
+
+    expect credit(kind, 1, 7) == unbacked
+    expect credit(kind, 5, 9) == unbacked
+    expect credit(kind, 3, 8) == "saved"
+    expect transfer("BOLT", 2, first, build) == unbacked
+    expect void_entry(first) == unbacked
+
+    // An earlier credit can't take what a later one needs, or what's lent.
+    expect transfer("BOLT", 2, second, build) == "saved"
+    expect credit(kind, 6, 11) == unbacked
+    expect credit(kind, 5, 11) == "saved"
+    expect credit(kind, 1, 9) == unbacked
+    expect void_transfers() == "saved" and credit(kind, 1, 9) == "saved"
   })
 }
