@@ -1,179 +1,307 @@
-// Tests the whole server against a plain model of the books.
+// Tests the whole server against the plain model in model.tests.
+import json { Json }
 import keys
+import random { Rng }
 import server/scenarios { Reply, kill, start }
+import ./model { Counts, Entry, Loan, Model, Paper, count, without_zeros }
 import ./scene { Storm, added, manager, new_crew, new_storm, with_server }
 
 with scenarios
 with keys.Keys, keys.KeyChecks = scene.server_keys()
 
-// The model follows only bolts. Each of the two jobs has one pole, whose id is the job's.
-
-type Job = Int where 1 <= it <= 2
+type Job = Int where 1 <= it <= 3
 type Hour = Int where 1 <= it <= 4
-type Few = Int where 1 <= it <= 3
-type Paper = issue | build | give_back | salvage | write_off
+type Few = Int where 0 <= it <= 6
 
+data Place { is_bravo: Bool, job: Job, hour: Hour }
+data Bundle { bolts: Few = 0, pins: Few = 0, posts: Few = 0 }
+data Work { a1: Few = 0, c1: Few = 0 }
+
+// A `u8` picks one of what's been recorded. In a build, posts stand in for pins.
 type Action =
-  | record(is_bravo: Bool, paper: Paper, job: Job, hour: Hour, count: Few)
-  | accept_proposals
+  | issue(Place, Bundle)
+  | give_back(Place, new: Bundle, salvaged: Bundle)
+  | write_off(Place, Bundle)
+  | build(Place, Work, posts: Few, reused: Bundle)
+  | approve_posts(Bool)
+  | accept_proposals(is_reversed: Bool)
+  | transfer(part: u8, issue: u8, build: u8, quantity: Few)
   | void_entry(u8)
+  | void_transfer(u8)
   | crash
 
 type Actions = List<Action> where it.size <= 14
 
-data Recorded { id: Int, crew: Int, paper: Paper, job: Int, hour: Int, bolts: Int }
-data Lent { from: Recorded, to: Recorded, bolts: Int }
-data Model { entries: List<Recorded> = [], transfers: List<Lent> = [] }
-
-fn Model.total(self, crew: Int, job: Int, paper: Paper, by_hour: Int = 24) -> Int {
-  @entries
-    .filter(
-      entry => (entry.crew, entry.job, entry.paper) == (crew, job, paper) and entry.hour <= by_hour
-    )
-    .sum(entry => entry.bolts)
+fn Bundle.counts(self) -> Counts {
+  without_zeros([("BOLT", @bolts), ("PIN", @pins), ("POST", @posts)])
 }
 
-fn Model.lent(self, crew: Int, job: Int, by_hour: Int = 24) -> Int {
-  @transfers
-    .filter(lent => (lent.from.crew, lent.from.job) == (crew, job) and lent.from.hour <= by_hour)
-    .sum(lent => lent.bolts)
+fn Work.counts(self) -> Counts { without_zeros([("A1", @a1), ("C1", @c1)]) }
+
+fn Place.entry(self, paper: Paper, new: Counts, old_parts: Counts = Map()) -> Entry {
+  Entry { crew: if @is_bravo { 2 } else { 1 }, job: @job, hour: @hour, paper, new, old_parts }
 }
 
-// What was drawn by an hour and hasn't been returned, written off or lent.
-fn Model.kept(self, crew: Int, job: Int, by_hour: Int) -> Int {
-  gone = @total(crew, job, :give_back, by_hour) + @total(crew, job, :write_off, by_hour)
-  @total(crew, job, :issue, by_hour) - gone - @lent(crew, job, by_hour)
+fn pick<T: Copy>(items: [T], choice: u8) -> T? {
+  if items.is_empty() { none } else { copy items[Int(choice) % items.size] }
 }
 
-fn Model.held(self, crew: Int, job: Int) -> Int {
-  @kept(crew, job, 24) + @lent(crew, 3 - job) - @total(crew, job, :build)
-}
+// The server, as each of two crews sees it, and the model. `seen` has each outcome so far.
+data Run { storms: List<Storm>, model: Model, slips: Int = 0, seen: Set<Text> = Set() }
 
-fn Model.is_possible(self, crew: Int, job: Int) -> Bool {
-  [1, 2, 3, 4].all(hour => @kept(crew, job, hour) >= 0)
-}
+// Jobs 1 and 2 are on line 1, and job 3 is on line 2.
+fn new_run() -> Run {
+  alpha = new_storm()
+  _ = added(alpha.engineer.post("/lines", `{"name":"Feeder 4"}`))
+  _ = added(alpha.engineer.post("/lines/2/jobs", `{"number":"WO-3"}`))
+  _ = added(alpha.engineer.post("/jobs/3/poles", `{"tag":"P-1","assemblies":{"A1":1}}`))
 
-fn send(storm: Storm, slip: Str, new: Recorded) -> Reply {
-  bolts = `{"BOLT":` + "{new.bolts}}"
-  match new.paper {
-    :issue => storm.issue(slip, new.job, new.hour, bolts)
-    :build => storm.build(new.job, new.hour, `{"A1":` + "{new.bolts / 2}}")
-    :give_back => storm.give_back(slip, new.job, new.hour, bolts)
-    :salvage => storm.give_back(slip, new.job, new.hour, `{}`, salvaged: bolts)
-    :write_off => storm.write_off(slip, new.job, new.hour, bolts)
+  plan = without_zeros([("A1", 12), ("C1", 6)])
+  for pole in model.jobs {
+    body = `{"assemblies":` + json.encode(plan) + "}"
+    expect alpha.engineer.put("/poles/{pole}/assemblies", body).status() == 204
+  }
+
+  Run {
+    storms: [alpha, Storm { ..alpha, crew: new_crew("Bravo") }],
+    model: Model { plans: Map.of(model.jobs, job => (job, copy plan)) },
   }
 }
 
-fn Model.record(edit self, storm: Storm, slip: Str, new: Recorded) {
-  after = Model { entries: @entries + [new], transfers: @transfers }
-  is_allowed = match new.paper {
-    :issue | :salvage => true
-    :build => not @entries.any(entry => Recorded { ..entry, id: new.id, bolts: new.bolts } == new)
-    :give_back | :write_off =>
-      after.held(new.crew, new.job) >= 0 and after.is_possible(new.crew, new.job)
-  }
-
-  reply = send(storm, slip, new)
-  expect reply.status() == if is_allowed { 201 } else { 409 }
-  if is_allowed { @entries.push(Recorded { ..new, id: reply.int_at("id") }) }
+fn Run.answers(edit self, what: Str, reply: Reply, status: Int) -> Bool {
+  expect (what, reply.status()) == (what, status)
+  @seen.add("{what} {status}")
+  status < 300
 }
 
-fn Model.accept_proposals(edit self, storm: Storm) {
-  reply = storm.proposals()
-  for index in 0..reply.int_at("proposals.size") {
-    [from, to] = ["issue_id", "build_id"].map(name => {
-      id = reply.int_at("proposals.{index}.{name}")
-      copy (@entries.first_where(entry => entry.id == id) else panic("it names a void entry"))
-    }) else panic("there are two names")
+fn Run.record_slip(edit self, entry: Entry) {
+  @slips += 1
+  (storm, slip, new) = (copy @storms[entry.crew - 1], "S-{@slips}", json.encode(entry.new))
+  reply = match entry.paper {
+    :issue => storm.issue(slip, entry.job, entry.hour, new)
+    :write_off => storm.write_off(slip, entry.job, entry.hour, new)
+    _ => storm.give_back(slip, entry.job, entry.hour, new, json.encode(entry.old_parts))
+  }
 
-    bolts = reply.int_at("proposals.{index}.quantity")
-    expect from.paper == :issue
-      and to.paper == :build
-      and from.crew == to.crew
-      and from.hour < to.hour
-    expect bolts <= @held(from.crew, from.job) and bolts <= -@held(to.crew, to.job)
-    _ = added(storm.transfer("BOLT", bolts, from.id, to.id))
-    @transfers.push(Lent { from, to, bolts })
+  after = Model { ..@model, entries: @model.entries + [entry] }
+  is_covered = entry.paper is :issue or entry.new.all((part, _) => {
+    book = after.book(entry.crew, part)
+    book.held(entry.job) >= 0 and book.is_possible()
+  })
+
+  is_empty = entry.new.is_empty() and entry.old_parts.is_empty()
+  if @answers("{entry.paper}", reply, if is_empty { 400 } else if is_covered { 201 } else { 409 }) {
+    @model.entries.push(Entry { ..entry, id: reply.int_at("id") })
   }
 }
 
-fn Model.void(edit self, storm: Storm, entry: Recorded) {
-  after = Model { entries: @entries.filter(other => other != entry), transfers: @transfers }
-  is_allowed = after.is_possible(entry.crew, entry.job)
-    and @transfers.all(lent => lent.from != entry and lent.to != entry)
+fn Run.build(edit self, place: Place, assemblies: Counts, posts: Int, reused: Counts) {
+  standard = model.standard_parts(assemblies)
+  swapped = without_zeros([("PIN", -posts), ("POST", posts)])
+  new = without_zeros(model.parts.map(part => {
+    (copy part, count(standard, part) + count(swapped, part) - count(reused, part))
+  }))
+
+  entry = Entry { ..place.entry(:build, new, reused), assemblies }
+
+  status = if assemblies.is_empty() {
+    400
+  } else if assemblies.any((code, built) => built > @model.left_to_build(entry.job, code))
+      or (posts > 0 and not @model.is_post_approved) {
+    409
+  } else if new.any((_, quantity) => quantity < 0) {
+    400
+  } else if @model.entries.any(
+    other => other.paper is :build
+      and (other.crew, other.job, other.hour) == (entry.crew, entry.job, entry.hour)
+  ) {
+    409
+  } else {
+    201
+  }
+
+  swaps = if posts == 0 { "" } else { `{"part":"PIN","substitute":"POST","quantity":` + "{posts}}" }
+  rest = json.encode(assemblies)
+    + `,"reused":`
+    + json.encode(reused)
+    + `,"substitutions":[`
+    + swaps
+    + "]"
+  reply = @storms[entry.crew - 1].build(entry.job, entry.hour, rest)
+  if @answers(
+    if posts > 0 { "substitute" } else if reused.is_empty() { "build" } else { "reuse" },
+    reply,
+    status,
+  ) {
+    @model.entries.push(Entry { ..entry, id: reply.int_at("id") })
+  }
+}
+
+fn Run.transfer(edit self, what: Str, loan: Loan, status: Int) {
+  before = @model.book(loan.from.crew, loan.part)
+  reply = @storms[loan.from.crew - 1].transfer(loan.part, loan.quantity, loan.from.id, loan.to.id)
+  if not @answers(what, reply, status) { return }
+
+  // These don't rest on how the model chooses transfers.
+  @model.loans.push(Loan { ..loan, id: reply.int_at("id") })
+  expect loan.from.crew == loan.to.crew and loan.from.hour < loan.to.hour
+  expect loan.quantity <= min(before.held(loan.from.job), -before.held(loan.to.job))
+  expect @model.book(loan.from.crew, loan.part).is_possible()
+}
+
+fn Run.void_entry(edit self, entry: Entry) {
+  after = Model { ..@model, entries: @model.entries.filter(other => other != entry) }
+  is_allowed = model.parts.all(part => after.book(entry.crew, part).is_possible())
+    and @model.loans.all(loan => loan.from != entry and loan.to != entry)
+  storm = copy @storms[entry.crew - 1]
   client = match entry.paper {
-    :issue | :give_back | :salvage => storm.keeper
+    :issue | :give_back => storm.keeper
     :build => storm.crew.leader
     :write_off => manager()
   }
 
-  expect storm.void(client, "entries/{entry.id}").status() == if is_allowed { 204 } else { 409 }
-  if is_allowed { self = after }
+  reply = storm.void(client, "entries/{entry.id}")
+  if @answers("void {entry.paper}", reply, if is_allowed { 204 } else { 409 }) { @model = after }
 }
 
-fn Model.compare(self, storm: Storm) {
-  (crew, statement) = (storm.crew.id, storm.statement())
-  held = [1, 2].map(job => @held(crew, job))
-  expect storm.owes("BOLT") == (held.sum(bolts => max(bolts, 0)), held.sum(bolts => max(-bolts, 0)))
-
-  for index in 0..statement.int_at("accounts.size") {
-    if statement.text_at("accounts.{index}.part") != "BOLT" { continue }
-    job = statement.int_at("accounts.{index}.job_id")
-    installed = @total(crew, job, :build) + min(@held(crew, job), 0)
-    expect installed >= 0
-    for (name, bolts) in [
-      ("issued", @total(crew, job, :issue)),
-      ("transferred_in", @lent(crew, 3 - job)),
-      ("installed", installed),
-      ("returned", @total(crew, job, :give_back)),
-      ("transferred_out", @lent(crew, job)),
-      ("written_off", @total(crew, job, :write_off)),
-      ("salvaged", @total(crew, job, :salvage)),
-    ] {
-      expect statement.int_at("accounts.{index}.{name}") == bolts
+fn Run.act(edit self, action: Action) {
+  engineer = copy @storms[0].engineer
+  match action {
+    :issue(place, bundle) => @record_slip(place.entry(:issue, bundle.counts()))
+    :write_off(place, bundle) => @record_slip(place.entry(:write_off, bundle.counts()))
+    :give_back(place, new, salvaged) =>
+      @record_slip(place.entry(:give_back, new.counts(), salvaged.counts()))
+    :build(place, work, posts, reused) => @build(place, work.counts(), posts, reused.counts())
+    :approve_posts(is_approved) => {
+      reply =
+        engineer.call(if is_approved { "PUT" } else { "DELETE" }, "/parts/PIN/substitutes/POST", "")
+      _ = @answers(
+        "approval",
+        reply,
+        if is_approved or @model.is_post_approved { 204 } else { 404 },
+      )
+      @model.is_post_approved = is_approved
+    }
+    :accept_proposals(is_reversed) => {
+      loans = @model.proposals(1) + @model.proposals(2)
+      for loan in if is_reversed { loans.reversed() } else { loans } {
+        @transfer("proposal", loan, 201)
+      }
+    }
+    :transfer(part_choice, issue, build, quantity) => {
+      from = pick(@model.entries.filter(entry => entry.paper is :issue), issue) else return
+      to = pick(@model.entries.filter(entry => entry.paper is :build), build) else return
+      part = pick(from.new.keys(), part_choice) else return
+      loan = Loan { part, quantity, from, to }
+      is_allowed = @model.book(from.crew, part).allows(loan)
+      @transfer("transfer", loan, if quantity == 0 { 400 } else if is_allowed { 201 } else { 409 })
+    }
+    :void_entry(choice) => @void_entry(pick(@model.entries, choice) else return)
+    :void_transfer(choice) => {
+      loan = pick(@model.loans, choice) else return
+      reply = @storms[loan.from.crew - 1].void(engineer, "transfers/{loan.id}")
+      _ = @answers("void transfer", reply, 204)
+      @model.loans.retain(other => other != loan)
+    }
+    :crash => {
+      kill()
+      start([])
     }
   }
 }
 
+data Proposals is Json { proposals: List<Proposal> }
+
+data Proposal {
+  part: Text,
+  quantity: Int,
+  issue_id: Int,
+  build_id: Int,
+  from_job_id: Int,
+  to_job_id: Int,
+}
+
+fn Run.compare(self) {
+  for storm in @storms {
+    statement = json.decode<model.Statement>(storm.statement().bytes())
+    expect statement == @model.statement(storm.crew.id)
+    expect statement.accounts.all(account => account.installed >= 0)
+    expect json.decode<Proposals>(storm.proposals().bytes()).proposals
+      == @model.proposals(storm.crew.id).map(Loan { part, quantity, from, to, .. } => Proposal {
+        part,
+        quantity,
+        issue_id: from.id,
+        build_id: to.id,
+        from_job_id: from.job,
+        to_job_id: to.job,
+      })
+  }
+}
+
+fn play(actions: [Action]) -> Set<Text> {
+  var run = new_run()
+  for action in actions {
+    run.act(action)
+    run.compare()
+  }
+
+  run.seen
+}
+
 test "the server agrees with a plain list of paperwork" (actions: Actions) {
   set_time_limit(2m)
+
+  // Each run starts with something to propose.
+  opening: List<Action> = [
+    :issue(Place { is_bravo: false, job: 1, hour: 2 }, Bundle { bolts: 3, pins: 2, posts: 1 }),
+    :build(Place { is_bravo: false, job: 2, hour: 3 }, Work { a1: 1 }, 0, Bundle {}),
+  ]
+
+  with_server(() => { _ = play(opening + actions) })
+}
+
+// Most generated actions are refused, and their runs are short. These are small enough to work.
+fn likely_action(edit rng: Rng) -> Action {
+  place = Place { is_bravo: rng.chance(0.2), job: rng.between(1, 3), hour: rng.between(1, 4) }
+  (small, other) = (small_bundle(edit rng), small_bundle(edit rng))
+  [first, second, third] = rng.bytes(3) else panic("there are three")
+  match rng.below(24) {
+    // Job 3 draws nothing, so it has to borrow.
+    0..=3 => :issue(
+      Place { ..place, job: rng.between(1, 2) },
+      Bundle { bolts: rng.below(7), pins: rng.below(4), posts: rng.below(2) },
+    )
+    4..=5 => :give_back(place, small, other)
+    6 => :write_off(place, small)
+    7..=8 => :build(place, Work { a1: rng.below(3), c1: rng.below(2) }, 0, Bundle {})
+    9..=11 => :build(place, Work { a1: rng.between(1, 2) }, rng.below(3), small)
+    12 => :approve_posts(rng.chance(0.7))
+    13 => :accept_proposals(rng.chance(0.5))
+    14..=17 => :transfer(first, second, third, rng.between(1, 2))
+    18..=20 => :void_entry(first)
+    _ => :void_transfer(first)
+  }
+}
+
+fn small_bundle(edit rng: Rng) -> Bundle {
+  Bundle { bolts: rng.below(3), pins: rng.below(3) / 2, posts: rng.below(3) / 2 }
+}
+
+test "the server agrees with the model through a long storm, in which each step is taken and refused" {
+  set_time_limit(3m)
+  var rng = random.new(1), actions = List<Action>()
+  for _ in 0..300 { actions.push(likely_action(edit rng)) }
+
   with_server(() => {
-    alpha = new_storm()
-    storms = [alpha, Storm { ..alpha, crew: new_crew("Bravo") }]
-    for pole in 1..=2 {
-      expect alpha.engineer.put("/poles/{pole}/assemblies", `{"assemblies":{"A1":99}}`).status()
-        == 204
+    seen = play(actions)
+    for what in ["give_back", "write_off", "build", "substitute", "reuse", "transfer"] {
+      expect seen.has("{what} 201") and seen.has("{what} 409")
     }
 
-    // Each run starts with something to propose.
-    opening: List<Action> = [:record(false, :issue, 1, 2, 3), :record(false, :build, 2, 3, 1)]
-    var model = Model {}
-    for step, action in opening + actions {
-      match action {
-        :record(is_bravo, paper, job, hour, count) => {
-          storm = storms[if is_bravo { 1 } else { 0 }]
-          bolts = if paper is :build { 2 * count } else { count }
-          model.record(storm, "S-{step}", Recorded {
-            id: 0,
-            crew: storm.crew.id,
-            paper,
-            job,
-            hour,
-            bolts,
-          })
-        }
-        :accept_proposals => for storm in storms { model.accept_proposals(storm) }
-        :void_entry(choice) => if not model.entries.is_empty() {
-          entry = model.entries[Int(choice) % model.entries.size]
-          model.void(storms[entry.crew - 1], entry)
-        }
-        :crash => {
-          kill()
-          start([])
-        }
-      }
-
-      for storm in storms { model.compare(storm) }
+    for what in ["void issue", "void build"] {
+      expect seen.has("{what} 204") and seen.has("{what} 409")
     }
+
+    expect seen.has("proposal 201") and seen.has("void transfer 204")
   })
 }

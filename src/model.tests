@@ -1,0 +1,220 @@
+// A plain model of the books, written from NOTES.md, which main.tests compares the server with. It
+// calls none of the server's code, and follows parts one by one where that's simplest.
+import json { Json }
+
+pub type Counts = Map<Text, Int>
+
+pub const jobs: List<Int> = [1, 2, 3]
+pub const parts: List<Text> = ["ARM", "BOLT", "PIN", "POST"]
+const hours: List<Int> = [1, 2, 3, 4]
+
+pub fn count(counts: Counts, code: Str) -> Int { counts.get(code) else 0 }
+
+pub fn without_zeros(pairs: [(Text, Int)]) -> Counts {
+  Map.of_pairs(pairs.filter(((_, number)) => number != 0))
+}
+
+// The assemblies are scene.tests's.
+pub fn standard_parts(assemblies: Counts) -> Counts {
+  (a1, c1) = (count(assemblies, "A1"), count(assemblies, "C1"))
+  without_zeros([("ARM", c1), ("BOLT", 2 * a1 + 4 * c1), ("PIN", a1 + 3 * c1)])
+}
+
+pub type Paper = issue | build | give_back | write_off
+
+// `old_parts` is what was salvaged or reused. Each job has one pole, whose id is the job's.
+pub data Entry {
+  id: Int = 0,
+  crew: Int,
+  job: Int,
+  hour: Int,
+  paper: Paper,
+  new: Counts,
+  old_parts: Counts = Map(),
+  assemblies: Counts = Map(),
+}
+
+pub data Loan { id: Int = 0, part: Text, quantity: Int, from: Entry, to: Entry }
+
+// It holds only what isn't void.
+pub data Model {
+  entries: List<Entry> = [],
+  loans: List<Loan> = [],
+  plans: Map<Int, Counts> = Map(),
+  is_post_approved: Bool = false,
+}
+
+pub fn Model.left_to_build(self, job: Int, assembly: Str) -> Int {
+  built =
+    @entries.sum(entry => if entry.job == job { count(entry.assemblies, assembly) } else { 0 })
+  count(@plans.get(job) else Map(), assembly) - built
+}
+
+// ## One crew's paperwork for one part
+
+pub data Book { part: Text, entries: List<Entry>, loans: List<Loan> }
+
+pub fn Model.book(self, crew: Int, part: Str) -> Book {
+  Book {
+    part,
+    entries: @entries
+      .filter(entry => entry.crew == crew and (entry.new.has(part) or entry.old_parts.has(part)))
+      .sorted_by(entry => (entry.hour, entry.id)),
+    loans: @loans.filter(loan => loan.from.crew == crew and loan.part == part),
+  }
+}
+
+fn Book.papers(self, job: Int, paper: Paper) -> List<Entry> {
+  @entries.filter(entry => entry.job == job and entry.paper == paper)
+}
+
+// What an entry lists, and hasn't lent or borrowed.
+fn Book.own(self, entry: Entry) -> Int {
+  moved = @loans.filter(loan => loan.from == entry or loan.to == entry).sum(loan => loan.quantity)
+  count(entry.new, @part) - moved
+}
+
+fn Book.own_by(self, job: Int, paper: Paper, hour: Int) -> Int {
+  @papers(job, paper).sum(entry => if entry.hour <= hour { @own(entry) } else { 0 })
+}
+
+// What was drawn by an hour and hasn't been returned, written off or lent.
+fn Book.kept(self, job: Int, hour: Int) -> Int {
+  @own_by(job, :issue, hour) - @own_by(job, :give_back, hour) - @own_by(job, :write_off, hour)
+}
+
+pub fn Book.held(self, job: Int) -> Int { @kept(job, 24) - @own_by(job, :build, 24) }
+
+// No entry lends or borrows more than it lists, and nothing goes back before it was drawn.
+pub fn Book.is_possible(self) -> Bool {
+  @entries.all(entry => @own(entry) >= 0)
+    and jobs.all(job => hours.all(hour => @kept(job, hour) >= 0))
+}
+
+// ## Proposals
+
+// Each entry, once for each of its parts.
+fn Book.pieces(self, job: Int, paper: Paper) -> List<Entry> {
+  var pieces = List<Entry>()
+  for entry in @papers(job, paper) {
+    for _ in 0..@own(entry) { pieces.push(entry) }
+  }
+
+  pieces
+}
+
+// The pieces that jobs have over, and those that they're short of, oldest first.
+fn Book.loose_pieces(self) -> (List<Entry>, List<Entry>) {
+  var spare = List<Entry>(), short = List<Entry>()
+  for job in jobs {
+    var in_hand = @pieces(job, :issue), lacked = List<Entry>()
+    for need in @pieces(job, :give_back) + @pieces(job, :write_off) + @pieces(job, :build) {
+      in_time = in_hand.count(piece => piece.hour <= need.hour)
+      if in_time > 0 { _ = in_hand.remove(in_time - 1) } else { lacked.push(need) }
+    }
+
+    spare.extend(in_hand[..max(@held(job), 0)])
+    short.extend(lacked[lacked.size - max(-@held(job), 0)..])
+  }
+
+  (
+    spare.sorted_by(piece => (piece.hour, piece.id)),
+    short.sorted_by(piece => (piece.hour, piece.id)),
+  )
+}
+
+pub fn Book.proposals(self) -> List<Loan> {
+  var (spare, short) = @loose_pieces()
+  var loans = List<Loan>()
+  for to in short {
+    if spare.is_empty() or spare[0].hour >= to.hour { continue }
+    from = spare.remove(0)
+    if loans.last() is some(last) and (last.from.id, last.to.id) == (from.id, to.id) {
+      loans[loans.size - 1].quantity += 1
+    } else {
+      loans.push(Loan { part: @part, quantity: 1, from, to })
+    }
+  }
+
+  loans
+}
+
+pub fn Book.allows(self, loan: Loan) -> Bool {
+  (spare, short) = @loose_pieces()
+  loan.from.hour < loan.to.hour
+    and loan.quantity <= spare.count(piece => piece == loan.from)
+    and loan.quantity <= short.count(piece => piece == loan.to)
+}
+
+// ## Replies
+
+pub data Statement is Json {
+  is_cleared: Bool,
+  unaccounted: List<Unaccounted>,
+  accounts: List<Account>,
+}
+
+pub data Unaccounted { part: Text, charged: Int, unexplained: Int, proposed: Int }
+
+pub data Account {
+  job_id: Int,
+  part: Text,
+  issued: Int,
+  transferred_in: Int,
+  installed: Int,
+  returned: Int,
+  transferred_out: Int,
+  written_off: Int,
+  charged: Int,
+  unexplained: Int,
+  reused: Int,
+  salvaged: Int,
+}
+
+fn Book.new(self, job: Int, paper: Paper) -> Int {
+  @papers(job, paper).sum(entry => count(entry.new, @part))
+}
+
+fn Book.worn(self, job: Int, paper: Paper) -> Int {
+  @papers(job, paper).sum(entry => count(entry.old_parts, @part))
+}
+
+fn Book.account(self, job: Int) -> Account {
+  Account {
+    job_id: job,
+    part: @part,
+    issued: @new(job, :issue),
+    transferred_in: @loans.filter(loan => loan.to.job == job).sum(loan => loan.quantity),
+    installed: @new(job, :build) + min(@held(job), 0),
+    returned: @new(job, :give_back),
+    transferred_out: @loans.filter(loan => loan.from.job == job).sum(loan => loan.quantity),
+    written_off: @new(job, :write_off),
+    charged: max(@held(job), 0),
+    unexplained: max(-@held(job), 0),
+    reused: @worn(job, :build),
+    salvaged: @worn(job, :give_back),
+  }
+}
+
+pub fn Model.statement(self, crew: Int) -> Statement {
+  books = parts.map(part => @book(crew, part))
+  unaccounted = books.filter(book => jobs.any(job => book.held(job) != 0)).map(book => Unaccounted {
+    part: book.part,
+    charged: jobs.sum(job => max(book.held(job), 0)),
+    unexplained: jobs.sum(job => max(-book.held(job), 0)),
+    proposed: book.proposals().sum(loan => loan.quantity),
+  })
+
+  var accounts = List<Account>()
+  for job in jobs {
+    for book in books {
+      if book.entries.any(entry => entry.job == job) { accounts.push(book.account(job)) }
+    }
+  }
+
+  Statement { is_cleared: unaccounted.is_empty(), unaccounted, accounts }
+}
+
+pub fn Model.proposals(self, crew: Int) -> List<Loan> {
+  parts.flat_map(part => @book(crew, part).proposals())
+}
