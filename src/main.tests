@@ -12,6 +12,7 @@ with keys.Keys, keys.KeyChecks = scene.server_keys()
 type Job = Int where 1 <= it <= 3
 type Hour = Int where 1 <= it <= 4
 type Few = Int where 0 <= it <= 6
+type Planned = Int where 0 <= it <= 18
 
 data Place { is_bravo: Bool, job: Job, hour: Hour }
 data Bundle { bolts: Few = 0, pins: Few = 0, posts: Few = 0 }
@@ -24,8 +25,10 @@ type Action =
   | write_off(Place, Bundle)
   | build(Place, Work, posts: Few, reused: Bundle)
   | approve_posts(Bool)
+  | replan(Job, a1: Planned, c1: Few)
   | accept_proposals(is_reversed: Bool)
   | transfer(part: u8, issue: u8, build: u8, quantity: Few)
+  | vary_proposal(u8, issue: u8, quantity: Few)
   | void_entry(u8)
   | void_transfer(u8)
   | crash
@@ -56,22 +59,24 @@ fn new_run() -> Run {
   _ = added(alpha.engineer.post("/lines/2/jobs", `{"number":"WO-3"}`))
   _ = added(alpha.engineer.post("/jobs/3/poles", `{"tag":"P-1","assemblies":{"A1":1}}`))
 
-  plan = without_zeros([("A1", 12), ("C1", 6)])
-  for pole in model.jobs {
-    body = `{"assemblies":` + json.encode(plan) + "}"
-    expect alpha.engineer.put("/poles/{pole}/assemblies", body).status() == 204
-  }
-
-  Run {
-    storms: [alpha, Storm { ..alpha, crew: new_crew("Bravo") }],
-    model: Model { plans: Map.of(model.jobs, job => (job, copy plan)) },
-  }
+  var run = Run { storms: [alpha, Storm { ..alpha, crew: new_crew("Bravo") }], model: Model {} }
+  for job in model.jobs { run.replan(job, without_zeros([("A1", 12), ("C1", 6)])) }
+  run
 }
 
 fn Run.answers(edit self, what: Str, reply: Reply, status: Int) -> Bool {
   expect (what, reply.status()) == (what, status)
   @seen.add("{what} {status}")
   status < 300
+}
+
+fn Run.replan(edit self, job: Int, plan: Counts) {
+  var after = copy @model
+  after.plans[job] = plan
+  is_allowed = after.left_to_build(job, "A1") >= 0 and after.left_to_build(job, "C1") >= 0
+  body = `{"assemblies":` + json.encode(plan) + "}"
+  reply = @storms[0].engineer.put("/poles/{job}/assemblies", body)
+  if @answers("replan", reply, if is_allowed { 204 } else { 409 }) { @model = after }
 }
 
 fn Run.record_slip(edit self, entry: Entry) {
@@ -149,6 +154,11 @@ fn Run.transfer(edit self, what: Str, loan: Loan, status: Int) {
   expect @model.book(loan.from.crew, loan.part).is_possible()
 }
 
+fn Run.try_transfer(edit self, loan: Loan) {
+  is_allowed = @model.book(loan.from.crew, loan.part).allows(loan)
+  @transfer("transfer", loan, if loan.quantity == 0 { 400 } else if is_allowed { 201 } else { 409 })
+}
+
 fn Run.void_entry(edit self, entry: Entry) {
   after = Model { ..@model, entries: @model.entries.filter(other => other != entry) }
   is_allowed = model.parts.all(part => after.book(entry.crew, part).is_possible())
@@ -172,6 +182,7 @@ fn Run.act(edit self, action: Action) {
     :give_back(place, new, salvaged) =>
       @record_slip(place.entry(:give_back, new.counts(), salvaged.counts()))
     :build(place, work, posts, reused) => @build(place, work.counts(), posts, reused.counts())
+    :replan(job, a1, c1) => @replan(job, without_zeros([("A1", a1), ("C1", c1)]))
     :approve_posts(is_approved) => {
       reply =
         engineer.call(if is_approved { "PUT" } else { "DELETE" }, "/parts/PIN/substitutes/POST", "")
@@ -192,11 +203,18 @@ fn Run.act(edit self, action: Action) {
       from = pick(@model.entries.filter(entry => entry.paper is :issue), issue) else return
       to = pick(@model.entries.filter(entry => entry.paper is :build), build) else return
       part = pick(from.new.keys(), part_choice) else return
-      loan = Loan { part, quantity, from, to }
-      is_allowed = @model.book(from.crew, part).allows(loan)
-      @transfer("transfer", loan, if quantity == 0 { 400 } else if is_allowed { 201 } else { 409 })
+      @try_transfer(Loan { part, quantity, from, to })
     }
-    :void_entry(choice) => @void_entry(pick(@model.entries, choice) else return)
+    :vary_proposal(choice, issue, quantity) => {
+      loan = pick(@model.proposals(1) + @model.proposals(2), choice) else return
+      issues = @model.book(loan.to.crew, loan.part).entries.filter(entry => entry.paper is :issue)
+      @try_transfer(Loan { ..loan, quantity, from: pick(issues, issue) else return })
+    }
+    :void_entry(choice) => {
+      // Those that a transfer names are few, so they get more chances.
+      named = @model.loans.flat_map(loan => [loan.from, loan.to])
+      @void_entry(pick(named + @model.entries, choice) else return)
+    }
     :void_transfer(choice) => {
       loan = pick(@model.loans, choice) else return
       reply = @storms[loan.from.crew - 1].void(engineer, "transfers/{loan.id}")
@@ -222,6 +240,11 @@ data Proposal {
 }
 
 fn Run.compare(self) {
+  for (line, jobs) in [(1, [1, 2]), (2, [3])] {
+    reply = @storms[0].keeper.get("/lines/{line}/needs")
+    expect json.decode<model.Needs>(reply.bytes()) == @model.needs(jobs)
+  }
+
   for storm in @storms {
     statement = json.decode<model.Statement>(storm.statement().bytes())
     expect statement == @model.statement(storm.crew.id)
@@ -265,7 +288,7 @@ fn likely_action(edit rng: Rng) -> Action {
   place = Place { is_bravo: rng.chance(0.2), job: rng.between(1, 3), hour: rng.between(1, 4) }
   (small, other) = (small_bundle(edit rng), small_bundle(edit rng))
   [first, second, third] = rng.bytes(3) else panic("there are three")
-  match rng.below(24) {
+  match rng.below(25) {
     // Job 3 draws nothing, so it has to borrow.
     0..=3 => :issue(
       Place { ..place, job: rng.between(1, 2) },
@@ -276,10 +299,13 @@ fn likely_action(edit rng: Rng) -> Action {
     7..=8 => :build(place, Work { a1: rng.below(3), c1: rng.below(2) }, 0, Bundle {})
     9..=11 => :build(place, Work { a1: rng.between(1, 2) }, rng.below(3), small)
     12 => :approve_posts(rng.chance(0.7))
-    13 => :accept_proposals(rng.chance(0.5))
-    14..=17 => :transfer(first, second, third, rng.between(1, 2))
+    13 => :accept_proposals(false)
+    14 => :transfer(first, second, third, 1)
+    15..=17 => :vary_proposal(first, second, rng.between(1, 2))
     18..=20 => :void_entry(first)
-    _ => :void_transfer(first)
+    21 => :void_transfer(first)
+    22 => :accept_proposals(true)
+    _ => :replan(place.job, rng.below(19), rng.below(7))
   }
 }
 
@@ -298,7 +324,7 @@ test "the server agrees with the model through a long storm, in which each step 
       expect seen.has("{what} 201") and seen.has("{what} 409")
     }
 
-    for what in ["void issue", "void build"] {
+    for what in ["void issue", "void build", "replan"] {
       expect seen.has("{what} 204") and seen.has("{what} 409")
     }
 

@@ -218,3 +218,43 @@ pub fn Model.statement(self, crew: Int) -> Statement {
 pub fn Model.proposals(self, crew: Int) -> List<Loan> {
   parts.flat_map(part => @book(crew, part).proposals())
 }
+
+pub data Needs is Json { poles: Int, poles_left: Int, assemblies: Counts, parts: List<Need> }
+
+pub data Need {
+  part: Text,
+  needed: Int,
+  with_crews: Int,
+  to_draw: Int,
+  substitutes_with_crews: Counts,
+}
+
+fn Model.with_crews(self, line_jobs: [Int], part: Str) -> Int {
+  [1, 2].map(crew => @book(crew, part)).sum(book => {
+    proposed = book.proposals().filter(loan => line_jobs.has(loan.from.job))
+    line_jobs.sum(job => max(book.held(job), 0)) - proposed.sum(loan => loan.quantity)
+  })
+}
+
+pub fn Model.needs(self, line_jobs: [Int]) -> Needs {
+  assemblies = without_zeros(["A1", "C1"].map(code => {
+    (Text(code), line_jobs.sum(job => @left_to_build(job, code)))
+  }))
+
+  Needs {
+    poles: line_jobs.count(job => not @plans[job].is_empty()),
+    poles_left: line_jobs.count(job => @left_to_build(job, "A1") + @left_to_build(job, "C1") > 0),
+    assemblies,
+    parts: standard_parts(assemblies).map((part, needed) => Need {
+      part,
+      needed,
+      with_crews: @with_crews(line_jobs, part),
+      to_draw: max(needed - @with_crews(line_jobs, part), 0),
+      substitutes_with_crews: if part == "PIN" and @is_post_approved {
+        Map.of_pairs([("POST", @with_crews(line_jobs, "POST"))])
+      } else {
+        Map()
+      },
+    }),
+  }
+}
