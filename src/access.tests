@@ -1,8 +1,9 @@
 import json
 import keys
 import server/access_test { Customer }
-import server/scenarios
+import server/scenarios { Reply }
 import server/test_db
+import server/two_worlds
 import ./scene { Storm, added, manager, new_crew, new_storm, new_user, with_server }
 
 with scenarios
@@ -128,4 +129,37 @@ test "each route keeps crews apart" {
     ],
     read_rows: test_db.rows,
   )
+}
+
+// Ids count every crew's entries, and everyone sees how much of a pole is built. So Alpha has as
+// much paperwork in both worlds, and builds the same. All else about it differs.
+fn keep_books(storm: Storm, job: Int, part: Str, quantity: Int, reused: Str) -> Reply {
+  few = json.object().put(part, quantity).finish()
+  issue =
+    added(storm.issue("I-{part}", job, quantity, json.object().put(part, 9 * quantity).finish()))
+  build = added(storm.build(3 - job, 10 + quantity, `{"A1":2},"reused":` + reused))
+  _ = added(storm.build(job, 14, `{"A1":2}`))
+  _ = added(storm.transfer(part, quantity, issue, build))
+  _ = added(storm.give_back("R-{part}", job, 15, few, salvaged: few))
+  storm.write_off("W-{part}", job, 16, few)
+}
+
+test "a leader can't tell what another crew drew, reused, borrowed, returned or lost" {
+  set_time_limit(5m)
+  two_worlds.run(with_server, worlds => {
+    alpha = new_storm()
+    bravo = Storm { ..alpha, crew: new_crew("Bravo") }
+    _ = worlds.secretly_either(
+      owner: alpha.crew.leader,
+      outsiders: [bravo.crew.leader],
+      () => keep_books(alpha, 1, "BOLT", 2, reused: `{"PIN":1}`),
+      () => keep_books(alpha, 2, "PIN", 1, reused: `{"BOLT":3}`),
+    )
+
+    // Bravo works on the same jobs, with the same parts, and is refused twice.
+    _ = added(bravo.issue("I-1", 1, 8, `{"BOLT":3,"PIN":3}`))
+    _ = added(bravo.build(2, 12, `{"A1":1}`))
+    expect bravo.build(1, 12, `{"A1":1}`).status() == 409
+    expect bravo.crew.leader.put("/poles/1/assemblies", `{"assemblies":{"A1":1}}`).status() == 403
+  })
 }
