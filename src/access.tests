@@ -68,6 +68,25 @@ fn with_storm(steps: fn()) {
   })
 }
 
+// The test varies the requests that it has seen, so these have every member, and two of each list.
+fn send_full_requests(storm: Storm) {
+  (id, two, plan) = (storm.crew.id, `{"BOLT":1,"PIN":1}`, `{"A1":50,"C1":50}`)
+  assembly = `{"name":"Guy","parts":` + two + `,"code":"E` + "{id}" + `"}`
+  expect storm.engineer.post("/assemblies", assembly).status() == 201
+  pole = added(
+    storm.engineer.post("/jobs/2/poles", `{"tag":"F-` + "{id}" + `","assemblies":` + plan + "}")
+  )
+  expect storm.engineer.put("/poles/{pole}/assemblies", `{"assemblies":` + plan + "}").status()
+    == 204
+
+  _ = added(storm.issue("F-{id}", 1, 8, `{"BOLT":40,"PIN":40}`))
+  _ = added(storm.give_back("F-{id}", 1, 13, two, salvaged: two))
+  _ = added(storm.write_off("F-{id}", 1, 13, two))
+  swap = `{"part":"PIN","substitute":"POST","quantity":1}`
+  rest = `,"reused":` + two + `,"substitutions":[` + "{swap},{swap}]"
+  _ = added(storm.build(pole, 14, `{"A1":1,"C1":1}` + rest))
+}
+
 fn set_up_crew(name: Str) -> Customer {
   storm = Storm {
     engineer: new_user("Ely", "engineer"),
@@ -91,6 +110,7 @@ fn set_up_crew(name: Str) -> Customer {
   _ = added(storm.write_off("W-{id}", 1, 13, `{"BOLT":1}`))
   _ = storm.void(storm.engineer, "transfers/{added(storm.transfer("BOLT", 1, issue, build))}")
   _ = storm.engineer.put("/parts/PIN/substitutes/POST", "")
+  send_full_requests(storm)
   _ = storm.engineer.delete("/parts/PIN/substitutes/POST")
   Customer {
     people: [storm.crew.leader],
