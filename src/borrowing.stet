@@ -135,14 +135,10 @@ pub fn propose(book: [Movement]) -> List<Transfer> {
 
   ends = loose_ends(book)
   (spare, short) = (in_order(ends.spare), in_order(ends.short))
-  prove every lot in ends.spare { surplus(book, lot.movement.job_id) > 0 } by {
-    prove are_ends_of_job(ends, account_of(book, lot.movement.job_id), lot.movement.job_id)
-  }
 
-  prove every lot in ends.short { surplus(book, lot.movement.job_id) < 0 } by {
-    prove are_ends_of_job(ends, account_of(book, lot.movement.job_id), lot.movement.job_id)
-  }
-
+  // No job both lends and borrows, so any spare lot and any short one are on different jobs.
+  prove every lot in ends.spare { surplus(book, lot.movement.job_id) > 0 }
+  prove every lot in ends.short { surplus(book, lot.movement.job_id) < 0 }
   prove if is_one_book(book) { only_time_matters(spare, short) }
   prove every lines: Lines {
     parts_in(spare, lines) == parts_in(ends.spare, lines)
@@ -242,12 +238,10 @@ fn pair_up(take spare: List<Lot>, short: [Lot]) -> List<Transfer> {
 
   var transfers = List<Transfer>(), next: Size = 0
   for index, lot in short {
-    invariant every transfer in transfers { is_between(transfer, old spare, short) }
     invariant every lines: Lines {
       lent(transfers, lines) + parts_in(spare, lines) == parts_in(old spare, lines)
     }
 
-    invariant spare.size == (old spare).size and next <= spare.size
     invariant every place in 0..spare.size {
       spare[place].movement == (old spare)[place].movement
         and spare[place].quantity <= (old spare)[place].quantity
@@ -272,13 +266,6 @@ fn pair_up(take spare: List<Lot>, short: [Lot]) -> List<Transfer> {
           <= parts_in(short[..index + 1], lines)
       }
 
-      invariant spare.size == (old spare).size and next <= spare.size
-      invariant every place in 0..spare.size {
-        spare[place].movement == (old spare)[place].movement
-          and spare[place].quantity <= (old spare)[place].quantity
-      }
-
-      invariant every place in 0..next { spare[place].quantity == 0 }
       invariant every job_id: Int, at: Moment {
         if only_time_matters(old spare, short)
             and next < spare.size
@@ -297,12 +284,11 @@ fn pair_up(take spare: List<Lot>, short: [Lot]) -> List<Transfer> {
     }
   }
 
+  // Every lot before `next` is used up, so nothing is missed from before that one was drawn.
   prove every job_id: Int, at: Moment {
     if next == spare.size or spare[next].movement.at > at {
       parts_in(spare, :on_job_by(job_id, at)) == 0
     }
-  } by {
-    prove every lot in spare { lot.quantity == 0 or lot.movement.at > at }
   }
 
   transfers
@@ -447,7 +433,6 @@ fn after_own_needs(account: [Movement]) -> LooseEnds {
   var in_hand = lots.untransferred(account, :issued)
   (credits, installs) = (lots.credits(account), lots.untransferred(account, :installed))
   spec drawn = in_hand
-  prove are_lots_of(account, drawn, credits, installs)
 
   // These go before the installs, since they can't have been borrowed.
   _unbacked = lots.meet(edit in_hand, credits)

@@ -179,10 +179,9 @@ proof fn backed_at_each_credit(account: [Movement]) {
       credits =
         account.filter(credit => credit.kind is :returned | :written_off and credit.at <= at)
       if credits.max_by(credit => credit.at) is some(last) {
+        // Since the last credit, nothing more was credited, and no less was drawn.
         prove credited_by(account, at) == credited_by(account, last.at)
         prove drawn_by(account, last.at) <= drawn_by(account, at)
-      } else {
-        prove credited_by(account, at) == 0
       }
     }
   }
@@ -246,11 +245,9 @@ pub proof fn what_is_transferred_in_is_installed(account: [Movement]) {
 
   claim 0 <= balance(account).transferred_in <= balance(account).installed
 
-  prove listed_as_transferred(account, :installed) >= 0
   prove listed_as_transferred(account, :installed) <= listed(account, :installed)
 
   if account.max_by(movement => movement.at) is some(last) {
-    prove credited_by(account, last.at) <= drawn_by(account, last.at)
     prove account.sum(effect)
       == drawn_by(account, last.at)
         - credited_by(account, last.at)

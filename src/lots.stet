@@ -137,27 +137,15 @@ pub fn meet(edit in_hand: List<Lot>, needs: [Lot]) -> List<Lot> {
       and is_oldest_first(in_hand)
       and are_within(short, needs[..index])
     invariant is_what_is_left(in_hand, old in_hand, needs[..index], total(short))
-    invariant every at: Moment { parts_by(in_hand, at) <= parts_by(old in_hand, at) }
     invariant every at: Moment {
       parts_by(in_hand, at) >= parts_by(old in_hand, at) - total(needs[..index]) + total(short)
-    }
-
-    invariant every at: Moment, most: Int {
-      if is_oldest_first(needs) and is_ahead_by_at_most(old in_hand, needs, at, most) {
-        parts_by(short, at) <= most
-      }
     }
 
     spec before = in_hand
     prove if is_oldest_first(needs) {
       total(needs[..index]) + need.quantity <= parts_by(needs, need.movement.at)
-    } by {
-      first_are_by(needs, index)
     }
 
-    prove every at: Moment { parts_by(short, at) <= total(short) }
-    prove margin(old in_hand, needs, need.movement.at)
-      == parts_by(old in_hand, need.movement.at) - parts_by(needs, need.movement.at)
     quantity = use_up(edit in_hand, need.movement.at, need.quantity)
     proof one_more_need(in_hand, before, old in_hand, needs[..index], need, total(short), quantity)
     prove needs[..index] + [need] == needs[..index + 1]
@@ -205,26 +193,17 @@ fn use_up(edit in_hand: List<Lot>, at: Moment, wanted: Amount) -> Amount {
   var lacking = wanted, index = in_hand.partition_point(lot => lot.movement.at <= at)
   while lacking > 0 and index > 0 {
     invariant index <= in_hand.size and lacking <= wanted and is_oldest_first(in_hand)
-    invariant are_within(in_hand, old in_hand)
     invariant every before in 0..index { in_hand[before].movement.at <= at }
     invariant lacking == 0 or every after in index..in_hand.size { in_hand[after].movement.at > at }
     invariant is_used_up(in_hand, old in_hand, at, wanted - lacking)
 
     index -= 1
-    spec before = in_hand
-    proof none_between(in_hand, index, at)
     taken = min(lacking, in_hand[index].quantity)
     lacking -= taken
     in_hand[index].quantity -= taken
     if in_hand[index].quantity == 0 { _ = in_hand.remove(index) }
-    prove every other: Moment {
-      parts_by(in_hand, other)
-        == parts_by(before, other) - if before[index].movement.at <= other { taken } else { 0 }
-    }
   }
 
-  prove lacking == 0 or parts_by(in_hand, at) == 0
-  prove parts_by(in_hand, at) >= 0
   lacking
 }
 
@@ -259,11 +238,6 @@ pub fn first_parts(lots: [Lot], count: Int) -> List<Lot> {
 
     prove every at: Moment {
       if is_oldest_first(lots) and lot.movement.at > at { parts_by(lots[index..], at) == 0 }
-    }
-
-    prove every at: Moment {
-      parts_by(lots, at) == parts_by(lots[..index], at) + parts_by(lots[index..], at)
-        and parts_by(lots[index..], at) >= 0
     }
 
     if room <= 0 { break }

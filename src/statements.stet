@@ -62,10 +62,6 @@ fn statement_of(by_part: Map<Text, List<Movement>>) -> Statement {
       unaccounted.any(row => row.part == other) == (not _rest.has(other) and not is_settled(lines))
     }
 
-    invariant every row in unaccounted {
-      by_part.get(row.part) is some(lines) and are_totals(row.charged, row.unexplained, lines)
-    }
-
     (charged, unexplained) = add_accounts(edit accounts, part, book)
     if charged > 0 or unexplained > 0 {
       proposed = borrowing.propose(book).sum(transfer => transfer.quantity)

@@ -6,11 +6,6 @@ proof fn no_ends(all: LooseEnds, book: [Movement], job_id: Int) {
   require every lot in all.spare + all.short { lot.movement.job_id != job_id }
 
   claim are_ends_of_job(all, account_of(book, job_id), job_id)
-
-  prove account_of(book, job_id).size == 0
-
-  lots.none_on_job(all.spare, job_id)
-  lots.none_on_job(all.short, job_id)
 }
 
 proof fn one_more_job(
@@ -53,20 +48,8 @@ proof fn one_more_job(
     parts_in(all.short, lines) == parts_in(before.short, lines) + parts_in(ends.short, lines)
   }
 
-  prove every id: Int {
-    lots_of_entry(all.spare, id) == lots_of_entry(before.spare, id) + lots_of_entry(ends.spare, id)
-  }
-
-  prove every id: Int {
-    lots_of_entry(all.short, id) == lots_of_entry(before.short, id) + lots_of_entry(ends.short, id)
-  }
-
   prove every movement in on_jobs(book, done) { on_jobs(book, done + [job_id]).has(movement) }
   prove every movement in account_of(book, job_id) { on_jobs(book, done + [job_id]).has(movement) }
-  prove are_from(all.spare, on_jobs(book, done + [job_id]))
-  prove are_from(all.short, on_jobs(book, done + [job_id]))
-  prove are_within(all, on_jobs(book, done + [job_id]))
-  prove every lot in ends.spare + ends.short { lot.movement.job_id == job_id }
   prove are_ends_of_job(all, account_of(book, job_id), job_id) by {
     lots.none_on_job(before.spare, job_id)
     lots.none_on_job(before.short, job_id)
@@ -158,7 +141,6 @@ proof fn early_installs(
   prove every at: Moment {
     if at <= until { margin(kept, installs, at) >= -most }
   } by {
-    prove lots.is_limited(kept, drawn, credits, 0, at)
     prove every later: Moment {
       if later >= at {
         margin(drawn, credits, later) - parts_by(installs, at) >= -most
