@@ -83,21 +83,37 @@ A list comes as `{items, next}`. Pass `next` as `?after=` for the following page
 
 ## What's proved, and what's tested
 
-Proved, of the functions that do the sums, for whatever paperwork they're given:
+### Proved
 
-- For each crew, job and part, issued + transferred in = installed + returned + transferred out + written off + charged. What's charged is exactly the new stock that's left over, and what's unexplained is exactly the shortfall.
-- Salvaged and reused parts change none of those figures.
-- A return or a write-off that's allowed is no more than the crew is charged with on that job.
-- A transfer that's proposed or allowed goes from an issue to a later install, of the same part, by the same crew, on another job. Neither it nor all of the proposals together move more than the one job has over or the other is short.
-- Assemblies expand to exactly their parts. Each substitution that's allowed is among the approvals, and swaps one for one.
+These hold of the functions that do the sums, for whatever paperwork they're given, whenever they return an answer.
 
-Only tested:
+- **Balances.** For each crew, job and part, issued + transferred in = installed + returned + transferred out + written off + charged. What's charged is exactly the new stock that's left over, what's unexplained is exactly the shortfall, and each other figure totals the paperwork of its own kind. A line of salvaged or reused parts changes only those two counts.
+- **Returns and write-offs.** One is allowed exactly when the crew is charged with that many on that job, and with it the job would never have given up more than it had drawn by then.
+- **Transfers.** One that's proposed or allowed goes from an issue to a later install, of the same part, by the same crew, on another job. Neither it nor all of the proposals together move more than the one job has over, the other is short, the slip has left to lend, or the report has left to explain. Nor do they take parts that the lending job's returns and write-offs need, or leave it shorter at any moment than it already was at its worst.
+- **Proposals.** Each one could be accepted in full. If a job has had some parts over ever since before another ran short of as many, the proposals lend that many from the first, or bring that many to the second. That's for one pair of jobs at a time, and isn't a proof that the proposals are the best overall. It assumes two things that the database keeps: an entry has one line for each part and kind, and nothing went back before it was drawn.
+- **Build reports.** Assemblies expand to exactly their parts. Substitutions are allowed exactly when each is among the approvals and they replace no more than the assemblies call for, and they swap one for one. Reused parts are allowed exactly when that many were put up, and come off the new stock.
+- **Statements.** A crew is cleared exactly when no job has any part over or short. Each part that isn't settled is listed, with its totals, in which one job's surplus never offsets another's deficit.
+- **A line's needs.** Given the parts that are needed and what crews hold, each part is listed once, and `to_draw` is the least that finishes the line. What one crew holds is what it's charged with on the line's jobs, less what's proposed for transfer from them, and is never negative.
 
-- Loading the right rows for those functions, acting on their answers, and the totals in replies. One test compares the whole server with a plain model, across voids and crashes.
-- That proposals miss nothing that they could explain, can be accepted in any order, and never lend a part that its own job had used or returned.
-- That nothing is returned before it was drawn, and what a line still needs.
-- Who may see and do what, and requests that race or are retried.
+The proofs stop at those functions. None is about a route, a SQL statement or the stored rows.
 
-The database also checks, at every write, that a slip is entered once, that no more is built than planned, that a transfer's issue and report are one crew's and in that order, and that recorded paperwork is never edited or deleted, apart from being marked void.
+### Checked by the database
 
-test/typhoon.py runs the built server through 800 poles from eight clients at once, and then through the largest requests. With `POLES=300`, which makes 9,600 poles, no request took a second on four cores.
+These are checked at each commit, and aren't proved. A write that would break one is rolled back, whichever route made it.
+
+- A slip or a report is entered once, and no more is built than planned.
+- A transfer's issue and report are one crew's, on two jobs, and in that order. Live transfers take no more of a part than their slip issued, and bring no more than their report put up.
+- No live transfer names a void entry.
+- At no moment have a crew's returns, write-offs and transfers from a job come to more than it had drawn for that job. Against writes that overlap, this one relies on serializable transactions, which the server always uses.
+- Recorded paperwork is never edited or deleted, apart from being marked void.
+
+The database doesn't check that a substitute was approved, or that a return or a transfer is within a job's surplus. A withdrawn approval or a late report can make those false afterward, so each is left to its handler.
+
+### Only tested
+
+- Loading the right rows for the proved functions, and acting on their answers. That includes leaving out what's void, counting the poles and assemblies that are left, adding up over crews, and a reply's `accounts`, `proposed` and `substitutes_with_crews`. src/main.tests compares every statement, proposal and line's needs with a plain model after each step, for two crews, four parts, three jobs and two lines, across substitutes, reused parts, changed plans, voids and crashes.
+- That proposals can all be accepted, in either order, that they never lend a part that its own job had used, and that no transfer that would help is missed.
+- Who may see and do what. One test gives a crew two different sets of books, and finds no difference in any reply to another crew's leader. A leader can still see how much of each pole is built, and can tell from the gaps in ids how many entries and transfers other crews have.
+- Requests that race or are retried.
+
+test/typhoon.py runs the built server through 800 poles from eight clients at once, and then through the largest requests. With `POLES=300`, which makes 9,600 poles, the slowest request took about a second on four cores.
