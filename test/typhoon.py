@@ -1,42 +1,12 @@
 #!/usr/bin/env python3
 """Runs the built server through a typhoon's worth of paperwork, from many clients at once, and then
 through the largest requests that it accepts."""
-import http.client
-import json
 import os
-import subprocess
-import time
 from concurrent.futures import ThreadPoolExecutor
 
-ADMIN = "the-admin-token-for-this-script"
+from client import ADMIN, add, call, minute, server, user
+
 CREWS, JOBS, POLES = 8, 4, int(os.environ.get("POLES", 25))  # Each crew's jobs, and each job's poles.
-slowest = {}
-
-
-def call(token, method, path, body=None, status=None):
-    started = time.monotonic()
-    connection = http.client.HTTPConnection("127.0.0.1", int(os.environ["PORT"]), timeout=60)
-    headers = {"authorization": f"Bearer {token}", "content-type": "application/json"}
-    connection.request(method, path, None if body is None else json.dumps(body), headers)
-    reply = connection.getresponse()
-    text = reply.read()
-    connection.close()
-    assert reply.status == (status or {"GET": 200, "POST": 201, "PUT": 204}[method]), (path, reply.status, text)
-    route = method + " /" + "/".join(word for word in path.split("/") if word.islower())
-    slowest[route] = max(slowest.get(route, 0), time.monotonic() - started)
-    return json.loads(text) if text else None
-
-
-def add(token, path, **body):
-    return (call(token, "POST", path, body) or {}).get("id")
-
-
-def user(role, **more):
-    return call(ADMIN, "POST", "/accounts", {"name": role, "role": role, **more})["token"]
-
-
-def minute(number):
-    return time.strftime("%Y-%m-%dT%H:%M:%SZ", time.gmtime(1_700_000_000 + 60 * number))
 
 
 def at_once(work, items):
@@ -117,24 +87,7 @@ def largest_requests(engineer, keeper):
     call(engineer, "POST", f"{books}/entries/{build}/void", {"reason": "Too good to be true"}, 204)
 
 
-def wait_until_up():
-    for _ in range(600):
-        try:
-            return call(ADMIN, "GET", "/crews")
-        except ConnectionError:
-            time.sleep(0.1)
-    raise SystemExit("the server didn't start")
-
-
-with open("server.log", "w") as log:
-    server = subprocess.Popen([os.environ["PROGRAM"]], env={**os.environ, "ADMIN_TOKEN": ADMIN}, stderr=log)
-    try:
-        wait_until_up()
-        office = user("engineer"), user("storekeeper")
-        typhoon(*office)
-        largest_requests(*office)
-    finally:
-        server.terminate()
-        server.wait()
-        for route, seconds in sorted(slowest.items()):
-            print(f"{seconds:6.2f} s at most for {route}")
+with server():
+    office = user("engineer"), user("storekeeper")
+    typhoon(*office)
+    largest_requests(*office)
