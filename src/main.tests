@@ -2,7 +2,10 @@
 import json { Json }
 import keys
 import random { Rng }
+import sql
+import server/db
 import server/scenarios { Reply, kill, start }
+import server/test_db
 import ./model { Counts, Entry, Loan, Model, Paper, count, without_zeros }
 import ./scene { Storm, added, manager, new_crew, new_storm, with_server }
 
@@ -159,6 +162,31 @@ fn Run.try_transfer(edit self, loan: Loan) {
   @transfer("transfer", loan, if loan.quantity == 0 { 400 } else if is_allowed { 201 } else { 409 })
 }
 
+// Void paperwork piles up without limit, so no sum may load it, even to skip it. Whatever is voided
+// gets a void twin, whose time and quantities fail any request that reads them.
+fn add_unreadable_entry(like_id: Int) {
+  execute("""
+    with twin as (
+      insert into entry (crew_id, job_id, kind, at, pole_id, recorded_by, voided_by, voided_at, void_reason)
+      select crew_id, job_id, kind, 'infinity', pole_id, recorded_by, voided_by, voided_at, void_reason
+      from entry where id = {like_id} returning id)
+    insert into movement (entry_id, crew_id, part, kind, quantity)
+    select twin.id, crew_id, part, kind, {Int.max_value()} from twin, movement where entry_id = {like_id}
+    """)
+}
+
+fn add_unreadable_transfer(like_id: Int) {
+  execute("""
+    insert into transfer (crew_id, part, quantity, issue_id, build_id, recorded_by, voided_by, voided_at, void_reason)
+    select crew_id, part, {Int.max_value()}, issue_id, build_id, recorded_by, voided_by, voided_at, void_reason
+    from transfer where id = {like_id}
+    """)
+}
+
+fn execute(statement: sql.Statement) {
+  with db.Pool = db.new_pool(), db.Db = test_db.of_scene() { _ = db.execute(statement) }
+}
+
 fn Run.void_entry(edit self, entry: Entry) {
   after = Model { ..@model, entries: @model.entries.filter(other => other != entry) }
   is_allowed = model.parts.all(part => after.book(entry.crew, part).is_possible())
@@ -171,7 +199,10 @@ fn Run.void_entry(edit self, entry: Entry) {
   }
 
   reply = storm.void(client, "entries/{entry.id}")
-  if @answers("void {entry.paper}", reply, if is_allowed { 204 } else { 409 }) { @model = after }
+  if @answers("void {entry.paper}", reply, if is_allowed { 204 } else { 409 }) {
+    @model = after
+    add_unreadable_entry(entry.id)
+  }
 }
 
 fn Run.act(edit self, action: Action) {
@@ -220,6 +251,7 @@ fn Run.act(edit self, action: Action) {
       reply = @storms[loan.from.crew - 1].void(engineer, "transfers/{loan.id}")
       _ = @answers("void transfer", reply, 204)
       @model.loans.retain(other => other != loan)
+      add_unreadable_transfer(loan.id)
     }
     :crash => {
       kill()
