@@ -10,6 +10,7 @@ import server/db { Tx }
 import server/http { SignedIn }
 import server/tables
 import server/verbs
+import ./ledger { Amount, Kind }
 
 // ## Callers
 
@@ -192,7 +193,40 @@ pub fn editable_entries(books: Books, kind: EntryKind) -> Editable<Entries> {
 
 pub type Movements {}
 Movements is tables.Shared { name = "movement" }
-pub fn movements(books: Books) -> sql.Rows<Movements> { of_crew<Movements>(books).read_only() }
+
+// The lines of one entry, even if it's void.
+pub fn movements_in(books: Books, entry_id: Int) -> sql.Rows<Movements> {
+  of_crew<Movements>(books).where("entry_id = {entry_id}").read_only()
+}
+
+pub data LiveMovement is Row {
+  entry_id: Int,
+  job_id: Int,
+  at: Moment,
+  part: Text,
+  kind: Kind,
+  quantity: Amount,
+}
+
+// The lines that aren't void, for every part unless `only` lists some. Void ones pile up without
+// limit, so these are looked up entry by entry. `offset 0` holds Postgres to that, since the tables
+// grow faster after a storm than it updates its statistics, and it then picks plans that take
+// seconds.
+pub fn live_movements(books: Books, only: [Text]?) -> sql.Rows<LiveMovement> {
+  lines = match only {
+    none => Movements.rows()
+    // This can use the primary key.
+    some([part]) => of_crew<Movements>(books).where("part = {part}")
+    some(parts) => Movements.rows().where("part = any({parts})")
+  }
+
+  """
+    select entry.id as entry_id, entry.job_id, entry.at, item.*
+    from {entries(books)}, lateral (
+      select part, kind, quantity from {lines} where entry_id = entry.id offset 0) item
+    where entry.voided_at is null
+    """
+}
 
 pub fn editable_movements(books: Books, kind: EntryKind) -> Editable<Movements> {
   as_recorder<Movements>(books, kind)

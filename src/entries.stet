@@ -6,7 +6,7 @@ import sql { Row }
 import server/db { Page, Tx }
 import server/http
 import server/verbs { Verbs }
-import ./access { Books, EntryKind }
+import ./access { Books, EntryKind, LiveMovement }
 import ./bills { Substitution, Tally }
 import ./fields { Added, Paging }
 import ./ledger { Amount, Kind, Movement }
@@ -95,33 +95,22 @@ fn check_credits(books: Books, edit tx: Tx, entry_id: Int, new: NewEntry, items:
 
 // ## Reading
 
-data Header is Row { id: Int, job_id: Int, at: Moment }
 data Transferred is Row { part: Text, issue_id: Int, build_id: Int, quantity: Amount }
 
 // All that the ledger counts for a crew, by part and in order of their codes. It's for every part,
-// unless `only` lists some. The tables are joined here, because they grow faster after a storm than
-// Postgres updates its statistics, and it then picks plans that take seconds.
+// unless `only` lists some.
 pub fn books_by_part(books: Books, edit tx: Tx, only: [Text]? = none) -> Map<Text, List<Movement>> {
-  var lines = access.movements(books), transfers = access.transfers(books)
-  if only is some(parts) {
-    lines = lines.where("part = any({parts})")
-    transfers = transfers.where("part = any({parts})")
-  }
-
-  headers = tx.all<Header>("select * from {access.entries(books)} where voided_at is null")
-  unvoided = Map.of(headers, header => (header.id, header))
+  var transfers = access.transfers(books)
+  if only is some(parts) { transfers = transfers.where("part = any({parts})") }
   transferred =
     by_movement(tx.all<Transferred>("select * from {transfers} where voided_at is null"))
+  lines = tx.all<LiveMovement>("select * from {access.live_movements(books, only)} order by part")
 
   var by_part = Map<Text, List<Movement>>()
-  for MovementRow { entry_id, crew_id, item } in tx.all<MovementRow>(
-    "select * from {lines} order by part"
-  ) {
-    Header { job_id, at, .. } = unvoided.get(entry_id) else continue
-    Item { part, kind, quantity } = item
+  for LiveMovement { entry_id, job_id, at, part, kind, quantity } in lines {
     by_part.get_or_insert(part, []).push(Movement {
       entry_id,
-      crew_id,
+      crew_id: books.crew_id,
       job_id,
       part,
       kind,
@@ -192,10 +181,9 @@ fn show_entry(books: Books, edit tx: Tx, entry_id: Int) -> EntryInFull {
   )
   EntryInFull {
     entry: format.Flat(entry),
-    movements: tx.all<Item>("""
-      select part, kind, quantity from {access.movements(books)}
-      where entry_id = {entry_id} order by part, kind
-      """),
+    movements: tx.all<Item>(
+      "select * from {access.movements_in(books, entry_id)} order by part, kind"
+    ),
     assemblies: Map.of(built, work => (copy work.assembly, work.count)),
     substitutions: tx.all<Substitution>("""
       select * from {access.substitutions(books)}

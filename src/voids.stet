@@ -42,7 +42,7 @@ fn void_entry(books: Books, edit tx: Tx, entry_id: Int, why: Why) {
 }
 
 fn check_credits_still_backed(books: Books, edit tx: Tx, voided: Entry) {
-  parts = tx.all<Text>("select part from {access.movements(books)} where entry_id = {voided.id}")
+  parts = tx.all<Text>("select part from {access.movements_in(books, voided.id)}")
   accounts = entries.accounts_of(books, edit tx, voided.job_id, parts)
   if not accounts.all((_, account) => ledger.are_credits_backed(account)) {
     fail error.conflict("void the returns and write-offs of its parts first", code: "in_use")
