@@ -44,3 +44,12 @@ test "a token ends when it's replaced or revoked" {
     expect second.get("/crews").status() == 401
   })
 }
+
+test "the admin's token is a setting, so it can't be replaced or revoked" {
+  method = each("POST", "DELETE")
+  with_server(() => {
+    reply = new_user("Mia", "manager").call(method, "/accounts/1/token", "")
+    expect reply.status() == 409 and reply.text_at("code") == "token_is_a_setting"
+    expect manager().get("/accounts").status() == 200
+  })
+}
