@@ -1,5 +1,5 @@
 import keys
-import server/scenarios { anonymous }
+import server/scenarios { TestClient, anonymous }
 import ./scene { new_user, manager, with_server, with_token }
 
 with scenarios
@@ -51,5 +51,41 @@ test "the admin's token is a setting, so it can't be replaced or revoked" {
     reply = new_user("Mia", "manager").call(method, "/accounts/1/token", "")
     expect reply.status() == 409 and reply.text_at("code") == "token_is_a_setting"
     expect manager().get("/accounts").status() == 200
+  })
+}
+
+type Holder = Int where 0 <= it <= 4
+type TokenChanges = List<(Holder, Bool)> where it.size <= 6
+
+test "once a manager is told that a token has ended, nobody signs in with it" (
+  changes: TokenChanges,
+) {
+  with_server(() => {
+    // These are in order of their accounts' ids.
+    var current: List<TestClient?> = [
+      manager(),
+      new_user("Max", "manager"),
+      new_user("Ely", "engineer"),
+      new_user("Sol", "storekeeper"),
+      scene.new_crew("Alpha").leader,
+    ]
+    var ended = List<TestClient>()
+    mia = new_user("Mia", "manager")
+
+    for (holder, is_replaced) in changes {
+      reply =
+        mia.call(if is_replaced { "POST" } else { "DELETE" }, "/accounts/{holder + 1}/token", "")
+      if reply.status() < 300 {
+        if current[holder].take() is some(last) { ended.push(last) }
+        if is_replaced { current[holder] = with_token("New", reply.text_at("token")) }
+      } else {
+        expect holder == 0 and reply.status() == 409
+      }
+
+      for client in ended { expect client.get("/crews").status() == 401 }
+      for held in current {
+        if held is some(client) { expect client.get("/crews").status() == 200 }
+      }
+    }
   })
 }
