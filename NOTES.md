@@ -35,6 +35,6 @@
 - Parts and assemblies can't be changed or deleted. A revised standard gets a new code.
 - A pole's tag is unique within its job. Its plan can't go below what's built, and a pole with an empty plan is left out of its line's counts.
 - `with_crews` is what's charged on the line's jobs, less what's proposed for transfer from them. It includes lost parts until they're written off. Substitutes in hand are listed, but don't lower `to_draw`.
-- No role includes another. `ADMIN_TOKEN` is a manager's, and ends only when the setting changes.
+- No role includes another. `ADMIN_TOKEN` is a manager's, and ends only when the setting changes. No other token signs in to its account.
 - Codes, job numbers, pole tags and slip numbers are 1 to 40 capital letters, digits, dashes or dots. Quantities are whole numbers of a part's unit.
 - A request is at most 64 KiB. A list in one has at most 200 parts, of up to 1,000,000 each, or 200 substitutions, or 50 assemblies, of up to 1,000 each. A name has up to 100 characters, and a reason 1,000.

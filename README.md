@@ -49,7 +49,7 @@ Requests carry a bearer token and JSON. `parts`, `new`, `salvaged` and `reused` 
 | Write | Who | Body |
 |-|-|-|
 | `POST /accounts` | manager | `name`, `role` (`manager`, `engineer`, `storekeeper` or `crew_leader`), and a leader's `crew_id`. The reply has the token |
-| `POST`, `DELETE /accounts/:id/token` | manager | None. Replaces or revokes the token |
+| `POST`, `DELETE /accounts/:id/token` | manager | None. Replaces or revokes the token. The admin's gets 409, since it's a setting |
 | `POST /crews` | manager | `name`, `cooperative` |
 | `POST /parts` | engineer | `code`, `name`, `unit` |
 | `PUT`, `DELETE /parts/:part/substitutes/:substitute` | engineer | None. Approves or withdraws a substitute |

@@ -20,7 +20,7 @@ pub Role is Json
 pub Role is Row
 
 // The first migration adds this account, which is a manager's.
-const admin_id: Str = "1"
+const admin_id = 1
 
 data Account is Row { id: Int, role: Role, crew_id: Int? }
 
@@ -31,7 +31,7 @@ pub fn sign_in(request: http.SignInRequest, admin_token: keys.Key) -> auth.SignI
   }
 
   if proof is not none {
-    return auth.by_proof_lookup(proof, _ => :found(copy admin_id, 0))
+    return auth.by_proof_lookup(proof, _ => :found("{admin_id}", 0))
   }
 
   auth.by_hash(request.bearer(), hash => {
@@ -73,6 +73,19 @@ Accounts is tables.Shared {
 pub fn managed_accounts(user: User) -> Editable<Accounts> {
   user.must_be(:manager)
   Accounts.rows()
+}
+
+// One account, for a change to its token.
+pub fn token_holder(user: User, id: Int) -> Editable<Accounts> {
+  accounts = managed_accounts(user)
+  if id == admin_id {
+    fail error.conflict(
+      "this token ends only when ADMIN_TOKEN is changed",
+      code: "token_is_a_setting",
+    )
+  }
+
+  accounts.where("id = {id}")
 }
 
 pub type Crews {}

@@ -47,13 +47,11 @@ fn list_accounts(user: User, edit tx: Tx, paging: Paging) -> Page<Account> {
 // The account's last token stops working.
 fn replace_token(user: User, edit tx: Tx, id: Int) -> http.Response {
   token = auth.new_token()
-  tx.must_change(
-    "update {access.managed_accounts(user)} set token_hash = {token.hash} where id = {id}"
-  )
+  tx.must_change("update {access.token_holder(user, id)} set token_hash = {token.hash}")
   http.json_with_token(201, "token", token)
 }
 
 // The account stays, since paperwork names it.
 fn revoke_token(user: User, edit tx: Tx, id: Int) {
-  tx.must_change("update {access.managed_accounts(user)} set token_hash = null where id = {id}")
+  tx.must_change("update {access.token_holder(user, id)} set token_hash = null")
 }

@@ -1,5 +1,9 @@
 import keys
+import server/db { Schema }
 import server/scenarios { TestClient, anonymous }
+import server/test_db
+import ./database { Migrations }
+import ./main
 import ./scene { new_user, manager, with_server, with_token }
 
 with scenarios
@@ -50,6 +54,19 @@ test "the admin's token is a setting, so it can't be replaced or revoked" {
   with_server(() => {
     reply = new_user("Mia", "manager").call(method, "/accounts/1/token", "")
     expect reply.status() == 409 and reply.text_at("code") == "token_is_a_setting"
+    expect manager().get("/accounts").status() == 200
+  })
+}
+
+test "an upgrade ends a token that was stored for the admin, and no other" {
+  earlier = Migrations.steps[..31]  // Those before admin_has_no_stored_token.
+  tokens: Sql = """
+    update account set token_hash = sha256('stored-for-the-admin');
+    insert into account (name, role, token_hash) values ('Mia', 'manager', sha256('stored-for-a-manager'))
+    """
+  test_db.run(main.main, earlier, inserts: [tokens], () => {
+    expect with_token("admin", "stored-for-the-admin").get("/accounts").status() == 401
+    expect with_token("Mia", "stored-for-a-manager").get("/accounts").status() == 200
     expect manager().get("/accounts").status() == 200
   })
 }

@@ -336,5 +336,14 @@ pub Migrations is db.Schema {
           for each row when (new.kind <> 'build_report') execute function check_credits()
         """,
     ),
+
+    // A stored token would still sign in as the admin once ADMIN_TOKEN had been changed.
+    db.step(
+      "admin_has_no_stored_token",
+      """
+        update account set token_hash = null where id = 1;
+        alter table account add constraint admin_has_no_stored_token check (id <> 1 or token_hash is null)
+        """,
+    ),
   ]
 }
