@@ -184,6 +184,33 @@ test "no transfer that would help is missed" (papers: Papers) {
   }
 }
 
+fn allowed_transfers(book: [Movement]) -> List<Transfer> {
+  book.flat_map(from => book.filter_map(to => largest_transfer(book, from.entry_id, to.entry_id)))
+}
+
+test "any transfers that are allowed meet real shortfalls, and no more than the proposals do" (
+  papers: Papers,
+  choices: List<(u8, Few)>,
+) {
+  var book = book_of(papers)
+  for (choice, wanted) in choices {
+    (before, allowed) = (copy book, allowed_transfers(book))
+    if allowed.is_empty() { break }
+    largest = allowed[Int(choice) % allowed.size]
+    (from, to) = (largest.issue.job_id, largest.install.job_id)
+    quantity = min(wanted, largest.quantity)
+    accept(edit book, Transfer { ..largest, quantity })
+
+    expect lacked(book, to, 5) == lacked(before, to, 5) - quantity
+    for hour in 0..=5 {
+      expect lacked(book, from, hour) == lacked(before, from, hour)
+    }
+
+    expect quantity + propose(book).sum(left => left.quantity)
+      <= propose(before).sum(first => first.quantity)
+  }
+}
+
 test "the order of the paperwork doesn't change the proposals" (papers: Papers) {
   book = book_of(papers)
   expect propose(book.reversed()) == propose(book)
