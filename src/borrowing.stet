@@ -5,7 +5,7 @@ part lemmas/borrowing
 import ./ledger { Amount, Kind, Movement, credited_by, drawn_by, effect, is_backed }
 import ./lots {
   Lines, Lot, are_from, in_order, is_among, is_oldest_first, lines_of_entry, lots_of_entry, margin,
-  parts_by, parts_in, total, untransferred_in,
+  none_is_empty, parts_by, parts_in, total, untransferred_in,
 }
 
 // Parts that were drawn by `issue`, for one job, and put up by `install`, on another.
@@ -97,6 +97,7 @@ spec fn borrowed(transfers: [Transfer], lines: Lines) -> Int {
 // not the others are.
 pub fn propose(book: [Movement]) -> List<Transfer> {
   claim every transfer in result { is_drawn_before_use(transfer, book) }
+  claim every transfer in result { transfer.quantity > 0 }
 
   // Accepting them all leaves no lender short, and no borrower with parts that it never had.
   claim every job_id: Int {
@@ -226,6 +227,10 @@ fn pair_up(take spare: List<Lot>, short: [Lot]) -> List<Transfer> {
   proved require is_oldest_first(spare)
 
   claim every transfer in result { is_between(transfer, old spare, short) }
+  claim if none_is_empty(old spare) {
+    every transfer in result { transfer.quantity > 0 }
+  }
+
   claim every lines: Lines { lent(result, lines) <= parts_in(old spare, lines) }
   claim every lines: Lines { borrowed(result, lines) <= parts_in(short, lines) }
   claim every lender: Int, borrower: Int, at: Moment {
@@ -248,6 +253,10 @@ fn pair_up(take spare: List<Lot>, short: [Lot]) -> List<Transfer> {
     }
 
     invariant every place in 0..next { spare[place].quantity == 0 }
+    invariant if none_is_empty(old spare) {
+      every place in next..spare.size { spare[place].quantity > 0 }
+    }
+
     invariant every job_id: Int, at: Moment {
       if only_time_matters(old spare, short)
           and next < spare.size
@@ -336,7 +345,7 @@ spec fn are_ends_of_job(ends: LooseEnds, account: [Movement], job_id: Int) -> Bo
 }
 
 fn loose_ends(book: [Movement]) -> LooseEnds {
-  claim are_within(result, book)
+  claim are_within(result, book) and none_is_empty(result.spare)
   claim every job_id: Int { are_ends_of_job(result, account_of(book, job_id), job_id) }
 
   var all = LooseEnds { spare: [], short: [] }
@@ -374,7 +383,7 @@ spec fn on_jobs(book: [Movement], job_ids: [Int]) -> [Movement] {
 }
 
 fn loose_ends_of_job(account: [Movement]) -> LooseEnds {
-  claim are_within(result, account)
+  claim are_within(result, account) and none_is_empty(result.spare)
   claim every job_id: Int {
     if account.all(movement => movement.job_id == job_id) {
       are_ends_of_job(result, account, job_id)
@@ -417,7 +426,9 @@ fn loose_ends_of_job(account: [Movement]) -> LooseEnds {
 // A job's own needs come first, and each takes the latest issue that it could have come from. That
 // leaves the earliest ones spare, which can explain the most.
 fn after_own_needs(account: [Movement]) -> LooseEnds {
-  claim are_within(result, account) and is_oldest_first(result.spare)
+  claim are_within(result, account)
+    and is_oldest_first(result.spare)
+    and none_is_empty(result.spare)
   claim every at: Moment { can_lend(account, at, parts_by(result.spare, at)) }
   claim every at: Moment, quantity: Int {
     if has_over_since(account, at, quantity) { parts_by(result.spare, at) >= quantity }

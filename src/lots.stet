@@ -28,6 +28,10 @@ pub spec fn parts_by(lots: [Lot], at: Moment) -> Int {
 
 pub spec fn total(lots: [Lot]) -> Int { lots.sum(lot => lot.quantity) }
 
+pub spec fn none_is_empty(lots: [Lot]) -> Bool {
+  every lot in lots { lot.quantity > 0 }
+}
+
 pub spec fn is_oldest_first(lots: [Lot]) -> Bool {
   every later in 0..lots.size {
     every earlier in 0..later { lots[earlier].movement.at <= lots[later].movement.at }
@@ -65,7 +69,7 @@ pub spec fn are_within(kept: [Lot], lots: [Lot]) -> Bool {
 }
 
 pub fn untransferred(account: [Movement], kind: Kind) -> List<Lot> {
-  claim are_from(result, account) and is_oldest_first(result)
+  claim are_from(result, account) and is_oldest_first(result) and none_is_empty(result)
   claim every lot in result { lot.movement.kind == kind }
   claim every id: Int {
     lots_of_entry(result, id) <= lines_of_entry(account, kind, id)
@@ -122,6 +126,8 @@ pub fn meet(edit in_hand: List<Lot>, needs: [Lot]) -> List<Lot> {
 
   claim are_within(in_hand, old in_hand) and is_oldest_first(in_hand) and are_within(result, needs)
   claim is_what_is_left(in_hand, old in_hand, needs, total(result))
+  claim none_is_empty(result)
+  claim if none_is_empty(old in_hand) { none_is_empty(in_hand) }
   claim every at: Moment { parts_by(in_hand, at) <= parts_by(old in_hand, at) }
 
   // Needs that come oldest first lack no more by any moment than they had run ahead by then.
@@ -189,6 +195,7 @@ fn use_up(edit in_hand: List<Lot>, at: Moment, wanted: Amount) -> Amount {
   claim are_within(in_hand, old in_hand) and is_oldest_first(in_hand)
   claim result == max(wanted - parts_by(old in_hand, at), 0)
   claim is_used_up(in_hand, old in_hand, at, wanted - result)
+  claim if none_is_empty(old in_hand) { none_is_empty(in_hand) }
 
   var lacking = wanted, index = in_hand.partition_point(lot => lot.movement.at <= at)
   while lacking > 0 and index > 0 {
@@ -210,6 +217,7 @@ fn use_up(edit in_hand: List<Lot>, at: Moment, wanted: Amount) -> Amount {
 // The lots that hold the first `count` parts.
 pub fn first_parts(lots: [Lot], count: Int) -> List<Lot> {
   claim are_within(result, lots)
+  claim if none_is_empty(lots) { none_is_empty(result) }
   claim total(result) == min(total(lots), max(count, 0)) and (count > 0 or result.is_empty())
   claim every at: Moment { parts_by(result, at) <= parts_by(lots, at) }
   claim every at: Moment {
