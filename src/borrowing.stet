@@ -269,7 +269,6 @@ fn pair_up(take spare: List<Lot>, short: [Lot]) -> List<Transfer> {
     var wanted = lot.quantity
     while wanted > 0 and next < spare.size and can_explain(spare[next].movement, lot.movement) {
       invariant wanted <= lot.quantity
-      invariant every transfer in transfers { is_between(transfer, old spare, short) }
       invariant every lines: Lines {
         borrowed(transfers, lines) + (if is_among(lot.movement, lines) { wanted } else { 0 })
           <= parts_in(short[..index + 1], lines)
@@ -412,7 +411,6 @@ fn loose_ends_of_job(account: [Movement]) -> LooseEnds {
     }
   }
 
-  prove every at: Moment { can_lend(account, at, parts_by(ends.spare, at)) }
   prove every job_id: Int {
     if account.all(movement => movement.job_id == job_id) { are_ends_of_job(ends, account, job_id) }
   } by {

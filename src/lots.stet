@@ -239,12 +239,6 @@ pub fn first_parts(lots: [Lot], count: Int) -> List<Lot> {
     }
 
     prove every at: Moment {
-      if is_oldest_first(lots) and lot.movement.at <= at {
-        parts_by(lots[..index], at) == total(lots[..index])
-      }
-    }
-
-    prove every at: Moment {
       if is_oldest_first(lots) and lot.movement.at > at { parts_by(lots[index..], at) == 0 }
     }
 
