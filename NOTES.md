@@ -25,8 +25,8 @@
 - A slip's number is unique among the cooperative's slips of its kind, so warehouses that share numbers need a prefix. A crew can't report the same pole twice for the same moment.
 - `at` can't be in the future. A return or a write-off may be at the same moment as its issue, but not earlier.
 - A build report is never refused for want of stock. If it comes late, it can leave a deficit on a job whose surplus was already returned, written off or transferred. Those stand until someone voids them.
-- A job's own installs and returns have first claim on its issues. Only what's then left is proposed to other jobs, oldest first.
-- An engineer may accept part of a proposal, or name another of the crew's slips that could explain the same install.
+- A job's own installs and returns have first claim on its issues, and each takes the latest that it could have come from. Only what's then left is proposed to other jobs, oldest first.
+- An engineer may accept part of a proposal, or name another earlier slip of the crew's that still has parts left over in that way.
 - A proposal is always for the very part that the report names. If a crew put up a substitute, its report has to say so.
 - A crew is cleared when nothing is charged or unexplained on any of its jobs. Nothing is locked then, so late paperwork can reopen it.
 - An entry can't be voided while a transfer names it, nor an issue while a return or a write-off needs its parts. A void is final, and frees the slip's number.

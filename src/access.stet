@@ -14,7 +14,8 @@ import ./ledger { Amount, Kind }
 
 // ## Callers
 
-// No role includes another, so that one person can't both hand out stock and write it off.
+// No role includes another, so that one account can't both hand out stock and write it off. A
+// manager hands out the tokens, though, and so can sign in as anyone.
 pub type Role = crew_leader | storekeeper | engineer | manager
 pub Role is Json
 pub Role is Row

@@ -56,7 +56,7 @@ type Moved = Amount where it >= 1
 
 data NewTransfer is Json { part: Code, quantity: Moved, issue_id: Int, build_id: Int }
 
-// The engineer may take less than was proposed, or name another slip that would do as well.
+// The engineer may take less than was proposed, or name another slip that has parts to spare.
 fn accept_transfer(books: Books, edit tx: Tx, new: NewTransfer) -> Created<Added> {
   transfers = access.editable_transfers(books)
   by_part = entries.books_by_part(books, edit tx, [Text(new.part)])
