@@ -2,12 +2,17 @@
 
 ## Open questions for the owner
 
-1. **Does a job's own later issue count against a pole that was already built?** Taken as yes: a crew that borrows parts and then draws replacements for the same job comes out even. The rule that a part is drawn before it's used applies to transfers only, as SPEC.md words it.
+1. **Does a job's own later issue count against a pole that was already built?** Taken as yes: a crew that borrows parts and then draws replacements for the same job comes out even. The rule that a part is drawn before it's used applies to transfers only, as SPEC.md words it. So the order of the paperwork can matter: if a job's report comes in after its parts were lent, and it draws replacements, the crew is cleared by a transfer that would otherwise have been refused. The alternative is to flag such transfers.
 2. **Is a part that's drawn at the very moment of the build drawn "before" it?** Taken as no, so no transfer is proposed. Slips that only have a date need a time of day.
 3. **May a crew report more than the engineer listed for a pole?** Taken as no, since a crew could then clear its own charges. The engineer changes the pole's list first.
-4. **May a crew return more new stock than it's charged with on that job?** Taken as no, since the excess may be salvage. If a report overstated what was built, it's voided first.
+4. **May a crew return more new stock than it's charged with on that job?** Taken as no, since the excess may be salvage. If a report overstated what was built, it's voided first. The charge is today's, and not the one at the return's time. So a crew that drew 5, put up 5 and later drew 5 more can return 5 as new at a time in between. Refusing that would catch more salvage, but also a true loss by a crew that had borrowed for the pole.
 5. **Who accepts transfers and writes parts off?** Taken as engineers and managers respectively.
 6. **Is a substitute always one for one, in any assembly?** Taken as yes.
+7. **May a manager act as someone else?** Taken as yes: a manager sees each token that they add or replace, so can record or void a slip in a storekeeper's name. The alternative is a separate role for accounts, or passwords that people set themselves.
+8. **May a leader tell how much paperwork other crews have?** Taken as yes, since ids count all crews' entries and transfers. The alternative is to number them for each crew, which changes the ids in the API.
+9. **Should `to_draw` count on parts that one crew may have handed to another?** Taken as yes. If one crew draws 5 and another puts them up, the first is still taken to hold them, so `to_draw` is 5 too low until the slips are put right. The alternative is to show the line's unexplained parts beside it.
+10. **Are "Alpha" and "alpha " the same name?** Taken as no, for crews, cooperatives, lines and units. A crew that's entered twice has two sets of books, and a part in "Pc" can never stand in for one in "pc". The alternative is to ignore case and spaces.
+11. **Should one account's paperwork be limited?** Taken as no. A leader who reports and voids without end fills the disk, and slows that pole's and that job's requests, until their token is revoked. The alternative is a daily quota.
 
 ## Rules that must always hold
 
