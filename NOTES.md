@@ -2,17 +2,7 @@
 
 ## Open questions for the owner
 
-1. **Does a job's own later issue count against a pole that was already built?** Taken as yes: a crew that borrows parts and then draws replacements for the same job comes out even. The rule that a part is drawn before it's used applies to transfers only, as SPEC.md words it. So the order of the paperwork can matter: if a job's report comes in after its parts were lent, and it draws replacements, the crew is cleared by a transfer that would otherwise have been refused. The alternative is to flag such transfers.
-2. **Is a part that's drawn at the very moment of the build drawn "before" it?** Taken as no, so no transfer is proposed. Slips that only have a date need a time of day.
-3. **May a crew report more than the engineer listed for a pole?** Taken as no, since a crew could then clear its own charges. The engineer changes the pole's list first.
 4. **May a crew return more new stock than it's charged with on that job?** Taken as no, since the excess may be salvage. If a report overstated what was built, it's voided first. The charge is today's, and not the one at the return's time. So a crew that drew 5, put up 5 and later drew 5 more can return 5 as new at a time in between. Refusing that would catch more salvage, but also a true loss by a crew that had borrowed for the pole.
-5. **Who accepts transfers and writes parts off?** Taken as engineers and managers respectively.
-6. **Is a substitute always one for one, in any assembly?** Taken as yes.
-7. **May a manager act as someone else?** Taken as yes: a manager sees each token that they add or replace, so can record or void a slip in a storekeeper's name. The alternative is a separate role for accounts, or passwords that people set themselves.
-8. **May a leader tell how much paperwork other crews have?** Taken as yes, since ids count all crews' entries and transfers. The alternative is to number them for each crew, which changes the ids in the API.
-9. **Should `to_draw` count on parts that one crew may have handed to another?** Taken as yes. If one crew draws 5 and another puts them up, the first is still taken to hold them, so `to_draw` is 5 too low until the slips are put right. The alternative is to show the line's unexplained parts beside it.
-10. **Are "Alpha" and "alpha " the same name?** Taken as no, for crews, cooperatives, lines and units. A crew that's entered twice has two sets of books, and a part in "Pc" can never stand in for one in "pc". The alternative is to ignore case and spaces.
-11. **Should one account's paperwork be limited?** Taken as no. A leader who reports and voids without end fills the disk, and slows that pole's and that job's requests, until their token is revoked. The alternative is a daily quota.
 
 ## Rules that must always hold
 
@@ -30,16 +20,25 @@
 - A slip's number is unique among the cooperative's slips of its kind, so warehouses that share numbers need a prefix. A crew can't report the same pole twice for the same moment.
 - `at` can't be in the future. A return or a write-off may be at the same moment as its issue, but not earlier.
 - A build report is never refused for want of stock. If it comes late, it can leave a deficit on a job whose surplus was already returned, written off or transferred. Those stand until someone voids them.
+- A crew can't report more than the engineer listed for a pole. The engineer changes the pole's list first.
+- A job's own later issue counts against a pole that was already built, since only a transfer needs its parts drawn before they're used. So if a job's report comes in after its parts were lent, and it draws replacements, the transfer stands and isn't flagged.
+- A part that's drawn at the very moment of a build wasn't drawn before it, so it can't be transferred to it. Slips that only have a date need a time of day.
 - A job's own installs and returns have first claim on its issues, and each takes the latest that it could have come from. Only what's then left is proposed to other jobs, oldest first.
 - An engineer may accept part of a proposal, or name another earlier slip of the crew's that still has parts left over in that way.
 - A proposal is always for the very part that the report names. If a crew put up a substitute, its report has to say so.
 - A crew is cleared when nothing is charged or unexplained on any of its jobs. Nothing is locked then, so late paperwork can reopen it.
 - An entry can't be voided while a transfer names it, nor an issue while a return or a write-off needs its parts. A void is final, and frees the slip's number.
-- A substitute is approved one way, needs the same unit, and can't itself be replaced in the same report. The approval has to stand when the report is entered, and withdrawing it leaves earlier reports alone.
+- A substitute goes one for one, in any assembly. It's approved one way, needs the same unit, and can't itself be replaced in the same report. The approval has to stand when the report is entered, and withdrawing it leaves earlier reports alone.
 - Salvage that's handed in isn't limited by what was issued. Reused parts aren't matched against it.
 - Parts and assemblies can't be changed or deleted. A revised standard gets a new code.
 - A pole's tag is unique within its job. Its plan can't go below what's built, and a pole with an empty plan is left out of its line's counts.
 - `with_crews` is what's charged on the line's jobs, less what's proposed for transfer from them. It includes lost parts until they're written off. Substitutes in hand are listed, but don't lower `to_draw`.
+- `to_draw` still counts on parts that one crew drew and another put up, since the books can't say whose they were. Beside it, `unexplained` is what's unexplained on the line's jobs, over all crews, less what's proposed for transfer to them.
+- Names of crews, cooperatives and lines, and units, are the same if they differ only in the case of letters (Ñ too), in spaces at either end, or in repeated spaces. A second such line, or crew of one cooperative, is refused. Each reads back as it was typed, and such pairs that are already on record stay separate and keep working.
+- Engineers accept transfers, and managers write parts off.
+- A manager sees each token that they add or replace, and so may act as anyone.
+- Ids count all crews' entries and transfers, so a leader may tell how much paperwork other crews have.
+- Nothing limits one account's paperwork. Revoking its token stops it.
 - No role includes another. `ADMIN_TOKEN` is a manager's, and ends only when the setting changes. No other token signs in to its account.
 - Codes, job numbers, pole tags and slip numbers are 1 to 40 capital letters, digits, dashes or dots. Quantities are whole numbers of a part's unit.
 - A request is at most 64 KiB. A list in one has at most 200 parts, of up to 1,000,000 each, or 200 substitutions, or 50 assemblies, of up to 1,000 each. A name has up to 100 characters, and a reason 1,000.
