@@ -34,6 +34,12 @@ pub fn added(reply: Reply) -> Int {
   reply.int_at("id")
 }
 
+// Returns the code and the field in a reply that has to be a 409.
+pub fn conflict(reply: Reply) -> Text {
+  expect reply.status() == 409
+  "{reply.text_at("code")} {reply.text_at("field")}"
+}
+
 pub data Crew { id: Int, leader: TestClient }
 
 pub fn new_crew(name: Str) -> Crew {
@@ -83,6 +89,19 @@ pub fn new_storm() -> Storm {
   }
 
   Storm { engineer, keeper: new_user("Sol", "storekeeper"), crew: new_crew("Alpha") }
+}
+
+// The same, but each pole needs only that many of B1, an assembly of one bolt.
+pub fn new_storm_of_bolts(on_pole_1: Int = 99, on_pole_2: Int = 99) -> Storm {
+  storm = new_storm()
+  assembly = `{"code":"B1","name":"One bolt","parts":{"BOLT":1}}`
+  expect storm.engineer.post("/assemblies", assembly).status() == 201
+  for (pole, count) in [(1, on_pole_1), (2, on_pole_2)] {
+    plan = json.object().object("assemblies", json.object().put("B1", count)).finish()
+    expect storm.engineer.put("/poles/{pole}/assemblies", plan).status() == 204
+  }
+
+  storm
 }
 
 // An hour of the day before the scene begins.
@@ -144,6 +163,8 @@ pub fn Storm.transfer(self, part: Str, quantity: Int, issue_id: Int, build_id: I
 pub fn Storm.proposals(self) -> Reply { @crew.leader.get(@path("proposals")) }
 
 pub fn Storm.statement(self) -> Reply { @crew.leader.get(@path("statement")) }
+
+pub fn Storm.is_cleared(self) -> Bool { @statement().json_at("is_cleared") == "true" }
 
 // The crew's totals for a part, as what's charged and what's unexplained.
 pub fn Storm.owes(self, part: Str) -> (Int, Int) {

@@ -1,7 +1,9 @@
 import keys
 import tasks
 import server/scenarios
-import ./scene { Storm, added, new_crew, new_storm, slip, with_server }
+import ./scene {
+  Storm, added, conflict, new_crew, new_storm, new_storm_of_bolts, slip, with_server,
+}
 
 with scenarios
 with keys.Keys, keys.KeyChecks = scene.server_keys()
@@ -109,5 +111,32 @@ test "the same parts can't be returned and written off at once" {
 
     expect statuses.sorted() == [201, 409, 409]
     expect storm.owes("BOLT") == (4, 0)
+  })
+}
+
+test "new stock can't come back at a time when the crew had put all of it up" {
+  with_server(() => {
+    storm = new_storm_of_bolts()
+    _ = added(storm.issue("I-1", 1, 7, `{"BOLT":5}`))
+    _ = added(storm.build(1, 9, `{"B1":5}`))
+    _ = added(storm.issue("I-2", 1, 13, `{"BOLT":5}`))
+    expect conflict(storm.give_back("R-1", 1, 11, `{"BOLT":5}`)) == "not_in_hand new.BOLT"
+
+    _ = added(storm.give_back("R-1", 1, 11, `{}`, salvaged: `{"BOLT":5}`))
+    expect storm.owes("BOLT") == (5, 0)
+
+    _ = added(storm.give_back("R-2", 1, 13, `{"BOLT":5}`))
+    expect storm.statement().json_at("doubtful_returns") == "[]" and storm.is_cleared()
+  })
+}
+
+test "a crew isn't cleared on such a return if its report comes in last" {
+  with_server(() => {
+    storm = new_storm_of_bolts()
+    _ = added(storm.issue("I-1", 1, 7, `{"BOLT":5}`))
+    _ = added(storm.issue("I-2", 1, 13, `{"BOLT":5}`))
+    _ = added(storm.give_back("R-1", 1, 11, `{"BOLT":5}`))
+    _ = added(storm.build(1, 9, `{"B1":5}`))
+    expect not storm.is_cleared()
   })
 }
