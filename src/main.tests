@@ -91,11 +91,21 @@ fn Run.record_slip(edit self, entry: Entry) {
     _ => storm.give_back(slip, entry.job, entry.hour, new, json.encode(entry.old_parts))
   }
 
-  after = Model { ..@model, entries: @model.entries + [entry] }
+  after = Model { ..@model, entries: @model.entries + [Entry { ..entry, id: Int.max_value() }] }
   is_covered = entry.paper is :issue or entry.new.all((part, _) => {
     book = after.book(entry.crew, part)
     book.held(entry.job) >= 0 and book.is_possible()
   })
+
+  is_doubted = entry.paper is :give_back and model.parts.any(part => {
+    after.book(entry.crew, part).doubtful() != @model.book(entry.crew, part).doubtful()
+  })
+
+  expect reply.contains("not_in_hand") == (is_covered and is_doubted)
+  if is_covered and is_doubted {
+    _ = @answers("not_in_hand", reply, 409)
+    return
+  }
 
   is_empty = entry.new.is_empty() and entry.old_parts.is_empty()
   if @answers("{entry.paper}", reply, if is_empty { 400 } else if is_covered { 201 } else { 409 }) {
@@ -298,6 +308,7 @@ fn play(actions: [Action]) -> Set<Text> {
   for action in actions {
     run.act(action)
     run.compare()
+    if not run.model.statement(1).doubtful_returns.is_empty() { run.seen.add("doubtful") }
   }
 
   run.seen
@@ -361,5 +372,35 @@ test "the server agrees with the model through a long storm, in which each step 
     }
 
     expect seen.has("proposal 201") and seen.has("void transfer 204")
+  })
+}
+
+// One crew's bolts, with so many voids that its stock stays low.
+fn action_on_low_stock(edit rng: Rng) -> Action {
+  place = Place {
+    is_bravo: false,
+    job: if rng.chance(0.7) { 1 } else { 2 },
+    hour: rng.between(1, 4),
+  }
+
+  few = Bundle { bolts: rng.between(1, 2) }
+  match rng.below(20) {
+    0..=3 => :issue(place, Bundle { bolts: rng.between(1, 4) })
+    4..=5 => :build(place, Work { a1: 1 }, 0, Bundle { bolts: rng.below(2), pins: 1 })
+    6..=10 => :give_back(place, few, Bundle { bolts: rng.below(2) })
+    11 => :write_off(place, few)
+    12 => if rng.chance(0.5) { :accept_proposals(false) } else { :void_transfer(0) }
+    _ => :void_entry(u8(rng.below(256)))
+  }
+}
+
+test "the server agrees with the model on a crew that keeps running out, whatever paper comes first" {
+  set_time_limit(3m)
+  var rng = random.new(each(1, 2)), actions = List<Action>()
+  for _ in 0..200 { actions.push(action_on_low_stock(edit rng)) }
+
+  with_server(() => {
+    seen = play(actions)
+    expect ["give_back 201", "not_in_hand 409", "doubtful"].all(outcome => seen.has(outcome))
   })
 }

@@ -91,6 +91,31 @@ pub fn Book.is_possible(self) -> Bool {
     and jobs.all(job => hours.all(hour => @kept(job, hour) >= 0))
 }
 
+// ## Doubtful returns
+
+pub data Doubtful { entry_id: Int, part: Text, quantity: Int }
+
+// Goes through the day, and takes each part off the crew's truck if there's one on it.
+pub fn Book.doubtful(self) -> List<Doubtful> {
+  var on_truck = 0, doubtful = List<Doubtful>()
+  for hour in hours {
+    for paper in [Paper.issue, :write_off, :build, :give_back] {
+      for entry in @entries.filter(entry => entry.hour == hour and entry.paper == paper) {
+        var lacked = 0
+        for _ in 0..count(entry.new, @part) {
+          if paper is :issue { on_truck += 1 } else if on_truck > 0 { on_truck -= 1 } else { lacked += 1 }
+        }
+
+        if paper is :give_back and lacked > 0 {
+          doubtful.push(Doubtful { entry_id: entry.id, part: @part, quantity: lacked })
+        }
+      }
+    }
+  }
+
+  doubtful
+}
+
 // ## Proposals
 
 // Each entry, once for each of its parts.
@@ -151,6 +176,7 @@ pub fn Book.allows(self, loan: Loan) -> Bool {
 pub data Statement is Json {
   is_cleared: Bool,
   unaccounted: List<Unaccounted>,
+  doubtful_returns: List<Doubtful> = [],
   accounts: List<Account>,
 }
 
@@ -212,7 +238,13 @@ pub fn Model.statement(self, crew: Int) -> Statement {
     }
   }
 
-  Statement { is_cleared: unaccounted.is_empty(), unaccounted, accounts }
+  doubtful = books.flat_map(book => book.doubtful())
+  Statement {
+    is_cleared: unaccounted.is_empty() and doubtful.is_empty(),
+    unaccounted,
+    doubtful_returns: @entries.flat_map(entry => doubtful.filter(row => row.entry_id == entry.id)),
+    accounts,
+  }
 }
 
 pub fn Model.proposals(self, crew: Int) -> List<Loan> {

@@ -7,6 +7,7 @@ import server/verbs { Verbs }
 import ./access { Books }
 import ./borrowing { surplus }
 import ./entries
+import ./in_hand { had_all_it_returned }
 import ./ledger { Balance, Movement, effect }
 
 pub fn add_routes(edit router: http.Router<Text>) {
@@ -47,6 +48,11 @@ spec fn are_totals(charged: Int, unexplained: Int, book: [Movement]) -> Bool {
 }
 
 fn statement_of(by_part: Map<Text, List<Movement>>) -> Statement {
+  // No crew is cleared on a return of new stock that it didn't have.
+  claim if result.is_cleared {
+    every _, book in by_part { had_all_it_returned(book) }
+  }
+
   claim result.is_cleared == every _, book in by_part { is_settled(book) }
   claim every part, book in by_part {
     result.unaccounted.any(row => row.part == part) == not is_settled(book)
