@@ -2,7 +2,7 @@
 
 ## Open questions for the owner
 
-4. **May a crew return more new stock than it's charged with on that job?** Taken as no, since the excess may be salvage. If a report overstated what was built, it's voided first. The charge is today's, and not the one at the return's time. So a crew that drew 5, put up 5 and later drew 5 more can return 5 as new at a time in between. Refusing that would catch more salvage, but also a true loss by a crew that had borrowed for the pole.
+None.
 
 ## Rules that must always hold
 
@@ -13,20 +13,27 @@
 5. A part stands in for another only if an engineer approved that.
 6. A crew leader sees only their own crew's books, and can't issue, return, transfer or write off stock.
 7. Paperwork is never lost or rewritten. A mistake is voided, and stays on record with who voided it and why.
+8. No crew is cleared on a return of new stock that it didn't have in hand at the time, in whatever order the paperwork came in.
+9. A return that the other rules allow, and that makes nothing more doubtful, is taken.
+10. A build report is never refused for want of stock.
 
 ## Other rules
 
 - Any crew may draw for, and build on, any job. A slip is for one job, and is taken or refused whole.
 - A slip's number is unique among the cooperative's slips of its kind, so warehouses that share numbers need a prefix. A crew can't report the same pole twice for the same moment.
 - `at` can't be in the future. A return or a write-off may be at the same moment as its issue, but not earlier.
-- A build report is never refused for want of stock. If it comes late, it can leave a deficit on a job whose surplus was already returned, written off or transferred. Those stand until someone voids them.
+- A return of new stock or a write-off can't be for more than the crew is now charged with on that job.
+- What a crew has *in hand* of a part is counted over all its jobs, from its live paperwork, in the order of `at`. An issue adds to it. New stock that's put up, written off or returned takes from it, but never below zero. Transfers, salvage and reused parts don't change it. At the same moment, issues come first and returns last, in the order entered.
+- Whatever a return lists as new beyond what was then in hand is *doubtful*. A return that would raise the crew's doubtful total for any part, on itself or on another return, is refused with `not_in_hand`. Any other refusal, of any of its parts, comes first.
+- Reports, write-offs and voids are never refused for that, so they can make a recorded return doubtful.
+- If a build report comes late, it can leave a deficit on a job whose surplus was already returned, written off or transferred. Those stand until someone voids them.
 - A crew can't report more than the engineer listed for a pole. The engineer changes the pole's list first.
 - A job's own later issue counts against a pole that was already built, since only a transfer needs its parts drawn before they're used. So if a job's report comes in after its parts were lent, and it draws replacements, the transfer stands and isn't flagged.
 - A part that's drawn at the very moment of a build wasn't drawn before it, so it can't be transferred to it. Slips that only have a date need a time of day.
 - A job's own installs and returns have first claim on its issues, and each takes the latest that it could have come from. Only what's then left is proposed to other jobs, oldest first.
 - An engineer may accept part of a proposal, or name another earlier slip of the crew's that still has parts left over in that way.
 - A proposal is always for the very part that the report names. If a crew put up a substitute, its report has to say so.
-- A crew is cleared when nothing is charged or unexplained on any of its jobs. Nothing is locked then, so late paperwork can reopen it.
+- A crew is cleared when nothing is charged or unexplained on any of its jobs, and none of its returns is doubtful, however old. Nothing is locked then, so late paperwork can reopen it.
 - An entry can't be voided while a transfer names it, nor an issue while a return or a write-off needs its parts. A void is final, and frees the slip's number.
 - A substitute goes one for one, in any assembly. It's approved one way, needs the same unit, and can't itself be replaced in the same report. The approval has to stand when the report is entered, and withdrawing it leaves earlier reports alone.
 - Salvage that's handed in isn't limited by what was issued. Reused parts aren't matched against it.

@@ -68,7 +68,7 @@ Requests carry a bearer token and JSON. `parts`, `new`, `salvaged` and `reused` 
 
 | Read, with `GET` | Who | Shows |
 |-|-|-|
-| `/crews/:id/statement` | its leader, or the office | Whether the crew `is_cleared`, each part that's `unaccounted`, and the `accounts` of every part on every job |
+| `/crews/:id/statement` | its leader, or the office | Whether the crew `is_cleared`, each part that's `unaccounted`, its `doubtful_returns`, and the `accounts` of every part on every job |
 | `/crews/:id/proposals` | the same | The transfers that would explain its deficits |
 | `/crews/:id/entries`, `/crews/:id/entries/:id`, `/crews/:id/transfers` | the same | Its slips, reports and transfers, void ones too |
 | `/lines/:id/needs` | the office | The poles and assemblies left, and for each part what's `needed`, `with_crews` and `to_draw` |
@@ -78,6 +78,8 @@ Requests carry a bearer token and JSON. `parts`, `new`, `salvaged` and `reused` 
 | `/healthz` | no token needed | That it's up |
 
 "The office" is every role but crew leaders. In a statement, `charged` is a job's surplus, and `unexplained` is its deficit: parts that were put up but that no issue or transfer covers.
+
+New stock on a return is *doubtful* if the crew didn't have it in hand at the time, over all its jobs, so it may be salvage. A return that would make more of a part doubtful gets 409 `not_in_hand`. A late report, a write-off or a void can still make a recorded return doubtful. `doubtful_returns` lists those as `{entry_id, part, quantity}`, by entry and then part, and the crew isn't cleared while there are any. To put it right, void whichever paper was wrong and enter it again.
 
 A list comes as `{items, next}`. Pass `next` as `?after=` for the following page. A refusal is `{error, code?, field?}`, with 400 for a bad request and 409 for one that the books don't allow. Send an `Idempotency-Key` header to retry a write safely.
 

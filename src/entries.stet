@@ -9,6 +9,7 @@ import server/verbs { Verbs }
 import ./access { Books, EntryKind, LiveMovement }
 import ./bills { Substitution, Tally }
 import ./fields { Added, Paging }
+import ./in_hand
 import ./ledger { Amount, Kind, Movement }
 import ./plan { Job }
 
@@ -62,12 +63,8 @@ pub fn record(books: Books, edit tx: Tx, new: NewEntry, items: [Item]) -> Added 
 }
 
 fn check_credits(books: Books, edit tx: Tx, entry_id: Int, new: NewEntry, items: [Item]) {
-  credits = items.filter(item => item.kind.is_credit())
-  if credits.is_empty() { return }
-
-  accounts = accounts_of(books, edit tx, new.job_id, credits.map(item => copy item.part))
-  for Item { part, kind, quantity } in credits {
-    credit = Movement {
+  credits = items.filter(item => item.kind.is_credit()).map(Item { part, kind, quantity } => {
+    Movement {
       entry_id,
       crew_id: books.crew_id,
       job_id: new.job_id,
@@ -76,20 +73,42 @@ fn check_credits(books: Books, edit tx: Tx, entry_id: Int, new: NewEntry, items:
       at: new.at,
       quantity,
     }
+  })
 
-    refusal = ledger.refusal(accounts.get(part) else [], credit) else continue
-    problem = match refusal {
-      :more_than_charged(charged) => error.conflict(
-        "the crew is only charged with {charged} on this job",
-        code: "more_than_charged",
-      )
-      :not_yet_drawn => error.conflict(
-        "the crew didn't have that many to give up at that time",
-        code: "not_yet_drawn",
-      )
-    }
+  if credits.is_empty() { return }
 
-    fail error.with_field(problem, "{if kind is :returned { "new" } else { "parts" }}.{part}")
+  // If the job's account refuses any of the parts, that's the reason that's given.
+  by_part = books_by_part(books, edit tx, credits.map(credit => copy credit.part))
+  for credit in credits { check_charged(by_part.get(credit.part) else [], credit) }
+  for credit in credits { check_in_hand(by_part.get(credit.part) else [], credit) }
+}
+
+fn check_charged(book: [Movement], credit: Movement) {
+  account = book.filter(movement => movement.job_id == credit.job_id)
+  refusal = ledger.refusal(account, credit) else return
+  problem = match refusal {
+    :more_than_charged(charged) => error.conflict(
+      "the crew is only charged with {charged} on this job",
+      code: "more_than_charged",
+    )
+    :not_yet_drawn => error.conflict(
+      "the crew didn't have that many to give up at that time",
+      code: "not_yet_drawn",
+    )
+  }
+
+  list = if credit.kind is :returned { "new" } else { "parts" }
+  fail error.with_field(problem, "{list}.{credit.part}")
+}
+
+// A write-off is never refused for this.
+fn check_in_hand(book: [Movement], credit: Movement) {
+  if credit.kind is :returned and in_hand.raises_doubt(book, credit) {
+    problem = error.conflict(
+      "the crew would have returned more new stock than it had in hand at the time",
+      code: "not_in_hand",
+    )
+    fail error.with_field(problem, "new.{credit.part}")
   }
 }
 

@@ -385,8 +385,9 @@ fn action_on_low_stock(edit rng: Rng) -> Action {
 
   few = Bundle { bolts: rng.between(1, 2) }
   match rng.below(20) {
-    0..=3 => :issue(place, Bundle { bolts: rng.between(1, 4) })
-    4..=5 => :build(place, Work { a1: 1 }, 0, Bundle { bolts: rng.below(2), pins: 1 })
+    // The large issues come last, so they raise its charge without putting more in hand earlier.
+    0..=2 => :issue(place, if place.hour == 4 { Bundle { bolts: 6 } } else { few })
+    3..=5 => :build(place, Work { a1: 1 }, 0, Bundle { bolts: rng.below(2), pins: 1 })
     6..=10 => :give_back(place, few, Bundle { bolts: rng.below(2) })
     11 => :write_off(place, few)
     12 => if rng.chance(0.5) { :accept_proposals(false) } else { :void_transfer(0) }
@@ -396,11 +397,14 @@ fn action_on_low_stock(edit rng: Rng) -> Action {
 
 test "the server agrees with the model on a crew that keeps running out, whatever paper comes first" {
   set_time_limit(3m)
-  var rng = random.new(each(1, 2)), actions = List<Action>()
-  for _ in 0..200 { actions.push(action_on_low_stock(edit rng)) }
 
-  with_server(() => {
-    seen = play(actions)
-    expect ["give_back 201", "not_in_hand 409", "doubtful"].all(outcome => seen.has(outcome))
-  })
+  // Stock still piles up in a long run, so each of these starts with none.
+  var rng = random.new(1), seen = Set<Text>()
+  for _ in 0..10 {
+    var actions = List<Action>()
+    for _ in 0..40 { actions.push(action_on_low_stock(edit rng)) }
+    with_server(() => seen.add_all(play(actions)))
+  }
+
+  for outcome in ["give_back 201", "not_in_hand 409", "doubtful"] { expect seen.has(outcome) }
 }

@@ -103,7 +103,13 @@ pub fn Book.doubtful(self) -> List<Doubtful> {
       for entry in @entries.filter(entry => entry.hour == hour and entry.paper == paper) {
         var lacked = 0
         for _ in 0..count(entry.new, @part) {
-          if paper is :issue { on_truck += 1 } else if on_truck > 0 { on_truck -= 1 } else { lacked += 1 }
+          if paper is :issue {
+            on_truck += 1
+          } else if on_truck > 0 {
+            on_truck -= 1
+          } else {
+            lacked += 1
+          }
         }
 
         if paper is :give_back and lacked > 0 {
@@ -176,7 +182,7 @@ pub fn Book.allows(self, loan: Loan) -> Bool {
 pub data Statement is Json {
   is_cleared: Bool,
   unaccounted: List<Unaccounted>,
-  doubtful_returns: List<Doubtful> = [],
+  doubtful_returns: List<Doubtful>,
   accounts: List<Account>,
 }
 

@@ -7,14 +7,19 @@ import server/verbs { Verbs }
 import ./access { Books }
 import ./borrowing { surplus }
 import ./entries
-import ./in_hand { had_all_it_returned }
+import ./in_hand { Doubtful, had_all_it_returned }
 import ./ledger { Balance, Movement, effect }
 
 pub fn add_routes(edit router: http.Router<Text>) {
   router.query("GET /crews/:crew_id/statement", show_statement)
 }
 
-data Statement is Json { is_cleared: Bool, unaccounted: List<Unaccounted>, accounts: List<Account> }
+data Statement is Json {
+  is_cleared: Bool,
+  unaccounted: List<Unaccounted>,
+  doubtful_returns: List<Doubtful>,
+  accounts: List<Account>,
+}
 
 // One part, over all of the crew's jobs. A surplus doesn't offset a deficit until it's transferred,
 // and `proposed` is how far both would fall if all of the proposals were accepted.
@@ -49,11 +54,8 @@ spec fn are_totals(charged: Int, unexplained: Int, book: [Movement]) -> Bool {
 
 fn statement_of(by_part: Map<Text, List<Movement>>) -> Statement {
   // No crew is cleared on a return of new stock that it didn't have.
-  claim if result.is_cleared {
-    every _, book in by_part { had_all_it_returned(book) }
-  }
-
-  claim result.is_cleared == every _, book in by_part { is_settled(book) }
+  claim result.is_cleared
+    == every _, book in by_part { is_settled(book) and had_all_it_returned(book) }
   claim every part, book in by_part {
     result.unaccounted.any(row => row.part == part) == not is_settled(book)
   }
@@ -76,7 +78,16 @@ fn statement_of(by_part: Map<Text, List<Movement>>) -> Statement {
   }
 
   accounts.sort_by(account => account.job_id)
-  Statement { is_cleared: unaccounted.is_empty(), unaccounted, accounts }
+  doubtful_returns = all_doubtful(by_part)
+  is_cleared = unaccounted.is_empty() and doubtful_returns.is_empty()
+  Statement { is_cleared, unaccounted, doubtful_returns, accounts }
+}
+
+fn all_doubtful(by_part: Map<Text, List<Movement>>) -> List<Doubtful> {
+  var all = List<Doubtful>()
+  for _, book in by_part { all.append(in_hand.doubtful_returns(book)) }
+  all.sort_by(doubtful => (doubtful.entry_id, doubtful.part[..]))
+  all
 }
 
 // Adds the part's account on each job, and returns what's charged and what's unexplained in all.

@@ -11,7 +11,8 @@ with keys.Keys, keys.KeyChecks = scene.server_keys()
 test "an issue is charged to its crew and its job" {
   with_server(() => {
     storm = new_storm()
-    expect storm.statement().body == `{"is_cleared":true,"unaccounted":[],"accounts":[]}`
+    expect storm.statement().body
+      == `{"is_cleared":true,"unaccounted":[],"doubtful_returns":[],"accounts":[]}`
     id = added(storm.issue("I-1", 2, 8, `{"PIN":3,"BOLT":10}`))
     _ = added(storm.issue("I-2", 1, 7, `{"BOLT":5}`))
 
@@ -138,5 +139,116 @@ test "a crew isn't cleared on such a return if its report comes in last" {
     _ = added(storm.give_back("R-1", 1, 11, `{"BOLT":5}`))
     _ = added(storm.build(1, 9, `{"B1":5}`))
     expect not storm.is_cleared()
+  })
+}
+
+test "what's in hand is counted over all of a crew's jobs" {
+  with_server(() => {
+    storm = new_storm_of_bolts()
+    _ = added(storm.issue("I-1", 1, 7, `{"BOLT":5}`))
+    _ = added(storm.build(2, 9, `{"B1":3}`))
+    expect conflict(storm.give_back("R-1", 1, 11, `{"BOLT":6}`)) == "more_than_charged new.BOLT"
+    expect conflict(storm.give_back("R-1", 1, 11, `{"BOLT":3}`)) == "not_in_hand new.BOLT"
+    _ = added(storm.give_back("R-1", 1, 11, `{"BOLT":2}`))
+  })
+}
+
+test "a return that wasn't in hand is refused whole, and its other parts' refusals come first" {
+  with_server(() => {
+    storm = new_storm_of_bolts()
+    _ = added(storm.issue("I-1", 1, 7, `{"ARM":1,"BOLT":5}`))
+    _ = added(storm.issue("I-2", 1, 13, `{"PIN":1}`))
+    _ = added(storm.build(2, 9, `{"B1":5}`))
+    before = storm.statement().body
+    for (new, refusal) in [
+      (`{"ARM":1,"BOLT":1}`, "not_in_hand new.BOLT"),
+      (`{"BOLT":1,"PIN":1}`, "not_yet_drawn new.PIN"),
+      (`{"BOLT":1,"PIN":2}`, "more_than_charged new.PIN"),
+    ] {
+      expect conflict(storm.give_back("R-1", 1, 11, new, salvaged: `{"PIN":1}`)) == refusal
+    }
+
+    expect storm.statement().body == before
+  })
+}
+
+test "a late report makes a return doubtful, until the return is put right" {
+  with_server(() => {
+    storm = new_storm_of_bolts()
+    _ = added(storm.issue("I-1", 1, 7, `{"BOLT":5}`))
+    id = added(storm.give_back("R-1", 1, 11, `{"BOLT":5}`))
+    _ = added(storm.issue("I-2", 1, 13, `{"BOLT":5}`))
+    _ = added(storm.build(1, 9, `{"B1":3}`))
+    _ = added(storm.give_back("R-2", 1, 14, `{"BOLT":2}`))
+    expect storm.statement().json_at("unaccounted") == "[]" and not storm.is_cleared()
+    expect storm.statement().json_at("doubtful_returns")
+      == `[{"entry_id":2,"part":"BOLT","quantity":3}]`
+
+    expect storm.void(storm.keeper, "entries/{id}").status() == 204
+    _ = added(storm.give_back("R-1", 1, 11, `{"BOLT":2}`, salvaged: `{"BOLT":3}`))
+    expect storm.statement().json_at("doubtful_returns") == "[]" and storm.owes("BOLT") == (3, 0)
+  })
+}
+
+test "doubtful returns are listed by entry and then by part, whatever their times" {
+  with_server(() => {
+    storm = new_storm()
+    _ = added(storm.issue("I-1", 1, 7, `{"BOLT":4,"PIN":2}`))
+    _ = added(storm.give_back("R-1", 1, 12, `{"PIN":1,"BOLT":3}`))
+    _ = added(storm.give_back("R-2", 1, 11, `{"PIN":1,"BOLT":1}`))
+    _ = added(storm.build(1, 9, `{"A1":2}`))
+    expect storm.statement().json_at("doubtful_returns")
+      == `[{"entry_id":2,"part":"BOLT","quantity":3},{"entry_id":2,"part":"PIN","quantity":1},`
+        + `{"entry_id":3,"part":"BOLT","quantity":1},{"entry_id":3,"part":"PIN","quantity":1}]`
+  })
+}
+
+test "a return can't make a later one doubtful" {
+  with_server(() => {
+    storm = new_storm_of_bolts()
+    _ = added(storm.issue("I-1", 1, 7, `{"BOLT":10}`))
+    _ = added(storm.build(1, 9, `{"B1":5}`))
+    _ = added(storm.give_back("R-1", 1, 12, `{"BOLT":5}`))
+    _ = added(storm.issue("I-2", 1, 13, `{"BOLT":5}`))
+    expect conflict(storm.give_back("R-2", 1, 11, `{"BOLT":1}`)) == "not_in_hand new.BOLT"
+  })
+}
+
+test "a pole that was built with nothing in hand takes nothing from a later issue" {
+  with_server(() => {
+    storm = new_storm_of_bolts()
+    _ = added(storm.build(1, 6, `{"B1":5}`))
+    _ = added(storm.issue("I-1", 2, 7, `{"BOLT":3}`))
+    _ = added(storm.give_back("R-1", 2, 8, `{"BOLT":3}`))
+    expect storm.statement().json_at("doubtful_returns") == "[]" and storm.owes("BOLT") == (0, 5)
+  })
+}
+
+test "a write-off is taken even if the crew had nothing in hand" {
+  with_server(() => {
+    storm = new_storm_of_bolts()
+    _ = added(storm.issue("I-1", 1, 7, `{"BOLT":5}`))
+    _ = added(storm.build(1, 9, `{"B1":5}`))
+    _ = added(storm.issue("I-2", 1, 13, `{"BOLT":5}`))
+    _ = added(storm.write_off("W-1", 1, 11, `{"BOLT":5}`))
+    expect storm.is_cleared()
+  })
+}
+
+test "two jobs can't both return the crew's last parts at once" {
+  with_server(() => {
+    storm = new_storm_of_bolts()
+    for job in [1, 2] { _ = added(storm.issue("I-{job}", job, 7, `{"BOLT":5}`)) }
+    _ = added(storm.build(1, 9, `{"B1":5}`))
+    _ = added(storm.issue("I-3", 1, 13, `{"BOLT":5}`))
+    statuses = simulate(only: [], () => {
+      tasks.map_index(
+        2,
+        index => storm.give_back("R-{index}", index + 1, 11, `{"BOLT":5}`).status(),
+      )
+    })
+
+    expect statuses.sorted() == [201, 409]
+    expect storm.statement().json_at("doubtful_returns") == "[]"
   })
 }
