@@ -71,7 +71,7 @@ Requests carry a bearer token and JSON. `parts`, `new`, `salvaged` and `reused` 
 | `/crews/:id/statement` | its leader, or the office | Whether the crew `is_cleared`, each part that's `unaccounted`, its `doubtful_returns`, and the `accounts` of every part on every job |
 | `/crews/:id/proposals` | the same | The transfers that would explain its deficits |
 | `/crews/:id/entries`, `/crews/:id/entries/:id`, `/crews/:id/transfers` | the same | Its slips, reports and transfers, void ones too |
-| `/lines/:id/needs` | the office | The poles and assemblies left, and for each part what's `needed`, `with_crews` and `to_draw` |
+| `/lines/:id/needs` | the office | The poles and assemblies left, and for each part what's `needed`, `with_crews`, `to_draw` and `unexplained` |
 | `/parts`, `/assemblies`, `/lines`, `/lines/:id/jobs`, `/jobs/:id/poles` | everyone | The catalog, the plan and what's built |
 | `/crews` | everyone | Every crew, or for a leader their own |
 | `/accounts` | manager | The accounts |
@@ -80,6 +80,8 @@ Requests carry a bearer token and JSON. `parts`, `new`, `salvaged` and `reused` 
 "The office" is every role but crew leaders. In a statement, `charged` is a job's surplus, and `unexplained` is its deficit: parts that were put up but that no issue or transfer covers.
 
 New stock on a return is *doubtful* if the crew didn't have it in hand at the time, over all its jobs, so it may be salvage. A return that would make more of a part doubtful gets 409 `not_in_hand`. A late report, a write-off or a void can still make a recorded return doubtful. `doubtful_returns` lists those as `{entry_id, part, quantity}`, by entry and then part, and the crew isn't cleared while there are any. To put it right, void whichever paper was wrong and enter it again.
+
+In a line's needs, `unexplained` is what's unexplained on the line's jobs, over all crews, less what's proposed for transfer to them. `to_draw` may be too low by that many, since they may be parts that another crew is still taken to hold.
 
 A list comes as `{items, next}`. Pass `next` as `?after=` for the following page. A refusal is `{error, code?, field?}`, with 400 for a bad request and 409 for one that the books don't allow. Send an `Idempotency-Key` header to retry a write safely.
 

@@ -264,6 +264,7 @@ pub data Need {
   needed: Int,
   with_crews: Int,
   to_draw: Int,
+  unexplained: Int,
   substitutes_with_crews: Counts,
 }
 
@@ -271,6 +272,13 @@ fn Model.with_crews(self, line_jobs: [Int], part: Str) -> Int {
   [1, 2].map(crew => @book(crew, part)).sum(book => {
     proposed = book.proposals().filter(loan => line_jobs.has(loan.from.job))
     line_jobs.sum(job => max(book.held(job), 0)) - proposed.sum(loan => loan.quantity)
+  })
+}
+
+fn Model.unexplained(self, line_jobs: [Int], part: Str) -> Int {
+  [1, 2].map(crew => @book(crew, part)).sum(book => {
+    accepted = Book { ..book, loans: book.loans + book.proposals() }
+    line_jobs.sum(job => max(-accepted.held(job), 0))
   })
 }
 
@@ -288,6 +296,7 @@ pub fn Model.needs(self, line_jobs: [Int]) -> Needs {
       needed,
       with_crews: @with_crews(line_jobs, part),
       to_draw: max(needed - @with_crews(line_jobs, part), 0),
+      unexplained: @unexplained(line_jobs, part),
       substitutes_with_crews: if part == "PIN" and @is_post_approved {
         Map.of_pairs([("POST", @with_crews(line_jobs, "POST"))])
       } else {

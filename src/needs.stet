@@ -23,8 +23,19 @@ pub fn add_routes(edit router: http.Router<Text>) {
 data Needs is Json { poles: Int, poles_left: Int, assemblies: Tally, parts: List<Need> }
 
 // Substitutes in hand are shown, but don't lower `to_draw`, since using one is the crew's choice
-// and it may stand in for several parts.
-data Need { part: Text, needed: Int, with_crews: Int, to_draw: Int, substitutes_with_crews: Tally }
+// and it may stand in for several parts. Nor does `unexplained` raise it, since the books can't say
+// whose parts those were.
+data Need {
+  part: Text,
+  needed: Int,
+  with_crews: Int,
+  to_draw: Int,
+  unexplained: Int,
+  substitutes_with_crews: Tally,
+}
+
+// What crews would have over on a line's jobs, and be short of, if all proposals were accepted.
+data Totals { held: Tally = Map(), unexplained: Tally = Map() }
 
 data PoleCounts is Row { poles: Int, poles_left: Int }
 data Unbuilt is Row { assembly: Text, count: Int }
@@ -53,21 +64,23 @@ fn show_needs(user: User, edit tx: Tx, line_id: Int) -> Needs {
 fn parts_needed(user: User, edit tx: Tx, job_ids: [Int], needed: Tally) -> List<Need> {
   parts = needed.keys()
   approvals = catalog.approvals(user, edit tx, parts)
-  held = held_on_jobs(
+  totals = totals_on_jobs(
     user,
     edit tx,
     job_ids,
     parts + approvals.map(approval => copy approval.substitute),
   )
-  needs_of(needed, held, approvals)
+  needs_of(needed, totals, approvals)
 }
 
-fn needs_of(needed: Tally, held: Tally, approvals: [Approval]) -> List<Need> {
+fn needs_of(needed: Tally, totals: Totals, approvals: [Approval]) -> List<Need> {
   // Each part that's needed is listed once, and no other is.
   claim result.size == needed.size
     and every part, _ in needed { result.any(need => need.part == part) }
   claim every need in result {
-    needed.get(need.part) == need.needed and need.with_crews == count_of(held, need.part)
+    needed.get(need.part) == need.needed
+      and need.with_crews == count_of(totals.held, need.part)
+      and need.unexplained == count_of(totals.unexplained, need.part)
   }
 
   // Drawing `to_draw` finishes the line, and drawing any less doesn't.
@@ -82,36 +95,45 @@ fn needs_of(needed: Tally, held: Tally, approvals: [Approval]) -> List<Need> {
   needed.keys().sorted().map(part => Need {
     part,
     needed: needed[part],
-    with_crews: count_of(held, part),
-    to_draw: max(needed[part] - count_of(held, part), 0),
+    with_crews: count_of(totals.held, part),
+    to_draw: max(needed[part] - count_of(totals.held, part), 0),
+    unexplained: count_of(totals.unexplained, part),
     substitutes_with_crews: Map.of(
       approvals.filter(approval => approval.part == part),
-      approval => (copy approval.substitute, count_of(held, approval.substitute)),
+      approval => (copy approval.substitute, count_of(totals.held, approval.substitute)),
     ),
   })
 }
 
-// How many of each of `parts` the crews should still have for these jobs.
-fn held_on_jobs(user: User, edit tx: Tx, job_ids: [Int], parts: [Text]) -> Tally {
+fn totals_on_jobs(user: User, edit tx: Tx, job_ids: [Int], parts: [Text]) -> Totals {
   jobs = Set.of(job_ids)
-  var held = Tally()
+  var totals = Totals {}
   for books in access.books_on_jobs(user, edit tx, job_ids) {
-    add_crew(edit held, entries.books_by_part(books, edit tx, parts), jobs)
+    add_crew(edit totals, entries.books_by_part(books, edit tx, parts), jobs)
   }
 
-  held
+  totals
 }
 
-fn add_crew(edit held: Tally, by_part: Map<Text, List<Movement>>, jobs: Set<Int>) {
+fn add_crew(edit totals: Totals, by_part: Map<Text, List<Movement>>, jobs: Set<Int>) {
   claim every part, book in by_part {
-    count_of(held, part) == count_of(old held, part) + in_hand(book, jobs)
+    (held, unexplained) = after_proposals(book, jobs)
+    count_of(totals.held, part) == count_of(old totals.held, part) + held
+      and count_of(totals.unexplained, part) == count_of(old totals.unexplained, part) + unexplained
   }
 
   claim every part: Text {
-    by_part.has(part) or count_of(held, part) == count_of(old held, part)
+    if not by_part.has(part) {
+      count_of(totals.held, part) == count_of(old totals.held, part)
+        and count_of(totals.unexplained, part) == count_of(old totals.unexplained, part)
+    }
   }
 
-  for part, book in by_part { held.get_or_insert(part, 0) += in_hand(book, jobs) }
+  for part, book in by_part {
+    (held, unexplained) = after_proposals(book, jobs)
+    totals.held.get_or_insert(part, 0) += held
+    totals.unexplained.get_or_insert(part, 0) += unexplained
+  }
 }
 
 spec fn charged_on(book: [Movement], job_ids: [Int]) -> Int {
@@ -122,16 +144,17 @@ spec fn lent_from(transfers: [Transfer], job_ids: [Int]) -> Int {
   job_ids.sum(job_id => lent(transfers, :on_job(job_id)))
 }
 
-// What's proposed for transfer is still charged to its job, but is already up on another's pole.
-fn in_hand(book: [Movement], jobs: Set<Int>) -> Int {
-  claim result == charged_on(book, jobs.keys()) - lent_from(borrowing.propose(book), jobs.keys())
+// Returns what one crew holds for these jobs, and what's unexplained on them. What's proposed for
+// transfer is neither, since it's already up on the pole that it explains.
+fn after_proposals(book: [Movement], jobs: Set<Int>) -> (Int, Int) {
+  claim result.0 == charged_on(book, jobs.keys()) - lent_from(borrowing.propose(book), jobs.keys())
 
   // A line never counts on more than a crew is charged with, and a crew's deficit never makes it
   // draw more than it needs.
-  claim 0 <= result <= charged_on(book, jobs.keys())
+  claim 0 <= result.0 <= charged_on(book, jobs.keys())
 
   accounts = book.group_by(movement => movement.job_id)
-  var charged = 0
+  var charged = 0, unexplained = 0
   spec var done = List<Int>()
   for job_id, account in accounts {
     invariant every other: Int {
@@ -142,7 +165,12 @@ fn in_hand(book: [Movement], jobs: Set<Int>) -> Int {
 
     prove account == book.filter(movement => movement.job_id == job_id)
     proof one_more_job(book, jobs.keys(), done, job_id)
-    if jobs.has(job_id) { charged += ledger.balance(account).charged }
+    if jobs.has(job_id) {
+      balance = ledger.balance(account)
+      charged += balance.charged
+      unexplained += balance.unexplained
+    }
+
     spec done = done + [job_id]
   }
 
@@ -163,5 +191,9 @@ fn in_hand(book: [Movement], jobs: Set<Int>) -> Int {
   }
 
   prove from_here.sum(transfer => transfer.quantity) == lent_from(proposals, jobs.keys())
-  charged - from_here.sum(transfer => transfer.quantity)
+  to_here = proposals.filter(transfer => jobs.has(transfer.install.job_id))
+  (
+    charged - from_here.sum(transfer => transfer.quantity),
+    unexplained - to_here.sum(transfer => transfer.quantity),
+  )
 }

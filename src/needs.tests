@@ -1,6 +1,6 @@
 import keys
 import server/scenarios
-import ./scene { Storm, added, new_crew, new_storm, with_server }
+import ./scene { Storm, added, new_crew, new_storm, new_storm_of_bolts, with_server }
 
 with scenarios
 with keys.Keys, keys.KeyChecks = scene.server_keys()
@@ -52,5 +52,28 @@ test "what crews hold for a line needn't be drawn, unless it's up on another job
     expect need(storm, 1) == [14, 7, 7]
     _ = added(storm.transfer("BOLT", 4, issue, build))
     expect need(storm, 1) == [14, 7, 7]
+  })
+}
+
+test "parts that one crew drew and another put up are unexplained, and to_draw still counts on them" {
+  with_server(() => {
+    storm = new_storm_of_bolts(on_pole_1: 5, on_pole_2: 8)
+    _ = added(storm.issue("I-1", 1, 7, `{"BOLT":5}`))
+    _ = added(Storm { ..storm, crew: new_crew("Bravo") }.build(1, 9, `{"B1":5}`))
+    expect need(storm, 0) == [8, 5, 3]
+    expect storm.keeper.get("/lines/1/needs").int_at("parts.0.unexplained") == 5
+  })
+}
+
+test "parts that are proposed for transfer to a line aren't unexplained, whichever line lends them" {
+  lender = each(1, 3)
+  with_server(() => {
+    storm = new_storm_of_bolts(on_pole_1: 8, on_pole_2: 5)
+    _ = added(storm.engineer.post("/lines", `{"name":"Feeder 4"}`))
+    _ = added(storm.engineer.post("/lines/2/jobs", `{"number":"WO-3"}`))
+    _ = added(storm.issue("I-1", lender, 7, `{"BOLT":5}`))
+    _ = added(storm.build(2, 9, `{"B1":5}`))
+    expect need(storm, 0) == [8, 0, 8]
+    expect storm.keeper.get("/lines/1/needs").int_at("parts.0.unexplained") == 0
   })
 }
