@@ -42,6 +42,7 @@ None.
 - `with_crews` is what's charged on the line's jobs, less what's proposed for transfer from them. It includes lost parts until they're written off. Substitutes in hand are listed, but don't lower `to_draw`.
 - `to_draw` still counts on parts that one crew drew and another put up, since the books can't say whose they were. Beside it, `unexplained` is what's unexplained on the line's jobs, over all crews, less what's proposed for transfer to them.
 - Names of crews, cooperatives and lines, and units, are the same if they differ only in the case of letters (Ñ too), in spaces at either end, or in repeated spaces. A second such line, or crew of one cooperative, is refused. Each reads back as it was typed, and such pairs that are already on record stay separate and keep working.
+- In those names, a tab or a no-break space counts as a space, and an Ñ is the same whether it's typed as one character or two.
 - Engineers accept transfers, and managers write parts off.
 - A manager sees each token that they add or replace, and so may act as anyone.
 - Ids count all crews' entries and transfers, so a leader may tell how much paperwork other crews have.

@@ -83,6 +83,8 @@ New stock on a return is *doubtful* if the crew didn't have it in hand at the ti
 
 In a line's needs, `unexplained` is what's unexplained on the line's jobs, over all crews, less what's proposed for transfer to them. `to_draw` may be too low by that many, since they may be parts that another crew is still taken to hold.
 
+Case and extra spaces are ignored when the names of crews, cooperatives and lines, or units, are compared. So "alpha " gets 409 `already_exists` if its cooperative has an "Alpha", and a part in "Pc" can stand in for one in "pc".
+
 A list comes as `{items, next}`. Pass `next` as `?after=` for the following page. A refusal is `{error, code?, field?}`, with 400 for a bad request and 409 for one that the books don't allow. Send an `Idempotency-Key` header to retry a write safely.
 
 ## What's proved, and what's tested

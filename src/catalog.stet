@@ -63,7 +63,7 @@ fn approve_substitute(user: User, edit tx: Tx, part: Code, substitute: Code) {
     fail error.bad_request("a part isn't a substitute for itself")
   }
 
-  if unit_of(user, edit tx, part) != unit_of(user, edit tx, substitute) {
+  if unit_key(user, edit tx, part) != unit_key(user, edit tx, substitute) {
     fail error.conflict(
       "a substitute goes one for one, so it needs the same unit",
       code: "other_unit",
@@ -76,8 +76,9 @@ fn approve_substitute(user: User, edit tx: Tx, part: Code, substitute: Code) {
     """)
 }
 
-fn unit_of(user: User, edit tx: Tx, part: Str) -> Text {
-  error.found(tx.one<Text>("select unit from {access.parts(user)} where code = {part}"))
+fn unit_key(user: User, edit tx: Tx, part: Str) -> Text {
+  unit = error.found(tx.one<Text>("select unit from {access.parts(user)} where code = {part}"))
+  fields.name_key(unit)
 }
 
 // Reports that already used the substitute stand.

@@ -5,7 +5,7 @@ import server/db { Page, Tx }
 import server/http { Created }
 import server/verbs { Verbs }
 import ./access { User }
-import ./fields { Added, Name, Paging }
+import ./fields { Added, Name, Paging, name_key }
 
 pub fn add_routes(edit router: http.Router<Text>) {
   router.change("POST /crews", add_crew)
@@ -15,9 +15,16 @@ pub fn add_routes(edit router: http.Router<Text>) {
 data NewCrew is Json { name: Name, cooperative: Name }
 
 fn add_crew(user: User, edit tx: Tx, new: NewCrew) -> Created<Added> {
+  crews = access.managed_crews(user)
+  (name, cooperative) = (name_key(new.name), name_key(new.cooperative))
+  others = tx.all<Crew>("select * from {crews}")
+  if others.any(crew => name_key(crew.name) == name and name_key(crew.cooperative) == cooperative) {
+    fail fields.taken("name")
+  }
+
   Created(
     tx.execute_one<Added>("""
-      insert into {access.managed_crews(user)} (name, cooperative) values ({new.name}, {new.cooperative})
+      insert into {crews} (name, cooperative) values ({new.name}, {new.cooperative})
       on conflict do nothing returning id
       """)
       else fail fields.taken("name")

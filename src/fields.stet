@@ -20,6 +20,13 @@ fn is_written(text: Str, most: Int) -> Bool {
   not unicode.trim(text).is_empty() and text.char_count() <= most
 }
 
+// Two names, or two units, are the same if they have the same key.
+//
+// No unique index has this key, since how Postgres folds Ñ depends on its locale, and some names on
+// record share one. So a handler reads the names that there are before it adds one, which is safe
+// from races because its transaction is serializable.
+pub fn name_key(name: Str) -> Text { unicode.name_key(unicode.words(name).join(" ")) }
+
 // Names a part, an assembly, a job, a pole or a slip. It has one spelling, so that a slip can't be
 // entered twice as "mct-7" and "MCT-7".
 pub type Code = Text

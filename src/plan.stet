@@ -7,7 +7,7 @@ import server/http { Created }
 import server/verbs { Verbs }
 import ./access { User }
 import ./catalog
-import ./fields { Added, Assemblies, Code, Name, Paging }
+import ./fields { Added, Assemblies, Code, Name, Paging, name_key }
 
 pub fn add_routes(edit router: http.Router<Text>) {
   router.change("POST /lines", add_line)
@@ -24,8 +24,14 @@ pub fn add_routes(edit router: http.Router<Text>) {
 data NewLine is Json { name: Name }
 
 fn add_line(user: User, edit tx: Tx, new: NewLine) -> Created<Added> {
+  lines = access.editable_lines(user)
+  name = name_key(new.name)
+  if tx.all<Line>("select * from {lines}").any(line => name_key(line.name) == name) {
+    fail fields.taken("name")
+  }
+
   added = tx.execute_one<Added>("""
-    insert into {access.editable_lines(user)} (name) values ({new.name})
+    insert into {lines} (name) values ({new.name})
     on conflict do nothing returning id
     """)
   Created(added else fail fields.taken("name"))
