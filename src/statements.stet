@@ -11,7 +11,9 @@ import ./in_hand { Doubtful, had_all_it_returned }
 import ./ledger { Balance, Movement, effect }
 
 pub fn add_routes(edit router: http.Router<Text>) {
-  router.query("GET /crews/:crew_id/statement", show_statement)
+  router.with(entries.time_to_sort, group => {
+    group.query("GET /crews/:crew_id/statement", show_statement)
+  })
 }
 
 data Statement is Json {

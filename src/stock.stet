@@ -10,7 +10,10 @@ import ./fields { Added, Code, Parts, Reason }
 
 pub fn add_routes(edit router: http.Router<Text>) {
   router.change("POST /crews/:crew_id/issues", record_issue)
-  router.change("POST /crews/:crew_id/returns", record_return)
+  router.with(entries.time_to_sort, group => {
+    group.change("POST /crews/:crew_id/returns", record_return)
+  })
+
   router.change("POST /crews/:crew_id/write-offs", record_write_off)
 }
 

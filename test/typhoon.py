@@ -86,6 +86,13 @@ def largest_requests(engineer, keeper):
     assert len(call(keeper, "GET", "/assemblies")["items"]) == 51
     call(engineer, "POST", f"{books}/entries/{build}/void", {"reason": "Too good to be true"}, 204)
 
+    # Built a minute sooner, the pole leaves nothing in hand for the return, or for another.
+    add(engineer, f"{books}/builds", **{**report, "at": minute(1)})
+    doubtful = call(keeper, "GET", f"{books}/statement")["doubtful_returns"]
+    assert {row["part"]: row["quantity"] for row in doubtful} == most
+    again = {"slip": "B", "job_id": other_job, "at": minute(3), "new": most}
+    assert call(keeper, "POST", f"{books}/returns", again, 409)["code"] == "not_in_hand"
+
 
 with server():
     office = user("engineer"), user("storekeeper")
