@@ -94,12 +94,13 @@ A list comes as `{items, next}`. Pass `next` as `?after=` for the following page
 These hold of the functions that do the sums, for whatever paperwork they're given, whenever they return an answer.
 
 - **Balances.** For each crew, job and part, issued + transferred in = installed + returned + transferred out + written off + charged. What's charged is exactly the new stock that's left over, what's unexplained is exactly the shortfall, and each other figure totals the paperwork of its own kind. A line of salvaged or reused parts changes only those two counts.
-- **Returns and write-offs.** One is allowed exactly when the crew is charged with that many on that job, and with it the job would never have given up more than it had drawn by then.
+- **Returns and write-offs.** A job's account allows one exactly when the crew is charged with that many on that job, and with it the job would never have given up more than it had drawn by then.
+- **Doubtful returns.** None is found for a part exactly when the crew had in hand all of it that it returned as new, in whatever order the paperwork is given. The paperwork is sorted by time, with issues first and returns last at one moment, and going through it finds just the doubtful returns, with their quantities. While none is doubtful, a new return is refused for that part exactly when it would make one so.
 - **Transfers.** One that's proposed or allowed goes from an issue to a later install, of the same part, by the same crew, on another job. Neither it nor all of the proposals together move more than the one job has over, the other is short, the slip has left to lend, or the report has left to explain. Nor do they take parts that the lending job's returns and write-offs need, or leave it shorter at any moment than it already was at its worst.
 - **Proposals.** Each one moves at least one part, and could be accepted in full. If a job has had some parts over ever since before another ran short of as many, the proposals lend that many from the first, or bring that many to the second. That's for one pair of jobs at a time, and isn't a proof that the proposals are the best overall. It assumes two things that the database keeps: an entry has one line for each part and kind, and nothing went back before it was drawn.
 - **Build reports.** Assemblies expand to exactly their parts. Substitutions are allowed exactly when each is among the approvals and they replace no more than the assemblies call for, and they swap one for one. Reused parts are allowed exactly when that many were put up, and come off the new stock.
-- **Statements.** A crew is cleared exactly when no job has any part over or short. Each part that isn't settled is listed, with its totals, in which one job's surplus never offsets another's deficit.
-- **A line's needs.** Given the parts that are needed and what crews hold, each part is listed once, and `to_draw` is the least that finishes the line. What one crew holds is what it's charged with on the line's jobs, less what's proposed for transfer from them, and is never negative.
+- **Statements.** A crew is cleared exactly when no job has any part over or short, and it had in hand all that it returned as new. Each part that isn't settled is listed, with its totals, in which one job's surplus never offsets another's deficit.
+- **A line's needs.** Given the parts that are needed and what crews hold, each part is listed once, and `to_draw` is the least that finishes the line. What one crew holds is what it's charged with on the line's jobs, less what's proposed for transfer from them. Its `unexplained` is what those jobs are short, less what's proposed for transfer to them. Neither is ever negative.
 
 The proofs stop at those functions. None is about a route, a SQL statement or the stored rows.
 
@@ -113,15 +114,17 @@ These are checked at each commit, and aren't proved. A write that would break on
 - At no moment have a crew's returns, write-offs and transfers from a job come to more than it had drawn for that job. Against writes that overlap, this one relies on serializable transactions, which the server always uses.
 - Recorded paperwork is never edited or deleted, apart from being marked void.
 
-The database doesn't check that a substitute was approved, or that a return or a transfer is within a job's surplus. A withdrawn approval, a late report or a voided issue can make those false afterward, so each is left to its handler. Nor does it stop a line from being added to an old entry, or to the wrong kind of entry, though no route does either.
+The database doesn't check that a substitute was approved, or that a return or a transfer is within a job's surplus. A withdrawn approval, a late report or a voided issue can make those false afterward, so each is left to its handler. So are whether a return was in hand, and whether a name is taken in another spelling. Nor does the database stop a line from being added to an old entry, or to the wrong kind of entry, though no route does either.
 
 ### Only tested
 
 - Loading the right rows for the proved functions, and acting on their answers. That includes leaving out what's void, counting the poles and assemblies that are left, adding up over crews, and a reply's `accounts`, `proposed` and `substitutes_with_crews`. src/main.tests compares every statement, proposal and line's needs with a plain model after each step, for two crews, four parts, three jobs and two lines, across substitutes, reused parts, changed plans, voids and crashes.
+- Which returns are refused once one of that part is doubtful, which refusal comes first, and gathering every part's doubtful returns into one ordered list. The model covers these too, on a crew that keeps running out of stock.
+- That names and units match across case and spaces, even in a race, and that pairs which were already on record keep working.
 - That proposals can all be accepted, in either order, that they never lend a part that its own job had used, and that no transfer that would help is missed. Also that a transfer only goes to a pole that its own job's stock didn't cover, and that no other run of allowed transfers explains more than the proposals.
 - Who may see and do what. One test gives a crew two different sets of books, and finds no difference in any reply to another crew's leader. A leader can still see how much of each pole is built, and can tell from the gaps in ids how many entries and transfers other crews have.
 - That a token ends when it's replaced or revoked. A request that had already begun can still be saved for a few seconds afterward.
 - That void paperwork is never loaded for a sum, so it can't use up a request's memory.
 - Requests that race or are retried.
 
-test/typhoon.py runs the built server through 800 poles from eight clients at once, and then through the largest requests. With `POLES=300`, which makes 9,600 poles, the slowest request took about a second on four cores. One crew's books are summed in one request, which can run out of time from about 300,000 lines that aren't void, or 10,000 poles of 30 parts. Its statement, its proposals and its lines' needs then get 500.
+test/typhoon.py runs the built server through 800 poles from eight clients at once, and then through the largest requests. With `POLES=300`, which makes 9,600 poles, the slowest request took about a second on four cores. One crew's books are summed in one request, which can run out of time from about 300,000 lines that aren't void, or 10,000 poles of 30 parts. Its proposals, its write-offs and its lines' needs then get 500. Its statement and its returns also sort the books, and have four times as long.

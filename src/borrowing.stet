@@ -89,7 +89,7 @@ pub spec fn lent(transfers: [Transfer], lines: Lines) -> Int {
   transfers.sum(transfer => if is_among(transfer.issue, lines) { transfer.quantity } else { 0 })
 }
 
-spec fn borrowed(transfers: [Transfer], lines: Lines) -> Int {
+pub spec fn borrowed(transfers: [Transfer], lines: Lines) -> Int {
   transfers.sum(transfer => if is_among(transfer.install, lines) { transfer.quantity } else { 0 })
 }
 

@@ -1,5 +1,7 @@
 // What new stock a crew had in hand when it made each return. A *book* is one crew's movements of
 // one part, on all of its jobs.
+part lemmas/in_hand
+
 import json { Json }
 import ./ledger { Kind, Movement }
 
@@ -39,12 +41,76 @@ table turn(kind: Kind) -> Int {
   :returned => 2
 }
 
+spec fn is_in_order(history: [Movement]) -> Bool {
+  every later in 0..history.size {
+    every earlier in 0..later { may_precede(history[earlier], history[later]) }
+  }
+}
+
+// At the same moment, issues come first and returns last, in the order entered.
+spec fn may_precede(first: Movement, second: Movement) -> Bool {
+  if first.at != second.at { return first.at < second.at }
+  if first.kind == :returned {
+    return second.kind == :returned and first.entry_id <= second.entry_id
+  }
+
+  first.kind == :issued or second.kind != :issued
+}
+
+fn in_order(book: [Movement]) -> List<Movement> {
+  claim is_in_order(result) and is_permutation(result, book)
+
+  book.sorted_by(movement => (movement.at, turn(movement.kind), movement.entry_id))
+}
+
+spec fn held_after(history: [Movement]) -> Int {
+  claim result >= 0
+
+  last = history.last() else return 0
+  max(held_after(history[..history.size - 1]) + gain(last), 0)
+}
+
+// How much of the movement at this place is doubtful.
+spec fn doubt_at(history: [Movement], place: Int) -> Int {
+  movement = history.get(place) else return 0
+  if movement.kind == :returned {
+    max(movement.quantity - held_after(history[..place]), 0)
+  } else {
+    0
+  }
+}
+
+spec fn is_doubt_at(row: Doubtful, history: [Movement], place: Int) -> Bool {
+  history.get(place) is some(movement)
+    and row.entry_id == movement.entry_id
+    and row.part == movement.part
+    and row.quantity == doubt_at(history, place)
+}
+
 pub fn doubtful_returns(book: [Movement]) -> List<Doubtful> {
+  claim result.is_empty() == had_all_it_returned(book)
+  claim every row in result { row.quantity > 0 }
+
+  history = in_order(book)
+  proof no_doubt_if_covered(history)
+  proof covered_in_any_order(history, book)
+  doubts_in(history)
+}
+
+fn doubts_in(history: [Movement]) -> List<Doubtful> {
+  // There's a row for each return that's doubtful, and it says by how much.
+  claim every row in result {
+    row.quantity > 0 and any place in 0..history.size { is_doubt_at(row, history, place) }
+  }
+
+  claim every place in 0..history.size {
+    doubt_at(history, place) == 0 or result.any(row => is_doubt_at(row, history, place))
+  }
+
   var held = 0, doubtful = List<Doubtful>()
-  for movement in book.sorted_by(
-    movement => (movement.at, turn(movement.kind), movement.entry_id)
-  ) {
-    Movement { entry_id, part, kind, quantity, .. } = movement
+  for place, Movement { entry_id, part, kind, quantity, .. } in history {
+    invariant held == held_after(history[..place])
+
     if kind is :returned and quantity > held {
       doubtful.push(Doubtful { entry_id, part, quantity: quantity - held })
     }
@@ -61,9 +127,14 @@ pub fn doubtful_returns(book: [Movement]) -> List<Doubtful> {
 
 // Whether more would be doubtful with `new`, on itself or on a later return.
 pub fn raises_doubt(book: [Movement], new: Movement) -> Bool {
+  // A crew whose returns were all in hand can make any that leaves them so, and no other.
+  claim if had_all_it_returned(book) { result == not had_all_it_returned(book + [new]) }
+
   total_doubtful(book + [new]) > total_doubtful(book)
 }
 
 fn total_doubtful(book: [Movement]) -> Int {
+  claim result >= 0 and (result == 0) == had_all_it_returned(book)
+
   doubtful_returns(book).sum(doubtful => doubtful.quantity)
 }

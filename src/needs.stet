@@ -10,7 +10,7 @@ import server/row
 import server/verbs { Verbs }
 import ./access { User }
 import ./bills { Approval, Tally, count_of }
-import ./borrowing { Transfer, lent, surplus }
+import ./borrowing { Transfer, borrowed, lent, surplus }
 import ./catalog
 import ./entries
 import ./ledger { Movement }
@@ -144,6 +144,14 @@ spec fn lent_from(transfers: [Transfer], job_ids: [Int]) -> Int {
   job_ids.sum(job_id => lent(transfers, :on_job(job_id)))
 }
 
+spec fn unexplained_on(book: [Movement], job_ids: [Int]) -> Int {
+  job_ids.sum(job_id => max(-surplus(book, job_id), 0))
+}
+
+spec fn borrowed_by(transfers: [Transfer], job_ids: [Int]) -> Int {
+  job_ids.sum(job_id => borrowed(transfers, :on_job(job_id)))
+}
+
 // Returns what one crew holds for these jobs, and what's unexplained on them. What's proposed for
 // transfer is neither, since it's already up on the pole that it explains.
 fn after_proposals(book: [Movement], jobs: Set<Int>) -> (Int, Int) {
@@ -152,6 +160,12 @@ fn after_proposals(book: [Movement], jobs: Set<Int>) -> (Int, Int) {
   // A line never counts on more than a crew is charged with, and a crew's deficit never makes it
   // draw more than it needs.
   claim 0 <= result.0 <= charged_on(book, jobs.keys())
+
+  claim result.1
+    == unexplained_on(book, jobs.keys()) - borrowed_by(borrowing.propose(book), jobs.keys())
+
+  // One crew's figure never hides another's.
+  claim 0 <= result.1 <= unexplained_on(book, jobs.keys())
 
   accounts = book.group_by(movement => movement.job_id)
   var charged = 0, unexplained = 0
@@ -162,6 +176,7 @@ fn after_proposals(book: [Movement], jobs: Set<Int>) -> (Int, Int) {
     }
 
     invariant charged == charged_so_far(book, jobs.keys(), done)
+    invariant unexplained == unexplained_so_far(book, jobs.keys(), done)
 
     prove account == book.filter(movement => movement.job_id == job_id)
     proof one_more_job(book, jobs.keys(), done, job_id)
@@ -191,7 +206,17 @@ fn after_proposals(book: [Movement], jobs: Set<Int>) -> (Int, Int) {
   }
 
   prove from_here.sum(transfer => transfer.quantity) == lent_from(proposals, jobs.keys())
+  proof borrowed_job_by_job(proposals, jobs.keys())
+  prove every job_id in jobs.keys() {
+    0 <= borrowed(proposals, :on_job(job_id)) <= max(-surplus(book, job_id), 0)
+  }
+
   to_here = proposals.filter(transfer => jobs.has(transfer.install.job_id))
+  prove every transfer in proposals {
+    jobs.has(transfer.install.job_id) == jobs.keys().has(transfer.install.job_id)
+  }
+
+  prove to_here.sum(transfer => transfer.quantity) == borrowed_by(proposals, jobs.keys())
   (
     charged - from_here.sum(transfer => transfer.quantity),
     unexplained - to_here.sum(transfer => transfer.quantity),

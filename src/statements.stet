@@ -86,6 +86,8 @@ fn statement_of(by_part: Map<Text, List<Movement>>) -> Statement {
 }
 
 fn all_doubtful(by_part: Map<Text, List<Movement>>) -> List<Doubtful> {
+  claim result.is_empty() == every _, book in by_part { had_all_it_returned(book) }
+
   var all = List<Doubtful>()
   for _, book in by_part { all.append(in_hand.doubtful_returns(book)) }
   all.sort_by(doubtful => (doubtful.entry_id, doubtful.part[..]))
