@@ -215,7 +215,7 @@ pub fn movements_in(books: Books, entry_id: Int) -> sql.Rows<Movements> {
 
 pub data LiveMovement is Row {
   entry_id: Int,
-  job_id: Int,
+  job_id: Int?,
   at: Moment,
   part: Text,
   kind: Kind,

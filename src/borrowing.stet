@@ -36,12 +36,12 @@ spec fn is_drawn_before_use(transfer: Transfer, book: [Movement]) -> Bool {
     and drawn.at < used.at
 }
 
-spec fn account_of(book: [Movement], job_id: Int) -> [Movement] {
+spec fn account_of(book: [Movement], job_id: Int?) -> [Movement] {
   book.filter(movement => movement.job_id == job_id)
 }
 
 // What a job has over, or if that's negative, what it's short.
-pub spec fn surplus(book: [Movement], job_id: Int) -> Int { account_of(book, job_id).sum(effect) }
+pub spec fn surplus(book: [Movement], job_id: Int?) -> Int { account_of(book, job_id).sum(effect) }
 
 // The same, as it stood at one moment.
 spec fn held_at(account: [Movement], at: Moment) -> Int {
@@ -100,11 +100,11 @@ pub fn propose(book: [Movement]) -> List<Transfer> {
   claim every transfer in result { transfer.quantity > 0 }
 
   // Accepting them all leaves no lender short, and no borrower with parts that it never had.
-  claim every job_id: Int {
+  claim every job_id: Int? {
     lent(result, :on_job(job_id)) <= max(surplus(book, job_id), 0)
   }
 
-  claim every job_id: Int {
+  claim every job_id: Int? {
     borrowed(result, :on_job(job_id)) <= max(-surplus(book, job_id), 0)
   }
 
@@ -119,13 +119,13 @@ pub fn propose(book: [Movement]) -> List<Transfer> {
   }
 
   // No job lends a part that it used, returned or wrote off itself.
-  claim every job_id: Int, at: Moment {
+  claim every job_id: Int?, at: Moment {
     can_lend(account_of(book, job_id), at, lent(result, :on_job_by(job_id, at)))
   }
 
   // Nothing is missed: if one job has parts over from before another ran short of them, then the
   // first lends that many, or the second is lent that many.
-  claim every lender: Int, borrower: Int, at: Moment, quantity: Int {
+  claim every lender: Int?, borrower: Int?, at: Moment, quantity: Int {
     if is_one_book(book)
         and has_over_since(account_of(book, lender), at, quantity)
         and is_short_after(account_of(book, borrower), at, quantity) {
@@ -233,7 +233,7 @@ fn pair_up(take spare: List<Lot>, short: [Lot]) -> List<Transfer> {
 
   claim every lines: Lines { lent(result, lines) <= parts_in(old spare, lines) }
   claim every lines: Lines { borrowed(result, lines) <= parts_in(short, lines) }
-  claim every lender: Int, borrower: Int, at: Moment {
+  claim every lender: Int?, borrower: Int?, at: Moment {
     if only_time_matters(old spare, short) {
       lent(result, :on_job_by(lender, at)) == parts_in(old spare, :on_job_by(lender, at))
         or borrowed(result, :on_job_after(borrower, at))
@@ -257,7 +257,7 @@ fn pair_up(take spare: List<Lot>, short: [Lot]) -> List<Transfer> {
       every place in next..spare.size { spare[place].quantity > 0 }
     }
 
-    invariant every job_id: Int, at: Moment {
+    invariant every job_id: Int?, at: Moment {
       if only_time_matters(old spare, short)
           and next < spare.size
           and spare[next].movement.at <= at {
@@ -274,7 +274,7 @@ fn pair_up(take spare: List<Lot>, short: [Lot]) -> List<Transfer> {
           <= parts_in(short[..index + 1], lines)
       }
 
-      invariant every job_id: Int, at: Moment {
+      invariant every job_id: Int?, at: Moment {
         if only_time_matters(old spare, short)
             and next < spare.size
             and spare[next].movement.at <= at {
@@ -293,7 +293,7 @@ fn pair_up(take spare: List<Lot>, short: [Lot]) -> List<Transfer> {
   }
 
   // Every lot before `next` is used up, so nothing is missed from before that one was drawn.
-  prove every job_id: Int, at: Moment {
+  prove every job_id: Int?, at: Moment {
     if next == spare.size or spare[next].movement.at > at {
       parts_in(spare, :on_job_by(job_id, at)) == 0
     }
@@ -323,7 +323,7 @@ spec fn are_within(ends: LooseEnds, book: [Movement]) -> Bool {
 }
 
 // What `ends` has on one job fits that job's account.
-spec fn are_ends_of_job(ends: LooseEnds, account: [Movement], job_id: Int) -> Bool {
+spec fn are_ends_of_job(ends: LooseEnds, account: [Movement], job_id: Int?) -> Bool {
   parts_in(ends.spare, :on_job(job_id)) <= max(account.sum(effect), 0)
     and parts_in(ends.short, :on_job(job_id)) <= max(-account.sum(effect), 0)
     and every at: Moment {
@@ -345,13 +345,13 @@ spec fn are_ends_of_job(ends: LooseEnds, account: [Movement], job_id: Int) -> Bo
 
 fn loose_ends(book: [Movement]) -> LooseEnds {
   claim are_within(result, book) and none_is_empty(result.spare)
-  claim every job_id: Int { are_ends_of_job(result, account_of(book, job_id), job_id) }
+  claim every job_id: Int? { are_ends_of_job(result, account_of(book, job_id), job_id) }
 
   var all = LooseEnds { spare: [], short: [] }
   accounts = book.group_by(movement => movement.job_id)
-  spec var done = List<Int>()
+  spec var done = List<Int?>()
   for job_id, account in accounts {
-    invariant every other: Int {
+    invariant every other: Int? {
       done.has(other) == (accounts.has(other) and not _rest.has(other))
     }
 
@@ -370,20 +370,20 @@ fn loose_ends(book: [Movement]) -> LooseEnds {
   }
 
   prove on_jobs(book, done) == book
-  prove every job_id: Int { are_ends_of_job(all, account_of(book, job_id), job_id) } by {
+  prove every job_id: Int? { are_ends_of_job(all, account_of(book, job_id), job_id) } by {
     if not done.has(job_id) { no_ends(all, book, job_id) }
   }
 
   all
 }
 
-spec fn on_jobs(book: [Movement], job_ids: [Int]) -> [Movement] {
+spec fn on_jobs(book: [Movement], job_ids: [Int?]) -> [Movement] {
   book.filter(movement => job_ids.has(movement.job_id))
 }
 
 fn loose_ends_of_job(account: [Movement]) -> LooseEnds {
   claim are_within(result, account) and none_is_empty(result.spare)
-  claim every job_id: Int {
+  claim every job_id: Int? {
     if account.all(movement => movement.job_id == job_id) {
       are_ends_of_job(result, account, job_id)
     }
@@ -411,7 +411,7 @@ fn loose_ends_of_job(account: [Movement]) -> LooseEnds {
     }
   }
 
-  prove every job_id: Int {
+  prove every job_id: Int? {
     if account.all(movement => movement.job_id == job_id) { are_ends_of_job(ends, account, job_id) }
   } by {
     lots.all_on_one_job(ends.spare, job_id)

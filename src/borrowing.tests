@@ -117,7 +117,7 @@ fn book_of(papers: Papers) -> List<Movement> {
   book
 }
 
-fn on_job(book: [Movement], job: Int) -> List<Movement> {
+fn on_job(book: [Movement], job: Int?) -> List<Movement> {
   book.filter(movement => movement.job_id == job)
 }
 
@@ -131,14 +131,14 @@ fn accept(edit book: List<Movement>, transfer: Transfer) {
 }
 
 // What a job should hold at the end of an hour.
-fn held(book: [Movement], job: Int, hour: Int) -> Int {
+fn held(book: [Movement], job: Int?, hour: Int) -> Int {
   on_job(book, job).filter(m => m.at <= Moment.epoch() + 1h * hour).sum(m => {
     if m.kind is :issued { m.quantity - m.transferred } else { m.transferred - m.quantity }
   })
 }
 
 // How many parts a job had used by the end of an hour without having them in hand.
-fn lacked(book: [Movement], job: Int, hour: Int) -> Int {
+fn lacked(book: [Movement], job: Int?, hour: Int) -> Int {
   var most = 0
   for earlier in 0..=hour { most = max(most, -held(book, job, earlier)) }
   most

@@ -345,5 +345,13 @@ pub Migrations is db.Schema {
         alter table account add constraint admin_has_no_stored_token check (id <> 1 or token_hash is null)
         """,
     ),
+    db.step(
+      "allow_truck_returns",
+      """
+        alter table entry
+          alter job_id drop not null,
+          add constraint only_returns_lack_jobs check (job_id is not null or kind = 'return_slip')
+        """,
+    ),
   ]
 }

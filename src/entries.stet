@@ -26,7 +26,7 @@ pub const time_to_sort = http.Options { cpu: 1s }
 
 pub data NewEntry {
   kind: EntryKind,
-  job_id: Int,
+  job_id: Int?,
   at: Moment,
   slip: Text? = none,
   pole_id: Int? = none,
@@ -46,7 +46,7 @@ pub fn record(books: Books, edit tx: Tx, new: NewEntry, items: [Item]) -> Added 
   entries = access.editable_entries(books, new.kind)
   if items.is_empty() { fail error.bad_request("it has to list at least one part") }
   if new.at > Clock.now() { fail fields.invalid("at", "is in the future") }
-  if tx.find<Job>(access.jobs(books.user), new.job_id) is none {
+  if new.job_id is some(job_id) and tx.find<Job>(access.jobs(books.user), job_id) is none {
     fail fields.invalid("job_id", "names no job")
   }
 
@@ -87,7 +87,9 @@ fn check_credits(books: Books, edit tx: Tx, entry_id: Int, new: NewEntry, items:
   for credit in credits { check_in_hand(by_part.get(credit.part) else [], credit) }
 }
 
+// A truck return is never refused for this.
 fn check_charged(book: [Movement], credit: Movement) {
+  if credit.job_id is none { return }
   account = book.filter(movement => movement.job_id == credit.job_id)
   refusal = ledger.refusal(account, credit) else return
   problem = match refusal {
@@ -161,7 +163,7 @@ fn by_movement(transfers: [Transferred]) -> Map<(Text, Int, Kind), Int> {
 pub fn accounts_of(
   books: Books,
   edit tx: Tx,
-  job_id: Int,
+  job_id: Int?,
   parts: [Text],
 ) -> Map<Text, List<Movement>> {
   var accounts = books_by_part(books, edit tx, parts)
@@ -172,7 +174,7 @@ pub fn accounts_of(
 data Entry is Json, Row {
   id: Int,
   kind: EntryKind,
-  job_id: Int,
+  job_id: Int?,
   at: Moment,
   slip: Text?,
   pole_id: Int?,

@@ -15,7 +15,7 @@ pub type Amount = Int where 0 <= it <= 1_000_000_000_000
 pub data Movement {
   entry_id: Int,
   crew_id: Int,
-  job_id: Int,
+  job_id: Int?,  // Only a truck return has none.
   part: Text,
   kind: Kind,
   at: Moment,  // When it happened, which may be long before it was recorded.

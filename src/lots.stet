@@ -7,7 +7,7 @@ import ./ledger { Amount, Kind, Movement }
 pub data Lot { movement: Movement, quantity: Amount }
 
 // The movements that a claim is about.
-pub type Lines = on_job(Int) | in_entry(Int) | on_job_by(Int, Moment) | on_job_after(Int, Moment)
+pub type Lines = on_job(Int?) | in_entry(Int) | on_job_by(Int?, Moment) | on_job_after(Int?, Moment)
 
 pub spec fn is_among(movement: Movement, lines: Lines) -> Bool {
   match lines {

@@ -25,6 +25,7 @@ data Work { a1: Few = 0, c1: Few = 0 }
 type Action =
   | issue(Place, Bundle)
   | give_back(Place, new: Bundle, salvaged: Bundle)
+  | unload_truck(Place, new: Bundle, salvaged: Bundle)
   | write_off(Place, Bundle)
   | build(Place, Work, posts: Few, reused: Bundle)
   | approve_posts(Bool)
@@ -92,7 +93,7 @@ fn Run.record_slip(edit self, entry: Entry) {
   }
 
   after = Model { ..@model, entries: @model.entries + [Entry { ..entry, id: Int.max_value() }] }
-  is_covered = entry.paper is :issue or entry.new.all((part, _) => {
+  is_covered = entry.paper is :issue or entry.job is none or entry.new.all((part, _) => {
     book = after.book(entry.crew, part)
     book.held(entry.job) >= 0 and book.is_possible()
   })
@@ -124,7 +125,7 @@ fn Run.build(edit self, place: Place, assemblies: Counts, posts: Int, reused: Co
 
   status = if assemblies.is_empty() {
     400
-  } else if assemblies.any((code, built) => built > @model.left_to_build(entry.job, code))
+  } else if assemblies.any((code, built) => built > @model.left_to_build(place.job, code))
       or (posts > 0 and not @model.is_post_approved) {
     409
   } else if new.any((_, quantity) => quantity < 0) {
@@ -145,7 +146,7 @@ fn Run.build(edit self, place: Place, assemblies: Counts, posts: Int, reused: Co
     + `,"substitutions":[`
     + swaps
     + "]"
-  reply = @storms[entry.crew - 1].build(entry.job, entry.hour, rest)
+  reply = @storms[entry.crew - 1].build(place.job, entry.hour, rest)
   if @answers(
     if posts > 0 { "substitute" } else if reused.is_empty() { "build" } else { "reuse" },
     reply,
@@ -222,6 +223,8 @@ fn Run.act(edit self, action: Action) {
     :write_off(place, bundle) => @record_slip(place.entry(:write_off, bundle.counts()))
     :give_back(place, new, salvaged) =>
       @record_slip(place.entry(:give_back, new.counts(), salvaged.counts()))
+    :unload_truck(place, new, salvaged) =>
+      @record_slip(Entry { ..place.entry(:give_back, new.counts(), salvaged.counts()), job: none })
     :build(place, work, posts, reused) => @build(place, work.counts(), posts, reused.counts())
     :replan(job, a1, c1) => @replan(job, without_zeros([("A1", a1), ("C1", c1)]))
     :approve_posts(is_approved) => {
@@ -277,8 +280,8 @@ data Proposal {
   quantity: Int,
   issue_id: Int,
   build_id: Int,
-  from_job_id: Int,
-  to_job_id: Int,
+  from_job_id: Int?,
+  to_job_id: Int?,
 }
 
 fn Run.compare(self) {

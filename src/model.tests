@@ -26,7 +26,7 @@ pub type Paper = issue | build | give_back | write_off
 pub data Entry {
   id: Int = 0,
   crew: Int,
-  job: Int,
+  job: Int?,
   hour: Int,
   paper: Paper,
   new: Counts,
@@ -64,7 +64,7 @@ pub fn Model.book(self, crew: Int, part: Str) -> Book {
   }
 }
 
-fn Book.papers(self, job: Int, paper: Paper) -> List<Entry> {
+fn Book.papers(self, job: Int?, paper: Paper) -> List<Entry> {
   @entries.filter(entry => entry.job == job and entry.paper == paper)
 }
 
@@ -74,16 +74,18 @@ fn Book.own(self, entry: Entry) -> Int {
   count(entry.new, @part) - moved
 }
 
-fn Book.own_by(self, job: Int, paper: Paper, hour: Int) -> Int {
+fn Book.own_by(self, job: Int?, paper: Paper, hour: Int) -> Int {
   @papers(job, paper).sum(entry => if entry.hour <= hour { @own(entry) } else { 0 })
 }
 
 // What was drawn by an hour and hasn't been returned, written off or lent.
-fn Book.kept(self, job: Int, hour: Int) -> Int {
+fn Book.kept(self, job: Int?, hour: Int) -> Int {
   @own_by(job, :issue, hour) - @own_by(job, :give_back, hour) - @own_by(job, :write_off, hour)
 }
 
-pub fn Book.held(self, job: Int) -> Int { @kept(job, 24) - @own_by(job, :build, 24) }
+pub fn Book.held(self, job: Int?) -> Int { @kept(job, 24) - @own_by(job, :build, 24) }
+
+pub fn Book.unplaced(self) -> Int { @own_by(none, :give_back, 24) }
 
 // No entry lends or borrows more than it lists, and nothing goes back before it was drawn.
 pub fn Book.is_possible(self) -> Bool {
@@ -186,10 +188,10 @@ pub data Statement is Json {
   accounts: List<Account>,
 }
 
-pub data Unaccounted { part: Text, charged: Int, unexplained: Int, proposed: Int }
+pub data Unaccounted { part: Text, charged: Int, unexplained: Int, proposed: Int, unplaced: Int }
 
 pub data Account {
-  job_id: Int,
+  job_id: Int?,
   part: Text,
   issued: Int,
   transferred_in: Int,
@@ -203,11 +205,11 @@ pub data Account {
   salvaged: Int,
 }
 
-fn Book.new(self, job: Int, paper: Paper) -> Int {
+fn Book.new(self, job: Int?, paper: Paper) -> Int {
   @papers(job, paper).sum(entry => count(entry.new, @part))
 }
 
-fn Book.worn(self, job: Int, paper: Paper) -> Int {
+fn Book.worn(self, job: Int?, paper: Paper) -> Int {
   @papers(job, paper).sum(entry => count(entry.old_parts, @part))
 }
 
@@ -228,13 +230,32 @@ fn Book.account(self, job: Int) -> Account {
   }
 }
 
+fn Book.truck_account(self) -> Account {
+  Account {
+    job_id: none,
+    part: @part,
+    issued: 0,
+    transferred_in: 0,
+    installed: 0,
+    returned: 0,
+    transferred_out: 0,
+    written_off: 0,
+    charged: 0,
+    unexplained: 0,
+    reused: 0,
+    salvaged: @worn(none, :give_back),
+  }
+}
+
 pub fn Model.statement(self, crew: Int) -> Statement {
   books = parts.map(part => @book(crew, part))
-  unaccounted = books.filter(book => jobs.any(job => book.held(job) != 0)).map(book => Unaccounted {
+  open = books.filter(book => book.unplaced() > 0 or jobs.any(job => book.held(job) != 0))
+  unaccounted = open.map(book => Unaccounted {
     part: book.part,
     charged: jobs.sum(job => max(book.held(job), 0)),
     unexplained: jobs.sum(job => max(-book.held(job), 0)),
     proposed: book.proposals().sum(loan => loan.quantity),
+    unplaced: book.unplaced(),
   })
 
   var accounts = List<Account>()
@@ -244,6 +265,7 @@ pub fn Model.statement(self, crew: Int) -> Statement {
     }
   }
 
+  accounts.extend(books.map(book => book.truck_account()).filter(account => account.salvaged > 0))
   doubtful = books.flat_map(book => book.doubtful())
   Statement {
     is_cleared: unaccounted.is_empty() and doubtful.is_empty(),
@@ -270,7 +292,7 @@ pub data Need {
 
 fn Model.with_crews(self, line_jobs: [Int], part: Str) -> Int {
   [1, 2].map(crew => @book(crew, part)).sum(book => {
-    proposed = book.proposals().filter(loan => line_jobs.has(loan.from.job))
+    proposed = book.proposals().filter(loan => line_jobs.any(job => job == loan.from.job))
     line_jobs.sum(job => max(book.held(job), 0)) - proposed.sum(loan => loan.quantity)
   })
 }

@@ -106,7 +106,7 @@ fn needs_of(needed: Tally, totals: Totals, approvals: [Approval]) -> List<Need> 
 }
 
 fn totals_on_jobs(user: User, edit tx: Tx, job_ids: [Int], parts: [Text]) -> Totals {
-  jobs = Set.of(job_ids)
+  jobs = Set.of(job_ids.map(id => some(id)))
   var totals = Totals {}
   for books in access.books_on_jobs(user, edit tx, job_ids) {
     add_crew(edit totals, entries.books_by_part(books, edit tx, parts), jobs)
@@ -115,7 +115,7 @@ fn totals_on_jobs(user: User, edit tx: Tx, job_ids: [Int], parts: [Text]) -> Tot
   totals
 }
 
-fn add_crew(edit totals: Totals, by_part: Map<Text, List<Movement>>, jobs: Set<Int>) {
+fn add_crew(edit totals: Totals, by_part: Map<Text, List<Movement>>, jobs: Set<Int?>) {
   claim every part, book in by_part {
     (held, unexplained) = after_proposals(book, jobs)
     count_of(totals.held, part) == count_of(old totals.held, part) + held
@@ -136,25 +136,25 @@ fn add_crew(edit totals: Totals, by_part: Map<Text, List<Movement>>, jobs: Set<I
   }
 }
 
-spec fn charged_on(book: [Movement], job_ids: [Int]) -> Int {
+spec fn charged_on(book: [Movement], job_ids: [Int?]) -> Int {
   job_ids.sum(job_id => max(surplus(book, job_id), 0))
 }
 
-spec fn lent_from(transfers: [Transfer], job_ids: [Int]) -> Int {
+spec fn lent_from(transfers: [Transfer], job_ids: [Int?]) -> Int {
   job_ids.sum(job_id => lent(transfers, :on_job(job_id)))
 }
 
-spec fn unexplained_on(book: [Movement], job_ids: [Int]) -> Int {
+spec fn unexplained_on(book: [Movement], job_ids: [Int?]) -> Int {
   job_ids.sum(job_id => max(-surplus(book, job_id), 0))
 }
 
-spec fn borrowed_by(transfers: [Transfer], job_ids: [Int]) -> Int {
+spec fn borrowed_by(transfers: [Transfer], job_ids: [Int?]) -> Int {
   job_ids.sum(job_id => borrowed(transfers, :on_job(job_id)))
 }
 
 // Returns what one crew holds for these jobs, and what's unexplained on them. What's proposed for
 // transfer is neither, since it's already up on the pole that it explains.
-fn after_proposals(book: [Movement], jobs: Set<Int>) -> (Int, Int) {
+fn after_proposals(book: [Movement], jobs: Set<Int?>) -> (Int, Int) {
   claim result.0 == charged_on(book, jobs.keys()) - lent_from(borrowing.propose(book), jobs.keys())
 
   // A line never counts on more than a crew is charged with, and a crew's deficit never makes it
@@ -169,9 +169,9 @@ fn after_proposals(book: [Movement], jobs: Set<Int>) -> (Int, Int) {
 
   accounts = book.group_by(movement => movement.job_id)
   var charged = 0, unexplained = 0
-  spec var done = List<Int>()
+  spec var done = List<Int?>()
   for job_id, account in accounts {
-    invariant every other: Int {
+    invariant every other: Int? {
       done.has(other) == (accounts.has(other) and not _rest.has(other))
     }
 

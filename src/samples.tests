@@ -6,7 +6,7 @@ pub fn moved(
   kind: Kind,
   quantity: Amount,
   hour: Int,
-  job: Int = 1,
+  job: Int? = 1,
   transferred: Amount = 0,
 ) -> Movement {
   at = Moment.epoch() + 1h * hour

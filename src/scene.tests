@@ -114,22 +114,23 @@ pub fn new_storm_of_bolts(on_pole_1: Int = 99, on_pole_2: Int = 99) -> Storm {
 pub fn hour(number: Int) -> Text { "2027-02-28T{number.zero_pad(2)}:00:00+08:00" }
 
 // A slip's body, with `rest` as its other members.
-pub fn slip(number: Str, job: Int, at_hour: Int, rest: Str) -> Text {
+pub fn slip(number: Str, job: Int?, at_hour: Int, rest: Str) -> Text {
+  on_job = if job is some(id) { `"job_id":` + "{id}," } else { "" }
   """
-    \{"slip":"{number}","job_id":{job},"at":"{hour(at_hour)}",{rest}}
+    \{"slip":"{number}",{on_job}"at":"{hour(at_hour)}",{rest}}
     """
 }
 
 pub fn Storm.path(self, rest: Str) -> Text { "/crews/{@crew.id}/{rest}" }
 
-pub fn Storm.issue(self, number: Str, job: Int, at_hour: Int, parts: Str) -> Reply {
+pub fn Storm.issue(self, number: Str, job: Int?, at_hour: Int, parts: Str) -> Reply {
   @keeper.post(@path("issues"), slip(number, job, at_hour, `"parts":` + parts))
 }
 
 pub fn Storm.give_back(
   self,
   number: Str,
-  job: Int,
+  job: Int?,
   at_hour: Int,
   new: Str,
   salvaged: Str = `{}`,
@@ -140,7 +141,7 @@ pub fn Storm.give_back(
   )
 }
 
-pub fn Storm.write_off(self, number: Str, job: Int, at_hour: Int, parts: Str) -> Reply {
+pub fn Storm.write_off(self, number: Str, job: Int?, at_hour: Int, parts: Str) -> Reply {
   manager().post(
     @path("write-offs"),
     slip(number, job, at_hour, `"reason":"Lost in the flood","parts":` + parts),

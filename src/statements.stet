@@ -24,21 +24,22 @@ data Statement is Json {
 }
 
 // One part, over all of the crew's jobs. A surplus doesn't offset a deficit until it's transferred,
-// and `proposed` is how far both would fall if all of the proposals were accepted.
-data Unaccounted { part: Text, charged: Int, unexplained: Int, proposed: Int }
+// and `proposed` is how far both would fall if all of the proposals were accepted. What came back
+// on truck returns is `unplaced`, and still charged, until a settlement says whose it was.
+data Unaccounted { part: Text, charged: Int, unexplained: Int, proposed: Int, unplaced: Int }
 
-data Account { job_id: Int, part: Text, balance: format.Flat<Balance> }
+data Account { job_id: Int?, part: Text, balance: format.Flat<Balance> }
 
 fn show_statement(books: Books, edit tx: Tx) -> Statement {
   statement_of(entries.books_by_part(books, edit tx))
 }
 
-// No job has any of the part over, and none is short of it.
+// No job has any of the part over, none is short of it, and none of it is returned on no job.
 spec fn is_settled(book: [Movement]) -> Bool {
-  every job_id: Int { surplus(book, job_id) == 0 }
+  every job_id: Int? { surplus(book, job_id) == 0 }
 }
 
-fn by_job(book: [Movement]) -> Map<Int, List<Movement>> {
+fn by_job(book: [Movement]) -> Map<Int?, List<Movement>> {
   claim every movement in book { result.has(movement.job_id) }
   claim every job_id, account in result {
     account == book.filter(movement => movement.job_id == job_id)
@@ -48,10 +49,11 @@ fn by_job(book: [Movement]) -> Map<Int, List<Movement>> {
 }
 
 // One job's surplus doesn't offset another's deficit.
-spec fn are_totals(charged: Int, unexplained: Int, book: [Movement]) -> Bool {
+spec fn are_totals(charged: Int, unexplained: Int, unplaced: Int, book: [Movement]) -> Bool {
   accounts = by_job(book).values()
   charged == accounts.sum(account => max(account.sum(effect), 0))
-    and unexplained == accounts.sum(account => max(-account.sum(effect), 0))
+    and unexplained + unplaced == accounts.sum(account => max(-account.sum(effect), 0))
+    and unplaced == max(-surplus(book, none), 0)
 }
 
 fn statement_of(by_part: Map<Text, List<Movement>>) -> Statement {
@@ -63,7 +65,8 @@ fn statement_of(by_part: Map<Text, List<Movement>>) -> Statement {
   }
 
   claim every row in result.unaccounted {
-    by_part.get(row.part) is some(book) and are_totals(row.charged, row.unexplained, book)
+    by_part.get(row.part) is some(book)
+      and are_totals(row.charged, row.unexplained, row.unplaced, book)
   }
 
   var unaccounted = List<Unaccounted>(), accounts = List<Account>()
@@ -72,14 +75,14 @@ fn statement_of(by_part: Map<Text, List<Movement>>) -> Statement {
       unaccounted.any(row => row.part == other) == (not _rest.has(other) and not is_settled(lines))
     }
 
-    (charged, unexplained) = add_accounts(edit accounts, part, book)
-    if charged > 0 or unexplained > 0 {
+    (charged, unexplained, unplaced) = add_accounts(edit accounts, part, book)
+    if charged > 0 or unexplained > 0 or unplaced > 0 {
       proposed = borrowing.propose(book).sum(transfer => transfer.quantity)
-      unaccounted.push(Unaccounted { part, charged, unexplained, proposed })
+      unaccounted.push(Unaccounted { part, charged, unexplained, proposed, unplaced })
     }
   }
 
-  accounts.sort_by(account => account.job_id)
+  accounts.sort_by(account => account.job_id else Int.max_value())  // Those with no job go last.
   doubtful_returns = all_doubtful(by_part)
   is_cleared = unaccounted.is_empty() and doubtful_returns.is_empty()
   Statement { is_cleared, unaccounted, doubtful_returns, accounts }
@@ -94,24 +97,36 @@ fn all_doubtful(by_part: Map<Text, List<Movement>>) -> List<Doubtful> {
   all
 }
 
-// Adds the part's account on each job, and returns what's charged and what's unexplained in all.
-fn add_accounts(edit accounts: List<Account>, part: Str, book: [Movement]) -> (Int, Int) {
-  claim result.0 >= 0 and result.1 >= 0 and are_totals(result.0, result.1, book)
-  claim (result == (0, 0)) == is_settled(book)
+// Adds the part's account on each job, and returns what's charged, unexplained and unplaced in all.
+fn add_accounts(edit accounts: List<Account>, part: Str, book: [Movement]) -> (Int, Int, Int) {
+  claim result.0 >= 0 and result.1 >= 0 and are_totals(result.0, result.1, result.2, book)
+  claim (result == (0, 0, 0)) == is_settled(book)
 
-  var charged = 0, unexplained = 0
+  var charged = 0, unexplained = 0, unplaced = 0
   jobs = by_job(book)
   for job_id, account in jobs {
     invariant charged >= 0 and unexplained >= 0
-    invariant (charged == 0 and unexplained == 0)
-      == every other: Int { _rest.has(other) or surplus(book, other) == 0 }
+    invariant (charged == 0 and unexplained == 0 and unplaced == 0)
+      == every other: Int? { _rest.has(other) or surplus(book, other) == 0 }
 
     balance = ledger.balance(account)
     prove account.sum(effect) == surplus(book, job_id)
     charged += balance.charged
-    unexplained += balance.unexplained
-    accounts.push(Account { job_id, part, balance: format.Flat(balance) })
+    if job_id is none {
+      unplaced += balance.unexplained
+      add_truck_salvage(edit accounts, part, account)
+    } else {
+      unexplained += balance.unexplained
+      accounts.push(Account { job_id, part, balance: format.Flat(balance) })
+    }
   }
 
-  (charged, unexplained)
+  (charged, unexplained, unplaced)
+}
+
+// The account with no job shows only salvage.
+fn add_truck_salvage(edit accounts: List<Account>, part: Str, truck_returns: [Movement]) {
+  salvage = truck_returns.filter(movement => movement.kind is :salvaged)
+  if salvage.is_empty() { return }
+  accounts.push(Account { job_id: none, part, balance: format.Flat(ledger.balance(salvage)) })
 }

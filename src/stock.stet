@@ -28,7 +28,7 @@ fn record_issue(books: Books, edit tx: Tx, issue: Issue) -> Created<Added> {
 // There's no plain `parts`, so the storekeeper has to say which are new stock.
 data Return is Json {
   slip: Code,
-  job_id: Int,
+  job_id: Int?,  // A truck return has none.
   at: Moment,
   new: Parts = Map(),
   salvaged: Parts = Map(),

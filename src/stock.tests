@@ -252,3 +252,45 @@ test "two jobs can't both return the crew's last parts at once" {
     expect storm.statement().json_at("doubtful_returns") == "[]"
   })
 }
+
+test "a truck return is limited only by what's in hand, and its new stock stays charged" {
+  with_server(() => {
+    storm = new_storm_of_bolts()
+    _ = added(storm.issue("I-1", 1, 7, `{"BOLT":4}`))
+    _ = added(storm.issue("I-2", 2, 8, `{"BOLT":6}`))
+    _ = added(storm.build(2, 9, `{"B1":3}`))
+    expect conflict(storm.give_back("R-1", none, 12, `{"BOLT":8}`)) == "not_in_hand new.BOLT"
+    id = added(storm.give_back("R-1", none, 12, `{"BOLT":7}`, salvaged: `{"BOLT":2}`))
+    entry = storm.keeper.get(storm.path("entries/{id}"))
+    expect entry.text_at("slip") == "R-1" and not entry.contains("job_id")
+
+    statement = storm.statement()
+    expect not storm.is_cleared()
+    expect statement.json_at("unaccounted")
+      == `[{"part":"BOLT","charged":7,"unexplained":0,"proposed":0,"unplaced":7}]`
+    expect statement.json_at("accounts.2")
+      == `{"part":"BOLT","issued":0,"transferred_in":0,"installed":0,"returned":0,`
+        + `"transferred_out":0,"written_off":0,"charged":0,"unexplained":0,"reused":0,"salvaged":2}`
+  })
+}
+
+test "an issue or a write-off still has to name its job" {
+  with_server(() => {
+    storm = new_storm()
+    expect storm.issue("I-1", none, 7, `{"BOLT":4}`).status() == 400
+    expect storm.write_off("W-1", none, 7, `{"BOLT":4}`).status() == 400
+  })
+}
+
+test "the same parts can't come back on a job's return and a truck return at once" {
+  with_server(() => {
+    storm = new_storm()
+    _ = added(storm.issue("I-1", 1, 7, `{"BOLT":5}`))
+    jobs: List<Int?> = [1, none, none]
+    statuses = tasks.map_index(
+      3,
+      index => storm.give_back("R-{index}", jobs[index], 9, `{"BOLT":5}`).status(),
+    )
+    expect statuses.sorted() == [201, 409, 409]
+  })
+}

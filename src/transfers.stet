@@ -24,8 +24,8 @@ data Proposal is Json {
   quantity: Int,
   issue_id: Int,
   build_id: Int,
-  from_job_id: Int,
-  to_job_id: Int,
+  from_job_id: Int?,
+  to_job_id: Int?,
   drawn_at: Moment,
   used_at: Moment,
 }

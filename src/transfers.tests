@@ -16,7 +16,7 @@ test "parts borrowed between jobs are proposed, and move once an engineer accept
       == `{"part":"BOLT","quantity":6,"issue_id":2,"build_id":1,"from_job_id":1,`
         + `"to_job_id":2,"drawn_at":"2027-02-28T00:00:00.000Z","used_at":"2027-02-28T02:00:00.000Z"}`
     expect storm.statement().json_at("unaccounted.1")
-      == `{"part":"PIN","charged":2,"unexplained":3,"proposed":2}`
+      == `{"part":"PIN","charged":2,"unexplained":3,"proposed":2,"unplaced":0}`
 
     expect Storm { ..storm, engineer: storm.crew.leader }.transfer("BOLT", 6, issue, build).status()
       == 403

@@ -17,7 +17,7 @@ pub fn add_routes(edit router: http.Router<Text>) {
 
 data Why is Json { reason: Reason }
 
-data Entry is Row { id: Int, kind: EntryKind, job_id: Int, voided_at: Moment? }
+data Entry is Row { id: Int, kind: EntryKind, job_id: Int?, voided_at: Moment? }
 
 // Whoever may record an entry of its kind may void it.
 fn void_entry(books: Books, edit tx: Tx, entry_id: Int, why: Why) {

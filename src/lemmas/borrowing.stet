@@ -1,7 +1,7 @@
 // Lemmas for the claims in borrowing.stet.
 part of borrowing
 
-proof fn no_ends(all: LooseEnds, book: [Movement], job_id: Int) {
+proof fn no_ends(all: LooseEnds, book: [Movement], job_id: Int?) {
   require every movement in book { movement.job_id != job_id }
   require every lot in all.spare + all.short { lot.movement.job_id != job_id }
 
@@ -13,8 +13,8 @@ proof fn one_more_job(
   before: LooseEnds,
   ends: LooseEnds,
   book: [Movement],
-  done: [Int],
-  job_id: Int,
+  done: [Int?],
+  job_id: Int?,
 ) {
   require all.spare == before.spare + ends.spare and all.short == before.short + ends.short
   require not done.has(job_id)

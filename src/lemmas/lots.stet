@@ -1,7 +1,7 @@
 // Lemmas for the claims in lots.stet.
 part of lots
 
-pub proof fn all_on_one_job(lots: [Lot], job_id: Int) {
+pub proof fn all_on_one_job(lots: [Lot], job_id: Int?) {
   require every lot in lots { lot.movement.job_id == job_id }
 
   claim parts_in(lots, :on_job(job_id)) == total(lots)
@@ -11,7 +11,7 @@ pub proof fn all_on_one_job(lots: [Lot], job_id: Int) {
   }
 }
 
-pub proof fn none_on_job(lots: [Lot], job_id: Int) {
+pub proof fn none_on_job(lots: [Lot], job_id: Int?) {
   require every lot in lots { lot.movement.job_id != job_id }
 
   claim parts_in(lots, :on_job(job_id)) == 0
