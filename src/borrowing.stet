@@ -190,9 +190,10 @@ pub fn largest_transfer(book: [Movement], issue_id: Int, build_id: Int) -> Trans
   }
 }
 
-// An engineer can accept any proposal. The database lists a part once for each kind in an entry.
+// An engineer can accept any proposal. The database lists a part once in a slip or a report.
 pub proof fn each_proposal_can_be_accepted(book: [Movement], proposal: Transfer) {
-  require every kind: Kind, id: Int { lines_of_entry(book, kind, id) <= 1 }
+  require every id: Int { lines_of_entry(book, :issued, id) <= 1 }
+  require every id: Int { lines_of_entry(book, :installed, id) <= 1 }
   require propose(book).has(proposal)
 
   claim largest_transfer(book, proposal.issue.entry_id, proposal.install.entry_id) is some(largest)

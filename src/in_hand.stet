@@ -94,7 +94,21 @@ pub fn doubtful_returns(book: [Movement]) -> List<Doubtful> {
   history = in_order(book)
   proof no_doubt_if_covered(history)
   proof covered_in_any_order(history, book)
-  doubts_in(history)
+  by_return(doubts_in(history))
+}
+
+// A truck return has a movement for each job that it's placed on, and those are next to each other.
+fn by_return(rows: [Doubtful]) -> List<Doubtful> {
+  var merged = List<Doubtful>()
+  for row in rows {
+    if merged.last()?.entry_id == row.entry_id {
+      merged[merged.size - 1].quantity += row.quantity
+    } else {
+      merged.push(row)
+    }
+  }
+
+  merged
 }
 
 fn doubts_in(history: [Movement]) -> List<Doubtful> {
