@@ -12,7 +12,7 @@ import ./lots {
 pub data Transfer { issue: Movement, install: Movement, quantity: Amount }
 
 // `spare` was drawn and is still charged. `short` was put up when its job had none in hand.
-data LooseEnds { spare: List<Lot>, short: List<Lot> }
+pub data LooseEnds { spare: List<Lot>, short: List<Lot> }
 
 fn can_explain(issue: Movement, install: Movement) -> Bool {
   issue.kind is :issued
@@ -344,7 +344,7 @@ spec fn are_ends_of_job(ends: LooseEnds, account: [Movement], job_id: Int?) -> B
     }
 }
 
-fn loose_ends(book: [Movement]) -> LooseEnds {
+pub fn loose_ends(book: [Movement]) -> LooseEnds {
   claim are_within(result, book) and none_is_empty(result.spare)
   claim every job_id: Int? { are_ends_of_job(result, account_of(book, job_id), job_id) }
 

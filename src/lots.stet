@@ -176,7 +176,7 @@ pub spec fn is_limited(left: [Lot], drawn: [Lot], needs: [Lot], lacked: Int, at:
   }
 }
 
-spec fn is_used_up(after: [Lot], before: [Lot], at: Moment, taken: Int) -> Bool {
+pub spec fn is_used_up(after: [Lot], before: [Lot], at: Moment, taken: Int) -> Bool {
   every other: Moment {
     parts_by(after, other)
       == if other >= at {
@@ -189,7 +189,7 @@ spec fn is_used_up(after: [Lot], before: [Lot], at: Moment, taken: Int) -> Bool 
 
 // Takes `wanted` parts from the latest lots that were drawn by `at`, and returns how many it
 // lacked.
-fn use_up(edit in_hand: List<Lot>, at: Moment, wanted: Amount) -> Amount {
+pub fn use_up(edit in_hand: List<Lot>, at: Moment, wanted: Amount) -> Amount {
   proved require is_oldest_first(in_hand)
 
   claim are_within(in_hand, old in_hand) and is_oldest_first(in_hand)

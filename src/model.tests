@@ -6,7 +6,7 @@ pub type Counts = Map<Text, Int>
 
 pub const jobs: List<Int> = [1, 2, 3]
 pub const parts: List<Text> = ["ARM", "BOLT", "PIN", "POST"]
-const hours: List<Int> = [1, 2, 3, 4]
+const hours: List<Int> = [1, 2, 3, 4, 5, 6, 7, 8]
 
 pub fn count(counts: Counts, code: Str) -> Int { counts.get(code) else 0 }
 
@@ -36,6 +36,13 @@ pub data Entry {
 
 pub data Loan { id: Int = 0, part: Text, quantity: Int, from: Entry, to: Entry }
 
+pub fn Loan.is_in_time(self) -> Bool {
+  @from.paper is :issue and @to.paper is :build and @from.job != @to.job and @from.hour < @to.hour
+}
+
+// New stock `from` a truck return, which counts as returned on a job.
+pub data Placed { part: Text, quantity: Int, from: Entry, job: Int }
+
 // It holds only what isn't void.
 pub data Model {
   entries: List<Entry> = [],
@@ -52,7 +59,7 @@ pub fn Model.left_to_build(self, job: Int, assembly: Str) -> Int {
 
 // ## One crew's paperwork for one part
 
-pub data Book { part: Text, entries: List<Entry>, loans: List<Loan> }
+pub data Book { part: Text, entries: List<Entry>, loans: List<Loan>, placed: List<Placed> = [] }
 
 pub fn Model.book(self, crew: Int, part: Str) -> Book {
   Book {
@@ -64,23 +71,40 @@ pub fn Model.book(self, crew: Int, part: Str) -> Book {
   }
 }
 
+pub fn Book.entry(self, id: Int) -> Entry {
+  @entries.first_where(entry => entry.id == id) else panic("the book has no such entry")
+}
+
 fn Book.papers(self, job: Int?, paper: Paper) -> List<Entry> {
   @entries.filter(entry => entry.job == job and entry.paper == paper)
 }
 
-// What an entry lists, and hasn't lent or borrowed.
-fn Book.own(self, entry: Entry) -> Int {
+// What an entry lists, and hasn't lent, borrowed or placed.
+pub fn Book.own(self, entry: Entry) -> Int {
   moved = @loans.filter(loan => loan.from == entry or loan.to == entry).sum(loan => loan.quantity)
-  count(entry.new, @part) - moved
+  count(entry.new, @part)
+    - moved
+    - @placed.filter(placed => placed.from == entry).sum(placed => placed.quantity)
 }
 
 fn Book.own_by(self, job: Int?, paper: Paper, hour: Int) -> Int {
   @papers(job, paper).sum(entry => if entry.hour <= hour { @own(entry) } else { 0 })
 }
 
+fn Book.placed_by(self, job: Int?, hour: Int) -> Int {
+  @placed.sum(placed => if placed.job == job and placed.from.hour <= hour {
+    placed.quantity
+  } else {
+    0
+  })
+}
+
 // What was drawn by an hour and hasn't been returned, written off or lent.
 fn Book.kept(self, job: Int?, hour: Int) -> Int {
-  @own_by(job, :issue, hour) - @own_by(job, :give_back, hour) - @own_by(job, :write_off, hour)
+  @own_by(job, :issue, hour)
+    - @own_by(job, :give_back, hour)
+    - @own_by(job, :write_off, hour)
+    - @placed_by(job, hour)
 }
 
 pub fn Book.held(self, job: Int?) -> Int { @kept(job, 24) - @own_by(job, :build, 24) }
@@ -127,7 +151,7 @@ pub fn Book.doubtful(self) -> List<Doubtful> {
 // ## Proposals
 
 // Each entry, once for each of its parts.
-fn Book.pieces(self, job: Int, paper: Paper) -> List<Entry> {
+fn Book.pieces(self, job: Int?, paper: Paper) -> List<Entry> {
   var pieces = List<Entry>()
   for entry in @papers(job, paper) {
     for _ in 0..@own(entry) { pieces.push(entry) }
@@ -179,6 +203,97 @@ pub fn Book.allows(self, loan: Loan) -> Bool {
     and loan.quantity <= short.count(piece => piece == loan.to)
 }
 
+// ## Drafts
+// Many drafts may be right, so the model only judges one.
+
+pub fn Book.with_moves(self, loans: [Loan], placed: [Placed]) -> Book {
+  Book { ..self, loans: @loans + loans, placed: @placed + placed }
+}
+
+fn Book.unexplained(self) -> Int { jobs.sum(job => max(-@held(job), 0)) }
+
+// How short a job was at its worst.
+fn Book.worst(self, job: Int) -> Int {
+  var worst = 0
+  for hour in hours {
+    worst = max(worst, @own_by(job, :build, hour) - @kept(job, hour))
+  }
+
+  worst
+}
+
+fn Book.is_no_worse(self, before: Book, job: Int) -> Bool {
+  min(before.held(job), 0) <= @held(job) <= max(before.held(job), 0)
+    and @worst(job) <= before.worst(job)
+    and hours.all(hour => @kept(job, hour) >= 0)
+}
+
+fn Book.shortfall(self) -> Int {
+  var pool = List<Int>()
+  for job in jobs {
+    var drawn = @pieces(job, :issue).map(piece => piece.hour)
+    for credit in @pieces(job, :give_back) + @pieces(job, :write_off) {
+      _ = drawn.remove(drawn.count(hour => hour <= credit.hour) - 1)
+    }
+
+    pool.extend(drawn)
+  }
+
+  takers = @entries.filter(entry => entry.paper is :build or entry.job is none)
+  var on_truck = 0, shortfall = 0
+  for hour in hours {
+    for paper in [Paper.build, :give_back] {
+      if paper is :give_back { on_truck += pool.count(drawn => drawn == hour) }
+      wanted = takers.sum(entry => if (entry.hour, entry.paper) == (hour, paper) {
+        @own(entry)
+      } else {
+        0
+      })
+
+      shortfall += max(wanted - on_truck, 0)
+      on_truck = max(on_truck - wanted, 0)
+    }
+  }
+
+  shortfall
+}
+
+// Places each returned part, oldest first, on any job that's charged with one and can do without.
+fn Book.with_most_placed(self) -> Book {
+  var book = copy self
+  for from in @pieces(none, :give_back) {
+    for job in jobs {
+      after = book.with_moves([], [Placed { part: @part, quantity: 1, from, job }])
+      if after.is_no_worse(self, job) {
+        book = after
+        break
+      }
+    }
+  }
+
+  book
+}
+
+// Expects the draft to keep every rule, and returns the book with it accepted.
+pub fn Book.judge_draft(self, loans: [Loan], placed: [Placed]) -> Book {
+  after = @with_moves(loans, placed)
+  expect loans.all(loan => loan.is_in_time() and loan.quantity > 0)
+  expect placed.all(one => one.from.job is none and jobs.has(one.job) and one.quantity > 0)
+  expect after.is_possible()
+  for job in jobs {
+    expect after.is_no_worse(self, job)
+
+    // No more of a job's poles rest on its own later slips than did before.
+    expect after.worst(job) + min(after.held(job), 0) <= @worst(job) + min(@held(job), 0)
+  }
+
+  plain = @with_moves(@proposals(), []).with_most_placed()
+  expect after.unexplained() <= plain.unexplained()
+  expect after.unexplained() + after.unplaced() <= @shortfall()
+  if plain.unexplained() + plain.unplaced() <= @shortfall() { expect loans == @proposals() }
+  after
+}
+
 // ## Replies
 
 pub data Statement is Json {
@@ -220,7 +335,7 @@ fn Book.account(self, job: Int) -> Account {
     issued: @new(job, :issue),
     transferred_in: @loans.filter(loan => loan.to.job == job).sum(loan => loan.quantity),
     installed: @new(job, :build) + min(@held(job), 0),
-    returned: @new(job, :give_back),
+    returned: @new(job, :give_back) + @placed_by(job, 24),
     transferred_out: @loans.filter(loan => loan.from.job == job).sum(loan => loan.quantity),
     written_off: @new(job, :write_off),
     charged: max(@held(job), 0),

@@ -1,0 +1,80 @@
+// What a settlement holds for one part. A *book* is one crew's movements of that part, on all of
+// its jobs, with no settlement counted.
+import ./borrowing { Transfer }
+import ./ledger { Kind, Movement }
+import ./lots
+import ./placings { Placing, with_placings }
+import ./truck { Share }
+
+pub data Moves { transfers: List<Transfer>, placings: List<Placing> }
+
+// The proposals with placings, unless those leave more than the shortfall.
+pub fn draft(book: [Movement]) -> Moves {
+  plain = proposals_with_placings(book)
+  if left_open(settled(book, plain)) <= truck.shortfall(book) { plain } else { pooled(book) }
+}
+
+fn proposals_with_placings(book: [Movement]) -> Moves {
+  transfers = borrowing.propose(book)
+  spare = borrowing.loose_ends(with_transfers(book, transfers)).spare
+  Moves { transfers, placings: placings_of(truck.share_out(spare, [], truck.unplaced(book))) }
+}
+
+// Reports have first claim, so this leaves no more unexplained than the proposals would.
+fn pooled(book: [Movement]) -> Moves {
+  ends = borrowing.loose_ends(book)
+  needs = lots.in_order(ends.short) + truck.unplaced(book)
+  shares = truck.share_out(ends.spare, truck.own_shares(book), needs)
+  Moves { transfers: transfers_of(shares), placings: placings_of(shares) }
+}
+
+// One transfer for each slip and report. A job needs none for its own slips.
+fn transfers_of(shares: [Share]) -> List<Transfer> {
+  shares
+    .filter(share => share.taker.kind is :installed and share.taker.job_id != share.issue.job_id)
+    .group_by(share => (share.issue.entry_id, share.taker.entry_id))
+    .map((_, same) => Transfer {
+      issue: same[0].issue,
+      install: same[0].taker,
+      quantity: same.sum(share => share.quantity),
+    })
+}
+
+// One placing for each return and job.
+fn placings_of(shares: [Share]) -> List<Placing> {
+  shares
+    .filter(share => share.taker.kind is :returned)
+    .group_by(share => (share.taker.entry_id, share.issue.job_id else panic("an issue has a job")))
+    .map(((return_id, job_id), same) => Placing {
+      return_id,
+      job_id,
+      part: same[0].taker.part,
+      quantity: same.sum(share => share.quantity),
+    })
+}
+
+// What's unexplained or unplaced.
+fn left_open(book: [Movement]) -> Int {
+  book
+    .group_by(movement => movement.job_id)
+    .values()
+    .sum(account => ledger.balance(account).unexplained)
+}
+
+// The book as it would be with these recorded.
+pub fn settled(book: [Movement], moves: Moves) -> List<Movement> {
+  with_placings(with_transfers(book, moves.transfers), moves.placings)
+}
+
+fn with_transfers(book: [Movement], transfers: [Transfer]) -> List<Movement> {
+  var moved = Map<(Int, Kind), Int>()
+  for Transfer { issue, install, quantity } in transfers {
+    moved.get_or_insert((issue.entry_id, :issued), 0) += quantity
+    moved.get_or_insert((install.entry_id, :installed), 0) += quantity
+  }
+
+  book.map(movement => Movement {
+    ..movement,
+    transferred: movement.transferred + (moved.get((movement.entry_id, movement.kind)) else 0),
+  })
+}
