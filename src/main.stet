@@ -15,6 +15,7 @@ import ./database
 import ./needs
 import ./voids
 import ./transfers
+import ./settlements
 import ./builds
 import ./statements
 import ./stock
@@ -33,6 +34,7 @@ fn add_routes(edit router: http.Router<Text>) {
   statements.add_routes(edit router)
   builds.add_routes(edit router)
   transfers.add_routes(edit router)
+  settlements.add_routes(edit router)
   voids.add_routes(edit router)
   needs.add_routes(edit router)
   router.health("/healthz", () => true)

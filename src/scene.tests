@@ -169,6 +169,8 @@ pub fn Storm.transfer(self, part: Str, quantity: Int, issue_id: Int, build_id: I
 
 pub fn Storm.proposals(self) -> Reply { @crew.leader.get(@path("proposals")) }
 
+pub fn Storm.draft(self) -> Reply { @crew.leader.get(@path("draft-settlement")) }
+
 pub fn Storm.statement(self) -> Reply { @crew.leader.get(@path("statement")) }
 
 pub fn Storm.is_cleared(self) -> Bool { @statement().json_at("is_cleared") == "true" }

@@ -16,7 +16,7 @@ pub fn add_routes(edit router: http.Router<Text>) {
   })
 }
 
-data Statement is Json {
+pub data Statement is Json {
   is_cleared: Bool,
   unaccounted: List<Unaccounted>,
   doubtful_returns: List<Doubtful>,
@@ -26,7 +26,7 @@ data Statement is Json {
 // One part, over all of the crew's jobs. A surplus doesn't offset a deficit until it's transferred,
 // and `proposed` is how far both would fall if all of the proposals were accepted. What came back
 // on truck returns is `unplaced`, and still charged, until a settlement says whose it was.
-data Unaccounted { part: Text, charged: Int, unexplained: Int, proposed: Int, unplaced: Int }
+pub data Unaccounted { part: Text, charged: Int, unexplained: Int, proposed: Int, unplaced: Int }
 
 data Account { job_id: Int?, part: Text, balance: format.Flat<Balance> }
 
@@ -56,7 +56,7 @@ spec fn are_totals(charged: Int, unexplained: Int, unplaced: Int, book: [Movemen
     and unplaced == max(-surplus(book, none), 0)
 }
 
-fn statement_of(by_part: Map<Text, List<Movement>>) -> Statement {
+pub fn statement_of(by_part: Map<Text, List<Movement>>) -> Statement {
   // No crew is cleared on a return of new stock that it didn't have.
   claim result.is_cleared
     == every _, book in by_part { is_settled(book) and had_all_it_returned(book) }

@@ -19,7 +19,7 @@ pub fn add_routes(edit router: http.Router<Text>) {
   router.query("GET /crews/:crew_id/transfers", list_transfers)
 }
 
-data Proposal is Json {
+pub data Proposal is Json {
   part: Text,
   quantity: Int,
   issue_id: Int,
@@ -30,23 +30,26 @@ data Proposal is Json {
   used_at: Moment,
 }
 
+pub fn proposal_of(transfer: borrowing.Transfer) -> Proposal {
+  borrowing.Transfer { issue, install, quantity } = transfer
+  Proposal {
+    part: issue.part,
+    quantity,
+    issue_id: issue.entry_id,
+    build_id: install.entry_id,
+    from_job_id: issue.job_id,
+    to_job_id: install.job_id,
+    drawn_at: issue.at,
+    used_at: install.at,
+  }
+}
+
 data Proposals is Json { proposals: List<Proposal> }
 
 fn list_proposals(books: Books, edit tx: Tx) -> Proposals {
   var proposals = List<Proposal>()
   for _, book in entries.books_by_part(books, edit tx) {
-    for borrowing.Transfer { issue, install, quantity } in borrowing.propose(book) {
-      proposals.push(Proposal {
-        part: issue.part,
-        quantity,
-        issue_id: issue.entry_id,
-        build_id: install.entry_id,
-        from_job_id: issue.job_id,
-        to_job_id: install.job_id,
-        drawn_at: issue.at,
-        used_at: install.at,
-      })
-    }
+    proposals.append(borrowing.propose(book).map(proposal_of))
   }
 
   Proposals { proposals }
