@@ -272,6 +272,33 @@ pub fn editable_transfers(books: Books) -> Editable<Transfers> {
   of_crew<Transfers>(books)
 }
 
+pub type Settlements {}
+Settlements is tables.Shared { name = "settlement" }
+
+pub fn settlements(books: Books) -> sql.Rows<Settlements> {
+  of_crew<Settlements>(books).read_only()
+}
+
+pub fn editable_settlements(books: Books) -> Editable<Settlements> {
+  books.user.must_be(:engineer)
+  of_crew<Settlements>(books)
+}
+
+pub type Placings {}
+Placings is tables.Shared { name = "placement" }
+pub fn placings(books: Books) -> sql.Rows<Placings> { of_crew<Placings>(books).read_only() }
+
+pub fn live_placings(books: Books) -> sql.Rows<Placings> {
+  placings(books).where(
+    "settlement_id = (select settlement.id from {settlements(books)} where settlement.voided_at is null)"
+  )
+}
+
+pub fn editable_placings(books: Books) -> Editable<Placings> {
+  books.user.must_be(:engineer)
+  of_crew<Placings>(books)
+}
+
 // ## Across crews
 
 pub data Progress is Row { pole_id: Int, assembly: Text, planned: Int, built: Int }

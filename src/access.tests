@@ -49,6 +49,8 @@ test "each write is refused to every role but its own" {
       ),
       (:engineer, "POST /crews/1/transfers/1/void", why),
       (:storekeeper, "POST /crews/1/entries/3/void", why),
+      (:engineer, "POST /crews/1/settlements", `{"version":"1-9"}`),
+      (:engineer, "POST /crews/1/settlements/1/void", why),
     ]
 
     for (role, route, body) in writes {
@@ -112,6 +114,9 @@ fn set_up_crew(name: Str) -> Customer {
   _ = storm.engineer.put("/parts/PIN/substitutes/POST", "")
   send_full_requests(storm)
   _ = storm.engineer.delete("/parts/PIN/substitutes/POST")
+  _ = added(storm.give_back("T-{id}", none, 15, `{"BOLT":1}`))
+  _ = storm.void(storm.engineer, "settlements/{added(storm.settle())}")
+  _ = added(storm.settle())
   Customer {
     people: [storm.crew.leader],
     staff: [manager(), storm.engineer, storm.keeper],
@@ -124,10 +129,13 @@ fn set_up_crew(name: Str) -> Customer {
       "/crews/:crew_id/returns",
       "/crews/:crew_id/write-offs",
       "POST /crews/:crew_id/transfers/*",
+      "POST /crews/:crew_id/settlements/*",
     ],
     never_changes: [
       ([storm.crew.leader], "select * from entry where kind <> 'build_report'"),
       ([storm.crew.leader], "select * from transfer"),
+      ([storm.crew.leader], "select * from settlement"),
+      ([storm.crew.leader], "select * from placement"),
       ([storm.crew.leader], "select * from task"),
     ],
   }

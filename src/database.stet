@@ -353,5 +353,37 @@ pub Migrations is db.Schema {
           add constraint only_returns_lack_jobs check (job_id is not null or kind = 'return_slip')
         """,
     ),
+
+    // A placing is void when its settlement is. Postgres reserves the word "placing".
+    db.step(
+      "create_settlement",
+      """
+        create table settlement (
+          id bigserial primary key,
+          crew_id bigint not null references crew,
+          recorded_by bigint not null references account,
+          recorded_at timestamptz not null default now(),
+          voided_by bigint references account,
+          voided_at timestamptz,
+          void_reason text,
+          check (num_nulls(voided_by, voided_at, void_reason) in (0, 3)),
+          unique (crew_id, id));
+        create unique index one_live_settlement on settlement (crew_id) where voided_at is null;
+        create table placement (
+          settlement_id bigint not null,
+          crew_id bigint not null,
+          return_id bigint not null,
+          job_id bigint not null references job,
+          part text not null references part,
+          quantity bigint not null check (quantity > 0),
+          primary key (settlement_id, part, return_id, job_id),
+          foreign key (crew_id, settlement_id) references settlement (crew_id, id),
+          foreign key (crew_id, return_id) references entry (crew_id, id));
+        alter table transfer
+          add settlement_id bigint,
+          add foreign key (crew_id, settlement_id) references settlement (crew_id, id);
+        create index transfer_by_settlement on transfer (settlement_id) where settlement_id is not null
+        """,
+    ),
   ]
 }

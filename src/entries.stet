@@ -11,6 +11,7 @@ import ./bills { Substitution, Tally }
 import ./fields { Added, Paging }
 import ./in_hand
 import ./ledger { Amount, Kind, Movement }
+import ./placings { Placing, with_placings }
 import ./plan { Job }
 
 pub fn add_routes(edit router: http.Router<Text>) {
@@ -125,7 +126,26 @@ data Transferred is Row { part: Text, issue_id: Int, build_id: Int, quantity: Am
 // All that the ledger counts for a crew, by part and in order of their codes. It's for every part,
 // unless `only` lists some.
 pub fn books_by_part(books: Books, edit tx: Tx, only: [Text]? = none) -> Map<Text, List<Movement>> {
-  var transfers = access.transfers(books)
+  var by_part = load_books(books, edit tx, access.transfers(books), only)
+  live = tx.all<Placing>("select * from {access.live_placings(books)}")
+  for part, placed in live.group_by(placing => copy placing.part) {
+    if edit by_part.get(part) is some(book) { book = with_placings(book, placed) }
+  }
+
+  by_part
+}
+
+// The same, as if the crew's live settlement were void.
+pub fn unsettled_books(books: Books, edit tx: Tx) -> Map<Text, List<Movement>> {
+  load_books(books, edit tx, access.transfers(books).where("settlement_id is null"), none)
+}
+
+fn load_books(
+  books: Books,
+  edit tx: Tx,
+  take transfers: sql.Rows<access.Transfers>,
+  only: [Text]?,
+) -> Map<Text, List<Movement>> {
   if only is some(parts) { transfers = transfers.where("part = any({parts})") }
   transferred =
     by_movement(tx.all<Transferred>("select * from {transfers} where voided_at is null"))

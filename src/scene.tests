@@ -171,6 +171,15 @@ pub fn Storm.proposals(self) -> Reply { @crew.leader.get(@path("proposals")) }
 
 pub fn Storm.draft(self) -> Reply { @crew.leader.get(@path("draft-settlement")) }
 
+pub fn Storm.accept(self, draft: Reply) -> Reply {
+  @engineer.post(
+    @path("settlements"),
+    json.object().put("version", draft.text_at("version")).finish(),
+  )
+}
+
+pub fn Storm.settle(self) -> Reply { @accept(@draft()) }
+
 pub fn Storm.statement(self) -> Reply { @crew.leader.get(@path("statement")) }
 
 pub fn Storm.is_cleared(self) -> Bool { @statement().json_at("is_cleared") == "true" }

@@ -1,22 +1,31 @@
 // A settlement records all of a crew's transfers and placings at once. Its draft isn't stored: the
 // same books always give the same one.
+import error
+import format
 import json { Json }
-import server/db { Tx }
-import server/http
+import sql { Row }
+import server/db { Page, Tx }
+import server/http { Created }
 import server/row
 import server/verbs { Verbs }
 import ./access { Books }
 import ./entries
+import ./fields { Added, Paging }
 import ./ledger { Movement }
 import ./placings { Placing }
-import ./settling
+import ./settling { Moves }
 import ./statements { Unaccounted }
 import ./transfers { Proposal, proposal_of }
+import ./voids
 
 pub fn add_routes(edit router: http.Router<Text>) {
   router.with(entries.time_to_sort, group => {
     group.query("GET /crews/:crew_id/draft-settlement", show_draft)
+    group.change("POST /crews/:crew_id/settlements", accept_draft)
   })
+
+  router.query("GET /crews/:crew_id/settlements", list_settlements)
+  router.query("GET /crews/:crew_id/settlements/:settlement_id", show_settlement)
 }
 
 // ## Drafts
@@ -31,7 +40,7 @@ data Draft is Json {
 
 fn show_draft(books: Books, edit tx: Tx) -> Draft {
   var moved = List<Proposal>(), placed = List<Placing>(), after = Map<Text, List<Movement>>()
-  for part, book in entries.books_by_part(books, edit tx) {
+  for part, book in entries.unsettled_books(books, edit tx) {
     moves = settling.draft(book)
     moved.append(moves.transfers.map(proposal_of))
     placed.extend(moves.placings)
@@ -54,7 +63,136 @@ fn version_of(books: Books, edit tx: Tx) -> Text {
   changes = row.required(tx.one<Int>("""
     select (select count(*) + count(voided_at) from {access.entries(books)})
       + (select count(*) + count(voided_at) from {access.transfers(books)})
+      + (select count(*) + count(voided_at) from {access.settlements(books)})
     """))
 
   "{books.crew_id}-{changes}"
+}
+
+// ## Recording
+
+data Acceptance is Json { version: Text }
+
+fn accept_draft(books: Books, edit tx: Tx, accepted: Acceptance) -> Created<Added> {
+  settlements = access.editable_settlements(books)
+  if accepted.version != version_of(books, edit tx) {
+    fail error.conflict("the crew's books have changed since that draft", code: "books_changed")
+  }
+
+  var all = Moves { transfers: [], placings: [] }
+  for _, book in entries.unsettled_books(books, edit tx) {
+    moves = settling.draft(book)
+    all.transfers.extend(moves.transfers)
+    all.placings.extend(moves.placings)
+  }
+
+  if all.transfers.is_empty() and all.placings.is_empty() {
+    fail error.conflict("the draft has no transfers or placings", code: "nothing_to_settle")
+  }
+
+  voids.void_live_settlement(books, edit tx, "replaced")
+  added = row.required(tx.execute_one<Added>("""
+    insert into {settlements} (crew_id, recorded_by) values ({books.crew_id}, {books.user.id})
+    returning id
+    """))
+
+  record_moves(books, edit tx, added.id, all)
+  Created(added)
+}
+
+data TransferRow is Row {
+  settlement_id: Int,
+  crew_id: Int,
+  part: Text,
+  quantity: Int,
+  issue_id: Int,
+  build_id: Int,
+  recorded_by: Int,
+}
+
+data PlacingRow is Row { settlement_id: Int, crew_id: Int, placing: Placing }
+
+fn record_moves(books: Books, edit tx: Tx, settlement_id: Int, moves: Moves) {
+  _ = tx.insert_all(
+    access.editable_transfers(books),
+    moves.transfers.map(transfer => TransferRow {
+      settlement_id,
+      crew_id: books.crew_id,
+      part: transfer.issue.part,
+      quantity: transfer.quantity,
+      issue_id: transfer.issue.entry_id,
+      build_id: transfer.install.entry_id,
+      recorded_by: books.user.id,
+    }),
+  )
+
+  _ = tx.insert_all(
+    access.editable_placings(books),
+    moves.placings.map(placing => {
+      PlacingRow { settlement_id, crew_id: books.crew_id, placing }
+    }),
+  )
+}
+
+// ## Reading
+
+data Settlement is Json, Row {
+  id: Int,
+  recorded_by: Int,
+  recorded_at: Moment,
+  voided_by: Int?,
+  voided_at: Moment?,
+  void_reason: Text?,
+}
+
+fn list_settlements(books: Books, edit tx: Tx, paging: Paging) -> Page<Settlement> {
+  tx.page<Settlement>(access.settlements(books), "id", paging.page())
+}
+
+// A transfer as it was drafted, with its place in the crew's list.
+data Recorded is Json {
+  accepted: format.Flat<transfers.Accepted>,
+  from_job_id: Int?,
+  to_job_id: Int?,
+  drawn_at: Moment,
+  used_at: Moment,
+}
+
+data End is Row { id: Int, job_id: Int?, at: Moment }
+
+data SettlementInFull is Json {
+  settlement: format.Flat<Settlement>,
+  transfers: List<Recorded>,
+  placings: List<Placing>,
+}
+
+fn show_settlement(books: Books, edit tx: Tx, settlement_id: Int) -> SettlementInFull {
+  settlement = error.found(tx.find<Settlement>(access.settlements(books), settlement_id))
+  SettlementInFull {
+    settlement: format.Flat(settlement),
+    transfers: transfers_in(books, edit tx, settlement_id),
+    placings: tx.all<Placing>("""
+      select * from {access.placings(books)}
+      where settlement_id = {settlement_id} order by part, return_id, job_id
+      """),
+  }
+}
+
+fn transfers_in(books: Books, edit tx: Tx, settlement_id: Int) -> List<Recorded> {
+  rows = tx.all<transfers.Accepted>(
+    "select * from {access.transfers(books)} where settlement_id = {settlement_id} order by id"
+  )
+  named = Set.of(rows.flat_map(one => [one.issue_id, one.build_id])).keys()
+  ends = Map.of(
+    tx.all<End>("select * from {access.entries(books)} where id = any({named})"),
+    end => (end.id, end),
+  )
+
+  rows.map(one => Recorded {
+    accepted: format.Flat(one),
+    from_job_id: ends[one.issue_id].job_id,
+    to_job_id: ends[one.build_id].job_id,
+    drawn_at: ends[one.issue_id].at,
+    used_at: ends[one.build_id].at,
+  })
 }

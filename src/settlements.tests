@@ -1,4 +1,5 @@
 import keys
+import tasks
 import server/scenarios { Reply }
 import ./scene { Storm, added, new_crew, with_server }
 
@@ -56,6 +57,24 @@ fn moves_in(reply: Reply) -> List<Text> {
   ) + contents.placings.map(one => "{one.quantity} on {one.job_id}")
 }
 
+// One figure of each of the statement's accounts.
+fn figures(storm: Storm, name: Str) -> List<Int> {
+  statement = storm.statement()
+  List.filled_by(
+    statement.int_at("accounts.size"),
+    index => statement.int_at("accounts.{index}.{name}"),
+  )
+}
+
+fn refusal(reply: Reply) -> Text {
+  expect reply.status() == 409
+  reply.text_at("code")
+}
+
+fn count_of(storm: Storm, list: Str) -> Int {
+  storm.keeper.get(storm.path(list)).int_at("items.size")
+}
+
 test "a draft has a job both lend and borrow, which no single transfer may" {
   with_server(() => {
     storm = chain()
@@ -81,6 +100,7 @@ test "a draft moves nothing that was drawn at the moment of the build" {
     expect moves_in(draft).is_empty() and draft.json_at("is_cleared") == "false"
     expect draft.json_at("unaccounted")
       == `[{"part":"BOLT","charged":2,"unexplained":2,"proposed":0,"unplaced":0}]`
+    expect refusal(storm.accept(draft)) == "nothing_to_settle"
   })
 }
 
@@ -89,6 +109,10 @@ test "a pole that nothing explains doesn't stop the rest from being settled" {
     storm = chain(last_count: 3)
     put_up(storm, 1, job: 4, hour: 6)
     expect moves_in(storm.draft()) == ["2 from 1 to 2", "2 from 3 to 1"]
+    _ = added(storm.settle())
+    expect figures(storm, "charged") == [0, 0, 1, 0]
+      and figures(storm, "unexplained") == [0, 0, 0, 1]
+    expect not storm.is_cleared()
   })
 }
 
@@ -98,6 +122,22 @@ test "a truck return is placed on the jobs that had parts over" {
     draft = storm.draft()
     expect moves_in(draft) == ["4 on 1", "3 on 2"]
     expect draft.json_at("placings.0") == `{"return_id":4,"job_id":1,"part":"BOLT","quantity":4}`
+    expect storm.keeper.get("/lines/1/needs").int_at("parts.0.with_crews") == 7
+
+    id = added(storm.accept(draft))
+    expect figures(storm, "returned") == [4, 3, 0] and storm.is_cleared()
+    expect storm.keeper.get("/lines/1/needs").int_at("parts.0.with_crews") == 0
+    expect storm.keeper.get(storm.path("settlements/{id}")).json_at("placings")
+      == draft.json_at("placings")
+
+    for entry in [4, 1] {
+      expect refusal(storm.void(storm.keeper, "entries/{entry}")) == "in_use"
+    }
+
+    expect storm.void(storm.engineer, "settlements/{id}").status() == 204
+    for entry in [1, 4] {
+      expect storm.void(storm.keeper, "entries/{entry}").status() == 204
+    }
   })
 }
 
@@ -113,5 +153,116 @@ test "a truck return that a late report makes doubtful isn't placed" {
       == `[{"part":"BOLT","charged":5,"unexplained":0,"proposed":0,"unplaced":5}]`
     expect statement.json_at("doubtful_returns") == `[{"entry_id":3,"part":"BOLT","quantity":5}]`
     expect moves_in(storm.draft()).is_empty()
+  })
+}
+
+test "a settlement clears the crew, is only voided whole, and stays on record" {
+  with_server(() => {
+    storm = chain()
+    settlement = "settlements/{added(storm.settle())}"
+    expect storm.is_cleared()
+    for name in ["issued", "transferred_out", "transferred_in", "installed"] {
+      expect figures(storm, name)[0] == 2
+    }
+
+    for id in [1, 2] {
+      expect refusal(storm.void(storm.engineer, "transfers/{id}")) == "in_use"
+    }
+
+    expect refusal(storm.void(storm.keeper, "entries/3")) == "in_use"
+
+    expect storm.void(storm.engineer, settlement).status() == 204
+    expect figures(storm, "charged") == [0, 0, 2] and figures(storm, "unexplained") == [0, 2, 0]
+    listed = storm.keeper.get(storm.path("transfers"))
+    for item in ["items.0", "items.1"] {
+      expect listed.int_at("{item}.settlement_id") == 1 and listed.int_at("{item}.voided_by") == 2
+    }
+
+    voided = storm.crew.leader.get(storm.path(settlement))
+    expect moves_in(voided) == ["2 from 1 to 2", "2 from 3 to 1"]
+    expect voided.int_at("voided_by") == 2 and voided.text_at("void_reason") == "Misread the slip"
+    expect refusal(storm.void(storm.engineer, settlement)) == "already_void"
+    expect refusal(storm.void(storm.engineer, "transfers/1")) == "already_void"
+  })
+}
+
+test "after a late report, a new settlement replaces the live one" {
+  with_server(() => {
+    storm = four_jobs()
+    draw(storm, 5, job: 1, hour: 7)
+    draw(storm, 5, job: 3, hour: 9)
+    _ = added(storm.give_back("R-1", none, 10, bolts(5)))
+    _ = added(storm.settle())
+    put_up(storm, 5, job: 2, hour: 8)
+    expect moves_in(storm.draft()) == ["5 from 1 to 2", "5 on 3"]
+    _ = added(storm.settle())
+    expect storm.is_cleared()
+
+    listed = storm.crew.leader.get(storm.path("settlements"))
+    expect listed.int_at("items.size") == 2 and listed.text_at("items.0.void_reason") == "replaced"
+    expect not listed.json_at("items.1").contains("void")
+  })
+}
+
+test "a draft is accepted once, by an engineer, while that crew's books haven't changed" {
+  with_server(() => {
+    storm = chain()
+    stale = storm.draft()
+    for client in [storm.crew.leader, storm.keeper, scene.manager()] {
+      expect Storm { ..storm, engineer: client }.accept(stale).status() == 403
+    }
+
+    draw(storm, 1, job: 1, hour: 11)
+    expect storm.void(storm.keeper, "entries/5").status() == 204
+    expect refusal(storm.accept(stale)) == "books_changed"
+    expect count_of(storm, "settlements") == 0 and count_of(storm, "transfers") == 0
+
+    draft = storm.draft()
+    draw(Storm { ..storm, crew: new_crew("Bravo") }, 1, job: 1, hour: 11)
+    replies = simulate(only: [], () => tasks.map_index(2, _ => storm.accept(draft)))
+    [won, lost] = replies.sorted_by(reply => reply.status()) else panic("there are two")
+    expect won.status() == 201 and refusal(lost) == "books_changed"
+    expect count_of(storm, "settlements") == 1 and count_of(storm, "transfers") == 2
+  })
+}
+
+test "recording or voiding a settlement changes the version, even if it has only placings" {
+  with_server(() => {
+    storm = leftovers()
+    first = storm.draft()
+    id = added(storm.accept(first))
+    second = storm.draft()
+    expect refusal(storm.accept(first)) == "books_changed"
+    expect storm.void(storm.engineer, "settlements/{id}").status() == 204
+    for draft in [first, second] { expect refusal(storm.accept(draft)) == "books_changed" }
+  })
+}
+
+test "a settlement can't be accepted while its parts are written off or its paperwork is voided" {
+  rival = each("write-off", "entries/1", "entries/4")
+  with_server(() => {
+    storm = leftovers()
+    draft = storm.draft()
+    replies = simulate(only: [], () => tasks.map_index(2, index => {
+      if index == 0 { return storm.accept(draft) }
+      if rival == "write-off" { return storm.write_off("W-1", 1, 13, bolts(4)) }
+      storm.void(storm.keeper, rival)
+    }))
+
+    expect replies.map(reply => reply.status()).sorted() is [201 | 204, 409]
+  })
+}
+
+test "a settlement is recorded whole or not at all, whatever fails" {
+  with_server(() => {
+    storm = chain(last_count: 3)
+    _ = added(storm.give_back("R-1", none, 12, bolts(1)))
+    (before, draft) = (storm.statement().body, storm.draft())
+    reply = simulate(() => storm.accept(draft))
+    if count_of(storm, "settlements") == 0 {
+      expect reply.end is not :status(201) and storm.statement().body == before
+    } else {
+      expect count_of(storm, "settlements") == 1 and storm.is_cleared()
+    }
   })
 }

@@ -51,6 +51,7 @@ fn placings_of(shares: [Share]) -> List<Placing> {
       part: same[0].taker.part,
       quantity: same.sum(share => share.quantity),
     })
+    .sorted_by(placing => (placing.return_id, placing.job_id))
 }
 
 // What's unexplained or unplaced.

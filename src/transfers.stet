@@ -84,12 +84,13 @@ fn accept_transfer(books: Books, edit tx: Tx, new: NewTransfer) -> Created<Added
     """)))
 }
 
-data Accepted is Json, Row {
+pub data Accepted is Json, Row {
   id: Int,
   part: Text,
   quantity: Int,
   issue_id: Int,
   build_id: Int,
+  settlement_id: Int?,
   recorded_by: Int,
   recorded_at: Moment,
   voided_by: Int?,

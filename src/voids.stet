@@ -13,6 +13,7 @@ import ./ledger
 pub fn add_routes(edit router: http.Router<Text>) {
   router.change("POST /crews/:crew_id/entries/:entry_id/void", void_entry)
   router.change("POST /crews/:crew_id/transfers/:transfer_id/void", void_transfer)
+  router.change("POST /crews/:crew_id/settlements/:settlement_id/void", void_settlement)
 }
 
 data Why is Json { reason: Reason }
@@ -25,14 +26,7 @@ fn void_entry(books: Books, edit tx: Tx, entry_id: Int, why: Why) {
   editable = access.editable_entries(books, entry.kind)
   if entry.voided_at is not none { fail already_void() }
 
-  transfer_id = tx.one<Int>("""
-    select id from {access.transfers(books)}
-    where {entry_id} in (issue_id, build_id) and voided_at is null order by id limit 1
-    """)
-  if transfer_id is some(id) {
-    fail error.conflict("void transfer {id} first", code: "in_use")
-  }
-
+  check_not_named(books, edit tx, entry_id)
   tx.must_change("""
     update {editable} set voided_by = {books.user.id}, voided_at = now(), void_reason = {why.reason}
     where id = {entry_id}
@@ -41,25 +35,76 @@ fn void_entry(books: Books, edit tx: Tx, entry_id: Int, why: Why) {
   if entry.kind is :issue_slip { check_credits_still_backed(books, edit tx, entry) }
 }
 
+fn check_not_named(books: Books, edit tx: Tx, entry_id: Int) {
+  transfer = tx.one<Transfer>("""
+    select * from {access.transfers(books)}
+    where {entry_id} in (issue_id, build_id) and voided_at is null order by id limit 1
+    """)
+  if transfer is some(Transfer { id, settlement_id, .. }) {
+    check_in_no_settlement(settlement_id)
+    fail error.conflict("void transfer {id} first", code: "in_use")
+  }
+
+  check_in_no_settlement(
+    tx.one<Int>(
+      "select settlement_id from {access.live_placings(books)} where return_id = {entry_id} limit 1"
+    )
+  )
+}
+
+fn check_in_no_settlement(settlement_id: Int?) {
+  if settlement_id is some(id) {
+    fail error.conflict("void settlement {id} first", code: "in_use")
+  }
+}
+
 fn check_credits_still_backed(books: Books, edit tx: Tx, voided: Entry) {
   parts = tx.all<Text>("select part from {access.movements_in(books, voided.id)}")
   accounts = entries.accounts_of(books, edit tx, voided.job_id, parts)
   if not accounts.all((_, account) => ledger.are_credits_backed(account)) {
-    fail error.conflict("void the returns and write-offs of its parts first", code: "in_use")
+    fail error.conflict(
+      "void the returns and write-offs of its parts first, and any settlement that places them",
+      code: "in_use",
+    )
   }
 }
 
-data Transfer is Row { id: Int, voided_at: Moment? }
+data Transfer is Row { id: Int, settlement_id: Int?, voided_at: Moment? }
 
 fn void_transfer(books: Books, edit tx: Tx, transfer_id: Int, why: Why) {
   transfers = access.editable_transfers(books)
-  if error.found(tx.find<Transfer>(transfers, transfer_id)).voided_at is not none {
-    fail already_void()
-  }
+  transfer = error.found(tx.find<Transfer>(transfers, transfer_id))
+  if transfer.voided_at is not none { fail already_void() }
+  check_in_no_settlement(transfer.settlement_id)
 
   tx.must_change("""
     update {transfers} set voided_by = {books.user.id}, voided_at = now(), void_reason = {why.reason}
     where id = {transfer_id}
+    """)
+}
+
+data Settlement is Row { id: Int, voided_at: Moment? }
+
+// This only gives parts back to their slips, so nothing can rest on it.
+fn void_settlement(books: Books, edit tx: Tx, settlement_id: Int, why: Why) {
+  settlement = error.found(tx.find<Settlement>(access.editable_settlements(books), settlement_id))
+  if settlement.voided_at is not none { fail already_void() }
+  void_live_settlement(books, edit tx, why.reason)
+}
+
+// Does nothing if the crew has none.
+pub fn void_live_settlement(books: Books, edit tx: Tx, reason: Str) {
+  settlement_id = tx.execute_one<Int>("""
+    update {access.editable_settlements(books)}
+    set voided_by = {books.user.id}, voided_at = now(), void_reason = {reason}
+    where voided_at is null returning id
+    """)
+    else return
+
+  _ = tx.execute("""
+    update {access.editable_transfers(books)}
+    set voided_by = {books.user.id}, voided_at = now(), void_reason = {reason}
+    where settlement_id = {settlement_id}
     """)
 }
 
