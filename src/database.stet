@@ -385,5 +385,137 @@ pub Migrations is db.Schema {
         create index transfer_by_settlement on transfer (settlement_id) where settlement_id is not null
         """,
     ),
+    db_rules.on_update(
+      "settlement_is_only_voided_whole",
+      "settlement",
+      """
+        old.voided_at is null
+          and (new.id, new.crew_id, new.recorded_by, new.recorded_at)
+            = (old.id, old.crew_id, old.recorded_by, old.recorded_at)
+          and not exists (select 1 from transfer where settlement_id = new.id and voided_at is null)
+        """,
+    ),
+    db_rules.on_update(
+      "transfer_stays_with_its_settlement",
+      "transfer",
+      """
+        new.settlement_id is not distinct from old.settlement_id
+          and not exists (select 1 from settlement where id = new.settlement_id and voided_at is null)
+        """,
+    ),
+    db_rules.on_update("placing_is_final", "placement", "false"),
+    db_rules.on_delete("settlement_is_kept", "settlement", "false"),
+    db_rules.on_delete("placing_is_kept", "placement", "false"),
+
+    // Each settlement that's replaced leaves thousands of void transfers, which the rules would
+    // read again for each new one.
+    db.step(
+      "index_for_settlements",
+      """
+        create index live_transfer_by_issue on transfer (issue_id, part) where voided_at is null;
+        create index live_transfer_by_build on transfer (build_id, part) where voided_at is null;
+        drop index transfer_by_issue, transfer_by_build;
+        create index placement_by_return on placement (return_id, part)
+        """,
+    ),
+    db_rules.on_insert(
+      "placing_within_its_truck_return",
+      "placement",
+      """
+        exists (select 1 from entry where id = new.return_id and job_id is null and voided_at is null)
+          and (select sum(quantity) filter (where settlement_id = new.settlement_id)
+               from placement where return_id = new.return_id and part = new.part)
+            <= (select sum(quantity) filter (where part = new.part and kind = 'returned')
+                from movement where entry_id = new.return_id)
+        """,
+    ),
+    db_rules.on_update(
+      "void_entry_is_in_no_placing",
+      "entry",
+      """
+        not exists (select 1 from placement join settlement on settlement.id = placement.settlement_id
+                    where placement.return_id = new.id and settlement.crew_id = new.crew_id
+                      and settlement.voided_at is null)
+        """,
+    ),
+
+    // credits_are_backed now counts placings as returns. A settlement has thousands of rows, so
+    // those are checked once for each statement, and not for each row.
+    db.step(
+      "placings_are_backed",
+      """
+        create function check_account(of_crew bigint, of_job bigint, parts text[]) returns void
+        language plpgsql as $$
+        begin
+          if exists (
+            select from (
+              select sum(gain) over (partition by part order by at) as kept
+              from (
+                select line.part, entry.at,
+                  case when line.kind = 'issued' then line.quantity - line.lent
+                       else -line.quantity end as gain
+                from entry, lateral (
+                  select part, kind, quantity,
+                    (select coalesce(sum(transfer.quantity), 0) from transfer
+                     where transfer.issue_id = entry.id and transfer.part = movement.part
+                       and transfer.voided_at is null) as lent
+                  from movement
+                  where entry_id = entry.id and part = any(parts)
+                    and kind in ('issued', 'returned', 'written_off')
+                  offset 0  -- keeps this join order when the statistics are stale
+                ) line
+                where entry.job_id = of_job and entry.crew_id = of_crew
+                  and entry.kind <> 'build_report' and entry.voided_at is null
+                union all
+                select part, (select at from entry where id = return_id), -quantity from placement
+                where job_id = of_job and part = any(parts) and settlement_id
+                  = (select id from settlement where crew_id = of_crew and voided_at is null)
+              ) lines
+            ) moments where kept < 0
+          ) then
+            raise 'this breaks the rule credits_are_backed';
+          end if;
+        end $$;
+
+        create or replace function check_credits() returns trigger language plpgsql as $$
+        declare
+          changed bigint;  -- the entry whose job is checked
+          parts text[];
+        begin
+          if tg_table_name = 'movement' then
+            changed := new.entry_id; parts := array[new.part];
+          elsif tg_table_name = 'transfer' then
+            changed := new.issue_id; parts := array[new.part];
+          else
+            changed := new.id; parts := array(select part from movement where entry_id = new.id);
+          end if;
+
+          perform check_account(new.crew_id, (select job_id from entry where id = changed), parts);
+          return null;
+        end $$;
+
+        create function check_settled_credits() returns trigger language plpgsql as $$
+        begin
+          if tg_table_name = 'transfer' then
+            perform check_account(crew_id, job_id, array_agg(distinct part))
+            from (select crew_id, (select job_id from entry where id = issue_id), part
+                  from added where settlement_id is not null) lent
+            group by crew_id, job_id;
+          else
+            perform check_account(crew_id, job_id, array_agg(distinct part))
+            from added group by crew_id, job_id;
+          end if;
+          return null;
+        end $$;
+
+        drop trigger credits_are_backed on transfer;
+        create constraint trigger credits_are_backed after insert on transfer initially deferred
+          for each row when (new.settlement_id is null) execute function check_credits();
+        create trigger settled_credits_are_backed after insert on transfer
+          referencing new table as added execute function check_settled_credits();
+        create trigger settled_credits_are_backed after insert on placement
+          referencing new table as added execute function check_settled_credits()
+        """,
+    ),
   ]
 }

@@ -118,3 +118,75 @@ test "the database keeps returns, write-offs and transfers within what had been 
     expect void_transfers() == "saved" and credit(kind, 1, 9) == "saved"
   })
 }
+
+fn add_settlement() -> Text {
+  send("insert into settlement (crew_id, recorded_by) values (1, 1)")
+}
+
+// These two add to the live settlement.
+fn place(quantity: Int, return_id: Int, job_id: Int) -> Text {
+  send("""
+    insert into placement (settlement_id, crew_id, return_id, job_id, part, quantity)
+    select id, 1, {return_id}, {job_id}, 'BOLT', {quantity} from settlement where voided_at is null
+    """)
+}
+
+fn lend(quantity: Int, issue_id: Int, build_id: Int) -> Text {
+  send("""
+    insert into transfer (settlement_id, crew_id, part, quantity, issue_id, build_id, recorded_by)
+    select id, 1, 'BOLT', {quantity}, {issue_id}, {build_id}, 1 from settlement where voided_at is null
+    """)
+}
+
+fn void_settlement() -> Text {
+  send("""
+    update settlement set voided_by = 1, voided_at = now(), void_reason = 'Oops'
+    where voided_at is null
+    """)
+}
+
+test "the database keeps placings within their truck return, and within what their job had drawn" {
+  with_server(() => {
+    storm = new_storm()
+    issue = added(storm.issue("I-1", 1, 8, `{"BOLT":4}`))
+    _ = added(storm.issue("I-2", 2, 8, `{"BOLT":9}`))
+    _ = added(storm.issue("I-3", 1, 11, `{"BOLT":9}`))
+    own = added(storm.give_back("R-1", 2, 9, `{"BOLT":1}`))
+    truck = added(storm.give_back("R-2", none, 10, `{"BOLT":5}`, salvaged: `{"BOLT":9}`))
+    build = added(storm.build(2, 12, `{"A1":3}`))
+
+    expect add_settlement() == "saved" and add_settlement() == "23505: it already exists"
+    expect place(1, own, 2).contains("placing_within_its_truck_return")
+    expect place(5, truck, 1) == unbacked and place(4, truck, 1) == "saved"
+    expect place(2, truck, 2).contains("placing_within_its_truck_return")
+
+    expect credit("returned", 1, 9) == unbacked and void_entry(issue) == unbacked
+    expect transfer("BOLT", 1, issue, build) == unbacked and lend(1, issue, build) == unbacked
+    expect void_entry(truck).contains("void_entry_is_in_no_placing")
+    expect send("update placement set quantity = 1").contains("placing_is_final")
+    expect send("delete from placement").contains("placing_is_kept")
+
+    // A void settlement's placings don't count.
+    expect void_settlement() == "saved" and credit("returned", 1, 9) == "saved"
+    expect void_entry(truck) == "saved" and add_settlement() == "saved"
+    expect place(1, truck, 2).contains("placing_within_its_truck_return")
+  })
+}
+
+test "the database lets a settlement be voided only whole, and keeps it" {
+  with_server(() => {
+    storm = new_storm()
+    _ = added(storm.issue("I-1", 1, 8, `{"BOLT":4}`))
+    _ = added(storm.build(2, 12, `{"A1":3}`))
+    id = added(storm.settle())
+
+    expect void_settlement().contains("settlement_is_only_voided_whole")
+    expect void_transfers().contains("transfer_stays_with_its_settlement")
+    expect send("update transfer set settlement_id = null").contains("transfer_stays_with")
+    expect storm.void(storm.engineer, "settlements/{id}").status() == 204
+    expect send("update settlement set void_reason = 'Other'").contains("is_only_voided_whole")
+
+    expect add_settlement() == "saved"
+    expect send("delete from settlement where id <> {id}").contains("settlement_is_kept")
+  })
+}

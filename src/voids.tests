@@ -68,8 +68,11 @@ test "the database itself refuses to lose paperwork, or to take a transfer that'
     _ = added(storm.issue("I-2", 1, 10, `{"BOLT":10}`))
     _ = added(storm.transfer("BOLT", 6, 1, 2))
 
-    before = test_db.read_rows()
     with db.Pool = db.new_pool(), db.Db = test_db.of_scene() {
+      // Connect first. With this many migrations, a scene refuses new connections after
+      // `read_rows`.
+      _ = db.one<Int>("select 1")
+      before = test_db.read_rows()
       expect db.execute("update entry set job_id = 2 where id = 1") fails error.Error {
         cause: :rejected,
         ..,
@@ -93,8 +96,8 @@ test "the database itself refuses to lose paperwork, or to take a transfer that'
         insert into transfer (crew_id, part, quantity, issue_id, build_id, recorded_by)
         values (1, 'BOLT', 1, 3, 2, 1)
         """) fails error.Error { cause: :rejected, .. }
-    }
 
-    expect test_db.read_rows() == before
+      expect test_db.read_rows() == before
+    }
   })
 }
