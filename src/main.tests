@@ -6,7 +6,7 @@ import sql
 import server/db
 import server/scenarios { Reply, kill, start }
 import server/test_db
-import ./model { Counts, Entry, Loan, Model, Paper, count, without_zeros }
+import ./model { Counts, Entry, Loan, Model, Paper, Placed, count, without_zeros }
 import ./scene { Storm, added, manager, new_crew, new_storm, with_server }
 
 with scenarios
@@ -35,6 +35,8 @@ type Action =
   | vary_proposal(u8, issue: u8, quantity: Few)
   | void_entry(u8)
   | void_transfer(u8)
+  | settle(is_bravo: Bool)
+  | void_settlement(u8)
   | crash
 
 type Actions = List<Action> where it.size <= 14
@@ -202,6 +204,7 @@ fn Run.void_entry(edit self, entry: Entry) {
   after = Model { ..@model, entries: @model.entries.filter(other => other != entry) }
   is_allowed = model.parts.all(part => after.book(entry.crew, part).is_possible())
     and @model.loans.all(loan => loan.from != entry and loan.to != entry)
+    and @model.placed.all(placed => placed.from != entry)
   storm = copy @storms[entry.crew - 1]
   client = match entry.paper {
     :issue | :give_back => storm.keeper
@@ -214,6 +217,58 @@ fn Run.void_entry(edit self, entry: Entry) {
     @model = after
     add_unreadable_entry(entry.id)
   }
+}
+
+data Placing { return_id: Int, job_id: Int, part: Text, quantity: Int }
+data Moves is Json { transfers: List<Proposal>, placings: List<Placing> }
+data Outcome is Json { unaccounted: List<model.Unaccounted>, is_cleared: Bool }
+
+// Judges a draft, and returns the model with it accepted.
+fn with_draft(before: Model, crew: Int, moves: Moves) -> Model {
+  var after = copy before
+  for part in model.parts {
+    book = before.book(crew, part)
+    loans = moves.transfers.filter(one => one.part == part).map(one => {
+      Loan {
+        part,
+        quantity: one.quantity,
+        from: book.entry(one.issue_id),
+        to: book.entry(one.build_id),
+      }
+    })
+
+    placed = moves.placings.filter(one => one.part == part).map(one => {
+      Placed { part, quantity: one.quantity, from: book.entry(one.return_id), job: one.job_id }
+    })
+
+    _ = book.judge_draft(loans, placed)
+    after.loans.extend(loans.map(loan => Loan { ..loan, is_single: false }))
+    after.placed.extend(placed)
+  }
+
+  after
+}
+
+fn Run.settle(edit self, crew: Int) {
+  storm = copy @storms[crew - 1]
+  (before, draft) = (@model.without_settlement(crew), storm.draft())
+  moves = json.decode<Moves>(draft.bytes())
+  var after = with_draft(before, crew, moves)
+  model.Statement { unaccounted, is_cleared, .. } = after.statement(crew)
+  expect json.decode<Outcome>(draft.bytes()) == Outcome { unaccounted, is_cleared }
+
+  what = if @model.settlements.has(crew) { "replace" } else { "settle" }
+  reply = storm.accept(draft)
+  if not @answers(what, reply, if after == before { 409 } else { 201 }) { return }
+  recorded = storm.crew.leader.get(storm.path("settlements/{reply.int_at("id")}"))
+  expect json.decode<Moves>(recorded.bytes()) == moves
+
+  after.settlements[crew] = reply.int_at("id")
+  for index in 0..moves.transfers.size {
+    after.loans[before.loans.size + index].id = recorded.int_at("transfers.{index}.id")
+  }
+
+  @model = after
 }
 
 fn Run.act(edit self, action: Action) {
@@ -262,9 +317,16 @@ fn Run.act(edit self, action: Action) {
     :void_transfer(choice) => {
       loan = pick(@model.loans, choice) else return
       reply = @storms[loan.from.crew - 1].void(engineer, "transfers/{loan.id}")
-      _ = @answers("void transfer", reply, 204)
+      if not @answers("void transfer", reply, if loan.is_single { 204 } else { 409 }) { return }
       @model.loans.retain(other => other != loan)
       add_unreadable_transfer(loan.id)
+    }
+    :settle(is_bravo) => @settle(if is_bravo { 2 } else { 1 })
+    :void_settlement(choice) => {
+      crew = pick(@model.settlements.keys(), choice) else return
+      reply = @storms[crew - 1].void(engineer, "settlements/{@model.settlements[crew]}")
+      _ = @answers("void settlement", reply, 204)
+      @model = @model.without_settlement(crew)
     }
     :crash => {
       kill()
@@ -410,4 +472,41 @@ test "the server agrees with the model on a crew that keeps running out, whateve
   }
 
   for outcome in ["give_back 201", "not_in_hand 409", "doubtful"] { expect seen.has(outcome) }
+}
+
+fn action_from_one_truck(edit rng: Rng) -> Action {
+  place = Place { is_bravo: rng.chance(0.1), job: rng.between(1, 3), hour: rng.between(1, 4) }
+  match rng.below(20) {
+    0..=2 => :issue(place, Bundle { bolts: rng.between(1, 4), pins: rng.below(3) })
+    3..=4 => :build(place, Work { a1: 1 }, 0, Bundle {})
+    5..=7 => :unload_truck(place, Bundle { bolts: rng.below(4) }, small_bundle(edit rng))
+    8..=10 => :settle(place.is_bravo)
+    11 => :void_settlement(0)
+    12..=13 => :void_entry(u8(rng.below(256)))
+    14 => :void_transfer(u8(rng.below(256)))
+    _ => likely_action(edit rng)
+  }
+}
+
+test "the server agrees with the model as paperwork comes and goes around settlements" {
+  set_time_limit(3m)
+  var rng = random.new(1), seen = Set<Text>()
+  for _ in 0..8 {
+    var actions = List<Action>()
+    for _ in 0..60 { actions.push(action_from_one_truck(edit rng)) }
+    with_server(() => seen.add_all(play(actions)))
+  }
+
+  for outcome in [
+    "settle 201",
+    "settle 409",
+    "replace 201",
+    "void settlement 204",
+    "void transfer 409",
+    "void give_back 409",
+    "proposal 201",
+    "doubtful",
+  ] {
+    expect seen.has(outcome)
+  }
 }

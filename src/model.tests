@@ -34,7 +34,14 @@ pub data Entry {
   assemblies: Counts = Map(),
 }
 
-pub data Loan { id: Int = 0, part: Text, quantity: Int, from: Entry, to: Entry }
+pub data Loan {
+  id: Int = 0,
+  part: Text,
+  quantity: Int,
+  from: Entry,
+  to: Entry,
+  is_single: Bool = true,
+}
 
 pub fn Loan.is_in_time(self) -> Bool {
   @from.paper is :issue and @to.paper is :build and @from.job != @to.job and @from.hour < @to.hour
@@ -47,6 +54,8 @@ pub data Placed { part: Text, quantity: Int, from: Entry, job: Int }
 pub data Model {
   entries: List<Entry> = [],
   loans: List<Loan> = [],
+  placed: List<Placed> = [],
+  settlements: Map<Int, Int> = Map(),  // The id of each crew's.
   plans: Map<Int, Counts> = Map(),
   is_post_approved: Bool = false,
 }
@@ -55,6 +64,14 @@ pub fn Model.left_to_build(self, job: Int, assembly: Str) -> Int {
   built =
     @entries.sum(entry => if entry.job == job { count(entry.assemblies, assembly) } else { 0 })
   count(@plans.get(job) else Map(), assembly) - built
+}
+
+pub fn Model.without_settlement(self, crew: Int) -> Model {
+  var after = copy self
+  after.loans.retain(loan => loan.is_single or loan.from.crew != crew)
+  after.placed.retain(placed => placed.from.crew != crew)
+  _ = after.settlements.swap_remove(crew)
+  after
 }
 
 // ## One crew's paperwork for one part
@@ -68,6 +85,7 @@ pub fn Model.book(self, crew: Int, part: Str) -> Book {
       .filter(entry => entry.crew == crew and (entry.new.has(part) or entry.old_parts.has(part)))
       .sorted_by(entry => (entry.hour, entry.id)),
     loans: @loans.filter(loan => loan.from.crew == crew and loan.part == part),
+    placed: @placed.filter(placed => placed.from.crew == crew and placed.part == part),
   }
 }
 
@@ -155,6 +173,10 @@ fn Book.pieces(self, job: Int?, paper: Paper) -> List<Entry> {
   var pieces = List<Entry>()
   for entry in @papers(job, paper) {
     for _ in 0..@own(entry) { pieces.push(entry) }
+  }
+
+  for placed in @placed.filter(placed => paper is :give_back and placed.job == job) {
+    for _ in 0..placed.quantity { pieces.push(placed.from) }
   }
 
   pieces

@@ -54,7 +54,12 @@ with server():
     add(engineer, "/assemblies", code="C1", name="Three phase", parts=dict.fromkeys(PARTS, 1))
     line = add(engineer, "/lines", name="Feeder 1")
 
-    settle(work(0))
-    settle(work(1, draws_once=True))
+    settle(work(0, draws_once=True))
+
+    # The proposals alone can't clear this crew.
+    mixed = work(1)
+    assert all(row["proposed"] < row["unexplained"] for row in call(keeper, "GET", f"{mixed}/statement")["unaccounted"])
+    settle(mixed)
+
     with ThreadPoolExecutor(3) as pool:
         list(pool.map(lambda number: settle(work(number), seconds=30), range(2, 5)))
