@@ -10,7 +10,7 @@ pub data Doubtful { entry_id: Int, part: Text, quantity: Int }
 pub Doubtful is Json
 
 // What a movement adds to the crew's stock. A transfer only moves parts between its jobs.
-spec fn gain(movement: Movement) -> Int {
+pub spec fn gain(movement: Movement) -> Int {
   match movement.kind {
     :issued => movement.quantity
     :installed | :written_off | :returned => -movement.quantity
@@ -18,12 +18,12 @@ spec fn gain(movement: Movement) -> Int {
   }
 }
 
-spec fn gain_between(book: [Movement], since: Moment, until: Moment) -> Int {
+pub spec fn gain_between(book: [Movement], since: Moment, until: Moment) -> Int {
   book.sum(movement => if since <= movement.at <= until { gain(movement) } else { 0 })
 }
 
 // In some stretch of time that ends at `at`, the crew drew all that it put up, lost and returned.
-spec fn is_covered(book: [Movement], at: Moment) -> Bool {
+pub spec fn is_covered(book: [Movement], at: Moment) -> Bool {
   any since: Moment { since <= at and gain_between(book, since, at) >= 0 }
 }
 
@@ -97,8 +97,15 @@ pub fn doubtful_returns(book: [Movement]) -> List<Doubtful> {
   by_return(doubts_in(history))
 }
 
+spec fn doubt_on(rows: [Doubtful], entry_id: Int) -> Int {
+  rows.sum(row => if row.entry_id == entry_id { row.quantity } else { 0 })
+}
+
 // A truck return has a movement for each job that it's placed on, and those are next to each other.
 fn by_return(rows: [Doubtful]) -> List<Doubtful> {
+  claim result.is_empty() == rows.is_empty()
+  claim every entry_id: Int { doubt_on(result, entry_id) == doubt_on(rows, entry_id) }
+
   var merged = List<Doubtful>()
   for row in rows {
     if merged.last()?.entry_id == row.entry_id {

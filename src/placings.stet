@@ -1,6 +1,7 @@
 // A settlement says which jobs the new stock on a truck return came from.
 import json { Json }
 import sql { Row }
+import ./in_hand { gain_between, had_all_it_returned }
 import ./ledger { Amount, Movement }
 
 pub data Placing { return_id: Int, job_id: Int, part: Text, quantity: Amount }
@@ -11,11 +12,29 @@ pub fn is_unplaced(movement: Movement) -> Bool {
   movement.kind is :returned and movement.job_id is none
 }
 
+spec fn has_return_at(book: [Movement], at: Moment) -> Bool {
+  book.any(movement => movement.kind == :returned and movement.quantity > 0 and movement.at == at)
+}
+
+// Over all of the crew's jobs, the same parts come and go at the same times.
+spec fn is_same_stock(one: [Movement], other: [Movement]) -> Bool {
+  every since: Moment, until: Moment {
+    gain_between(one, since, until) == gain_between(other, since, until)
+  } and every at: Moment { has_return_at(one, at) == has_return_at(other, at) }
+}
+
 // Takes each placing off its truck return, and makes it a return on its job at the same time. The
 // book and the placings are all of one part.
 pub fn with_placings(book: [Movement], placings: [Placing]) -> List<Movement> {
+  // Placing a return never makes it doubtful, or lets a crew off one that is.
+  claim had_all_it_returned(result) == had_all_it_returned(book)
+  claim result.filter(movement => movement.kind != :returned)
+    == book.filter(movement => movement.kind != :returned)
+
   var placed = List<Movement>()
-  for movement in book {
+  for index, movement in book {
+    invariant is_same_stock(placed, book[..index])
+
     if is_unplaced(movement) {
       placed.append(split(movement, placings))
     } else {
@@ -27,6 +46,25 @@ pub fn with_placings(book: [Movement], placings: [Placing]) -> List<Movement> {
 }
 
 fn split(truck_return: Movement, placings: [Placing]) -> List<Movement> {
+  claim is_same_stock(result, [truck_return])
+
+  // Each job gets just what's placed on it, as a return at that time.
+  claim every movement in result {
+    movement == Movement { ..truck_return, job_id: movement.job_id, quantity: movement.quantity }
+  }
+
+  claim every job_id: Int {
+    truck_return.job_id is not none
+      or result.sum(movement => if movement.job_id == job_id { movement.quantity } else { 0 })
+        == placings.sum(
+          placing => if (placing.return_id, placing.job_id) == (truck_return.entry_id, job_id) {
+            placing.quantity
+          } else {
+            0
+          }
+        )
+  }
+
   own = placings.filter(placing => placing.return_id == truck_return.entry_id)
   unplaced = truck_return.quantity - own.sum(placing => placing.quantity)
   own.map(Placing { job_id, quantity, .. } => Movement { ..truck_return, job_id, quantity })

@@ -106,6 +106,7 @@ fn add_accounts(edit accounts: List<Account>, part: Str, book: [Movement]) -> (I
   jobs = by_job(book)
   for job_id, account in jobs {
     invariant charged >= 0 and unexplained >= 0
+    invariant unplaced == if _rest.has(none) { 0 } else { max(-surplus(book, none), 0) }
     invariant (charged == 0 and unexplained == 0 and unplaced == 0)
       == every other: Int? { _rest.has(other) or surplus(book, other) == 0 }
 
