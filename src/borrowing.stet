@@ -14,7 +14,7 @@ pub data Transfer { issue: Movement, install: Movement, quantity: Amount }
 // `spare` was drawn and is still charged. `short` was put up when its job had none in hand.
 pub data LooseEnds { spare: List<Lot>, short: List<Lot> }
 
-fn can_explain(issue: Movement, install: Movement) -> Bool {
+pub fn can_explain(issue: Movement, install: Movement) -> Bool {
   issue.kind is :issued
     and install.kind is :installed
     and issue.crew_id == install.crew_id
@@ -24,7 +24,7 @@ fn can_explain(issue: Movement, install: Movement) -> Bool {
 }
 
 // The same crew drew the same part as new stock, for another job, before it used it.
-spec fn is_drawn_before_use(transfer: Transfer, book: [Movement]) -> Bool {
+pub spec fn is_drawn_before_use(transfer: Transfer, book: [Movement]) -> Bool {
   (drawn, used) = (transfer.issue, transfer.install)
   book.has(drawn)
     and drawn.kind == :issued
@@ -36,7 +36,7 @@ spec fn is_drawn_before_use(transfer: Transfer, book: [Movement]) -> Bool {
     and drawn.at < used.at
 }
 
-spec fn account_of(book: [Movement], job_id: Int?) -> [Movement] {
+pub spec fn account_of(book: [Movement], job_id: Int?) -> [Movement] {
   book.filter(movement => movement.job_id == job_id)
 }
 
@@ -44,11 +44,11 @@ spec fn account_of(book: [Movement], job_id: Int?) -> [Movement] {
 pub spec fn surplus(book: [Movement], job_id: Int?) -> Int { account_of(book, job_id).sum(effect) }
 
 // The same, as it stood at one moment.
-spec fn held_at(account: [Movement], at: Moment) -> Int {
+pub spec fn held_at(account: [Movement], at: Moment) -> Int {
   account.sum(movement => if movement.at <= at { effect(movement) } else { 0 })
 }
 
-spec fn is_never_short_by_over(account: [Movement], most: Int) -> Bool {
+pub spec fn is_never_short_by_over(account: [Movement], most: Int) -> Bool {
   most >= 0 and every at: Moment { held_at(account, at) >= -most }
 }
 

@@ -39,6 +39,15 @@ pub data Balance {
 
 pub Balance is Json
 
+pub fn by_job(book: [Movement]) -> Map<Int?, List<Movement>> {
+  claim every movement in book { result.has(movement.job_id) }
+  claim every job_id, account in result {
+    account == book.filter(movement => movement.job_id == job_id)
+  }
+
+  book.group_by(movement => movement.job_id)
+}
+
 fn total(account: [Movement], kind: Kind) -> Int {
   account.sum(movement => if movement.kind == kind { movement.quantity } else { 0 })
 }

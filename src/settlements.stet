@@ -12,8 +12,9 @@ import ./access { Books }
 import ./entries
 import ./fields { Added, Paging }
 import ./ledger { Movement }
+import ./moves { Moves, settled }
 import ./placings { Placing }
-import ./settling { Moves }
+import ./settling
 import ./statements { Unaccounted }
 import ./transfers { Proposal, proposal_of }
 import ./voids
@@ -41,10 +42,10 @@ data Draft is Json {
 fn show_draft(books: Books, edit tx: Tx) -> Draft {
   var moved = List<Proposal>(), placed = List<Placing>(), after = Map<Text, List<Movement>>()
   for part, book in entries.unsettled_books(books, edit tx) {
-    moves = settling.draft(book)
-    moved.append(moves.transfers.map(proposal_of))
-    placed.extend(moves.placings)
-    after[part] = settling.settled(book, moves)
+    drafted = settling.draft(book)
+    moved.append(drafted.transfers.map(proposal_of))
+    placed.extend(drafted.placings)
+    after[part] = settled(book, drafted)
   }
 
   statement = statements.statement_of(after)
@@ -81,9 +82,9 @@ fn accept_draft(books: Books, edit tx: Tx, accepted: Acceptance) -> Created<Adde
 
   var all = Moves { transfers: [], placings: [] }
   for _, book in entries.unsettled_books(books, edit tx) {
-    moves = settling.draft(book)
-    all.transfers.extend(moves.transfers)
-    all.placings.extend(moves.placings)
+    drafted = settling.draft(book)
+    all.transfers.extend(drafted.transfers)
+    all.placings.extend(drafted.placings)
   }
 
   if all.transfers.is_empty() and all.placings.is_empty() {
@@ -112,10 +113,10 @@ data TransferRow is Row {
 
 data PlacingRow is Row { settlement_id: Int, crew_id: Int, placing: Placing }
 
-fn record_moves(books: Books, edit tx: Tx, settlement_id: Int, moves: Moves) {
+fn record_moves(books: Books, edit tx: Tx, settlement_id: Int, drafted: Moves) {
   _ = tx.insert_all(
     access.editable_transfers(books),
-    moves.transfers.map(transfer => TransferRow {
+    drafted.transfers.map(transfer => TransferRow {
       settlement_id,
       crew_id: books.crew_id,
       part: transfer.issue.part,
@@ -128,7 +129,7 @@ fn record_moves(books: Books, edit tx: Tx, settlement_id: Int, moves: Moves) {
 
   _ = tx.insert_all(
     access.editable_placings(books),
-    moves.placings.map(placing => {
+    drafted.placings.map(placing => {
       PlacingRow { settlement_id, crew_id: books.crew_id, placing }
     }),
   )

@@ -1,17 +1,25 @@
 // What a settlement holds for one part. A *book* is one crew's movements of that part, on all of
 // its jobs, with no settlement counted.
 import ./borrowing { Transfer }
-import ./ledger { Kind, Movement }
+import ./ledger { Movement }
 import ./lots
-import ./placings { Placing, with_placings }
+import ./moves { Moves, are_sound, settled, with_transfers }
+import ./placings { Placing }
 import ./truck { Share }
-
-pub data Moves { transfers: List<Transfer>, placings: List<Placing> }
 
 // The proposals with placings, unless those leave more than the shortfall.
 pub fn draft(book: [Movement]) -> Moves {
+  claim are_sound(result, book, settled(book, result))
+
   plain = proposals_with_placings(book)
-  if left_open(settled(book, plain)) <= truck.shortfall(book) { plain } else { pooled(book) }
+  chosen = if left_open(settled(book, plain)) <= truck.shortfall(book) {
+    plain
+  } else {
+    pooled(book)
+  }
+
+  if not moves.are_allowed(chosen, book) { panic("a draft keeps the rules") }
+  chosen
 }
 
 fn proposals_with_placings(book: [Movement]) -> Moves {
@@ -56,26 +64,5 @@ fn placings_of(shares: [Share]) -> List<Placing> {
 
 // What's unexplained or unplaced.
 fn left_open(book: [Movement]) -> Int {
-  book
-    .group_by(movement => movement.job_id)
-    .values()
-    .sum(account => ledger.balance(account).unexplained)
-}
-
-// The book as it would be with these recorded.
-pub fn settled(book: [Movement], moves: Moves) -> List<Movement> {
-  with_placings(with_transfers(book, moves.transfers), moves.placings)
-}
-
-fn with_transfers(book: [Movement], transfers: [Transfer]) -> List<Movement> {
-  var moved = Map<(Int, Kind), Int>()
-  for Transfer { issue, install, quantity } in transfers {
-    moved.get_or_insert((issue.entry_id, :issued), 0) += quantity
-    moved.get_or_insert((install.entry_id, :installed), 0) += quantity
-  }
-
-  book.map(movement => Movement {
-    ..movement,
-    transferred: movement.transferred + (moved.get((movement.entry_id, movement.kind)) else 0),
-  })
+  ledger.by_job(book).values().sum(account => ledger.balance(account).unexplained)
 }

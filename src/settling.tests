@@ -1,4 +1,5 @@
 import random { Rng }
+import ./ledger { Kind }
 import ./model { Book, Entry, Loan, Paper, Placed }
 import ./samples { moved }
 
@@ -42,16 +43,16 @@ fn movements_of(book: Book) -> List<Movement> {
 
 // Has the model judge the book's draft, and returns the book with that accepted.
 fn settle(book: Book) -> Book {
-  moves = draft(movements_of(book))
-  expect draft(movements_of(book).reversed()) == moves
+  drafted = draft(movements_of(book))
+  expect draft(movements_of(book).reversed()) == drafted
   book.judge_draft(
-    moves.transfers.map(Transfer { issue, install, quantity } => Loan {
+    drafted.transfers.map(Transfer { issue, install, quantity } => Loan {
       part: "BOLT",
       quantity,
       from: book.entry(issue.entry_id),
       to: book.entry(install.entry_id),
     }),
-    moves.placings.map(Placing { return_id, job_id, part, quantity } => {
+    drafted.placings.map(Placing { return_id, job_id, part, quantity } => {
       Placed { part, quantity, from: book.entry(return_id), job: job_id }
     }),
   )

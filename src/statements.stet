@@ -8,7 +8,7 @@ import ./access { Books }
 import ./borrowing { surplus }
 import ./entries
 import ./in_hand { Doubtful, had_all_it_returned }
-import ./ledger { Balance, Movement, effect }
+import ./ledger { Balance, Movement, by_job, effect }
 
 pub fn add_routes(edit router: http.Router<Text>) {
   router.with(entries.time_to_sort, group => {
@@ -37,15 +37,6 @@ fn show_statement(books: Books, edit tx: Tx) -> Statement {
 // No job has any of the part over, none is short of it, and none of it is returned on no job.
 spec fn is_settled(book: [Movement]) -> Bool {
   every job_id: Int? { surplus(book, job_id) == 0 }
-}
-
-fn by_job(book: [Movement]) -> Map<Int?, List<Movement>> {
-  claim every movement in book { result.has(movement.job_id) }
-  claim every job_id, account in result {
-    account == book.filter(movement => movement.job_id == job_id)
-  }
-
-  book.group_by(movement => movement.job_id)
 }
 
 // One job's surplus doesn't offset another's deficit.

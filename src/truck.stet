@@ -41,9 +41,7 @@ fn kept(account: [Movement]) -> List<Lot> {
   drawn
 }
 
-fn accounts(book: [Movement]) -> List<List<Movement>> {
-  book.group_by(movement => movement.job_id).values()
-}
+fn accounts(book: [Movement]) -> List<List<Movement>> { ledger.by_job(book).values() }
 
 // What the reports and the truck returns can't find, when all of the jobs' stock is pooled.
 pub fn shortfall(book: [Movement]) -> Int {
