@@ -57,6 +57,13 @@ def typhoon(engineer, keeper):
     assert [row["to_draw"] for row in needs["parts"]] == [2 * CREWS] + [CREWS] * (len(parts) - 1)
 
 
+def settle_and_void(engineer, books, moves):
+    draft = call(engineer, "GET", f"{books}/draft-settlement")
+    settlement = f"{books}/settlements/{add(engineer, f'{books}/settlements', version=draft['version'])}"
+    assert len(draft[moves]) == len(call(engineer, "GET", settlement)[moves]) == 200
+    call(engineer, "POST", f"{settlement}/void", {"reason": "🌀" * 1000}, 204)
+
+
 def largest_requests(engineer, keeper):
     parts = [f"{number:040}" for number in range(50 * 200)]
     at_once(lambda part: add(engineer, "/parts", code=part, name="ñ" * 100, unit="pc"), parts)
@@ -84,7 +91,11 @@ def largest_requests(engineer, keeper):
     assert len(call(keeper, "GET", f"{books}/statement")["unaccounted"]) == len(parts)
     assert len(call(keeper, "GET", f"{books}/proposals")["proposals"]) == 200
     assert len(call(keeper, "GET", "/assemblies")["items"]) == 51
+    settle_and_void(engineer, books, "transfers")
     call(engineer, "POST", f"{books}/entries/{build}/void", {"reason": "Too good to be true"}, 204)
+    truck = add(keeper, f"{books}/returns", slip="T", at=minute(1), new=most, salvaged=most)
+    settle_and_void(engineer, books, "placings")
+    call(keeper, "POST", f"{books}/entries/{truck}/void", {"reason": "Another crew's"}, 204)
 
     # Built a minute sooner, the pole leaves nothing in hand for the return, or for another.
     add(engineer, f"{books}/builds", **{**report, "at": minute(1)})
