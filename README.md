@@ -1,6 +1,6 @@
 # Storm Repair Material Closeout
 
-An HTTP service, on Postgres, that matches the materials issued to visiting line crews against the poles that they rebuilt. Engineers list the damage, storekeepers record issues and returns, and crew leaders report what they built, often days after the fact. The service expands assemblies into parts, proposes transfers where one job's surplus explains another's deficit, and shows what each line still needs and what each crew hasn't accounted for.
+An HTTP service, on Postgres, that matches the materials issued to visiting line crews against the poles that they rebuilt. Engineers list the damage, storekeepers record issues and returns, and crew leaders report what they built, often days after the fact. The service expands assemblies into parts, proposes transfers where one job's surplus explains another's deficit, settles a crew that kept every job's stock in one truck, and shows what each line still needs and what each crew hasn't accounted for.
 
 NOTES.md has the open questions and the finer rules.
 
@@ -59,18 +59,21 @@ Requests carry a bearer token and JSON. `parts`, `new`, `salvaged` and `reused` 
 | `POST /jobs/:id/poles` | engineer | `tag`, `assemblies` |
 | `PUT /poles/:id/assemblies` | engineer | `assemblies` |
 | `POST /crews/:id/issues` | storekeeper | `slip`, `job_id`, `at`, `parts` |
-| `POST /crews/:id/returns` | storekeeper | `slip`, `job_id`, `at`, `new?`, `salvaged?` |
+| `POST /crews/:id/returns` | storekeeper | `slip`, `job_id?`, `at`, `new?`, `salvaged?`. With no job, it's a truck return |
 | `POST /crews/:id/builds` | its leader, or an engineer | `pole_id`, `at`, `assemblies`, `reused?`, and `substitutions?`, a list of `{part, substitute, quantity}` |
 | `POST /crews/:id/write-offs` | manager | `slip`, `job_id`, `at`, `parts`, `reason` |
 | `POST /crews/:id/transfers` | engineer | A proposal's `part`, `quantity`, `issue_id` and `build_id` |
+| `POST /crews/:id/settlements` | engineer | A draft's `version` |
 | `POST /crews/:id/entries/:id/void` | whoever may record that kind of entry | `reason` |
-| `POST /crews/:id/transfers/:id/void` | engineer | `reason` |
+| `POST /crews/:id/transfers/:id/void`, `/crews/:id/settlements/:id/void` | engineer | `reason` |
 
 | Read, with `GET` | Who | Shows |
 |-|-|-|
 | `/crews/:id/statement` | its leader, or the office | Whether the crew `is_cleared`, each part that's `unaccounted`, its `doubtful_returns`, and the `accounts` of every part on every job |
 | `/crews/:id/proposals` | the same | The transfers that would explain its deficits |
 | `/crews/:id/entries`, `/crews/:id/entries/:id`, `/crews/:id/transfers` | the same | Its slips, reports and transfers, void ones too |
+| `/crews/:id/draft-settlement` | the same | A `version`, the `transfers` and `placings` that would settle it, and what the statement's `unaccounted` and `is_cleared` would then be |
+| `/crews/:id/settlements`, `/crews/:id/settlements/:id` | the same | Its settlements, void ones too. One by itself has its `transfers` and `placings` |
 | `/lines/:id/needs` | the office | The poles and assemblies left, and for each part what's `needed`, `with_crews`, `to_draw` and `unexplained` |
 | `/parts`, `/assemblies`, `/lines`, `/lines/:id/jobs`, `/jobs/:id/poles` | everyone | The catalog, the plan and what's built |
 | `/crews` | everyone | Every crew, or for a leader their own |
@@ -80,6 +83,12 @@ Requests carry a bearer token and JSON. `parts`, `new`, `salvaged` and `reused` 
 "The office" is every role but crew leaders. In a statement, `charged` is a job's surplus, and `unexplained` is its deficit: parts that were put up but that no issue or transfer covers.
 
 New stock on a return is *doubtful* if the crew didn't have it in hand at the time, over all its jobs, so it may be salvage. A return that would make more of a part doubtful gets 409 `not_in_hand`. A late report, a write-off or a void can still make a recorded return doubtful. `doubtful_returns` lists those as `{entry_id, part, quantity}`, by entry and then part, and the crew isn't cleared while there are any. To put it right, void whichever paper was wrong and enter it again.
+
+A *truck return* names no job, and is limited only by what was in hand. Its salvage shows in an account with no `job_id`. Its new stock is `unplaced`, and stays charged, until a settlement places it on jobs. The crew isn't cleared until then.
+
+A *settlement* records all of a crew's transfers and placings at once, and lets a job both lend and borrow. A placing is `{return_id, job_id, part, quantity}`, and counts as returned on that job at the return's time. An engineer reads the draft and sends back its `version`. That gets 409 `books_changed` if anything in the crew's books was recorded or voided since, or else `nothing_to_settle` if the draft is empty. After late paperwork, accept a new draft, which replaces the live settlement. A settlement's transfers are listed among the crew's, with `settlement_id`. Voiding one alone gets 409 `in_use`, as does voiding an entry that the settlement names, or a slip that its placings need. The settlement itself can always be voided.
+
+A line's needs count live settlements and ignore drafts. So `with_crews` includes unplaced stock, although that's back in the warehouse, and `to_draw` may be too low until it's placed.
 
 In a line's needs, `unexplained` is what's unexplained on the line's jobs, over all crews, less what's proposed for transfer to them. `to_draw` may be too low by that many, since they may be parts that another crew is still taken to hold.
 
@@ -97,12 +106,20 @@ These hold of the functions that do the sums, for whatever paperwork they're giv
 - **Returns and write-offs.** A job's account allows one exactly when the crew is charged with that many on that job, and with it the job would never have given up more than it had drawn by then.
 - **Doubtful returns.** None is found for a part exactly when the crew had in hand all of it that it returned as new, in whatever order the paperwork is given. The paperwork is sorted by time, with issues first and returns last at one moment, and going through it finds just the doubtful returns, with their quantities. While none is doubtful, a new return is refused for that part exactly when it would make one so.
 - **Transfers.** One that's proposed or allowed goes from an issue to a later install, of the same part, by the same crew, on another job. Neither it nor all of the proposals together move more than the one job has over, the other is short, the slip has left to lend, or the report has left to explain. Nor do they take parts that the lending job's returns and write-offs need, or leave it shorter at any moment than it already was at its worst.
-- **Proposals.** Each one moves at least one part, and could be accepted in full. If a job has had some parts over ever since before another ran short of as many, the proposals lend that many from the first, or bring that many to the second. That's for one pair of jobs at a time, and isn't a proof that the proposals are the best overall. It assumes two things that the database keeps: an entry has one line for each part and kind, and nothing went back before it was drawn.
+- **Proposals.** Each one moves at least one part, and could be accepted in full. If a job has had some parts over ever since before another ran short of as many, the proposals lend that many from the first, or bring that many to the second. That's for one pair of jobs at a time, and isn't a proof that the proposals are the best overall. It assumes two things that the database keeps: a slip or a report has one line for each part and kind, and nothing went back before it was drawn.
+- **Placings.** Each job gets just what's placed on it from a truck return, as a return at that time, and the rest stays unplaced. Placing never changes whether the crew had in hand all that it returned.
 - **Build reports.** Assemblies expand to exactly their parts. Substitutions are allowed exactly when each is among the approvals and they replace no more than the assemblies call for, and they swap one for one. Reused parts are allowed exactly when that many were put up, and come off the new stock.
-- **Statements.** A crew is cleared exactly when no job has any part over or short, and it had in hand all that it returned as new. Each part that isn't settled is listed, with its totals, in which one job's surplus never offsets another's deficit.
+- **Statements.** A crew is cleared exactly when no job has any part over or short, nothing is unplaced, and it had in hand all that it returned as new. Each part that isn't settled is listed, with its totals, in which one job's surplus never offsets another's deficit.
 - **A line's needs.** Given the parts that are needed and what crews hold, each part is listed once, and `to_draw` is the least that finishes the line. What one crew holds is what it's charged with on the line's jobs, less what's proposed for transfer from them. Its `unexplained` is what those jobs are short, less what's proposed for transfer to them. Neither is ever negative.
 
 The proofs stop at those functions. None is about a route, a SQL statement or the stored rows.
+
+### Checked on every draft
+
+The search for a draft isn't proved. Its answer is checked on every call, and one that failed would get 500 and record nothing. The check is proved to pass only a draft of which these hold.
+
+- Each transfer goes from one of the crew's slips to a later report of the same part, on another job. With those that it has already, no slip lends more than it issued, and no report borrows more than it put up.
+- Afterward no job has more charged or unexplained, none is shorter at any moment than it was at its worst, and each job's returns, placings and write-offs are covered by what it had drawn by then and not lent.
 
 ### Checked by the database
 
@@ -110,21 +127,27 @@ These are checked at each commit, and aren't proved. A write that would break on
 
 - A slip or a report is entered once, and no more is built than planned.
 - A transfer's issue and report are one crew's, on two jobs, and in that order. Live transfers take no more of a part than their slip issued, and bring no more than their report put up.
-- No live transfer names a void entry.
-- At no moment have a crew's returns, write-offs and transfers from a job come to more than it had drawn for that job. Against writes that overlap, this one relies on serializable transactions, which the server always uses.
+- A settlement places no more than a truck return lists as new.
+- No live transfer or placing names a void entry.
+- A crew has at most one live settlement. It can't be voided without its transfers, nor they without it.
+- At no moment have a crew's returns, placings, write-offs and transfers from a job come to more than it had drawn for that job. Against writes that overlap, this one relies on serializable transactions, which the server always uses.
 - Recorded paperwork is never edited or deleted, apart from being marked void.
 
-The database doesn't check that a substitute was approved, or that a return or a transfer is within a job's surplus. A withdrawn approval, a late report or a voided issue can make those false afterward, so each is left to its handler. So are whether a return was in hand, and whether a name is taken in another spelling. Nor does the database stop a line from being added to an old entry, or to the wrong kind of entry, though no route does either.
+The database doesn't check that a substitute was approved, or that a return or a transfer is within a job's surplus. A withdrawn approval, a late report or a voided issue can make those false afterward, so each is left to its handler. So are whether a return was in hand, and whether a name is taken in another spelling. Nor does the database stop a line from being added to an old entry or settlement, or to the wrong kind of entry, though no route does either.
 
 ### Only tested
 
-- Loading the right rows for the proved functions, and acting on their answers. That includes leaving out what's void, counting the poles and assemblies that are left, adding up over crews, and a reply's `accounts`, `proposed` and `substitutes_with_crews`. src/main.tests compares every statement, proposal and line's needs with a plain model after each step, for two crews, four parts, three jobs and two lines, across substitutes, reused parts, changed plans, voids and crashes.
-- Which returns are refused once one of that part is doubtful, which refusal comes first, and gathering every part's doubtful returns into one ordered list. The model covers these too, on a crew that keeps running out of stock.
+- Loading the right rows for the proved functions, and acting on their answers. That includes leaving out what's void, counting the poles and assemblies that are left, adding up over crews, and a reply's `accounts`, `proposed` and `substitutes_with_crews`. src/main.tests compares every statement, proposal and line's needs with a plain model after each step, for two crews, four parts, three jobs and two lines, across substitutes, reused parts, changed plans, truck returns, settlements, voids and crashes.
+- That a draft always passes its check, leaves no more unexplained than the proposals would and no more open than the shortfall, and keeps to the proposals where they do as well. The model judges the drafts of 5,000 random books. Also that one settlement clears a crew that drew every part before using it and handed back the rest, and that the order of the rows doesn't change a draft.
+- That a settlement is recorded as drafted and only while its `version` is current, and whole or not at all when the server or the network fails.
+- Which returns are refused once one of that part is doubtful, which refusal comes first, and gathering every part's doubtful returns into one ordered list, with one row for a return that's placed on several jobs. The model covers these too, on a crew that keeps running out of stock.
 - That names and units match across case and spaces, even in a race, and that pairs which were already on record keep working.
 - That proposals can all be accepted, in either order, that they never lend a part that its own job had used, and that no transfer that would help is missed. Also that a transfer only goes to a pole that its own job's stock didn't cover, and that no other run of allowed transfers explains more than the proposals.
-- Who may see and do what. One test gives a crew two different sets of books, and finds no difference in any reply to another crew's leader. A leader can still see how much of each pole is built, and can tell from the gaps in ids how many entries and transfers other crews have.
+- Who may see and do what. One test gives a crew two different sets of books, and finds no difference in any reply to another crew's leader. A leader can still see how much of each pole is built, and can tell from the gaps in ids how many entries, transfers and settlements other crews have.
 - That a token ends when it's replaced or revoked. A request that had already begun can still be saved for a few seconds afterward.
 - That void paperwork is never loaded for a sum, so it can't use up a request's memory.
 - Requests that race or are retried.
 
-test/typhoon.py runs the built server through 800 poles from eight clients at once, and then through the largest requests. With `POLES=300`, which makes 9,600 poles, the slowest request took about a second on four cores. One crew's books are summed in one request, which can run out of time from about 300,000 lines that aren't void, or 10,000 poles of 30 parts. Its proposals, its write-offs and its lines' needs then get 500. Its statement and its returns also sort the books, and have four times as long.
+test/typhoon.py runs the built server through 800 poles from eight clients at once, and then through the largest requests. With `POLES=300`, which makes 9,600 poles, the slowest request took about a second on four cores. One crew's books are summed in one request, which can run out of time from about 300,000 lines that aren't void, or 10,000 poles of 30 parts. Its proposals, its write-offs and its lines' needs then get 500. Its statement, its returns and its drafts also sort the books, and have four times as long.
+
+test/one_truck.py settles crews of 300 poles of 30 parts. Drafting took under 0.1 s. Accepting took at most 1.5 s and voiding 0.5 s, for a crew that drew everything on one slip and so needs about 6,800 transfers. Replacing a settlement of about 110,000 transfers took 17 s, and one of 225,000 ran out of time, with 503.
