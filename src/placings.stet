@@ -23,9 +23,42 @@ spec fn is_same_stock(one: [Movement], other: [Movement]) -> Bool {
   } and every at: Moment { has_return_at(one, at) == has_return_at(other, at) }
 }
 
+spec fn returned_by(book: [Movement], job_id: Int, at: Moment) -> Int {
+  book.sum(line => if line.kind == :returned and line.job_id == job_id and line.at <= at {
+    line.quantity
+  } else {
+    0
+  })
+}
+
+spec fn placed_from(placings: [Placing], return_id: Int, job_id: Int) -> Int {
+  placings.sum(one => if one.return_id == return_id and one.job_id == job_id {
+    one.quantity
+  } else {
+    0
+  })
+}
+
+// What's placed on a job from the truck returns that were made by `at`.
+spec fn placed_by(book: [Movement], placings: [Placing], job_id: Int, at: Moment) -> Int {
+  book.sum(line => {
+    if line.kind == :returned and line.job_id is none and line.at <= at {
+      placed_from(placings, line.entry_id, job_id)
+    } else {
+      0
+    }
+  })
+}
+
 // Takes each placing off its truck return, and makes it a return on its job at the same time. The
 // book and the placings are all of one part.
 pub fn with_placings(book: [Movement], placings: [Placing]) -> List<Movement> {
+  // Each job gets just what's placed on it, as a return at that time.
+  claim every job_id: Int, at: Moment {
+    returned_by(result, job_id, at)
+      == returned_by(book, job_id, at) + placed_by(book, placings, job_id, at)
+  }
+
   // Placing a return never makes it doubtful, or lets a crew off one that is.
   claim had_all_it_returned(result) == had_all_it_returned(book)
   claim result.filter(movement => movement.kind != :returned)
@@ -48,21 +81,14 @@ pub fn with_placings(book: [Movement], placings: [Placing]) -> List<Movement> {
 fn split(truck_return: Movement, placings: [Placing]) -> List<Movement> {
   claim is_same_stock(result, [truck_return])
 
-  // Each job gets just what's placed on it, as a return at that time.
   claim every movement in result {
     movement == Movement { ..truck_return, job_id: movement.job_id, quantity: movement.quantity }
   }
 
-  claim every job_id: Int {
-    truck_return.job_id is not none
-      or result.sum(movement => if movement.job_id == job_id { movement.quantity } else { 0 })
-        == placings.sum(
-          placing => if (placing.return_id, placing.job_id) == (truck_return.entry_id, job_id) {
-            placing.quantity
-          } else {
-            0
-          }
-        )
+  claim every job_id: Int, at: Moment {
+    if is_unplaced(truck_return) {
+      returned_by(result, job_id, at) == placed_by([truck_return], placings, job_id, at)
+    }
   }
 
   own = placings.filter(placing => placing.return_id == truck_return.entry_id)
