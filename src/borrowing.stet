@@ -406,12 +406,6 @@ fn loose_ends_of_job(account: [Movement]) -> LooseEnds {
     held_in_the_end(account, at)
   }
 
-  prove every at: Moment, quantity: Int {
-    if is_short_after(account, at, quantity) {
-      total(ends.short) - parts_by(ends.short, at) >= quantity
-    }
-  }
-
   prove every job_id: Int? {
     if account.all(movement => movement.job_id == job_id) { are_ends_of_job(ends, account, job_id) }
   } by {

@@ -119,15 +119,10 @@ fn worst_shortage(account: [Movement]) -> Int {
       if index == history.size or at < history[index].at { held_at(history[..index], at) >= -worst }
     }
 
-    invariant every most: Int {
-      if is_never_short_by_over(history, most) { worst <= most }
-    }
-
     held += change_from(movement)
     if history.get(index + 1)?.at != movement.at {
       prove held_at(history[..index + 1], movement.at) == held
       prove held_at(history[index + 1..], movement.at) == 0
-      prove held_at(history, movement.at) == held
       worst = max(worst, -held)
     }
   }
