@@ -2,8 +2,7 @@
 
 ## Open questions for the owner
 
-1. When do the proposals, with placings, "do as well"? Today it's whenever they leave no more than the shortfall, even if other transfers would leave less. That only differs if a job drew at the very moment of its own build, or after it.
-2. When does a settlement "need" a slip that it doesn't name? Today it's when a placing would no longer be covered by what its job had drawn and not lent, as for a job's own return. Any other slip or report can be voided, though that may reopen the crew.
+1. Should a correction be refused if it moves a slip past its own job's pole, when that job's earlier parts were lent? Today it's taken, and a cleared crew stays cleared, since a job's own later issue counts against a pole that was already built. Voiding the slip and entering it again gives the same books.
 
 ## Rules that must always hold
 
@@ -13,13 +12,16 @@
 4. Nobody is charged or credited twice for the same slip or the same work.
 5. A part stands in for another only if an engineer approved that.
 6. A crew leader sees only their own crew's books, and can't issue, return, transfer or write off stock.
-7. Paperwork is never lost or rewritten. A mistake is voided, and stays on record with who voided it and why.
+7. Paperwork is never lost, and only an issue slip's time is ever changed. Any other mistake is voided, and stays on record with who voided it and why.
 8. No crew is cleared on a return of new stock that it didn't have in hand at the time, in whatever order the paperwork came in.
 9. A return that the other rules allow, and that makes nothing more doubtful, is taken.
 10. A build report is never refused for want of stock.
 11. A settlement explains a pole only with parts that the same crew drew before it, and counts no part twice.
 12. A settlement is recorded whole, as drafted, or not at all, and is voided whole.
 13. With no single transfers, a crew that drew every part before using it, and handed back the rest on truck returns, is cleared by one settlement, in whatever order its paperwork came in.
+14. Every time that a slip has had stays on record, with who corrected it and why.
+15. A correction never changes how many parts a job was issued or is charged with.
+16. A refused correction changes nothing.
 
 ## Other rules
 
@@ -31,7 +33,7 @@
 - A part that's salvaged on truck returns has an account with no `job_id`, listed after the jobs' accounts. New stock alone makes no such account.
 - What a crew has *in hand* of a part is counted over all its jobs, from its live paperwork, in the order of `at`. An issue adds to it. New stock that's put up, written off or returned takes from it, but never below zero. Transfers, salvage and reused parts don't change it. At the same moment, issues come first and returns last, in the order entered.
 - Whatever a return lists as new beyond what was then in hand is *doubtful*. A return that would raise the crew's doubtful total for any part, on itself or on another return, is refused with `not_in_hand`. Any other refusal, of any of its parts, comes first.
-- Reports, write-offs and voids are never refused for that, so they can make a recorded return doubtful.
+- Reports, write-offs, voids and corrections are never refused for that, so they can make a recorded return doubtful.
 - If a build report comes late, it can leave a deficit on a job whose surplus was already returned, written off or transferred. Those stand until someone voids them.
 - A crew can't report more than the engineer listed for a pole. The engineer changes the pole's list first.
 - A job's own later issue counts against a pole that was already built, since only a transfer needs its parts drawn before they're used. So if a job's report comes in after its parts were lent, and it draws replacements, the transfer stands and isn't flagged.
@@ -41,13 +43,16 @@
 - A proposal is always for the very part that the report names. If a crew put up a substitute, its report has to say so.
 - A crew is cleared when nothing is charged or unexplained on any of its jobs, nothing is unplaced, and none of its returns is doubtful, however old. Nothing is locked then, so late paperwork can reopen it.
 - A crew has at most one live settlement. A draft is worked out as if that one were void, and accepting voids it with the reason "replaced". All else counts the live one: statements, proposals, single transfers, returns, write-offs and lines' needs.
-- A draft's `version` is text, and is good for that crew until anything in its books is recorded or voided, a settlement too. Any other gets `books_changed`. Otherwise an empty draft gets `nothing_to_settle`, and a live settlement then stays.
+- A draft's `version` is text, and is good for that crew until anything in its books is recorded, corrected or voided, a settlement too. Any other gets `books_changed`. Otherwise an empty draft gets `nothing_to_settle`, and a live settlement then stays.
 - Each of a draft's transfers goes from a slip to a later report on another job, within what's left of both. Afterward no job has more charged or unexplained, none is shorter at any moment than it was at its worst, and each job's returns and write-offs are covered by what it had drawn by then and not lent.
 - A part's *shortfall* is what reports and truck returns can't find in one pool of the crew's slips, once single transfers, and each job's own returns and write-offs (latest slips first), are set aside. They go in order of `at`, with reports first at one moment. A report takes what was drawn before it, and a truck return what was drawn by then.
-- For each part, a draft leaves no more unexplained than the proposals would, and no more unexplained and unplaced together than the shortfall. If the proposals, with placings, meet both bounds, they're that part's only transfers.
+- For each part, a draft leaves no more unexplained than the proposals would, and no more unexplained and unplaced together than the shortfall. If the proposals, with placings, meet both bounds, they're that part's only transfers, even if others would leave less.
 - Where there isn't enough for both, a draft explains poles before it places returns. It never frees a job's slip just to count it against a pole that was built before it was drawn.
 - An engineer may always void a settlement, which voids its transfers with the same reason. One of them can't be voided alone.
-- An entry can't be voided while a transfer or a live settlement's placing names it, nor an issue while a return, a placing or a write-off needs its parts. A void is final, and frees the slip's number.
+- An entry can't be voided while a transfer or a live settlement's placing names it, nor an issue while a return, a placing or a write-off needs its parts. It's needed if that would no longer be covered by what its job had drawn and not lent. Any other slip or report can be voided, though that may reopen the crew. A void is final, and frees the slip's number.
+- A storekeeper may correct a live issue slip's time, either way and any number of times. It's then shown and counted at the new time everywhere, even in a void settlement.
+- A correction gets `in_use` just if a live transfer from the slip, single or in a settlement, would no longer be drawn before its report, or if its job's returns, write-offs and placings would no longer be covered by what it had drawn by then and not lent. So an earlier time never gets it.
+- A correction's refusals come in this order: a malformed body or `reason`, the role, an entry that isn't the crew's, `not_an_issue`, `already_void`, a time that's in the future or unchanged, and `in_use`.
 - A substitute goes one for one, in any assembly. It's approved one way, needs the same unit, and can't itself be replaced in the same report. The approval has to stand when the report is entered, and withdrawing it leaves earlier reports alone.
 - Salvage that's handed in isn't limited by what was issued. Reused parts aren't matched against it.
 - Parts and assemblies can't be changed or deleted. A revised standard gets a new code.
