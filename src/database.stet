@@ -517,5 +517,74 @@ pub Migrations is db.Schema {
           referencing new table as added execute function check_settled_credits()
         """,
     ),
+
+    // A slip's `at` is its latest time, so all that reads it follows a correction.
+    db.step(
+      "create_correction",
+      """
+        create table correction (
+          id bigserial primary key,
+          crew_id bigint not null,
+          entry_id bigint not null,
+          from_at timestamptz not null,
+          to_at timestamptz not null,
+          reason text not null,
+          recorded_by bigint not null references account,
+          recorded_at timestamptz not null default now(),
+          check (from_at <> to_at),
+          foreign key (crew_id, entry_id) references entry (crew_id, id));
+        create index correction_by_entry on correction (crew_id, entry_id, id)
+        """,
+    ),
+    db_rules.on_update("correction_is_final", "correction", "false"),
+    db_rules.on_delete("correction_is_kept", "correction", "false"),
+    db_rules.on_insert(
+      "correction_times_a_live_slip",
+      "correction",
+      """
+        new.to_at = (select at from entry
+                     where id = new.entry_id and kind = 'issue_slip' and voided_at is null)
+        """,
+    ),
+
+    // credits_are_backed already checks each update of a slip.
+    db_rules.on_update(
+      "corrected_slip_is_drawn_before_use",
+      "entry",
+      """
+        new.at = old.at
+          or not exists (select 1 from transfer join entry report on report.id = transfer.build_id
+                         where transfer.issue_id = new.id and transfer.voided_at is null
+                           and report.at <= new.at)
+        """,
+    ),
+
+    // The two rules that these replace took every update of an entry for a void.
+    db_rules.on_update(
+      "entry_is_only_voided_or_corrected",
+      "entry",
+      """
+        old.voided_at is null
+          and (new.id, new.crew_id, new.job_id, new.kind, new.slip, new.pole_id,
+               new.reason, new.recorded_by, new.recorded_at)
+          is not distinct from
+              (old.id, old.crew_id, old.job_id, old.kind, old.slip, old.pole_id,
+               old.reason, old.recorded_by, old.recorded_at)
+          and (new.at = old.at
+               or (select from_at = old.at and to_at = new.at from correction
+                   where crew_id = new.crew_id and entry_id = new.id order by id desc limit 1))
+        """,
+    ),
+    db_rules.on_update(
+      "void_entry_is_in_no_live_transfer",
+      "entry",
+      """
+        new.voided_at is null
+          or not exists (select 1 from transfer where issue_id = new.id and voided_at is null)
+            and not exists (select 1 from transfer where build_id = new.id and voided_at is null)
+        """,
+    ),
+    db_rules.drop("entry_is_only_voided"),
+    db_rules.drop("void_entry_is_in_no_transfer"),
   ]
 }

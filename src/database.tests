@@ -85,7 +85,7 @@ test "the database keeps a live transfer from naming a void entry" {
     entry = if is_issue { issue } else { build }
 
     expect transfer("BOLT", 1, issue, build) == "saved"
-    expect void_entry(entry).contains("void_entry_is_in_no_transfer")
+    expect void_entry(entry).contains("void_entry_is_in_no_live_transfer")
     expect void_transfers() == "saved" and void_entry(entry) == "saved"
     expect transfer("BOLT", 1, issue, build).contains("transfer_joins_live_entries")
   })
@@ -188,5 +188,63 @@ test "the database lets a settlement be voided only whole, and keeps it" {
 
     expect add_settlement() == "saved"
     expect send("delete from settlement where id <> {id}").contains("settlement_is_kept")
+  })
+}
+
+// Sets an entry's time, and records a correction of it, which may tell another story.
+fn set_time(id: Int, at_hour: Int, recorded: (Int, Int)) -> Text {
+  (from, to) = (scene.hour(recorded.0), scene.hour(recorded.1))
+  send("""
+    with recorded as (
+      insert into correction (crew_id, entry_id, from_at, to_at, reason, recorded_by)
+      values (1, {id}, {from}::text::timestamptz, {to}::text::timestamptz, 'Oops', 1))
+    update entry set at = {scene.hour(at_hour)}::text::timestamptz where id = {id}
+    """)
+}
+
+fn correct(id: Int, from: Int, to: Int) -> Text { set_time(id, to, recorded: (from, to)) }
+
+test "the database changes only a live slip's time, and only with a true record, which it keeps" {
+  with_server(() => {
+    storm = new_storm()
+    issue = added(storm.issue("I-1", 1, 8, `{"BOLT":4}`))
+    build = added(storm.build(2, 12, `{"A1":3}`))
+    salvage = added(storm.give_back("R-1", 1, 12, `{}`, salvaged: `{"BOLT":9}`))
+    unrecorded = "entry_is_only_voided_or_corrected"
+
+    expect send("update entry set at = at - {1h} where id = {issue}").contains(unrecorded)
+    expect set_time(issue, 7, recorded: (9, 7)).contains(unrecorded)
+    expect set_time(issue, 8, recorded: (8, 7)).contains("correction_times_a_live_slip")
+    for id in [build, salvage] {
+      expect correct(id, 12, 11).contains("correction_times_a_live_slip")
+    }
+
+    // An earlier record of the same change doesn't count again.
+    expect correct(issue, 8, 7) == "saved" and correct(issue, 7, 8) == "saved"
+    expect send("update entry set at = at - {1h} where id = {issue}").contains(unrecorded)
+
+    expect send("update correction set reason = 'Other'").contains("correction_is_final")
+    expect send("delete from correction").contains("correction_is_kept")
+    expect void_entry(issue) == "saved"
+    expect correct(issue, 8, 7).contains("correction_times_a_live_slip")
+  })
+}
+
+test "the database keeps a corrected slip before its transfers' reports, and in time for its credits" {
+  with_server(() => {
+    storm = new_storm()
+    issue = added(storm.issue("I-1", 1, 8, `{"BOLT":4}`))
+    build = added(storm.build(2, 10, `{"A1":3}`))
+    truck = added(storm.give_back("R-1", none, 9, `{"BOLT":1}`))
+
+    expect transfer("BOLT", 1, issue, build) == "saved"
+    expect correct(issue, 8, 10).contains("corrected_slip_is_drawn_before_use")
+    expect correct(issue, 8, 9) == "saved"
+    expect void_transfers() == "saved" and credit("written_off", 1, 11) == "saved"
+    expect correct(issue, 9, 12) == unbacked and correct(issue, 9, 11) == "saved"
+
+    expect correct(issue, 11, 8) == "saved"
+    expect add_settlement() == "saved" and place(1, truck, 1) == "saved"
+    expect correct(issue, 8, 10) == unbacked and correct(issue, 8, 9) == "saved"
   })
 }
