@@ -205,6 +205,18 @@ pub fn editable_entries(books: Books, kind: EntryKind) -> Editable<Entries> {
   as_recorder<Entries>(books, kind).restrict_to("kind = {kind}")
 }
 
+// Changes to issue slips' times.
+pub type Corrections {}
+Corrections is tables.Shared { name = "correction" }
+
+pub fn corrections(books: Books) -> sql.Rows<Corrections> {
+  of_crew<Corrections>(books).read_only()
+}
+
+pub fn editable_corrections(books: Books) -> Editable<Corrections> {
+  as_recorder<Corrections>(books, :issue_slip)
+}
+
 pub type Movements {}
 Movements is tables.Shared { name = "movement" }
 

@@ -48,8 +48,13 @@ test "each write is refused to every role but its own" {
         `{"part":"BOLT","quantity":1,"issue_id":1,"build_id":2}`,
       ),
       (:engineer, "POST /crews/1/transfers/1/void", why),
+      (
+        :storekeeper,
+        "POST /crews/1/entries/3/correct-time",
+        `{"at":"2027-02-28T07:00:00+08:00","reason":"A guess"}`,
+      ),
       (:storekeeper, "POST /crews/1/entries/3/void", why),
-      (:engineer, "POST /crews/1/settlements", `{"version":"1-9"}`),
+      (:engineer, "POST /crews/1/settlements", `{"version":"1-10"}`),
       (:engineer, "POST /crews/1/settlements/1/void", why),
     ]
 
@@ -104,6 +109,10 @@ fn set_up_crew(name: Str) -> Customer {
     )
   )
   issue = added(storm.issue("I-{name.upper_ascii()}", 1, 8, `{"BOLT":` + "{50 + id}}"))
+  for at_hour in [6, 7] {
+    expect storm.correct(issue, at_hour, "Asked {name}").status() == 204
+  }
+
   build = added(storm.build(pole, 10, `{"A1":3}`))
   for _ in 0..2 { _ = added(storm.transfer("BOLT", 1, issue, build)) }
   _ = storm.void(storm.crew.leader, "entries/{added(storm.build(pole, 11, `{"A1":1}`))}")
@@ -126,6 +135,7 @@ fn set_up_crew(name: Str) -> Customer {
       "/parts/:part/substitutes/:substitute",
       "/poles/*",
       "/crews/:crew_id/issues",
+      "/crews/:crew_id/entries/:entry_id/correct-time",
       "/crews/:crew_id/returns",
       "/crews/:crew_id/write-offs",
       "POST /crews/:crew_id/transfers/*",
@@ -133,6 +143,7 @@ fn set_up_crew(name: Str) -> Customer {
     ],
     never_changes: [
       ([storm.crew.leader], "select * from entry where kind <> 'build_report'"),
+      ([storm.crew.leader], "select * from correction"),
       ([storm.crew.leader], "select * from transfer"),
       ([storm.crew.leader], "select * from settlement"),
       ([storm.crew.leader], "select * from placement"),

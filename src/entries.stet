@@ -46,7 +46,7 @@ pub fn items_of(kind: Kind, parts: fields.Parts) -> List<Item> {
 pub fn record(books: Books, edit tx: Tx, new: NewEntry, items: [Item]) -> Added {
   entries = access.editable_entries(books, new.kind)
   if items.is_empty() { fail error.bad_request("it has to list at least one part") }
-  if new.at > Clock.now() { fail fields.invalid("at", "is in the future") }
+  check_not_in_future(new.at)
   if new.job_id is some(job_id) and tx.find<Job>(access.jobs(books.user), job_id) is none {
     fail fields.invalid("job_id", "names no job")
   }
@@ -65,6 +65,10 @@ pub fn record(books: Books, edit tx: Tx, new: NewEntry, items: [Item]) -> Added 
   rows = items.map(item => MovementRow { entry_id: entry.id, crew_id: books.crew_id, item })
   _ = tx.insert_all(access.editable_movements(books, new.kind), rows)
   entry
+}
+
+pub fn check_not_in_future(at: Moment) {
+  if at > Clock.now() { fail fields.invalid("at", "is in the future") }
 }
 
 fn check_credits(books: Books, edit tx: Tx, entry_id: Int, new: NewEntry, items: [Item]) {
@@ -179,16 +183,13 @@ fn by_movement(transfers: [Transferred]) -> Map<(Text, Int, Kind), Int> {
   totals
 }
 
-// Like `books_by_part`, for one job.
-pub fn accounts_of(
-  books: Books,
-  edit tx: Tx,
-  job_id: Int?,
-  parts: [Text],
-) -> Map<Text, List<Movement>> {
-  var accounts = books_by_part(books, edit tx, parts)
-  for _, edit account in accounts { account.retain(movement => movement.job_id == job_id) }
-  accounts
+// Whether a job's returns, write-offs and placings of a slip's parts are covered, now that the slip
+// has been voided or corrected.
+pub fn are_credits_backed(books: Books, edit tx: Tx, issue_id: Int, job_id: Int?) -> Bool {
+  parts = tx.all<Text>("select part from {access.movements_in(books, issue_id)}")
+  books_by_part(books, edit tx, parts).all((_, book) => {
+    ledger.are_credits_backed(book.filter(movement => movement.job_id == job_id))
+  })
 }
 
 data Entry is Json, Row {
@@ -212,11 +213,25 @@ fn list_entries(books: Books, edit tx: Tx, paging: Paging) -> Page<Entry> {
 
 data Built is Row { assembly: Text, count: Int }
 
+data Correction is Json {
+  from: Moment,
+  to: Moment,
+  reason: Text,
+  recorded_by: Int,
+  recorded_at: Moment,
+}
+
+Correction is Row {
+  from as "from_at"
+  to as "to_at"
+}
+
 data EntryInFull is Json {
   entry: format.Flat<Entry>,
   movements: List<Item>,
   assemblies: Tally,
   substitutions: List<Substitution>,
+  corrections: List<Correction>,
 }
 
 fn show_entry(books: Books, edit tx: Tx, entry_id: Int) -> EntryInFull {
@@ -234,5 +249,8 @@ fn show_entry(books: Books, edit tx: Tx, entry_id: Int) -> EntryInFull {
       select * from {access.substitutions(books)}
       where entry_id = {entry_id} order by part, substitute
       """),
+    corrections: tx.all<Correction>(
+      "select * from {access.corrections(books)} where entry_id = {entry_id} order by id"
+    ),
   }
 }

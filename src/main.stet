@@ -14,6 +14,7 @@ import ./accounts
 import ./database
 import ./needs
 import ./voids
+import ./corrections
 import ./transfers
 import ./settlements
 import ./builds
@@ -36,6 +37,7 @@ fn add_routes(edit router: http.Router<Text>) {
   transfers.add_routes(edit router)
   settlements.add_routes(edit router)
   voids.add_routes(edit router)
+  corrections.add_routes(edit router)
   needs.add_routes(edit router)
   router.health("/healthz", () => true)
 }

@@ -197,6 +197,15 @@ pub fn Storm.owes(self, part: Str) -> (Int, Int) {
   (0, 0)
 }
 
+pub fn Storm.correct(self, entry_id: Int, at_hour: Int, reason: Str = "A wrong guess") -> Reply {
+  @correct_to(entry_id, hour(at_hour), reason)
+}
+
+pub fn Storm.correct_to(self, entry_id: Int, at: Str, reason: Str = "A wrong guess") -> Reply {
+  body = json.object().put("at", at).put("reason", reason).finish()
+  @keeper.post(@path("entries/{entry_id}/correct-time"), body)
+}
+
 // `what` is a path below the crew's, such as "entries/3".
 pub fn Storm.void(self, client: TestClient, what: Str) -> Reply {
   client.post(@path("{what}/void"), `{"reason":"Misread the slip"}`)

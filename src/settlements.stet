@@ -65,6 +65,7 @@ fn version_of(books: Books, edit tx: Tx) -> Text {
     select (select count(*) + count(voided_at) from {access.entries(books)})
       + (select count(*) + count(voided_at) from {access.transfers(books)})
       + (select count(*) + count(voided_at) from {access.settlements(books)})
+      + (select count(*) from {access.corrections(books)})
     """))
 
   "{books.crew_id}-{changes}"

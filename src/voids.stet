@@ -8,7 +8,6 @@ import server/verbs { Verbs }
 import ./access { Books, EntryKind }
 import ./entries
 import ./fields { Reason }
-import ./ledger
 
 pub fn add_routes(edit router: http.Router<Text>) {
   router.change("POST /crews/:crew_id/entries/:entry_id/void", void_entry)
@@ -59,9 +58,7 @@ fn check_in_no_settlement(settlement_id: Int?) {
 }
 
 fn check_credits_still_backed(books: Books, edit tx: Tx, voided: Entry) {
-  parts = tx.all<Text>("select part from {access.movements_in(books, voided.id)}")
-  accounts = entries.accounts_of(books, edit tx, voided.job_id, parts)
-  if not accounts.all((_, account) => ledger.are_credits_backed(account)) {
+  if not entries.are_credits_backed(books, edit tx, voided.id, voided.job_id) {
     fail error.conflict(
       "void the returns and write-offs of its parts first, and any settlement that places them",
       code: "in_use",
@@ -108,4 +105,4 @@ pub fn void_live_settlement(books: Books, edit tx: Tx, reason: Str) {
     """)
 }
 
-fn already_void() -> error.Error { error.conflict("it's void already", code: "already_void") }
+pub fn already_void() -> error.Error { error.conflict("it's void already", code: "already_void") }
