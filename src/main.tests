@@ -3,6 +3,7 @@ import json { Json }
 import keys
 import random { Rng }
 import sql
+import time
 import server/db
 import server/scenarios { Reply, kill, start }
 import server/test_db
@@ -33,6 +34,7 @@ type Action =
   | accept_proposals(is_reversed: Bool)
   | transfer(part: u8, issue: u8, build: u8, quantity: Few)
   | vary_proposal(u8, issue: u8, quantity: Few)
+  | correct_time(u8, Hour)
   | void_entry(u8)
   | void_transfer(u8)
   | settle(is_bravo: Bool)
@@ -219,6 +221,47 @@ fn Run.void_entry(edit self, entry: Entry) {
   }
 }
 
+// What each job was issued and is charged with, by the server's own account.
+fn charges(storm: Storm) -> List<(Int?, Text, Int, Int)> {
+  json.decode<model.Statement>(storm.statement().bytes()).accounts.map(account => {
+    (account.job_id, copy account.part, account.issued, account.charged)
+  })
+}
+
+data Correction { from: Moment, to: Moment }
+data History is Json { at: Moment, corrections: List<Correction> }
+
+fn history(storm: Storm, entry_id: Int) -> History {
+  json.decode<History>(storm.keeper.get(storm.path("entries/{entry_id}")).bytes())
+}
+
+fn Run.correct_time(edit self, entry: Entry, hour: Int) {
+  after = @model.with_time(entry, hour)
+  (what, status) = if entry.paper is not :issue {
+    ("not_an_issue", 409)
+  } else if hour == entry.hour {
+    ("same time", 400)
+  } else if not after.loans.all(loan => loan.is_in_time()) {
+    ("drawn after use", 409)
+  } else if not model.parts.all(part => after.book(entry.crew, part).is_possible()) {
+    ("drawn after credit", 409)
+  } else {
+    (if hour < entry.hour { "earlier" } else { "later" }, 204)
+  }
+
+  storm = copy @storms[entry.crew - 1]
+  charged = charges(storm)
+  var expected = history(storm, entry.id)
+  if @answers(what, storm.correct(entry.id, hour), status) {
+    @model = after
+    to = time.parse(scene.hour(hour)) else panic("it's a time")
+    expected.corrections.push(Correction { from: expected.at, to })
+    expected.at = to
+  }
+
+  expect history(storm, entry.id) == expected and charges(storm) == charged
+}
+
 data Placing { return_id: Int, job_id: Int, part: Text, quantity: Int }
 data Moves is Json { transfers: List<Proposal>, placings: List<Placing> }
 data Outcome is Json { unaccounted: List<model.Unaccounted>, is_cleared: Bool }
@@ -308,6 +351,11 @@ fn Run.act(edit self, action: Action) {
       loan = pick(@model.proposals(1) + @model.proposals(2), choice) else return
       issues = @model.book(loan.to.crew, loan.part).entries.filter(entry => entry.paper is :issue)
       @try_transfer(Loan { ..loan, quantity, from: pick(issues, issue) else return })
+    }
+    :correct_time(choice, hour) => {
+      slips = @model.entries.filter(entry => entry.paper is :issue)
+      lenders = @model.loans.map(loan => copy loan.from)
+      @correct_time(pick(lenders + slips + @model.entries, choice) else return, hour)
     }
     :void_entry(choice) => {
       // Those that a transfer names are few, so they get more chances.
@@ -505,6 +553,35 @@ test "the server agrees with the model as paperwork comes and goes around settle
     "void transfer 409",
     "void give_back 409",
     "proposal 201",
+    "doubtful",
+  ] {
+    expect seen.has(outcome)
+  }
+}
+
+test "the server agrees with the model as slips' times are corrected" {
+  set_time_limit(3m)
+  var rng = random.new(1), seen = Set<Text>()
+  for _ in 0..8 {
+    var actions = List<Action>()
+    for _ in 0..40 {
+      actions.push(action_from_one_truck(edit rng))
+      if rng.chance(0.5) {
+        actions.push(:correct_time(u8(rng.below(256)), rng.between(1, 4)))
+      }
+    }
+
+    with_server(() => seen.add_all(play(actions)))
+  }
+
+  for outcome in [
+    "earlier 204",
+    "later 204",
+    "same time 400",
+    "not_an_issue 409",
+    "drawn after use 409",
+    "drawn after credit 409",
+    "replace 201",
     "doubtful",
   ] {
     expect seen.has(outcome)

@@ -74,6 +74,19 @@ pub fn Model.without_settlement(self, crew: Int) -> Model {
   after
 }
 
+pub fn Model.with_time(self, slip: Entry, hour: Int) -> Model {
+  var after = copy self
+  for edit entry in after.entries {
+    if entry == slip { entry.hour = hour }
+  }
+
+  for edit loan in after.loans {
+    if loan.from == slip { loan.from.hour = hour }
+  }
+
+  after
+}
+
 // ## One crew's paperwork for one part
 
 pub data Book { part: Text, entries: List<Entry>, loans: List<Loan>, placed: List<Placed> = [] }
