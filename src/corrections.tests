@@ -1,4 +1,5 @@
 import keys
+import tasks
 import time
 import server/scenarios { Reply }
 import server/test_db
@@ -254,5 +255,70 @@ test "a void slip keeps its corrections, and takes no more" {
     for hour in [8, 9] {
       expect refusal(() => storm.correct(slip, hour)) == "409 already_void"
     }
+  })
+}
+
+test "of corrections that are sent at once, each goes on from the last, and none is lost" {
+  with_server(() => {
+    storm = new_storm_of_bolts()
+    slip = draw(storm, 5, job: 1, hour: 7)
+    statuses = simulate(only: [], () => {
+      tasks.map_index(3, index => storm.correct(slip, 8 + index).status())
+    })
+
+    expect statuses == [204, 204, 204]
+    (last, corrections) = history(storm, slip)
+    expect corrections.map(one => one.1).sorted() == [8, 9, 10]
+    expect corrections.map(one => one.0) + [last] == [7] + corrections.map(one => one.1)
+  })
+}
+
+test "a slip can't be made later while something that needs it earlier is recorded" {
+  rival = each("transfer", "settlement", "return")
+  with_server(() => {
+    storm = new_storm_of_bolts()
+    (slip, report) = (draw(storm, 4, job: 1, hour: 7), put_up(storm, 2, job: 2, hour: 9))
+    draft = storm.draft()
+    statuses = simulate(only: [], () => tasks.map_index(2, index => {
+      if index == 0 { return storm.correct(slip, 11).status() }
+      if rival == "transfer" { return storm.transfer("BOLT", 2, slip, report).status() }
+      if rival == "settlement" { return storm.accept(draft).status() }
+      storm.give_back("R-1", 1, 10, bolts(2)).status()
+    }))
+
+    expect statuses is [204, 409] | [409, 201]
+    expect history(storm, slip) == if statuses[0] == 204 { (11, [(7, 11)]) } else { (7, []) }
+  })
+}
+
+test "two slips that each cover a return can't both leave it at once" {
+  is_voided = each(false, true)
+  with_server(() => {
+    storm = new_storm_of_bolts()
+    slips = [6, 7].map(hour => draw(storm, 5, job: 1, hour: hour))
+    _ = hand_back(storm, 5, job: 1, hour: 10)
+    statuses = simulate(only: [], () => tasks.map_index(2, index => {
+      if index == 0 and is_voided {
+        return storm.void(storm.keeper, "entries/{slips[0]}").status()
+      }
+
+      storm.correct(slips[index], 11).status()
+    }))
+
+    expect statuses.sorted() == [204, 409]
+  })
+}
+
+test "a time changes only with its record, whatever fails, and a retry records it once" {
+  with_server(() => {
+    storm = new_storm_of_bolts()
+    slip = draw(storm, 5, job: 1, hour: 7)
+    retrying = Storm { ..storm, keeper: storm.keeper.with_header("idempotency-key", "k") }
+    reply = simulate(() => retrying.correct(slip, 8))
+    seen = history(storm, slip)
+    expect seen == (8, [(7, 8)]) or (seen == (7, []) and reply.end is not :status(204))
+
+    expect retrying.correct(slip, 8).status() == 204
+    expect history(storm, slip) == (8, [(7, 8)])
   })
 }
