@@ -264,3 +264,23 @@ pub proof fn what_is_transferred_in_is_installed(account: [Movement]) {
         - listed(account, :installed)
   }
 }
+
+// The account once an entry's time has been corrected.
+spec fn with_time(account: [Movement], entry_id: Int, at: Moment) -> [Movement] {
+  account.map(line => if line.entry_id == entry_id { Movement { ..line, at } } else { line })
+}
+
+// A correction never changes what a job was issued or is charged with, or any other figure.
+pub proof fn time_never_changes_a_balance(account: [Movement], entry_id: Int, at: Moment) {
+  claim balance(with_time(account, entry_id, at)) == balance(account)
+}
+
+// Making a slip earlier never uncovers a return or a write-off.
+pub proof fn an_earlier_slip_still_backs(account: [Movement], issue_id: Int, at: Moment) {
+  require is_backed(account)
+  require every line in account {
+    if line.entry_id == issue_id { line.kind == :issued and at <= line.at }
+  }
+
+  claim are_credits_backed(with_time(account, issue_id, at))
+}
