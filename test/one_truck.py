@@ -27,9 +27,9 @@ def work(number, draws_once=False):
 
 
 def settle(books, seconds=10):
-    def in_time(method, path, *rest):
+    def in_time(method, path, *rest, token=None):
         started = time.monotonic()
-        reply = call(engineer, method, f"{books}/{path}", *rest)
+        reply = call(token or engineer, method, f"{books}/{path}", *rest)
         assert POLES > 300 or time.monotonic() - started < seconds, (method, path)
         return reply
 
@@ -43,6 +43,13 @@ def settle(books, seconds=10):
     recorded = in_time("GET", settlement)
     assert recorded["placings"] == draft["placings"]
     assert [{name: one[name] for name in draft["transfers"][0]} for one in recorded["transfers"]] == draft["transfers"]
+
+    # A slip that the settlement rests on can be made earlier, but can't come after its poles.
+    lent = draft["transfers"][0]
+    for at, status in [(minute(-1), 204), (lent["used_at"], 409), (lent["drawn_at"], 204)]:
+        in_time("POST", f"entries/{lent['issue_id']}/correct-time", {"at": at, "reason": "A guess"}, status, token=keeper)
+        assert in_time("GET", "statement")["is_cleared"]
+
     in_time("POST", f"{settlement}/void", {"reason": "Too soon"}, 204)
     assert in_time("GET", "statement") == before
 

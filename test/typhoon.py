@@ -83,6 +83,11 @@ def largest_requests(engineer, keeper):
     add(keeper, f"{books}/returns", slip="A", job_id=other_job, at=minute(1), new=most, salvaged=most)
     add(ADMIN, f"{books}/write-offs", slip="A", job_id=other_job, at=minute(1), parts=most, reason="🌀" * 1000)
     call(keeper, "POST", f"{books}/entries/{issues[0]}/void", {"reason": "Entered twice"}, 204)
+
+    # The return and the write-off need two of the three slips that are left.
+    for issue, at, status in [(issues[1], 2, 204), (issues[2], 2, 409), (issues[1], 0, 204)]:
+        call(keeper, "POST", f"{books}/entries/{issue}/correct-time", {"at": minute(at), "reason": "🌀" * 1000}, status)
+    assert len(call(keeper, "GET", f"{books}/entries/{issues[1]}")["corrections"]) == 2
     assert len(call(keeper, "GET", f"/lines/{line}/needs")["parts"]) == len(parts)
 
     report = {"pole_id": pole, "at": minute(2), "assemblies": assemblies, "substitutions": swaps, "reused": most}
