@@ -547,15 +547,25 @@ pub Migrations is db.Schema {
         """,
     ),
 
-    // credits_are_backed already checks each update of a slip.
-    db_rules.on_update(
+    // credits_are_backed already checks each update of a slip. This is a trigger of the same kind,
+    // since a step from db_rules would have every write of an entry or a transfer take one lock.
+    db.step(
       "corrected_slip_is_drawn_before_use",
-      "entry",
       """
-        new.at = old.at
-          or not exists (select 1 from transfer join entry report on report.id = transfer.build_id
-                         where transfer.issue_id = new.id and transfer.voided_at is null
-                           and report.at <= new.at)
+        create function check_drawn_before_use() returns trigger language plpgsql as $$
+        begin
+          if exists (
+            select from transfer
+            where issue_id = new.id and voided_at is null
+              and (select at from entry where id = build_id) <= new.at
+          ) then
+            raise check_violation using constraint = 'corrected_slip_is_drawn_before_use';
+          end if;
+          return null;
+        end $$;
+        create constraint trigger corrected_slip_is_drawn_before_use after update on entry
+          initially deferred for each row when (new.at > old.at)
+          execute function check_drawn_before_use()
         """,
     ),
 

@@ -238,7 +238,7 @@ test "the database keeps a corrected slip before its transfers' reports, and in 
     truck = added(storm.give_back("R-1", none, 9, `{"BOLT":1}`))
 
     expect transfer("BOLT", 1, issue, build) == "saved"
-    expect correct(issue, 8, 10).contains("corrected_slip_is_drawn_before_use")
+    expect correct(issue, 8, 10) == "23514: a value is invalid"  // The trigger's check_violation.
     expect correct(issue, 8, 9) == "saved"
     expect void_transfers() == "saved" and credit("written_off", 1, 11) == "saved"
     expect correct(issue, 9, 12) == unbacked and correct(issue, 9, 11) == "saved"
