@@ -64,6 +64,7 @@ Requests carry a bearer token and JSON. `parts`, `new`, `salvaged` and `reused` 
 | `POST /crews/:id/write-offs` | manager | `slip`, `job_id`, `at`, `parts`, `reason` |
 | `POST /crews/:id/transfers` | engineer | A proposal's `part`, `quantity`, `issue_id` and `build_id` |
 | `POST /crews/:id/settlements` | engineer | A draft's `version` |
+| `POST /crews/:id/entries/:id/correct-time` | storekeeper | An issue slip's new `at`, and a `reason` |
 | `POST /crews/:id/entries/:id/void` | whoever may record that kind of entry | `reason` |
 | `POST /crews/:id/transfers/:id/void`, `/crews/:id/settlements/:id/void` | engineer | `reason` |
 
@@ -71,7 +72,7 @@ Requests carry a bearer token and JSON. `parts`, `new`, `salvaged` and `reused` 
 |-|-|-|
 | `/crews/:id/statement` | its leader, or the office | Whether the crew `is_cleared`, each part that's `unaccounted`, its `doubtful_returns`, and the `accounts` of every part on every job |
 | `/crews/:id/proposals` | the same | The transfers that would explain its deficits |
-| `/crews/:id/entries`, `/crews/:id/entries/:id`, `/crews/:id/transfers` | the same | Its slips, reports and transfers, void ones too |
+| `/crews/:id/entries`, `/crews/:id/entries/:id`, `/crews/:id/transfers` | the same | Its slips, reports and transfers, void ones too. An entry by itself has its lines and its `corrections` |
 | `/crews/:id/draft-settlement` | the same | A `version`, the `transfers` and `placings` that would settle it, and what the statement's `unaccounted` and `is_cleared` would then be |
 | `/crews/:id/settlements`, `/crews/:id/settlements/:id` | the same | Its settlements, void ones too. One by itself has its `transfers` and `placings` |
 | `/lines/:id/needs` | the office | The poles and assemblies left, and for each part what's `needed`, `with_crews`, `to_draw` and `unexplained` |
@@ -82,11 +83,13 @@ Requests carry a bearer token and JSON. `parts`, `new`, `salvaged` and `reused` 
 
 "The office" is every role but crew leaders. In a statement, `charged` is a job's surplus, and `unexplained` is its deficit: parts that were put up but that no issue or transfer covers.
 
-New stock on a return is *doubtful* if the crew didn't have it in hand at the time, over all its jobs, so it may be salvage. A return that would make more of a part doubtful gets 409 `not_in_hand`. A late report, a write-off or a void can still make a recorded return doubtful. `doubtful_returns` lists those as `{entry_id, part, quantity}`, by entry and then part, and the crew isn't cleared while there are any. To put it right, void whichever paper was wrong and enter it again.
+New stock on a return is *doubtful* if the crew didn't have it in hand at the time, over all its jobs, so it may be salvage. A return that would make more of a part doubtful gets 409 `not_in_hand`. A late report, a write-off, a void or a correction can still make a recorded return doubtful. `doubtful_returns` lists those as `{entry_id, part, quantity}`, by entry and then part, and the crew isn't cleared while there are any. To put it right, correct the slip's time, or void whichever paper was wrong and enter it again.
+
+A *correction* changes only an issue slip's time, and the slip is then shown and counted at the new time everywhere. Its `corrections` lists each `{from, to, reason, recorded_by, recorded_at}`, oldest first. Any other kind of entry gets 409 `not_an_issue`, a void slip gets 409 `already_void`, and a time that's in the future or unchanged gets 400. A later time gets 409 `in_use` if one of the slip's live transfers would no longer be drawn before its report, or if a return, a write-off or a placing on its job would come before its parts were drawn.
 
 A *truck return* names no job, and is limited only by what was in hand. Its salvage shows in an account with no `job_id`. Its new stock is `unplaced`, and stays charged, until a settlement places it on jobs. The crew isn't cleared until then.
 
-A *settlement* records all of a crew's transfers and placings at once, and lets a job both lend and borrow. A placing is `{return_id, job_id, part, quantity}`, and counts as returned on that job at the return's time. An engineer reads the draft and sends back its `version`. That gets 409 `books_changed` if anything in the crew's books was recorded or voided since, or else `nothing_to_settle` if the draft is empty. After late paperwork, accept a new draft, which replaces the live settlement. A settlement's transfers are listed among the crew's, with `settlement_id`. Voiding one alone gets 409 `in_use`, as does voiding an entry that the settlement names, or a slip that its placings need. The settlement itself can always be voided.
+A *settlement* records all of a crew's transfers and placings at once, and lets a job both lend and borrow. A placing is `{return_id, job_id, part, quantity}`, and counts as returned on that job at the return's time. An engineer reads the draft and sends back its `version`. That gets 409 `books_changed` if anything in the crew's books was recorded, corrected or voided since, or else `nothing_to_settle` if the draft is empty. After late paperwork, accept a new draft, which replaces the live settlement. A settlement's transfers are listed among the crew's, with `settlement_id`. Voiding one alone gets 409 `in_use`, as does voiding an entry that the settlement names, or a slip that its placings need. The settlement itself can always be voided.
 
 A line's needs count live settlements and ignore drafts. So `with_crews` includes unplaced stock, although that's back in the warehouse, and `to_draw` may be too low until it's placed.
 
@@ -104,6 +107,7 @@ These hold of the functions that do the sums, for whatever paperwork they're giv
 
 - **Balances.** For each crew, job and part, issued + transferred in = installed + returned + transferred out + written off + charged. What's charged is exactly the new stock that's left over, what's unexplained is exactly the shortfall, and each other figure totals the paperwork of its own kind. A line of salvaged or reused parts changes only those two counts.
 - **Returns and write-offs.** A job's account allows one exactly when the crew is charged with that many on that job, and with it the job would never have given up more than it had drawn by then.
+- **Corrections.** Changing an entry's time changes no figure in a job's balance, so neither what it was issued nor what it's charged with. Making a slip earlier never leaves a job's returns and write-offs uncovered.
 - **Doubtful returns.** None is found for a part exactly when the crew had in hand all of it that it returned as new, in whatever order the paperwork is given. The paperwork is sorted by time, with issues first and returns last at one moment, and going through it finds just the doubtful returns, with their quantities. While none is doubtful, a new return is refused for that part exactly when it would make one so.
 - **Transfers.** One that's proposed or allowed goes from an issue to a later install, of the same part, by the same crew, on another job. Neither it nor all of the proposals together move more than the one job has over, the other is short, the slip has left to lend, or the report has left to explain. Nor do they take parts that the lending job's returns and write-offs need, or leave it shorter at any moment than it already was at its worst.
 - **Proposals.** Each one moves at least one part, and could be accepted in full. If a job has had some parts over ever since before another ran short of as many, the proposals lend that many from the first, or bring that many to the second. That's for one pair of jobs at a time, and isn't a proof that the proposals are the best overall. It assumes two things that the database keeps: a slip or a report has one line for each part and kind, and nothing went back before it was drawn.
@@ -126,20 +130,21 @@ The search for a draft isn't proved. Its answer is checked on every call, and on
 These are checked at each commit, and aren't proved. A write that would break one is rolled back, whichever route made it.
 
 - A slip or a report is entered once, and no more is built than planned.
-- A transfer's issue and report are one crew's, on two jobs, and in that order. Live transfers take no more of a part than their slip issued, and bring no more than their report put up.
+- A transfer's issue and report are one crew's, on two jobs, and in that order, which a correction can't change while the transfer is live. Live transfers take no more of a part than their slip issued, and bring no more than their report put up.
 - A settlement places no more than a truck return lists as new.
 - No live transfer or placing names a void entry.
 - A crew has at most one live settlement. It can't be voided without its transfers, nor they without it.
-- At no moment have a crew's returns, placings, write-offs and transfers from a job come to more than it had drawn for that job. Against writes that overlap, this one relies on serializable transactions, which the server always uses.
-- Recorded paperwork is never edited or deleted, apart from being marked void.
+- At no moment have a crew's returns, placings, write-offs and transfers from a job come to more than it had drawn for that job. Against writes that overlap, this one and the check on a corrected slip's transfers rely on serializable transactions, which the server always uses.
+- Recorded paperwork is never edited or deleted, apart from being marked void, or a live issue slip's time being changed. That needs a correction on record from the old time to the new, which is never edited or deleted either.
 
 The database doesn't check that a substitute was approved, or that a return or a transfer is within a job's surplus. A withdrawn approval, a late report or a voided issue can make those false afterward, so each is left to its handler. So are whether a return was in hand, and whether a name is taken in another spelling. Nor does the database stop a line from being added to an old entry or settlement, or to the wrong kind of entry, though no route does either.
 
 ### Only tested
 
-- Loading the right rows for the proved functions, and acting on their answers. That includes leaving out what's void, counting the poles and assemblies that are left, adding up over crews, and a reply's `accounts`, `proposed` and `substitutes_with_crews`. src/main.tests compares every statement, proposal and line's needs with a plain model after each step, for two crews, four parts, three jobs and two lines, across substitutes, reused parts, changed plans, truck returns, settlements, voids and crashes.
+- Loading the right rows for the proved functions, and acting on their answers. That includes leaving out what's void, counting the poles and assemblies that are left, adding up over crews, and a reply's `accounts`, `proposed` and `substitutes_with_crews`. src/main.tests compares every statement, proposal and line's needs with a plain model after each step, for two crews, four parts, three jobs and two lines, across substitutes, reused parts, changed plans, truck returns, settlements, corrections, voids and crashes.
 - That a draft always passes its check, leaves no more unexplained than the proposals would and no more open than the shortfall, and keeps to the proposals where they do as well. The model judges the drafts of 5,000 random books. Also that one settlement clears a crew that drew every part before using it and handed back the rest, and that the order of the rows doesn't change a draft.
 - That a settlement is recorded as drafted and only while its `version` is current, and whole or not at all when the server or the network fails.
+- Which corrections are refused, that a refused one changes no row, and that one which is taken changes only the slip's time, says who made it and why, and outdates a draft.
 - Which returns are refused once one of that part is doubtful, which refusal comes first, and gathering every part's doubtful returns into one ordered list, with one row for a return that's placed on several jobs. The model covers these too, on a crew that keeps running out of stock.
 - That names and units match across case and spaces, even in a race, and that pairs which were already on record keep working.
 - That proposals can all be accepted, in either order, that they never lend a part that its own job had used, and that no transfer that would help is missed. Also that a transfer only goes to a pole that its own job's stock didn't cover, and that no other run of allowed transfers explains more than the proposals.
@@ -148,6 +153,6 @@ The database doesn't check that a substitute was approved, or that a return or a
 - That void paperwork is never loaded for a sum, so it can't use up a request's memory.
 - Requests that race or are retried.
 
-test/typhoon.py runs the built server through 800 poles from eight clients at once, and then through the largest requests. With `POLES=300`, which makes 9,600 poles, the slowest request took about a second on four cores. One crew's books are summed in one request, which can run out of time from about 300,000 lines that aren't void, or 10,000 poles of 30 parts. Its proposals, its write-offs and its lines' needs then get 500. Its statement, its returns and its drafts also sort the books, and have four times as long.
+test/typhoon.py runs the built server through 800 poles from eight clients at once, and then through the largest requests. With `POLES=300`, which makes 9,600 poles, the slowest request took about a second on four cores. One crew's books are summed in one request, which can run out of time from about 300,000 lines that aren't void, or 10,000 poles of 30 parts. Its proposals, its write-offs, its corrections and its lines' needs then get 500. Its statement, its returns and its drafts also sort the books, and have four times as long.
 
-test/one_truck.py settles crews of 300 poles of 30 parts. Drafting took under 0.1 s. Accepting took at most 1.5 s and voiding 0.5 s, for a crew that drew everything on one slip and so needs about 6,800 transfers. Replacing a settlement of about 110,000 transfers took 17 s, and one of 225,000 ran out of time, with 503.
+test/one_truck.py settles crews of 300 poles of 30 parts. Drafting took under 0.1 s. Accepting took at most 1.5 s and voiding 0.5 s, for a crew that drew everything on one slip and so needs about 6,800 transfers. Replacing a settlement of about 110,000 transfers took 17 s, and one of 225,000 ran out of time, with 503. Correcting a slip that a settlement rests on took about 0.1 s at 300 poles and 0.4 s at 2,000, and up to 1 s while other crews were being settled. A slip's corrections aren't paged, and 5,000 with the longest reasons read back in 0.1 s.
