@@ -105,22 +105,22 @@ A list comes as `{items, next}`. Pass `next` as `?after=` for the following page
 
 These hold of the functions that do the sums, for whatever paperwork they're given, whenever they return an answer.
 
-- **Balances.** For each crew, job and part, issued + transferred in = installed + returned + transferred out + written off + charged. What's charged is exactly the new stock that's left over, what's unexplained is exactly the shortfall, and each other figure totals the paperwork of its own kind. A line of salvaged or reused parts changes only those two counts.
-- **Returns and write-offs.** A job's account allows one exactly when the crew is charged with that many on that job, and with it the job would never have given up more than it had drawn by then.
-- **Corrections.** Changing an entry's time changes no figure in a job's balance, so neither what it was issued nor what it's charged with. Making a slip earlier never leaves a job's returns and write-offs uncovered.
+- **Balances.** For each crew, job and part, issued + transferred in = installed + returned + transferred out + written off + charged. What's charged is exactly the new stock that's left over, what's unexplained is exactly the shortfall, and each other figure totals the paperwork of its own kind, except that `installed` leaves out what's unexplained. A line of salvaged or reused parts changes only those two counts.
+- **Returns and write-offs.** A job's account allows one exactly when the crew is charged with that many on that job, and the job would never have given up more than it had drawn by then and not lent.
+- **Corrections.** Changing an entry's time changes no figure in a job's balance, so neither what it was issued nor what it's charged with. Making a slip earlier never leaves a job's returns and write-offs uncovered. A correction can still change what's proposed or doubtful, and so whether the crew is cleared.
 - **Doubtful returns.** None is found for a part exactly when the crew had in hand all of it that it returned as new, in whatever order the paperwork is given. The paperwork is sorted by time, with issues first and returns last at one moment, and going through it finds just the doubtful returns, with their quantities. While none is doubtful, a new return is refused for that part exactly when it would make one so.
-- **Transfers.** One that's proposed or allowed goes from an issue to a later install, of the same part, by the same crew, on another job. Neither it nor all of the proposals together move more than the one job has over, the other is short, the slip has left to lend, or the report has left to explain. Nor do they take parts that the lending job's returns and write-offs need, or leave it shorter at any moment than it already was at its worst.
-- **Proposals.** Each one moves at least one part, and could be accepted in full. If a job has had some parts over ever since before another ran short of as many, the proposals lend that many from the first, or bring that many to the second. That's for one pair of jobs at a time, and isn't a proof that the proposals are the best overall. It assumes two things that the database keeps: a slip or a report has one line for each part and kind, and nothing went back before it was drawn.
+- **Single transfers.** One that's proposed or allowed goes from an issue to a later install, of the same part, by the same crew, on another job. It moves no more than the lending job has over, the other job is short, the slip has left to lend, or the report has left to explain. It takes no parts that the lending job's returns and write-offs need, and never leaves that job shorter than it already was at its worst. All of the proposals together keep these limits too. A settlement's transfers have their own rules, below.
+- **Proposals.** Each one moves at least one part, and could be accepted in full. A plain match isn't missed: if one job has had 5 over ever since noon, and another is 5 short for poles that it built after noon, then the proposals take at least 5 from the first or bring at least 5 to the second. That they're the best overall is only tested. The proof assumes two things that the database keeps: a slip or a report has one line for each part and kind, and nothing went back before it was drawn.
 - **Placings.** Each job gets just what's placed on it from a truck return, as a return at that time, and the rest stays unplaced. Placing never changes whether the crew had in hand all that it returned.
 - **Build reports.** Assemblies expand to exactly their parts. Substitutions are allowed exactly when each is among the approvals and they replace no more than the assemblies call for, and they swap one for one. Reused parts are allowed exactly when that many were put up, and come off the new stock.
-- **Statements.** A crew is cleared exactly when no job has any part over or short, nothing is unplaced, and it had in hand all that it returned as new. Each part that isn't settled is listed, with its totals, in which one job's surplus never offsets another's deficit.
-- **A line's needs.** Given the parts that are needed and what crews hold, each part is listed once, and `to_draw` is the least that finishes the line. What one crew holds is what it's charged with on the line's jobs, less what's proposed for transfer from them. Its `unexplained` is what those jobs are short, less what's proposed for transfer to them. Neither is ever negative.
+- **Statements.** A crew is cleared exactly when no job has any part over or short, nothing is unplaced, and it had in hand all that it returned as new. Each part that's over, short or unplaced is listed with its totals, in which one job's surplus never offsets another's deficit. "Over" and "short" go by a job's totals, whatever their times, so a cleared crew may have a pole that was built before its job's parts were drawn.
+- **A line's needs.** Each part that's needed is listed once, and `to_draw` is what's needed less what crews are taken to hold, or else zero. A crew is taken to hold what it's charged with on the line's jobs, less what's proposed for transfer from them. Its `unexplained` is what those jobs are short, less what's proposed for transfer to them. Neither is ever negative. Drawing `to_draw` may not finish the line, since charged parts may be lost, back in the warehouse, or on another crew's poles.
 
 The proofs stop at those functions. None is about a route, a SQL statement or the stored rows.
 
 ### Checked on every draft
 
-The search for a draft isn't proved. Its answer is checked on every call, and one that failed would get 500 and record nothing. The check is proved to pass only a draft of which these hold.
+The search for a draft isn't proved. Its answer is checked on every call, and one that failed would get 500 and record nothing. The check is proved to pass only a draft that keeps the rules below. They compare it with the crew's books as if any live settlement were void, so a draft that replaces one can leave more open than before. Read its `unaccounted` before accepting it.
 
 - Each transfer goes from one of the crew's slips to a later report of the same part, on another job. With those that it has already, no slip lends more than it issued, and no report borrows more than it put up.
 - Afterward no job has more charged or unexplained, none is shorter at any moment than it was at its worst, and each job's returns, placings and write-offs are covered by what it had drawn by then and not lent.
