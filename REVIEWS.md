@@ -36,3 +36,34 @@ I saw each of these. README.md or NOTES.md allows them, but they could hurt. Qua
 - Strangers and another crew's leader, repeated idempotency keys, and a restart.
 - Odd times (leap seconds, fractions of a microsecond, years before 1), odd text, unknown and repeated fields, and bad paging.
 - A line that 80 crews worked on, with 24,000 poles of 30 parts in their books. Its needs took under 4 s.
+
+## 2027-01-08, at f1ce88a
+
+A second look at the same code, where the first didn't look. One minor bug, and again no wrong sum and no lost data. The two bugs above are still open.
+
+### Bug
+
+**1. A crew with very many returns on one job can't have a slip corrected or voided, or parts written off.** Few crews would have this many. Unlike bug 2 above, it needs no draft and no truck return.
+
+- Input: with an assembly of 30 parts, one of each, draw 100 of each on one job. Then make 1,200 rounds on that job, a minute between papers: draw 2 of each, report one pole, and return 1 of each as new. I entered the reports last. Draw 1 more of each. Now correct the first slip to an earlier time, write off 1 of each, or void the last slip.
+- Right answer: 204, 201 and 204. An earlier time is always allowed, and over 100 of each are charged. These books have 108,000 lines, and README.md says that corrections and write-offs run out of time from about 300,000.
+- What it did: 500, "this needs more CPU time than a request's limit of 250 ms", four times out of four for each. The slips were unchanged, and the statement still reads.
+- It also happens at 700 rounds (63,000 lines) if they're truck returns. All three requests work until the crew's draft is accepted, and then get 500 every time. They worked at 700 rounds of job returns, and at 4,000 poles with 200 returns.
+
+### For the owner to decide
+
+I saw each of these, and NOTES.md allows them. Quantities are of one part, on one day.
+
+1. **Should a proposal lend parts that had already come back on a truck return?** Draw 5 on job 1 at 07:00, make a truck return of 5 at 08:00, draw 5 on job 3 at 09:00, and put up 5 on job 2 at 10:00. The draft rightly lends job 3's, and clears the crew. But the proposal lends job 1's, which were in the warehouse by then. Once that's accepted, this honest crew has 5 charged and 5 unplaced, and settling gets `nothing_to_settle`. If the line needs 5 more, `to_draw` is 0. Voiding the transfer and settling clears the crew, but nothing says to. Without job 3's slip, the draft too explains the pole with the returned parts.
+2. **Should a leader be able to void an engineer's report?** Draw 5, and have an engineer report 5 put up, 3 of them reused, so that 3 are charged. The crew's leader voids that, and reports the pole again with none reused. The crew is cleared with 3 new parts in its truck, and its statement shows no sign of it. Only its entries do.
+3. **Should a leader be able to report any pole, with nobody confirming it?** Crews A and B each draw 5 on one job, and B builds its only pole. A's leader reports that pole first, and A is cleared. B's report gets `more_than_planned`, and B stays charged. Neither the refusal nor the list of poles says who reported it, so the office has to search each crew's entries.
+4. **Should one line have the same pole tag on two jobs?** List P-17 on both, and draw and report 5 for each, with the same crew and times. Both are taken, the line counts two poles, and the crew is cleared of 10. If it's one pole, that's the same work credited twice (rule 4).
+
+### What I tried that held
+
+- 1,000 random crews over HTTP, each on up to 8 jobs of two lines, with substitutes, reused parts, changed plans, partly accepted proposals and shuffled paperwork. Against a separate model, each draft met both of NOTES.md's bounds, and each line's needs matched in every figure. All 383 crews that fit rule 13 got a draft that clears them, and all 652 settlements left what their drafts had said.
+- Two copies of the server on one database, in 400 races: two crews for one pole or one slip number, a report against a change of plan, a transfer against a write-off, and one name in two spellings. A token that was revoked on one copy ended on the other.
+- Killing a server, or cutting its database connections, during 19 settlements of 3,000 transfers, and retrying each on the other copy with the same key. Each was recorded once, and whole.
+- Starting today's program on a database that 0754767 had filled. Its books read the same, an old doubtful return was flagged, and its slips could be corrected and settled.
+- Returns, write-offs and corrections for a crew of 2,500 poles while four other crews' paperwork came in, all in 1.2 s or less. Reading back a void settlement of 60,000 transfers. Paging through codes such as `NULL`, `1E5` and `A..`.
+- The largest report, of 50 assemblies with 10,000 different parts, is taken and summed. Settling it gets 503, which I don't count, since no real pole has that many. A first settlement of 3,600 poles of 30 parts (108,000 transfers) is at the time limit: it took 27 s on an empty database, and got 503 on one that held two other large crews.
