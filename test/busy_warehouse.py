@@ -5,7 +5,7 @@ import os
 import threading
 from concurrent.futures import ThreadPoolExecutor
 
-from client import server
+from client import add, server
 from large_crews import Crew, Office
 
 POLES = int(os.environ.get("POLES", 600))
@@ -36,6 +36,21 @@ def settle_and_replace(crew):
         assert crew.read("statement")["is_cleared"]
 
 
+def every_kind_of_write(crew):
+    """Has each route that writes a crew's books, and leaves the crew cleared."""
+    job, other_job = crew.jobs
+    slip, report = crew.draw(4, job), crew.report_pole(other_job)
+    crew.correct(slip, minutes=0)
+    transfer = add(crew.engineer, f"{crew.books}/transfers", part="PART-0", quantity=1, issue_id=slip, build_id=report)
+    crew.void(crew.engineer, f"transfers/{transfer}")
+    crew.void(crew.keeper, f"entries/{crew.draw(1, job)}")
+    crew.give_back(1, job)
+    crew.give_back(1, None)
+    crew.write_off(1, job)
+    crew.void(crew.engineer, f"settlements/{crew.settle()}")
+    settle_and_replace(crew)
+
+
 with server():
     office = Office()
     large = Crew(office)
@@ -46,4 +61,9 @@ with server():
     with meanwhile(lambda crew: crew.draw(1, crew.jobs[0], ["BOLT"]), pause=2):
         settle_and_replace(large)
     with meanwhile(lambda crew: crew.report_pole(crew.jobs[0]), pause=1):
+        settle_and_replace(large)
+
+    # No write of another crew's gets in the way, and nor does adding crews, lines, jobs and poles.
+    with meanwhile(every_kind_of_write, pause=0), meanwhile(lambda _: every_kind_of_write(Crew(office)), pause=0):
+        large.void(large.engineer, f"settlements/{large.settle()}")
         settle_and_replace(large)

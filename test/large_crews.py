@@ -45,6 +45,13 @@ class Crew:
         pole = add(self.engineer, f"/jobs/{job}/poles", tag=f"P-{next(numbers)}", assemblies={"C1": 1})
         return self.enter(self.engineer, "builds", pole_id=pole, assemblies={"C1": 1})
 
+    def correct(self, slip, minutes):
+        correction = {"at": minute(minutes), "reason": "A wrong guess"}
+        call(self.keeper, "POST", f"{self.books}/entries/{slip}/correct-time", correction, 204)
+
+    def void(self, token, what):
+        call(token, "POST", f"{self.books}/{what}/void", {"reason": "A mistake"}, 204)
+
     def read(self, what):
         return call(self.engineer, "GET", f"{self.books}/{what}")
 
