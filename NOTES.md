@@ -22,6 +22,7 @@
 14. Every time that a slip has had stays on record, with who corrected it and why.
 15. A correction never changes how many parts a job was issued or is charged with.
 16. A refused correction changes nothing.
+17. One crew's paperwork never keeps another's settlement from being recorded, nor the other way round.
 
 ## Other rules
 
@@ -42,6 +43,7 @@
 - An engineer may accept part of a proposal, or name another earlier slip of the crew's that still has parts left over in that way.
 - A proposal is always for the very part that the report names. If a crew put up a substitute, its report has to say so.
 - A crew is cleared when nothing is charged or unexplained on any of its jobs, nothing is unplaced, and none of its returns is doubtful, however old. Nothing is locked then, so late paperwork can reopen it.
+- One crew's writes take turns, so its own paperwork waits while its settlement is being recorded.
 - A crew has at most one live settlement. A draft is worked out as if that one were void, and accepting voids it with the reason "replaced". All else counts the live one: statements, proposals, single transfers, returns, write-offs and lines' needs.
 - A draft's `version` is text, and is good for that crew until anything in its books is recorded, corrected or voided, a settlement too. Any other gets `books_changed`. Otherwise an empty draft gets `nothing_to_settle`, and a live settlement then stays.
 - Each of a draft's transfers goes from a slip to a later report on another job, within what's left of both. Afterward no job has more charged or unexplained, none is shorter at any moment than it was at its worst, and each job's returns and write-offs are covered by what it had drawn by then and not lent.

@@ -11,6 +11,8 @@ Build it with `stet build`, and give it an empty database on Postgres 14 or late
     export ADMIN_TOKEN=$(openssl rand -hex 16)
     DATABASE_URL=postgres://closeout@localhost/closeout tmp/main
 
+Any number of copies can share the database. Stop those of an older build first, since they may not take the same locks.
+
 For a trial, `kit/bin/with-database tmp/main` runs it on a development database.
 
 ## An example
@@ -134,7 +136,7 @@ These are checked at each commit, and aren't proved. A write that would break on
 - A settlement places no more than a truck return lists as new.
 - No live transfer or placing names a void entry.
 - A crew has at most one live settlement. It can't be voided without its transfers, nor they without it.
-- At no moment have a crew's returns, placings, write-offs and transfers from a job come to more than it had drawn for that job. Against writes that overlap, this one and the check on a corrected slip's transfers rely on serializable transactions, which the server always uses.
+- At no moment have a crew's returns, placings, write-offs and transfers from a job come to more than it had drawn for that job. This one and the check on a corrected slip's transfers lock the crew's row, so they hold against writes that overlap at read committed, which the server always uses.
 - Recorded paperwork is never edited or deleted, apart from being marked void, or a live issue slip's time being changed. That needs a correction on record from the old time to the new, which is never edited or deleted either.
 
 The database doesn't check that a substitute was approved, or that a return or a transfer is within a job's surplus. A withdrawn approval, a late report or a voided issue can make those false afterward, so each is left to its handler. So are whether a return was in hand, and whether a name is taken in another spelling. Nor does the database stop a line from being added to an old entry or settlement, or to the wrong kind of entry, though no route does either.
@@ -151,7 +153,7 @@ The database doesn't check that a substitute was approved, or that a return or a
 - Who may see and do what. One test gives a crew two different sets of books, and finds no difference in any reply to another crew's leader. A leader can still see how much of each pole is built, and can tell from the gaps in ids how many entries, transfers and settlements other crews have.
 - That a token ends when it's replaced or revoked. A request that had already begun can still be saved for a few seconds afterward.
 - That void paperwork is never loaded for a sum, so it can't use up a request's memory.
-- Requests that race or are retried.
+- Requests that race or are retried, and that a large crew can be settled while other crews' paperwork of every kind is taken.
 
 test/typhoon.py runs the built server through 800 poles from eight clients at once, and then through the largest requests. With `POLES=300`, which makes 9,600 poles, the slowest request took about a second on four cores. One crew's books are summed in one request, which can run out of time from about 300,000 lines that aren't void, or 10,000 poles of 30 parts. Its proposals, its write-offs, its corrections and its lines' needs then get 500. Its statement, its returns and its drafts also sort the books, and have four times as long.
 

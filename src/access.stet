@@ -146,6 +146,11 @@ Poles is tables.Shared { name = "pole" }
 pub fn poles(_: User) -> sql.Rows<Poles> { Poles.rows().read_only() }
 pub fn editable_poles(user: User) -> Editable<Poles> { as_engineer<Poles>(user) }
 
+// Returns the pole's job. Any crew may build on it, so its reports and changes of plan take turns.
+pub fn lock_pole(_: User, edit tx: Tx, id: Int) -> Int? {
+  tx.one<Int>("select job_id from {Poles.rows()} where id = {id} for no key update")
+}
+
 // A task is how many of one assembly a pole needs.
 pub type Tasks {}
 Tasks is tables.Shared { name = "task" }
@@ -174,6 +179,20 @@ fn open_books(user: User, edit tx: Tx, crew_id: Int) -> Books {
   }
 }
 
+// The same caller, for a handler that writes. One crew's writes take turns, across all copies of
+// the server, so what a handler reads of its books is still true when it commits.
+pub check LockedBooks { pub books: Books }
+
+pub LockedBooks is verbs.Caller<Text> {
+  checks = ["account", "own crew or office"]
+
+  fn admit(take by: SignedIn<Text>, given: CrewInPath, edit tx: Tx) -> LockedBooks {
+    books = open_books(find_user(by, edit tx), edit tx, given.crew_id)
+    _ = tx.one<Int>("select id from {Crews.rows()} where id = {books.crew_id} for no key update")
+    LockedBooks { books }
+  }
+}
+
 pub type EntryKind = issue_slip | return_slip | write_off | build_report
 pub EntryKind is Json
 pub EntryKind is Row
@@ -189,20 +208,20 @@ fn of_crew<T: tables.Shared>(books: Books) -> Editable<T> {
   T.rows().restrict_to("crew_id = {books.crew_id}")
 }
 
-fn as_recorder<T: tables.Shared>(books: Books, kind: EntryKind) -> Editable<T> {
-  if not may_record(books.user.role, kind) {
+fn as_recorder<T: tables.Shared>(locked: LockedBooks, kind: EntryKind) -> Editable<T> {
+  if not may_record(locked.books.user.role, kind) {
     fail error.forbidden("your role doesn't handle a {kind}")
   }
 
-  of_crew<T>(books)
+  of_crew<T>(locked.books)
 }
 
 pub type Entries {}
 Entries is tables.Shared { name = "entry" }
 pub fn entries(books: Books) -> sql.Rows<Entries> { of_crew<Entries>(books).read_only() }
 
-pub fn editable_entries(books: Books, kind: EntryKind) -> Editable<Entries> {
-  as_recorder<Entries>(books, kind).restrict_to("kind = {kind}")
+pub fn editable_entries(locked: LockedBooks, kind: EntryKind) -> Editable<Entries> {
+  as_recorder<Entries>(locked, kind).restrict_to("kind = {kind}")
 }
 
 // Changes to issue slips' times.
@@ -213,8 +232,8 @@ pub fn corrections(books: Books) -> sql.Rows<Corrections> {
   of_crew<Corrections>(books).read_only()
 }
 
-pub fn editable_corrections(books: Books) -> Editable<Corrections> {
-  as_recorder<Corrections>(books, :issue_slip)
+pub fn editable_corrections(locked: LockedBooks) -> Editable<Corrections> {
+  as_recorder<Corrections>(locked, :issue_slip)
 }
 
 pub type Movements {}
@@ -254,15 +273,18 @@ pub fn live_movements(books: Books, only: [Text]?) -> sql.Rows<LiveMovement> {
     """
 }
 
-pub fn editable_movements(books: Books, kind: EntryKind) -> Editable<Movements> {
-  as_recorder<Movements>(books, kind)
+pub fn editable_movements(locked: LockedBooks, kind: EntryKind) -> Editable<Movements> {
+  as_recorder<Movements>(locked, kind)
 }
 
 // The assemblies in each build report.
 pub type Work {}
 Work is tables.Shared { name = "work" }
 pub fn work(books: Books) -> sql.Rows<Work> { of_crew<Work>(books).read_only() }
-pub fn editable_work(books: Books) -> Editable<Work> { as_recorder<Work>(books, :build_report) }
+
+pub fn editable_work(locked: LockedBooks) -> Editable<Work> {
+  as_recorder<Work>(locked, :build_report)
+}
 
 pub type Substitutions {}
 Substitutions is tables.Shared { name = "substitution" }
@@ -271,17 +293,17 @@ pub fn substitutions(books: Books) -> sql.Rows<Substitutions> {
   of_crew<Substitutions>(books).read_only()
 }
 
-pub fn editable_substitutions(books: Books) -> Editable<Substitutions> {
-  as_recorder<Substitutions>(books, :build_report)
+pub fn editable_substitutions(locked: LockedBooks) -> Editable<Substitutions> {
+  as_recorder<Substitutions>(locked, :build_report)
 }
 
 pub type Transfers {}
 Transfers is tables.Shared { name = "transfer" }
 pub fn transfers(books: Books) -> sql.Rows<Transfers> { of_crew<Transfers>(books).read_only() }
 
-pub fn editable_transfers(books: Books) -> Editable<Transfers> {
-  books.user.must_be(:engineer)
-  of_crew<Transfers>(books)
+pub fn editable_transfers(locked: LockedBooks) -> Editable<Transfers> {
+  locked.books.user.must_be(:engineer)
+  of_crew<Transfers>(locked.books)
 }
 
 pub type Settlements {}
@@ -291,9 +313,9 @@ pub fn settlements(books: Books) -> sql.Rows<Settlements> {
   of_crew<Settlements>(books).read_only()
 }
 
-pub fn editable_settlements(books: Books) -> Editable<Settlements> {
-  books.user.must_be(:engineer)
-  of_crew<Settlements>(books)
+pub fn editable_settlements(locked: LockedBooks) -> Editable<Settlements> {
+  locked.books.user.must_be(:engineer)
+  of_crew<Settlements>(locked.books)
 }
 
 pub type Placings {}
@@ -306,9 +328,9 @@ pub fn live_placings(books: Books) -> sql.Rows<Placings> {
   )
 }
 
-pub fn editable_placings(books: Books) -> Editable<Placings> {
-  books.user.must_be(:engineer)
-  of_crew<Placings>(books)
+pub fn editable_placings(locked: LockedBooks) -> Editable<Placings> {
+  locked.books.user.must_be(:engineer)
+  of_crew<Placings>(locked.books)
 }
 
 // ## Across crews

@@ -5,7 +5,7 @@ import sql { Row }
 import server/db { Tx }
 import server/http { Created }
 import server/verbs { Verbs }
-import ./access { Books }
+import ./access { Books, LockedBooks }
 import ./bills { Substitution, Tally }
 import ./catalog
 import ./entries { Item, NewEntry }
@@ -29,9 +29,10 @@ data Report is Json {
 data WorkRow is Row { entry_id: Int, crew_id: Int, pole_id: Int, assembly: Text, count: Int }
 data SubstitutionRow is Row { entry_id: Int, crew_id: Int, made: Substitution }
 
-fn record_build(books: Books, edit tx: Tx, report: Report) -> Created<Added> {
-  (work, substitutions) = (access.editable_work(books), access.editable_substitutions(books))
-  job_id = tx.one<Int>("select job_id from {access.poles(books.user)} where id = {report.pole_id}")
+fn record_build(locked: LockedBooks, edit tx: Tx, report: Report) -> Created<Added> {
+  books = locked.books
+  (work, substitutions) = (access.editable_work(locked), access.editable_substitutions(locked))
+  job_id = access.lock_pole(books.user, edit tx, report.pole_id)
     else fail fields.invalid("pole_id", "names no pole")
 
   if report.assemblies.is_empty() { fail fields.invalid("assemblies", "can't be empty") }
@@ -40,7 +41,7 @@ fn record_build(books: Books, edit tx: Tx, report: Report) -> Created<Added> {
 
   items = parts_used(books, edit tx, report)
   new = NewEntry { kind: :build_report, job_id, at: report.at, pole_id: report.pole_id }
-  entry = entries.record(books, edit tx, new, items)
+  entry = entries.record(locked, edit tx, new, items)
 
   _ = tx.insert_all(work, report.assemblies.map((assembly, count) => {
     WorkRow { entry_id: entry.id, crew_id: books.crew_id, pole_id: report.pole_id, assembly, count }

@@ -76,3 +76,23 @@ test "when two crews report the same work at once, only one is credited" {
     expect storms.sum(one => one.owes("ARM").1) == 1
   })
 }
+
+test "a report that loses its pole to another crew's, or to a change of plan, is told why" {
+  is_replanned = each(false, true)
+  with_server(() => {
+    storm = new_storm()
+    storms = [storm, Storm { ..storm, crew: new_crew("Bravo") }]
+    replies = simulate(only: [], () => tasks.map_index(2, index => {
+      if index == 1 and is_replanned {
+        return storm.engineer.put("/poles/1/assemblies", `{"assemblies":{}}`)
+      }
+
+      storms[index].build(1, 10, `{"C1":1}`)
+    }))
+
+    expect replies.map(reply => reply.status()) is [201, 409] | [409, 201 | 204]
+    for reply in replies[..if is_replanned { 1 } else { 2 }] {
+      expect reply.status() == 201 or reply.text_at("code") == "more_than_planned"
+    }
+  })
+}

@@ -5,7 +5,7 @@ import sql { Row }
 import server/db { Tx }
 import server/http
 import server/verbs { Verbs }
-import ./access { Books, EntryKind }
+import ./access { Books, EntryKind, LockedBooks }
 import ./entries
 import ./fields { Reason }
 import ./voids
@@ -18,8 +18,9 @@ data NewTime is Json { at: Moment, reason: Reason }
 
 data Entry is Row { id: Int, kind: EntryKind, job_id: Int?, at: Moment, voided_at: Moment? }
 
-fn correct_time(books: Books, edit tx: Tx, entry_id: Int, new: NewTime) {
-  slips = access.editable_entries(books, :issue_slip)
+fn correct_time(locked: LockedBooks, edit tx: Tx, entry_id: Int, new: NewTime) {
+  books = locked.books
+  slips = access.editable_entries(locked, :issue_slip)
   entry = error.found(tx.find<Entry>(access.entries(books), entry_id))
   if entry.kind is not :issue_slip {
     fail error.conflict("only an issue slip's time can be corrected", code: "not_an_issue")
@@ -39,7 +40,7 @@ fn correct_time(books: Books, edit tx: Tx, entry_id: Int, new: NewTime) {
   }
 
   tx.must_change("""
-    insert into {access.editable_corrections(books)}
+    insert into {access.editable_corrections(locked)}
       (crew_id, entry_id, from_at, to_at, reason, recorded_by)
     values ({books.crew_id}, {entry_id}, {entry.at}, {new.at}, {new.reason}, {books.user.id})
     """)

@@ -17,6 +17,7 @@ data NewCrew is Json { name: Name, cooperative: Name }
 fn add_crew(user: User, edit tx: Tx, new: NewCrew) -> Created<Added> {
   crews = access.managed_crews(user)
   (name, cooperative) = (name_key(new.name), name_key(new.cooperative))
+  fields.lock_names(edit tx)
   others = tx.all<Crew>("select * from {crews}")
   if others.any(crew => name_key(crew.name) == name and name_key(crew.cooperative) == cooperative) {
     fail fields.taken("name")

@@ -287,7 +287,7 @@ pub Migrations is db.Schema {
 
     // At no moment has a job returned or written off more of a part than it had drawn and not lent.
     // A step from db_rules would cost every line of every report something, so these triggers wait
-    // for the three writes that can break it. They rely on transactions being serializable.
+    // for the three writes that can break it. They rely on lock_crew, below.
     db.step(
       "credits_are_backed",
       """
@@ -596,5 +596,23 @@ pub Migrations is db.Schema {
     ),
     db_rules.drop("entry_is_only_voided"),
     db_rules.drop("void_entry_is_in_no_transfer"),
+
+    // The triggers above only see what's committed, so the writes that they check take turns. A
+    // handler has this lock already.
+    db.step(
+      "checked_writes_lock_their_crew",
+      """
+        create function lock_crew() returns trigger language plpgsql as $$
+        begin
+          perform from crew where id = new.crew_id for no key update;
+          return new;
+        end $$;
+        create trigger lock_crew before insert on movement
+          for each row when (new.kind in ('returned', 'written_off')) execute function lock_crew();
+        create trigger lock_crew before insert on transfer for each row execute function lock_crew();
+        create trigger lock_crew before insert on placement for each row execute function lock_crew();
+        create trigger lock_crew before update on entry for each row execute function lock_crew()
+        """,
+    ),
   ]
 }

@@ -2,6 +2,7 @@
 // database keeps by itself.
 import keys
 import sql
+import tasks
 import server/db
 import server/scenarios
 import server/test_db
@@ -246,5 +247,37 @@ test "the database keeps a corrected slip before its transfers' reports, and in 
     expect correct(issue, 11, 8) == "saved"
     expect add_settlement() == "saved" and place(1, truck, 1) == "saved"
     expect correct(issue, 8, 10) == unbacked and correct(issue, 8, 9) == "saved"
+  })
+}
+
+test "the database keeps credits backed against writes that overlap and take no lock" {
+  rivals: List<sql.Statement> = [
+    """
+      insert into transfer (settlement_id, crew_id, part, quantity, issue_id, build_id, recorded_by)
+      values (1, 1, 'BOLT', 4, 1, 2, 1)
+      """,
+    """
+      insert into placement (settlement_id, crew_id, return_id, job_id, part, quantity)
+      values (1, 1, 3, 1, 'BOLT', 1)
+      """,
+  ]
+
+  with_server(() => {
+    storm = new_storm()
+    _ = added(storm.issue("I-1", 1, 8, `{"BOLT":4}`))
+    _ = added(storm.build(2, 10, `{"A1":2}`))
+    _ = added(storm.give_back("R-1", none, 9, `{"BOLT":1}`))
+    expect add_settlement() == "saved"
+    outcomes = simulate(only: [], () => tasks.map_index(2, index => {
+      with db.Pool = db.new_pool(), db.Db = test_db.of_scene() {
+        _ = db.read_committed(tx => tx.execute_and_count(rivals[index])) catch e {
+          return "{e.code}: {e}"
+        }
+      }
+
+      "saved"
+    }))
+
+    expect outcomes.sorted() == [unbacked, "saved"]
   })
 }

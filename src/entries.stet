@@ -6,7 +6,7 @@ import sql { Row }
 import server/db { Page, Tx }
 import server/http
 import server/verbs { Verbs }
-import ./access { Books, EntryKind, LiveMovement }
+import ./access { Books, EntryKind, LiveMovement, LockedBooks }
 import ./bills { Substitution, Tally }
 import ./fields { Added, Paging }
 import ./in_hand
@@ -43,8 +43,9 @@ pub fn items_of(kind: Kind, parts: fields.Parts) -> List<Item> {
 }
 
 // Every entry is saved here.
-pub fn record(books: Books, edit tx: Tx, new: NewEntry, items: [Item]) -> Added {
-  entries = access.editable_entries(books, new.kind)
+pub fn record(locked: LockedBooks, edit tx: Tx, new: NewEntry, items: [Item]) -> Added {
+  books = locked.books
+  entries = access.editable_entries(locked, new.kind)
   if items.is_empty() { fail error.bad_request("it has to list at least one part") }
   check_not_in_future(new.at)
   if new.job_id is some(job_id) and tx.find<Job>(access.jobs(books.user), job_id) is none {
@@ -63,7 +64,7 @@ pub fn record(books: Books, edit tx: Tx, new: NewEntry, items: [Item]) -> Added 
   check_credits(books, edit tx, entry.id, new, items)
 
   rows = items.map(item => MovementRow { entry_id: entry.id, crew_id: books.crew_id, item })
-  _ = tx.insert_all(access.editable_movements(books, new.kind), rows)
+  _ = tx.insert_all(access.editable_movements(locked, new.kind), rows)
   entry
 }
 

@@ -3,6 +3,7 @@ import error
 import json { Json }
 import sql { Row }
 import unicode
+import server/db { Tx }
 import server/owned
 
 // Reads a list's `after` and `limit` from the query string.
@@ -23,9 +24,13 @@ fn is_written(text: Str, most: Int) -> Bool {
 // Two names, or two units, are the same if they have the same key.
 //
 // No unique index has this key, since how Postgres folds Ñ depends on its locale, and some names on
-// record share one. So a handler reads the names that there are before it adds one, which is safe
-// from races because its transaction is serializable.
+// record share one. So before a handler adds a name, it calls `lock_names` and reads those that
+// there are.
 pub fn name_key(name: Str) -> Text { unicode.name_key(unicode.words(name).join(" ")) }
+
+pub fn lock_names(edit tx: Tx) {
+  _ = tx.one<Int>("select 1 from pg_advisory_xact_lock(hashtext(current_schema() || ' names'))")
+}
 
 // Names a part, an assembly, a job, a pole or a slip. It has one spelling, so that a slip can't be
 // entered twice as "mct-7" and "MCT-7".

@@ -26,6 +26,7 @@ data NewLine is Json { name: Name }
 fn add_line(user: User, edit tx: Tx, new: NewLine) -> Created<Added> {
   lines = access.editable_lines(user)
   name = name_key(new.name)
+  fields.lock_names(edit tx)
   if tx.all<Line>("select * from {lines}").any(line => name_key(line.name) == name) {
     fail fields.taken("name")
   }
@@ -83,7 +84,7 @@ data NewPlan is Json { assemblies: Assemblies }
 // A pole that was listed by mistake gets an empty plan. The database refuses a plan that has less
 // than was built.
 fn replan_pole(user: User, edit tx: Tx, pole_id: Int, new: NewPlan) {
-  pole = error.found(tx.find<Added>(access.editable_poles(user), pole_id))
+  pole = error.found(tx.find_for_update<Added>(access.editable_poles(user), pole_id))
   save_plan(user, edit tx, pole.id, new.assemblies)
 }
 

@@ -8,7 +8,7 @@ import server/db { Page, Tx }
 import server/http { Created }
 import server/row
 import server/verbs { Verbs }
-import ./access { Books }
+import ./access { Books, LockedBooks }
 import ./entries
 import ./fields { Added, Paging }
 import ./ledger { Movement }
@@ -75,8 +75,9 @@ fn version_of(books: Books, edit tx: Tx) -> Text {
 
 data Acceptance is Json { version: Text }
 
-fn accept_draft(books: Books, edit tx: Tx, accepted: Acceptance) -> Created<Added> {
-  settlements = access.editable_settlements(books)
+fn accept_draft(locked: LockedBooks, edit tx: Tx, accepted: Acceptance) -> Created<Added> {
+  books = locked.books
+  settlements = access.editable_settlements(locked)
   if accepted.version != version_of(books, edit tx) {
     fail error.conflict("the crew's books have changed since that draft", code: "books_changed")
   }
@@ -92,13 +93,13 @@ fn accept_draft(books: Books, edit tx: Tx, accepted: Acceptance) -> Created<Adde
     fail error.conflict("the draft has no transfers or placings", code: "nothing_to_settle")
   }
 
-  voids.void_live_settlement(books, edit tx, "replaced")
+  voids.void_live_settlement(locked, edit tx, "replaced")
   added = row.required(tx.execute_one<Added>("""
     insert into {settlements} (crew_id, recorded_by) values ({books.crew_id}, {books.user.id})
     returning id
     """))
 
-  record_moves(books, edit tx, added.id, all)
+  record_moves(locked, edit tx, added.id, all)
   Created(added)
 }
 
@@ -114,24 +115,24 @@ data TransferRow is Row {
 
 data PlacingRow is Row { settlement_id: Int, crew_id: Int, placing: Placing }
 
-fn record_moves(books: Books, edit tx: Tx, settlement_id: Int, drafted: Moves) {
+fn record_moves(locked: LockedBooks, edit tx: Tx, settlement_id: Int, drafted: Moves) {
   _ = tx.insert_all(
-    access.editable_transfers(books),
+    access.editable_transfers(locked),
     drafted.transfers.map(transfer => TransferRow {
       settlement_id,
-      crew_id: books.crew_id,
+      crew_id: locked.books.crew_id,
       part: transfer.issue.part,
       quantity: transfer.quantity,
       issue_id: transfer.issue.entry_id,
       build_id: transfer.install.entry_id,
-      recorded_by: books.user.id,
+      recorded_by: locked.books.user.id,
     }),
   )
 
   _ = tx.insert_all(
-    access.editable_placings(books),
+    access.editable_placings(locked),
     drafted.placings.map(placing => {
-      PlacingRow { settlement_id, crew_id: books.crew_id, placing }
+      PlacingRow { settlement_id, crew_id: locked.books.crew_id, placing }
     }),
   )
 }

@@ -3,7 +3,7 @@ import json { Json }
 import server/db { Tx }
 import server/http { Created }
 import server/verbs { Verbs }
-import ./access { Books }
+import ./access { LockedBooks }
 import ./catalog
 import ./entries { NewEntry, items_of }
 import ./fields { Added, Code, Parts, Reason }
@@ -19,10 +19,10 @@ pub fn add_routes(edit router: http.Router<Text>) {
 
 data Issue is Json { slip: Code, job_id: Int, at: Moment, parts: Parts }
 
-fn record_issue(books: Books, edit tx: Tx, issue: Issue) -> Created<Added> {
-  catalog.check_parts(books.user, edit tx, "parts", issue.parts.keys())
+fn record_issue(locked: LockedBooks, edit tx: Tx, issue: Issue) -> Created<Added> {
+  catalog.check_parts(locked.books.user, edit tx, "parts", issue.parts.keys())
   entry = NewEntry { kind: :issue_slip, job_id: issue.job_id, at: issue.at, slip: issue.slip }
-  Created(entries.record(books, edit tx, entry, items_of(:issued, issue.parts)))
+  Created(entries.record(locked, edit tx, entry, items_of(:issued, issue.parts)))
 }
 
 // There's no plain `parts`, so the storekeeper has to say which are new stock.
@@ -34,18 +34,18 @@ data Return is Json {
   salvaged: Parts = Map(),
 }
 
-fn record_return(books: Books, edit tx: Tx, given: Return) -> Created<Added> {
-  catalog.check_parts(books.user, edit tx, "new", given.new.keys())
-  catalog.check_parts(books.user, edit tx, "salvaged", given.salvaged.keys())
+fn record_return(locked: LockedBooks, edit tx: Tx, given: Return) -> Created<Added> {
+  catalog.check_parts(locked.books.user, edit tx, "new", given.new.keys())
+  catalog.check_parts(locked.books.user, edit tx, "salvaged", given.salvaged.keys())
   entry = NewEntry { kind: :return_slip, job_id: given.job_id, at: given.at, slip: given.slip }
   items = items_of(:returned, given.new) + items_of(:salvaged, given.salvaged)
-  Created(entries.record(books, edit tx, entry, items))
+  Created(entries.record(locked, edit tx, entry, items))
 }
 
 data WriteOff is Json { slip: Code, job_id: Int, at: Moment, parts: Parts, reason: Reason }
 
-fn record_write_off(books: Books, edit tx: Tx, loss: WriteOff) -> Created<Added> {
-  catalog.check_parts(books.user, edit tx, "parts", loss.parts.keys())
+fn record_write_off(locked: LockedBooks, edit tx: Tx, loss: WriteOff) -> Created<Added> {
+  catalog.check_parts(locked.books.user, edit tx, "parts", loss.parts.keys())
   entry = NewEntry {
     kind: :write_off,
     job_id: loss.job_id,
@@ -54,5 +54,5 @@ fn record_write_off(books: Books, edit tx: Tx, loss: WriteOff) -> Created<Added>
     reason: loss.reason,
   }
 
-  Created(entries.record(books, edit tx, entry, items_of(:written_off, loss.parts)))
+  Created(entries.record(locked, edit tx, entry, items_of(:written_off, loss.parts)))
 }

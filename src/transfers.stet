@@ -7,7 +7,7 @@ import server/db { Page, Tx }
 import server/http { Created }
 import server/row
 import server/verbs { Verbs }
-import ./access { Books }
+import ./access { Books, LockedBooks }
 import ./borrowing
 import ./entries
 import ./fields { Added, Code, Paging }
@@ -60,9 +60,9 @@ type Moved = Amount where it >= 1
 data NewTransfer is Json { part: Code, quantity: Moved, issue_id: Int, build_id: Int }
 
 // The engineer may take less than was proposed, or name another slip that has parts to spare.
-fn accept_transfer(books: Books, edit tx: Tx, new: NewTransfer) -> Created<Added> {
-  transfers = access.editable_transfers(books)
-  by_part = entries.books_by_part(books, edit tx, [Text(new.part)])
+fn accept_transfer(locked: LockedBooks, edit tx: Tx, new: NewTransfer) -> Created<Added> {
+  transfers = access.editable_transfers(locked)
+  by_part = entries.books_by_part(locked.books, edit tx, [Text(new.part)])
   largest = borrowing.largest_transfer(by_part.get(new.part) else [], new.issue_id, new.build_id)
     else fail error.conflict(
       "that slip has no surplus that explains a deficit in that report",
@@ -78,8 +78,8 @@ fn accept_transfer(books: Books, edit tx: Tx, new: NewTransfer) -> Created<Added
 
   Created(row.required(tx.execute_one<Added>("""
     insert into {transfers} (crew_id, part, quantity, issue_id, build_id, recorded_by)
-    values ({books.crew_id}, {new.part}, {new.quantity}, {new.issue_id}, {new.build_id},
-      {books.user.id})
+    values ({locked.books.crew_id}, {new.part}, {new.quantity}, {new.issue_id}, {new.build_id},
+      {locked.books.user.id})
     returning id
     """)))
 }

@@ -5,7 +5,7 @@ import sql { Row }
 import server/db { Tx }
 import server/http
 import server/verbs { Verbs }
-import ./access { Books, EntryKind }
+import ./access { Books, EntryKind, LockedBooks }
 import ./entries
 import ./fields { Reason }
 
@@ -20,9 +20,10 @@ data Why is Json { reason: Reason }
 data Entry is Row { id: Int, kind: EntryKind, job_id: Int?, voided_at: Moment? }
 
 // Whoever may record an entry of its kind may void it.
-fn void_entry(books: Books, edit tx: Tx, entry_id: Int, why: Why) {
+fn void_entry(locked: LockedBooks, edit tx: Tx, entry_id: Int, why: Why) {
+  books = locked.books
   entry = error.found(tx.find<Entry>(access.entries(books), entry_id))
-  editable = access.editable_entries(books, entry.kind)
+  editable = access.editable_entries(locked, entry.kind)
   if entry.voided_at is not none { fail already_void() }
 
   check_not_named(books, edit tx, entry_id)
@@ -68,14 +69,14 @@ fn check_credits_still_backed(books: Books, edit tx: Tx, voided: Entry) {
 
 data Transfer is Row { id: Int, settlement_id: Int?, voided_at: Moment? }
 
-fn void_transfer(books: Books, edit tx: Tx, transfer_id: Int, why: Why) {
-  transfers = access.editable_transfers(books)
+fn void_transfer(locked: LockedBooks, edit tx: Tx, transfer_id: Int, why: Why) {
+  transfers = access.editable_transfers(locked)
   transfer = error.found(tx.find<Transfer>(transfers, transfer_id))
   if transfer.voided_at is not none { fail already_void() }
   check_in_no_settlement(transfer.settlement_id)
 
   tx.must_change("""
-    update {transfers} set voided_by = {books.user.id}, voided_at = now(), void_reason = {why.reason}
+    update {transfers} set voided_by = {locked.books.user.id}, voided_at = now(), void_reason = {why.reason}
     where id = {transfer_id}
     """)
 }
@@ -83,24 +84,24 @@ fn void_transfer(books: Books, edit tx: Tx, transfer_id: Int, why: Why) {
 data Settlement is Row { id: Int, voided_at: Moment? }
 
 // This only gives parts back to their slips, so nothing can rest on it.
-fn void_settlement(books: Books, edit tx: Tx, settlement_id: Int, why: Why) {
-  settlement = error.found(tx.find<Settlement>(access.editable_settlements(books), settlement_id))
+fn void_settlement(locked: LockedBooks, edit tx: Tx, settlement_id: Int, why: Why) {
+  settlement = error.found(tx.find<Settlement>(access.editable_settlements(locked), settlement_id))
   if settlement.voided_at is not none { fail already_void() }
-  void_live_settlement(books, edit tx, why.reason)
+  void_live_settlement(locked, edit tx, why.reason)
 }
 
 // Does nothing if the crew has none.
-pub fn void_live_settlement(books: Books, edit tx: Tx, reason: Str) {
+pub fn void_live_settlement(locked: LockedBooks, edit tx: Tx, reason: Str) {
   settlement_id = tx.execute_one<Int>("""
-    update {access.editable_settlements(books)}
-    set voided_by = {books.user.id}, voided_at = now(), void_reason = {reason}
+    update {access.editable_settlements(locked)}
+    set voided_by = {locked.books.user.id}, voided_at = now(), void_reason = {reason}
     where voided_at is null returning id
     """)
     else return
 
   _ = tx.execute("""
-    update {access.editable_transfers(books)}
-    set voided_by = {books.user.id}, voided_at = now(), void_reason = {reason}
+    update {access.editable_transfers(locked)}
+    set voided_by = {locked.books.user.id}, voided_at = now(), void_reason = {reason}
     where settlement_id = {settlement_id}
     """)
 }
