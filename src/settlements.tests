@@ -266,3 +266,27 @@ test "a settlement is recorded whole or not at all, whatever fails" {
     }
   })
 }
+
+test "an empty draft replaces a settlement that late paperwork has made needless" {
+  with_server(() => {
+    storm = four_jobs()
+    draw(storm, 4, job: 1, hour: 7)
+    put_up(storm, 4, job: 2, hour: 9)
+    first = "settlements/{added(storm.settle())}"
+    draw(storm, 4, job: 2, hour: 8)
+    put_up(storm, 4, job: 1, hour: 10)
+    expect moves_in(storm.draft()).is_empty() and not storm.is_cleared()
+    second = "settlements/{added(storm.settle())}"
+    expect storm.is_cleared()
+
+    replaced = storm.keeper.get(storm.path(first))
+    for reason in ["void_reason", "transfers.0.void_reason"] {
+      expect replaced.text_at(reason) == "replaced"
+    }
+
+    live = storm.keeper.get(storm.path(second))
+    expect moves_in(live).is_empty() and not live.body.contains("void")
+    expect storm.void(storm.engineer, second).status() == 204
+    expect storm.is_cleared() and refusal(storm.settle()) == "nothing_to_settle"
+  })
+}
