@@ -1,4 +1,5 @@
 import keys
+import random { Rng }
 import tasks
 import server/scenarios { Reply }
 import ./scene { Storm, added, new_crew, with_server }
@@ -289,4 +290,74 @@ test "an empty draft replaces a settlement that late paperwork has made needless
     expect storm.void(storm.engineer, second).status() == 204
     expect storm.is_cleared() and refusal(storm.settle()) == "nothing_to_settle"
   })
+}
+
+type PaperKind = slip | report | truck_return
+data Paper { kind: PaperKind, count: Int, job: Int, hour: Int }
+
+// The papers of a crew that drew every bolt before using it, and handed back the rest. The slips
+// and reports come in any order, and then the returns, which would be refused without their slips.
+fn honest_papers(edit rng: Rng, jobs: Int, most: Int) -> List<Paper> {
+  var hours = List.filled_by(24, hour => Int(hour)), papers = List<Paper>()
+  rng.shuffle(edit hours)
+  for three in hours[..3 * rng.between(2, 5)].chunks(3) {
+    [drawn_at, one, other] = three.sorted() else panic("there are three")
+    (used_at, returned_at) = if rng.chance(0.5) { (one, other) } else { (other, one) }
+    (used, rest) = (rng.between(1, most), rng.below(most))
+    papers.push(Paper {
+      kind: :slip,
+      count: used + rest,
+      job: rng.between(1, jobs),
+      hour: drawn_at,
+    })
+
+    papers.push(Paper { kind: :report, count: used, job: rng.between(1, jobs), hour: used_at })
+    if rest > 0 {
+      papers.push(Paper { kind: :truck_return, count: rest, job: 0, hour: returned_at })
+    }
+  }
+
+  rng.shuffle(edit papers)
+  papers.sorted_by(paper => paper.kind is :truck_return)
+}
+
+fn enter(storm: Storm, paper: Paper) {
+  Paper { kind, count, job, hour } = paper
+  match kind {
+    :slip => draw(storm, count, job, hour)
+    :report => put_up(storm, count, job, hour)
+    :truck_return => {
+      _ = added(storm.give_back("R-{storm.crew.id}-{hour}", none, hour, bolts(count)))
+    }
+  }
+}
+
+// Runs `steps` for each of many new crews, on four jobs that have work for them all.
+fn with_crews(count: Int, steps: fn(Storm)) {
+  with_server(() => {
+    storm = four_jobs()
+    for pole in 1..=4 {
+      expect storm.engineer.put("/poles/{pole}/assemblies", `{"assemblies":{"B1":1000}}`).status()
+        == 204
+    }
+
+    for number in 0..count { steps(Storm { ..storm, crew: new_crew("Crew {number}") }) }
+  })
+}
+
+test "whenever a draft says is_cleared, the crew is cleared once that has been sent back" {
+  set_time_limit(2m)
+  var rng = random.new(1), cleared_by_empty_drafts = 0
+  with_crews(40, storm => {
+    for paper in honest_papers(edit rng, jobs: 2, most: if rng.chance(0.7) { 1 } else { 2 }) {
+      enter(storm, paper)
+      (was_cleared, draft) = (storm.is_cleared(), storm.draft())
+      _ = storm.accept(draft)
+      if draft.json_at("is_cleared") == "false" { continue }
+      expect storm.is_cleared()
+      if not was_cleared and moves_in(draft).is_empty() { cleared_by_empty_drafts += 1 }
+    }
+  })
+
+  expect cleared_by_empty_drafts > 0
 }
