@@ -23,6 +23,7 @@
 15. A correction never changes how many parts a job was issued or is charged with.
 16. A refused correction changes nothing.
 17. One crew's paperwork never keeps another's settlement from being recorded, nor the other way round.
+18. If a current draft says `is_cleared`, the crew is cleared already, or accepting that draft clears it.
 
 ## Other rules
 
@@ -45,7 +46,7 @@
 - A crew is cleared when nothing is charged or unexplained on any of its jobs, nothing is unplaced, and none of its returns is doubtful, however old. Nothing is locked then, so late paperwork can reopen it.
 - One crew's writes take turns, so its own paperwork waits while its settlement is being recorded.
 - A crew has at most one live settlement. A draft is worked out as if that one were void, and accepting voids it with the reason "replaced". All else counts the live one: statements, proposals, single transfers, returns, write-offs and lines' needs.
-- A draft's `version` is text, and is good for that crew until anything in its books is recorded, corrected or voided, a settlement too. Any other gets `books_changed`. Otherwise an empty draft gets `nothing_to_settle`, and a live settlement then stays.
+- A draft's `version` is text, and is good for that crew until anything in its books is recorded, corrected or voided, a settlement too. Any other gets `books_changed`. An empty draft replaces a live settlement like any other, and only a crew with none gets `nothing_to_settle`.
 - Each of a draft's transfers goes from a slip to a later report on another job, within what's left of both. Afterward no job has more charged or unexplained, none is shorter at any moment than it was at its worst, and each job's returns and write-offs are covered by what it had drawn by then and not lent.
 - A part's *shortfall* is what reports and truck returns can't find in one pool of the crew's slips, once single transfers, and each job's own returns and write-offs (latest slips first), are set aside. They go in order of `at`, with reports first at one moment. A report takes what was drawn before it, and a truck return what was drawn by then.
 - For each part, a draft leaves no more unexplained than the proposals would, and no more unexplained and unplaced together than the shortfall. If the proposals, with placings, meet both bounds, they're that part's only transfers, even if others would leave less.

@@ -91,7 +91,7 @@ A *correction* changes only an issue slip's time, and the slip is then shown and
 
 A *truck return* names no job, and is limited only by what was in hand. Its salvage shows in an account with no `job_id`. Its new stock is `unplaced`, and stays charged, until a settlement places it on jobs. The crew isn't cleared until then.
 
-A *settlement* records all of a crew's transfers and placings at once, and lets a job both lend and borrow. A placing is `{return_id, job_id, part, quantity}`, and counts as returned on that job at the return's time. An engineer reads the draft and sends back its `version`. That gets 409 `books_changed` if anything in the crew's books was recorded, corrected or voided since, or else `nothing_to_settle` if the draft is empty. After late paperwork, accept a new draft, which replaces the live settlement. A settlement's transfers are listed among the crew's, with `settlement_id`. Voiding one alone gets 409 `in_use`, as does voiding an entry that the settlement names, or a slip that its placings need. The settlement itself can always be voided.
+A *settlement* records all of a crew's transfers and placings at once, and lets a job both lend and borrow. A placing is `{return_id, job_id, part, quantity}`, and counts as returned on that job at the return's time. An engineer reads the draft and sends back its `version`. That gets 409 `books_changed` if anything in the crew's books was recorded, corrected or voided since, or else `nothing_to_settle` if the draft is empty and the crew has no live settlement. After late paperwork, accept a new draft, which replaces the live settlement even if it's empty. A settlement's transfers are listed among the crew's, with `settlement_id`. Voiding one alone gets 409 `in_use`, as does voiding an entry that the settlement names, or a slip that its placings need. The settlement itself can always be voided.
 
 A line's needs count live settlements and ignore drafts. So `with_crews` includes unplaced stock, although that's back in the warehouse, and `to_draw` may be too low until it's placed.
 
@@ -145,7 +145,7 @@ The database doesn't check that a substitute was approved, or that a return or a
 
 - Loading the right rows for the proved functions, and acting on their answers. That includes leaving out what's void, counting the poles and assemblies that are left, adding up over crews, and a reply's `accounts`, `proposed` and `substitutes_with_crews`. src/main.tests compares every statement, proposal and line's needs with a plain model after each step, for two crews, four parts, three jobs and two lines, across substitutes, reused parts, changed plans, truck returns, settlements, corrections, voids and crashes.
 - That a draft always passes its check, leaves no more unexplained than the proposals would and no more open than the shortfall, and keeps to the proposals where they do as well. The model judges the drafts of 5,000 random books. Also that one settlement clears a crew that drew every part before using it and handed back the rest, and that the order of the rows doesn't change a draft.
-- That a settlement is recorded as drafted and only while its `version` is current, and whole or not at all when the server or the network fails.
+- That a settlement is recorded as drafted and only while its `version` is current, and whole or not at all when the server or the network fails. Also that accepting a draft which says `is_cleared` leaves the crew cleared.
 - Which corrections are refused, that a refused one changes no row, and that one which is taken changes only the slip's time, says who made it and why, and outdates a draft.
 - Which returns are refused once one of that part is doubtful, which refusal comes first, and gathering every part's doubtful returns into one ordered list, with one row for a return that's placed on several jobs. The model covers these too, on a crew that keeps running out of stock.
 - That names and units match across case and spaces, even in a race, and that pairs which were already on record keep working.

@@ -302,7 +302,8 @@ fn Run.settle(edit self, crew: Int) {
 
   what = if @model.settlements.has(crew) { "replace" } else { "settle" }
   reply = storm.accept(draft)
-  if not @answers(what, reply, if after == before { 409 } else { 201 }) { return }
+  has_nothing_to_settle = after == before and not @model.settlements.has(crew)
+  if not @answers(what, reply, if has_nothing_to_settle { 409 } else { 201 }) { return }
   recorded = storm.crew.leader.get(storm.path("settlements/{reply.int_at("id")}"))
   expect json.decode<Moves>(recorded.bytes()) == moves
 

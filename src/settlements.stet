@@ -89,11 +89,11 @@ fn accept_draft(locked: LockedBooks, edit tx: Tx, accepted: Acceptance) -> Creat
     all.placings.extend(drafted.placings)
   }
 
-  if all.transfers.is_empty() and all.placings.is_empty() {
+  is_replacement = voids.void_live_settlement(locked, edit tx, "replaced")
+  if all.transfers.is_empty() and all.placings.is_empty() and not is_replacement {
     fail error.conflict("the draft has no transfers or placings", code: "nothing_to_settle")
   }
 
-  voids.void_live_settlement(locked, edit tx, "replaced")
   added = row.required(tx.execute_one<Added>("""
     insert into {settlements} (crew_id, recorded_by) values ({books.crew_id}, {books.user.id})
     returning id

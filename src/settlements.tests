@@ -352,8 +352,12 @@ test "whenever a draft says is_cleared, the crew is cleared once that has been s
     for paper in honest_papers(edit rng, jobs: 2, most: if rng.chance(0.7) { 1 } else { 2 }) {
       enter(storm, paper)
       (was_cleared, draft) = (storm.is_cleared(), storm.draft())
+      if draft.json_at("is_cleared") == "false" {
+        if rng.chance(0.3) { _ = storm.accept(draft) }  // Otherwise the settlement gets stale.
+        continue
+      }
+
       _ = storm.accept(draft)
-      if draft.json_at("is_cleared") == "false" { continue }
       expect storm.is_cleared()
       if not was_cleared and moves_in(draft).is_empty() { cleared_by_empty_drafts += 1 }
     }

@@ -87,23 +87,25 @@ data Settlement is Row { id: Int, voided_at: Moment? }
 fn void_settlement(locked: LockedBooks, edit tx: Tx, settlement_id: Int, why: Why) {
   settlement = error.found(tx.find<Settlement>(access.editable_settlements(locked), settlement_id))
   if settlement.voided_at is not none { fail already_void() }
-  void_live_settlement(locked, edit tx, why.reason)
+  _ = void_live_settlement(locked, edit tx, why.reason)
 }
 
-// Does nothing if the crew has none.
-pub fn void_live_settlement(locked: LockedBooks, edit tx: Tx, reason: Str) {
+// Returns whether the crew had one.
+pub fn void_live_settlement(locked: LockedBooks, edit tx: Tx, reason: Str) -> Bool {
   settlement_id = tx.execute_one<Int>("""
     update {access.editable_settlements(locked)}
     set voided_by = {locked.books.user.id}, voided_at = now(), void_reason = {reason}
     where voided_at is null returning id
     """)
-    else return
+    else return false
 
   _ = tx.execute("""
     update {access.editable_transfers(locked)}
     set voided_by = {locked.books.user.id}, voided_at = now(), void_reason = {reason}
     where settlement_id = {settlement_id}
     """)
+
+  true
 }
 
 pub fn already_void() -> error.Error { error.conflict("it's void already", code: "already_void") }
