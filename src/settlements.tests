@@ -292,6 +292,69 @@ test "an empty draft replaces a settlement that late paperwork has made needless
   })
 }
 
+data Proposed is Json { proposals: List<Proposal> }
+
+fn proposals(storm: Storm) -> List<Proposal> {
+  json.decode<Proposed>(storm.proposals().bytes()).proposals
+}
+
+fn accept_proposal(storm: Storm, one: Proposal) -> Int {
+  added(storm.transfer(one.part, one.quantity, one.issue_id, one.build_id))
+}
+
+fn blocking(storm: Storm) -> List<Int> {
+  json.decode<List<Int>>(storm.draft().json_at("blocking_transfers"))
+}
+
+test "a draft lists the accepted proposal that keeps it from clearing the crew" {
+  with_server(() => {
+    storm = chain()
+    draw(storm, 2, job: 3, hour: 11)
+    put_up(storm, 2, job: 4, hour: 12)
+    expect storm.draft().json_at("is_cleared") == "true" and blocking(storm).is_empty()
+
+    [proposal] = proposals(storm) else panic("there's one")
+    expect proposal.issue_id == 3 and proposal.to_job_id == 4
+    id = accept_proposal(storm, proposal)
+    expect storm.draft().json_at("unaccounted")
+      == `[{"part":"BOLT","charged":2,"unexplained":2,"proposed":0,"unplaced":0}]`
+    expect blocking(storm) == [id]
+
+    expect storm.void(storm.engineer, "transfers/{id}").status() == 204
+    expect blocking(storm).is_empty()
+    _ = added(storm.settle())
+    expect storm.is_cleared()
+  })
+}
+
+test "a draft lists no transfer of a part that would be as short without it" {
+  with_server(() => {
+    storm = four_jobs()
+    expect storm.engineer.post("/parts", `{"code":"NUT","name":"Nut","unit":"pc"}`).status() == 201
+    assembly = `{"code":"N1","name":"One nut","parts":{"NUT":1}}`
+    expect storm.engineer.post("/assemblies", assembly).status() == 201
+    for pole in [2, 3] {
+      plan = `{"assemblies":{"B1":5,"N1":4}}`
+      expect storm.engineer.put("/poles/{pole}/assemblies", plan).status() == 204
+    }
+
+    draw(storm, 5, job: 1, hour: 7)
+    _ = added(storm.give_back("R-1", none, 8, bolts(5)))
+    draw(storm, 5, job: 3, hour: 9)
+    put_up(storm, 5, job: 2, hour: 10)
+    _ = added(storm.build(3, 6, `{"N1":1}`))
+    _ = added(storm.issue("N-1", 1, 7, `{"NUT":4}`))
+    _ = added(storm.build(2, 9, `{"N1":4}`))
+
+    ids = Map.of(proposals(storm), one => (copy one.part, accept_proposal(storm, one)))
+    expect ids.size == 2 and blocking(storm) == [ids["BOLT"]]
+    expect storm.void(storm.engineer, "transfers/{ids["BOLT"]}").status() == 204
+    _ = added(storm.settle())
+    expect storm.statement().json_at("unaccounted")
+      == `[{"part":"NUT","charged":0,"unexplained":1,"proposed":0,"unplaced":0}]`
+  })
+}
+
 type PaperKind = slip | report | truck_return
 data Paper { kind: PaperKind, count: Int, job: Int, hour: Int }
 
