@@ -405,6 +405,8 @@ fn Run.compare(self) {
     statement = json.decode<model.Statement>(storm.statement().bytes())
     expect statement == @model.statement(storm.crew.id)
     expect statement.accounts.all(account => account.installed >= 0)
+    expect storm.draft().json_at("blocking_transfers")
+      == json.encode(@model.blocking_transfers(storm.crew.id))
     expect json.decode<Proposals>(storm.proposals().bytes()).proposals
       == @model.proposals(storm.crew.id).map(Loan { part, quantity, from, to, .. } => Proposal {
         part,
@@ -423,6 +425,7 @@ fn play(actions: [Action]) -> Set<Text> {
     run.act(action)
     run.compare()
     if not run.model.statement(1).doubtful_returns.is_empty() { run.seen.add("doubtful") }
+    if run.model.blocking_transfers(1).size > 2 { run.seen.add("several blocking") }
   }
 
   run.seen
@@ -587,4 +590,26 @@ test "the server agrees with the model as slips' times are corrected" {
   ] {
     expect seen.has(outcome)
   }
+}
+
+test "the server agrees with the model once proposals have lent parts that had come back" {
+  set_time_limit(3m)
+  both = Bundle { bolts: 2, pins: 1 }
+  opening: List<Action> = [
+    :issue(Place { is_bravo: false, job: 1, hour: 1 }, both),
+    :unload_truck(Place { is_bravo: false, job: 1, hour: 2 }, both, Bundle {}),
+    :issue(Place { is_bravo: false, job: 3, hour: 3 }, both),
+    :build(Place { is_bravo: false, job: 2, hour: 4 }, Work { a1: 1 }, 0, Bundle {}),
+    :vary_proposal(0, 0, 1),
+    :accept_proposals(true),  // The pin's id comes between the bolts'.
+  ]
+
+  var rng = random.new(1), seen = Set<Text>()
+  for _ in 0..8 {
+    var actions = copy opening
+    for _ in 0..15 { actions.push(action_from_one_truck(edit rng)) }
+    with_server(() => seen.add_all(play(actions)))
+  }
+
+  expect seen.has("several blocking") and seen.has("settle 201")
 }

@@ -293,6 +293,15 @@ fn Book.shortfall(self) -> Int {
   shortfall
 }
 
+// The ids of the single transfers of each part whose shortfall would be lower without them.
+pub fn Model.blocking_transfers(self, crew: Int) -> List<Int> {
+  parts
+    .map(part => @without_settlement(crew).book(crew, part))
+    .filter(book => Book { ..book, loans: [] }.shortfall() < book.shortfall())
+    .flat_map(book => book.loans.map(loan => loan.id))
+    .sorted()
+}
+
 // Places each returned part, oldest first, on any job that's charged with one and can do without.
 fn Book.with_most_placed(self) -> Book {
   var book = copy self

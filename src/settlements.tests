@@ -428,3 +428,36 @@ test "whenever a draft says is_cleared, the crew is cleared once that has been s
 
   expect cleared_by_empty_drafts > 0
 }
+
+test "whatever was accepted, one settlement clears an honest crew once its blocking transfers are void" {
+  set_time_limit(2m)
+  var rng = random.new(1), blocked = 0, unblocked = 0
+  with_crews(60, storm => {
+    var accepted = List<Int>()
+    for paper in honest_papers(edit rng, jobs: 4, most: 3) {
+      enter(storm, paper)
+      if rng.chance(0.05) { _ = storm.settle() }
+      if rng.chance(0.3) {
+        accepted.extend(proposals(storm).map(one => accept_proposal(storm, one)))
+      }
+    }
+
+    // They're all listed if the draft wouldn't clear the crew, and otherwise none is.
+    if storm.draft().json_at("is_cleared") == "false" {
+      expect blocking(storm) == accepted
+      for id in accepted {
+        expect storm.void(storm.engineer, "transfers/{id}").status() == 204
+      }
+
+      blocked += 1
+    } else if not accepted.is_empty() {
+      unblocked += 1
+    }
+
+    expect blocking(storm).is_empty()
+    _ = storm.settle()
+    expect storm.is_cleared()
+  })
+
+  expect blocked >= 5 and unblocked >= 5
+}
