@@ -18,7 +18,7 @@
 10. A build report is never refused for want of stock.
 11. A settlement explains a pole only with parts that the same crew drew before it, and counts no part twice.
 12. A settlement is recorded whole, as drafted, or not at all, and is voided whole.
-13. With no single transfers, a crew that drew every part before using it, and handed back the rest on truck returns, is cleared by one settlement, in whatever order its paperwork came in.
+13. A crew that drew every part before using it, and handed back the rest on truck returns, needs at most one settlement to be cleared, once its draft's `blocking_transfers` are void, in whatever order its paperwork came in.
 14. Every time that a slip has had stays on record, with who corrected it and why.
 15. A correction never changes how many parts a job was issued or is charged with.
 16. A refused correction changes nothing.
@@ -51,6 +51,7 @@
 - A part's *shortfall* is what reports and truck returns can't find in one pool of the crew's slips, once single transfers, and each job's own returns and write-offs (latest slips first), are set aside. They go in order of `at`, with reports first at one moment. A report takes what was drawn before it, and a truck return what was drawn by then.
 - For each part, a draft leaves no more unexplained than the proposals would, and no more unexplained and unplaced together than the shortfall. If the proposals, with placings, meet both bounds, they're that part's only transfers, even if others would leave less.
 - Where there isn't enough for both, a draft explains poles before it places returns. It never frees a job's slip just to count it against a pole that was built before it was drawn.
+- `blocking_transfers` goes only by the shortfall. So a draft may list some although it clears the crew, where a job's later slip counts against its pole.
 - An engineer may always void a settlement, which voids its transfers with the same reason. One of them can't be voided alone.
 - An entry can't be voided while a transfer or a live settlement's placing names it, nor an issue while a return, a placing or a write-off needs its parts. It's needed if that would no longer be covered by what its job had drawn and not lent. Any other slip or report can be voided, though that may reopen the crew. A void is final, and frees the slip's number.
 - A storekeeper may correct a live issue slip's time, either way and any number of times. It's then shown and counted at the new time everywhere, even in a void settlement.

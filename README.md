@@ -75,7 +75,7 @@ Requests carry a bearer token and JSON. `parts`, `new`, `salvaged` and `reused` 
 | `/crews/:id/statement` | its leader, or the office | Whether the crew `is_cleared`, each part that's `unaccounted`, its `doubtful_returns`, and the `accounts` of every part on every job |
 | `/crews/:id/proposals` | the same | The transfers that would explain its deficits |
 | `/crews/:id/entries`, `/crews/:id/entries/:id`, `/crews/:id/transfers` | the same | Its slips, reports and transfers, void ones too. An entry by itself has its lines and its `corrections` |
-| `/crews/:id/draft-settlement` | the same | A `version`, the `transfers` and `placings` that would settle it, and what the statement's `unaccounted` and `is_cleared` would then be |
+| `/crews/:id/draft-settlement` | the same | A `version`, the `transfers` and `placings` that would settle it, and what the statement's `unaccounted` and `is_cleared` would then be. Also its `blocking_transfers` |
 | `/crews/:id/settlements`, `/crews/:id/settlements/:id` | the same | Its settlements, void ones too. One by itself has its `transfers` and `placings` |
 | `/lines/:id/needs` | the office | The poles and assemblies left, and for each part what's `needed`, `with_crews`, `to_draw` and `unexplained` |
 | `/parts`, `/assemblies`, `/lines`, `/lines/:id/jobs`, `/jobs/:id/poles` | everyone | The catalog, the plan and what's built |
@@ -92,6 +92,8 @@ A *correction* changes only an issue slip's time, and the slip is then shown and
 A *truck return* names no job, and is limited only by what was in hand. Its salvage shows in an account with no `job_id`. Its new stock is `unplaced`, and stays charged, until a settlement places it on jobs. The crew isn't cleared until then.
 
 A *settlement* records all of a crew's transfers and placings at once, and lets a job both lend and borrow. A placing is `{return_id, job_id, part, quantity}`, and counts as returned on that job at the return's time. An engineer reads the draft and sends back its `version`. That gets 409 `books_changed` if anything in the crew's books was recorded, corrected or voided since, or else `nothing_to_settle` if the draft is empty and the crew has no live settlement. After late paperwork, accept a new draft, which replaces the live settlement even if it's empty. A settlement's transfers are listed among the crew's, with `settlement_id`. Voiding one alone gets 409 `in_use`, as does voiding an entry that the settlement names, or a slip that its placings need. The settlement itself can always be voided.
+
+A single transfer can keep a draft from clearing its crew, by taking a slip that an earlier pole or truck return needs. A part's *shortfall* is what its reports and truck returns can't find among the crew's slips (NOTES.md says just how). If that would be lower with all of the part's live single transfers void, `blocking_transfers` lists all of their ids, even harmless ones, in ascending order. The engineer decides whether to void them and read a new draft.
 
 A line's needs count live settlements and ignore drafts. So `with_crews` includes unplaced stock, although that's back in the warehouse, and `to_draw` may be too low until it's placed.
 
@@ -144,7 +146,7 @@ The database doesn't check that a substitute was approved, or that a return or a
 ### Only tested
 
 - Loading the right rows for the proved functions, and acting on their answers. That includes leaving out what's void, counting the poles and assemblies that are left, adding up over crews, and a reply's `accounts`, `proposed` and `substitutes_with_crews`. src/main.tests compares every statement, proposal and line's needs with a plain model after each step, for two crews, four parts, three jobs and two lines, across substitutes, reused parts, changed plans, truck returns, settlements, corrections, voids and crashes.
-- That a draft always passes its check, leaves no more unexplained than the proposals would and no more open than the shortfall, and keeps to the proposals where they do as well. The model judges the drafts of 5,000 random books. Also that one settlement clears a crew that drew every part before using it and handed back the rest, and that the order of the rows doesn't change a draft.
+- That a draft always passes its check, leaves no more unexplained than the proposals would and no more open than the shortfall, and keeps to the proposals where they do as well. The model judges the drafts of 5,000 random books. Also which transfers are listed as blocking, that once those are void one settlement clears a crew that drew every part before using it and handed back the rest, and that the order of the rows doesn't change a draft.
 - That a settlement is recorded as drafted and only while its `version` is current, and whole or not at all when the server or the network fails. Also that accepting a draft which says `is_cleared` leaves the crew cleared.
 - Which corrections are refused, that a refused one changes no row, and that one which is taken changes only the slip's time, says who made it and why, and outdates a draft.
 - Which returns are refused once one of that part is doubtful, which refusal comes first, and gathering every part's doubtful returns into one ordered list, with one row for a return that's placed on several jobs. The model covers these too, on a crew that keeps running out of stock.

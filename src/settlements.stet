@@ -17,6 +17,7 @@ import ./placings { Placing }
 import ./settling
 import ./statements { Unaccounted }
 import ./transfers { Proposal, proposal_of }
+import ./truck
 import ./voids
 
 pub fn add_routes(edit router: http.Router<Text>) {
@@ -37,15 +38,18 @@ data Draft is Json {
   placings: List<Placing>,
   unaccounted: List<Unaccounted>,
   is_cleared: Bool,
+  blocking_transfers: List<Int>,
 }
 
 fn show_draft(books: Books, edit tx: Tx) -> Draft {
   var moved = List<Proposal>(), placed = List<Placing>(), after = Map<Text, List<Movement>>()
+  var blocked_parts = List<Text>()
   for part, book in entries.unsettled_books(books, edit tx) {
     drafted = settling.draft(book)
     moved.append(drafted.transfers.map(proposal_of))
     placed.extend(drafted.placings)
     after[part] = settled(book, drafted)
+    if truck.is_blocked_by_transfers(book) { blocked_parts.push(part) }
   }
 
   statement = statements.statement_of(after)
@@ -55,6 +59,10 @@ fn show_draft(books: Books, edit tx: Tx) -> Draft {
     placings: placed,
     unaccounted: statement.unaccounted,
     is_cleared: statement.is_cleared,
+    blocking_transfers: tx.all<Int>("""
+      select id from {access.transfers(books)}
+      where part = any({blocked_parts}) and settlement_id is null and voided_at is null order by id
+      """),
   }
 }
 

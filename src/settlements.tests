@@ -355,6 +355,18 @@ test "a draft lists no transfer of a part that would be as short without it" {
   })
 }
 
+test "a transfer that raises the shortfall is listed, even if a job's later slip clears the crew" {
+  with_server(() => {
+    storm = four_jobs()
+    draw(storm, 2, job: 1, hour: 7)
+    put_up(storm, 2, job: 2, hour: 10)
+    id = accept_proposal(storm, proposals(storm)[0])
+    put_up(storm, 2, job: 1, hour: 8)
+    draw(storm, 2, job: 1, hour: 9)
+    expect storm.is_cleared() and blocking(storm) == [id]
+  })
+}
+
 type PaperKind = slip | report | truck_return
 data Paper { kind: PaperKind, count: Int, job: Int, hour: Int }
 
@@ -437,13 +449,12 @@ test "whatever was accepted, one settlement clears an honest crew once its block
     for paper in honest_papers(edit rng, jobs: 4, most: 3) {
       enter(storm, paper)
       if rng.chance(0.05) { _ = storm.settle() }
-      if rng.chance(0.3) {
+      if rng.chance(0.7) {
         accepted.extend(proposals(storm).map(one => accept_proposal(storm, one)))
       }
     }
 
-    // They're all listed if the draft wouldn't clear the crew, and otherwise none is.
-    if storm.draft().json_at("is_cleared") == "false" {
+    if storm.draft().json_at("is_cleared") == "false" or not blocking(storm).is_empty() {
       expect blocking(storm) == accepted
       for id in accepted {
         expect storm.void(storm.engineer, "transfers/{id}").status() == 204

@@ -50,6 +50,12 @@ pub fn shortfall(book: [Movement]) -> Int {
   needs.sum(need => need.quantity) - take_from(edit pool, needs).sum(found => found.quantity)
 }
 
+// Whether the shortfall would be lower with all of the book's transfers void.
+pub fn is_blocked_by_transfers(book: [Movement]) -> Bool {
+  book.any(movement => movement.transferred > 0)
+    and shortfall(book.map(movement => Movement { ..movement, transferred: 0 })) < shortfall(book)
+}
+
 // ## Sharing it out
 
 // The parts that jobs put up from their own earlier slips, and so could lend in the meantime.
