@@ -294,3 +294,32 @@ test "the same parts can't come back on a job's return and a truck return at onc
     expect statuses.sorted() == [201, 409, 409]
   })
 }
+
+test "parts that came back on a truck return can't be written off too" {
+  with_server(() => {
+    storm = new_storm()
+    _ = added(storm.issue("I-1", 1, 7, `{"BOLT":5}`))
+    _ = added(storm.give_back("R-1", none, 10, `{"BOLT":3}`))
+    expect conflict(storm.write_off("W-1", 1, 11, `{"BOLT":6}`)) == "more_than_charged parts.BOLT"
+    for parts in [`{"BOLT":5}`, `{"BOLT":3}`] {
+      expect conflict(storm.write_off("W-1", 1, 11, parts)) == "already_returned parts.BOLT"
+    }
+
+    _ = added(storm.write_off("W-1", 1, 11, `{"BOLT":2}`))
+    _ = added(storm.settle())
+    expect storm.is_cleared()
+  })
+}
+
+test "a job can write off parts that were drawn too late for a truck return" {
+  with_server(() => {
+    storm = new_storm()
+    _ = added(storm.issue("I-1", 1, 7, `{"BOLT":5}`))
+    _ = added(storm.issue("I-2", 2, 12, `{"BOLT":5}`))
+    _ = added(storm.give_back("R-1", none, 10, `{"BOLT":5}`))
+    expect conflict(storm.write_off("W-1", 1, 13, `{"BOLT":5}`)) == "already_returned parts.BOLT"
+    _ = added(storm.write_off("W-1", 2, 13, `{"BOLT":5}`))
+    _ = added(storm.settle())
+    expect storm.is_cleared()
+  })
+}
