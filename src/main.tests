@@ -112,6 +112,20 @@ fn Run.record_slip(edit self, entry: Entry) {
     return
   }
 
+  came_back = entry.new.keys().first_where(part => {
+    entry.paper is :write_off
+      and is_covered
+      and @model.book(entry.crew, part).unplaced() > 0
+      and after.shortfall(entry.crew, part) > @model.shortfall(entry.crew, part)
+  })
+
+  expect reply.contains("already_returned") == (came_back is not none)
+  if came_back is some(part) {
+    _ = @answers("already_returned", reply, 409)
+    expect reply.text_at("field") == "parts.{part}"
+    return
+  }
+
   is_empty = entry.new.is_empty() and entry.old_parts.is_empty()
   if @answers("{entry.paper}", reply, if is_empty { 400 } else if is_covered { 201 } else { 409 }) {
     @model.entries.push(Entry { ..entry, id: reply.int_at("id") })
@@ -612,4 +626,22 @@ test "the server agrees with the model once proposals have lent parts that had c
   }
 
   expect seen.has("several blocking") and seen.has("settle 201")
+}
+
+test "the server agrees with the model as parts are written off around truck returns" {
+  set_time_limit(3m)
+  var rng = random.new(1), seen = Set<Text>()
+  for _ in 0..8 {
+    var actions = List<Action>()
+    for _ in 0..25 {
+      place = Place { is_bravo: false, job: rng.between(1, 3), hour: rng.between(2, 4) }
+      actions.extend([action_from_one_truck(edit rng), :write_off(place, small_bundle(edit rng))])
+    }
+
+    with_server(() => seen.add_all(play(actions)))
+  }
+
+  for outcome in ["write_off 201", "write_off 409", "already_returned 409", "settle 201"] {
+    expect seen.has(outcome)
+  }
 }

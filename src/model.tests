@@ -293,6 +293,11 @@ fn Book.shortfall(self) -> Int {
   shortfall
 }
 
+// As a draft works it out.
+pub fn Model.shortfall(self, crew: Int, part: Str) -> Int {
+  @without_settlement(crew).book(crew, part).shortfall()
+}
+
 // The ids of the single transfers of each part whose shortfall would be lower without them.
 pub fn Model.blocking_transfers(self, crew: Int) -> List<Int> {
   parts

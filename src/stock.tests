@@ -323,3 +323,61 @@ test "a job can write off parts that were drawn too late for a truck return" {
     expect storm.is_cleared()
   })
 }
+
+test "a write-off of returned parts is refused whole, and its other refusals come first" {
+  with_server(() => {
+    storm = new_storm()
+    _ = added(storm.issue("I-1", 1, 7, `{"ARM":2,"BOLT":5}`))
+    _ = added(storm.issue("I-2", 1, 13, `{"PIN":1}`))
+    _ = added(storm.give_back("R-1", none, 10, `{"BOLT":5}`))
+    _ = added(storm.write_off("W-1", 1, 11, `{"ARM":1}`))
+    before = storm.statement().body
+    for (number, parts, refusal) in [
+      ("W-2", `{"ARM":1,"BOLT":1}`, "already_returned parts.BOLT"),
+      ("W-2", `{"BOLT":1,"PIN":1}`, "not_yet_drawn parts.PIN"),
+      ("W-2", `{"BOLT":1,"PIN":2}`, "more_than_charged parts.PIN"),
+      ("W-1", `{"BOLT":1}`, "already_exists slip"),
+    ] {
+      expect conflict(storm.write_off(number, 1, 11, parts)) == refusal
+    }
+
+    expect storm.statement().body == before
+  })
+}
+
+test "a write-off goes by the live settlement for what's unplaced, but not for the shortfall" {
+  with_server(() => {
+    storm = new_storm_of_bolts()
+    _ = added(storm.issue("I-1", 1, 7, `{"BOLT":4}`))
+    _ = added(storm.issue("I-2", 2, 9, `{"BOLT":2}`))
+    _ = added(storm.give_back("R-1", none, 10, `{"BOLT":2}`))
+    expect storm.draft().int_at("placings.0.job_id") == 1
+    _ = added(storm.settle())
+
+    // A new draft could place R-1 on job 2, so job 1 has enough for this return and a write-off.
+    early = added(storm.give_back("R-2", none, 8, `{"BOLT":2}`))
+    _ = added(storm.write_off("W-1", 1, 11, `{"BOLT":2}`))
+    expect conflict(storm.write_off("W-2", 2, 11, `{"BOLT":1}`)) == "already_returned parts.BOLT"
+
+    // With nothing unplaced, a write-off may raise the shortfall.
+    expect storm.void(storm.keeper, "entries/{early}").status() == 204
+    _ = added(storm.build(1, 8, `{"B1":2}`))
+    _ = added(storm.write_off("W-2", 2, 11, `{"BOLT":1}`))
+  })
+}
+
+test "two jobs can't both write off, at once, the parts that a truck return could be from" {
+  with_server(() => {
+    storm = new_storm()
+    for job in [1, 2] { _ = added(storm.issue("I-{job}", job, 7, `{"BOLT":5}`)) }
+    _ = added(storm.give_back("R-1", none, 10, `{"BOLT":5}`))
+    statuses = simulate(only: [], () => {
+      tasks.map_index(
+        2,
+        index => storm.write_off("W-{index}", index + 1, 11, `{"BOLT":5}`).status(),
+      )
+    })
+
+    expect statuses.sorted() == [201, 409]
+  })
+}
