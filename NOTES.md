@@ -2,7 +2,7 @@
 
 ## Open questions for the owner
 
-1. Should a correction be refused if it moves a slip past its own job's pole, when that job's earlier parts were lent? Today it's taken, and a cleared crew stays cleared, since a job's own later issue counts against a pole that was already built. Voiding the slip and entering it again gives the same books.
+1. Should a truck return be refused if its parts are already written off for a later time? Draw 5 at 07:00, write them off at 11:00, and then enter a truck return of 5 for 10:00. Today it's taken, by rule 9, and the write-off stands. The crew stays open with 5 unplaced until one of the two is voided.
 
 ## Rules that must always hold
 
@@ -24,6 +24,7 @@
 16. A refused correction changes nothing.
 17. One crew's paperwork never keeps another's settlement from being recorded, nor the other way round.
 18. If a current draft says `is_cleared`, the crew is cleared already, or accepting that draft clears it.
+19. No write-off is taken that raises the shortfall of a part with unplaced stock.
 
 ## Other rules
 
@@ -56,6 +57,7 @@
 - An entry can't be voided while a transfer or a live settlement's placing names it, nor an issue while a return, a placing or a write-off needs its parts. It's needed if that would no longer be covered by what its job had drawn and not lent. Any other slip or report can be voided, though that may reopen the crew. A void is final, and frees the slip's number.
 - A storekeeper may correct a live issue slip's time, either way and any number of times. It's then shown and counted at the new time everywhere, even in a void settlement.
 - A correction gets `in_use` just if a live transfer from the slip, single or in a settlement, would no longer be drawn before its report, or if its job's returns, write-offs and placings would no longer be covered by what it had drawn by then and not lent. So an earlier time never gets it.
+- A correction may move a slip past its own job's pole, even if that job's earlier parts were lent, and a cleared crew may then stay cleared.
 - A correction's refusals come in this order: a malformed body or `reason`, the role, an entry that isn't the crew's, `not_an_issue`, `already_void`, a time that's in the future or unchanged, and `in_use`.
 - A substitute goes one for one, in any assembly. It's approved one way, needs the same unit, and can't itself be replaced in the same report. The approval has to stand when the report is entered, and withdrawing it leaves earlier reports alone.
 - Salvage that's handed in isn't limited by what was issued. Reused parts aren't matched against it.

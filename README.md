@@ -89,7 +89,7 @@ New stock on a return is *doubtful* if the crew didn't have it in hand at the ti
 
 A *correction* changes only an issue slip's time, and the slip is then shown and counted at the new time everywhere. Its `corrections` lists each `{from, to, reason, recorded_by, recorded_at}`, oldest first. Any other kind of entry gets 409 `not_an_issue`, a void slip gets 409 `already_void`, and a time that's in the future or unchanged gets 400. A later time gets 409 `in_use` if one of the slip's live transfers would no longer be drawn before its report, or if a return, a write-off or a placing on its job would come before its parts were drawn.
 
-A *truck return* names no job, and is limited only by what was in hand. Its salvage shows in an account with no `job_id`. Its new stock is `unplaced`, and stays charged, until a settlement places it on jobs. The crew isn't cleared until then.
+A *truck return* names no job, and is limited only by what was in hand. Its salvage shows in an account with no `job_id`. Its new stock is `unplaced`, and stays charged, until a settlement places it on jobs. The crew isn't cleared until then. While the statement shows any of a part unplaced, a write-off that would raise that part's shortfall, as a draft works it out, gets 409 `already_returned`, with a field such as `parts.BOLT`. Any other refusal, of any of its parts, comes first, and write-offs on record stand.
 
 A *settlement* records all of a crew's transfers and placings at once, and lets a job both lend and borrow. A placing is `{return_id, job_id, part, quantity}`, and counts as returned on that job at the return's time. An engineer reads the draft and sends back its `version`. That gets 409 `books_changed` if anything in the crew's books was recorded, corrected or voided since, or else `nothing_to_settle` if the draft is empty and the crew has no live settlement. After late paperwork, accept a new draft, which replaces the live settlement even if it's empty. A settlement's transfers are listed among the crew's, with `settlement_id`. Voiding one alone gets 409 `in_use`, as does voiding an entry that the settlement names, or a slip that its placings need. The settlement itself can always be voided.
 
@@ -102,6 +102,13 @@ In a line's needs, `unexplained` is what's unexplained on the line's jobs, over 
 Case and extra spaces are ignored when the names of crews, cooperatives and lines, or units, are compared. So "alpha " gets 409 `already_exists` if its cooperative has an "Alpha", and a part in "Pc" can stand in for one in "pc".
 
 A list comes as `{items, next}`. Pass `next` as `?after=` for the following page. A refusal is `{error, code?, field?}`, with 400 for a bad request and 409 for one that the books don't allow. Send an `Idempotency-Key` header to retry a write safely.
+
+## What the books take on trust
+
+- A proposal or a draft may lend parts that an unplaced truck return brought back.
+- A leader's reports are trusted. A leader may report any pole, and void an engineer's report for their crew.
+- A pole that's listed on two jobs counts as two.
+- A slip's time may be any past time, and a correction needs no second signature.
 
 ## What's proved, and what's tested
 
@@ -150,6 +157,7 @@ The database doesn't check that a substitute was approved, or that a return or a
 - That a settlement is recorded as drafted and only while its `version` is current, and whole or not at all when the server or the network fails. Also that accepting a draft which says `is_cleared` leaves the crew cleared.
 - Which corrections are refused, that a refused one changes no row, and that one which is taken changes only the slip's time, says who made it and why, and outdates a draft.
 - Which returns are refused once one of that part is doubtful, which refusal comes first, and gathering every part's doubtful returns into one ordered list, with one row for a return that's placed on several jobs. The model covers these too, on a crew that keeps running out of stock.
+- Which write-offs get `already_returned`. The model covers this too.
 - That names and units match across case and spaces, even in a race, and that pairs which were already on record keep working.
 - That proposals can all be accepted, in either order, that they never lend a part that its own job had used, and that no transfer that would help is missed. Also that a transfer only goes to a pole that its own job's stock didn't cover, and that no other run of allowed transfers explains more than the proposals.
 - Who may see and do what. One test gives a crew two different sets of books, and finds no difference in any reply to another crew's leader. A leader can still see how much of each pole is built, and can tell from the gaps in ids how many entries, transfers and settlements other crews have.

@@ -13,6 +13,7 @@ import ./in_hand
 import ./ledger { Amount, Kind, Movement }
 import ./placings { Placing, with_placings }
 import ./plan { Job }
+import ./truck
 
 pub fn add_routes(edit router: http.Router<Text>) {
   router.query("GET /crews/:crew_id/entries", list_entries)
@@ -91,6 +92,10 @@ fn check_credits(books: Books, edit tx: Tx, entry_id: Int, new: NewEntry, items:
   by_part = books_by_part(books, edit tx, credits.map(credit => copy credit.part))
   for credit in credits { check_charged(by_part.get(credit.part) else [], credit) }
   for credit in credits { check_in_hand(by_part.get(credit.part) else [], credit) }
+
+  check_not_returned(books, edit tx, credits.filter(credit => {
+    credit.kind is :written_off and not truck.unplaced(by_part[credit.part]).is_empty()
+  }))
 }
 
 // A truck return is never refused for this.
@@ -124,6 +129,22 @@ fn check_in_hand(book: [Movement], credit: Movement) {
   }
 }
 
+// Unplaced stock is still charged, so its job's account alone would let it be written off.
+fn check_not_returned(books: Books, edit tx: Tx, losses: [Movement]) {
+  if losses.is_empty() { return }
+  by_part = unsettled_books(books, edit tx, losses.map(loss => copy loss.part))
+  for loss in losses {
+    book = by_part[loss.part]
+    if truck.shortfall(book + [loss]) > truck.shortfall(book) {
+      problem = error.conflict(
+        "the crew's poles and truck returns need those parts",
+        code: "already_returned",
+      )
+      fail error.with_field(problem, "parts.{loss.part}")
+    }
+  }
+}
+
 // ## Reading
 
 data Transferred is Row { part: Text, issue_id: Int, build_id: Int, quantity: Amount }
@@ -141,8 +162,12 @@ pub fn books_by_part(books: Books, edit tx: Tx, only: [Text]? = none) -> Map<Tex
 }
 
 // The same, as if the crew's live settlement were void.
-pub fn unsettled_books(books: Books, edit tx: Tx) -> Map<Text, List<Movement>> {
-  load_books(books, edit tx, access.transfers(books).where("settlement_id is null"), none)
+pub fn unsettled_books(
+  books: Books,
+  edit tx: Tx,
+  only: [Text]? = none,
+) -> Map<Text, List<Movement>> {
+  load_books(books, edit tx, access.transfers(books).where("settlement_id is null"), only)
 }
 
 fn load_books(

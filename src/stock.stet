@@ -12,9 +12,8 @@ pub fn add_routes(edit router: http.Router<Text>) {
   router.change("POST /crews/:crew_id/issues", record_issue)
   router.with(entries.time_to_sort, group => {
     group.change("POST /crews/:crew_id/returns", record_return)
+    group.change("POST /crews/:crew_id/write-offs", record_write_off)
   })
-
-  router.change("POST /crews/:crew_id/write-offs", record_write_off)
 }
 
 data Issue is Json { slip: Code, job_id: Int, at: Moment, parts: Parts }
