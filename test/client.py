@@ -36,6 +36,18 @@ def minute(number):
     return time.strftime("%Y-%m-%dT%H:%M:%SZ", time.gmtime(1_700_000_000 + 60 * number))
 
 
+def in_time(request, *arguments):
+    started = time.monotonic()
+    reply = request(*arguments)
+    assert time.monotonic() - started < 10, (request.__name__, arguments)
+    return reply
+
+
+def run_sql(statements):
+    psql = ["psql", "-qX1", "-v", "ON_ERROR_STOP=1", "-f", "-", os.environ["DATABASE_URL"]]
+    subprocess.run(psql, input=statements, text=True, check=True)
+
+
 def wait_until_up():
     for _ in range(600):
         try:
