@@ -11,7 +11,9 @@ import ./fields { Reason }
 import ./voids
 
 pub fn add_routes(edit router: http.Router<Text>) {
-  router.change("POST /crews/:crew_id/entries/:entry_id/correct-time", correct_time)
+  router.with(entries.time_to_sort, group => {
+    group.change("POST /crews/:crew_id/entries/:entry_id/correct-time", correct_time)
+  })
 }
 
 data NewTime is Json { at: Moment, reason: Reason }

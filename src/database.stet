@@ -614,5 +614,21 @@ pub Migrations is db.Schema {
         create trigger lock_crew before update on entry for each row execute function lock_crew()
         """,
     ),
+
+    // Each check reads all of a job's slips, so a return's lines share one.
+    db.step(
+      "credits_are_checked_together",
+      """
+        create function check_added_credits() returns trigger language plpgsql as $$
+        begin
+          perform check_account(crew_id, (select job_id from entry where id = entry_id), array_agg(part))
+          from added where kind in ('returned', 'written_off') group by crew_id, entry_id;
+          return null;
+        end $$;
+        drop trigger credits_are_backed on movement;
+        create trigger credits_are_backed after insert on movement
+          referencing new table as added execute function check_added_credits()
+        """,
+    ),
   ]
 }

@@ -22,7 +22,7 @@ pub fn add_routes(edit router: http.Router<Text>) {
 
 // For a route that puts a crew's books in order of time, besides adding them up. With the usual
 // 250 ms, it would give up on books that the other routes can still read.
-pub const time_to_sort = http.Options { cpu: 1s }
+pub const time_to_sort = http.Options { cpu: 2s }
 
 // ## Recording
 

@@ -167,49 +167,42 @@ pub spec fn is_backed(account: [Movement]) -> Bool {
 pub fn are_credits_backed(account: [Movement]) -> Bool {
   claim result == is_backed(account)
 
-  proof backed_at_each_credit(account)
-  account.all(credit => not credit.kind.is_credit() or creditable_at(account, credit.at) >= 0)
-}
-
-// Between two credits, only what's drawn can grow, so it's enough to look at their moments.
-proof fn backed_at_each_credit(account: [Movement]) {
-  claim is_backed(account) == every credit in account {
-    if credit.kind is :returned | :written_off {
-      credited_by(account, credit.at) <= drawn_by(account, credit.at)
-    }
+  history = account.sorted_by(movement => movement.at)
+  prove every at: Moment {
+    creditable_at(history, at) == drawn_by(account, at) - credited_by(account, at)
   }
 
-  if every credit in account {
-    if credit.kind is :returned | :written_off {
-      credited_by(account, credit.at) <= drawn_by(account, credit.at)
-    }
-  } {
-    prove every at: Moment { credited_by(account, at) <= drawn_by(account, at) } by {
-      credits =
-        account.filter(credit => credit.kind is :returned | :written_off and credit.at <= at)
-      if credits.max_by(credit => credit.at) is some(last) {
-        // Since the last credit, nothing more was credited, and no less was drawn.
-        prove credited_by(account, at) == credited_by(account, last.at)
-        prove drawn_by(account, last.at) <= drawn_by(account, at)
+  var creditable = 0
+  for index, movement in history {
+    invariant creditable == history[..index].sum(backing)
+    invariant every at: Moment {
+      if index == history.size or at < history[index].at {
+        creditable_at(history[..index], at) >= 0
       }
     }
+
+    creditable += backing(movement)
+    if creditable < 0 and history.get(index + 1)?.at != movement.at {
+      prove creditable_at(history[..index + 1], movement.at) == creditable
+      prove creditable_at(history[index + 1..], movement.at) == 0
+      return false
+    }
+  }
+
+  true
+}
+
+// What a movement adds to the parts that its job could return or write off.
+fn backing(movement: Movement) -> Int {
+  match movement.kind {
+    :issued => movement.quantity - movement.transferred
+    :returned | :written_off => -movement.quantity
+    :installed | :reused | :salvaged => 0
   }
 }
 
-fn creditable_at(account: [Movement], at: Moment) -> Int {
-  claim result == drawn_by(account, at) - credited_by(account, at)
-
-  account.sum(movement => {
-    if movement.at > at {
-      0
-    } else if movement.kind is :issued {
-      movement.quantity - movement.transferred
-    } else if movement.kind.is_credit() {
-      -movement.quantity
-    } else {
-      0
-    }
-  })
+spec fn creditable_at(account: [Movement], at: Moment) -> Int {
+  account.sum(movement => if movement.at <= at { backing(movement) } else { 0 })
 }
 
 pub type Refusal = more_than_charged(Int) | not_yet_drawn

@@ -97,9 +97,9 @@ pub fn untransferred(account: [Movement], kind: Kind) -> List<Lot> {
 pub fn credits(account: [Movement]) -> List<Lot> {
   claim every at: Moment { parts_by(result, at) == ledger.credited_by(account, at) }
 
-  account
+  in_order(account
     .filter(movement => movement.kind.is_credit())
-    .map(movement => Lot { movement, quantity: movement.quantity })
+    .map(movement => Lot { movement, quantity: movement.quantity }))
 }
 
 pub fn in_order(lots: [Lot]) -> List<Lot> {
@@ -137,27 +137,38 @@ pub fn meet(edit in_hand: List<Lot>, needs: [Lot]) -> List<Lot> {
     }
   }
 
-  var short = List<Lot>()
+  var pool = Pool { drawn: replace(edit in_hand, []) }, short = List<Lot>()
   for index, need in needs {
-    invariant are_within(in_hand, old in_hand)
-      and is_oldest_first(in_hand)
+    invariant are_within(pool.lots(), old in_hand)
+      and is_oldest_first(pool.lots())
       and are_within(short, needs[..index])
-    invariant is_what_is_left(in_hand, old in_hand, needs[..index], total(short))
+    invariant is_what_is_left(pool.lots(), old in_hand, needs[..index], total(short))
     invariant every at: Moment {
-      parts_by(in_hand, at) >= parts_by(old in_hand, at) - total(needs[..index]) + total(short)
+      parts_by(pool.lots(), at) >= parts_by(old in_hand, at) - total(needs[..index]) + total(short)
     }
 
-    spec before = in_hand
+    invariant every at: Moment { parts_by(pool.lots(), at) <= parts_by(old in_hand, at) }
+
+    spec before = pool.lots()
     prove if is_oldest_first(needs) {
       total(needs[..index]) + need.quantity <= parts_by(needs, need.movement.at)
     }
 
-    quantity = use_up(edit in_hand, need.movement.at, need.quantity)
-    proof one_more_need(in_hand, before, old in_hand, needs[..index], need, total(short), quantity)
+    quantity = pool.use_up(need.movement.at, need.quantity)
+    proof one_more_need(
+      pool.lots(),
+      before,
+      old in_hand,
+      needs[..index],
+      need,
+      total(short),
+      quantity,
+    )
     prove needs[..index] + [need] == needs[..index + 1]
     if quantity > 0 { short.push(Lot { movement: need.movement, quantity }) }
   }
 
+  in_hand = pool.drawn + pool.later.reversed()
   short
 }
 
@@ -187,9 +198,48 @@ pub spec fn is_used_up(after: [Lot], before: [Lot], at: Moment, taken: Int) -> B
   }
 }
 
+// Lots that are parted at the time of the last need. Those that a need uses up then come off the
+// end of a list, so needs that come in order of time take one pass in all.
+pub data Pool {
+  drawn: List<Lot>,
+  later: List<Lot> = [],  // Newest first.
+}
+
+pub spec fn Pool.lots(self) -> [Lot] { @drawn + @later.reversed() }
+
+fn Pool.part_at(edit self, at: Moment) {
+  claim @lots() == (old self).lots()
+  claim if @later.last() is some(lot) { lot.movement.at > at }
+
+  while @drawn.last() is some(lot) and lot.movement.at > at {
+    invariant @lots() == (old self).lots()
+
+    @later.push(@drawn.remove(@drawn.size - 1))
+  }
+
+  while @later.last() is some(lot) and lot.movement.at <= at {
+    invariant @lots() == (old self).lots()
+
+    @drawn.push(@later.remove(@later.size - 1))
+  }
+}
+
+// Like `use_up`.
+pub fn Pool.use_up(edit self, at: Moment, wanted: Amount) -> Amount {
+  proved require is_oldest_first(@lots())
+
+  claim are_within(@lots(), (old self).lots()) and is_oldest_first(@lots())
+  claim result == max(wanted - parts_by((old self).lots(), at), 0)
+  claim is_used_up(@lots(), (old self).lots(), at, wanted - result)
+  claim if none_is_empty((old self).lots()) { none_is_empty(@lots()) }
+
+  @part_at(at)
+  use_up(edit @drawn, at, wanted)
+}
+
 // Takes `wanted` parts from the latest lots that were drawn by `at`, and returns how many it
 // lacked.
-pub fn use_up(edit in_hand: List<Lot>, at: Moment, wanted: Amount) -> Amount {
+fn use_up(edit in_hand: List<Lot>, at: Moment, wanted: Amount) -> Amount {
   proved require is_oldest_first(in_hand)
 
   claim are_within(in_hand, old in_hand) and is_oldest_first(in_hand)

@@ -64,12 +64,26 @@ pub fn with_placings(book: [Movement], placings: [Placing]) -> List<Movement> {
   claim result.filter(movement => movement.kind != :returned)
     == book.filter(movement => movement.kind != :returned)
 
+  by_return = placings.group_by(placing => placing.return_id)
   var placed = List<Movement>()
   for index, movement in book {
     invariant is_same_stock(placed, book[..index])
+    invariant placed.filter(line => line.kind != :returned)
+      == book[..index].filter(line => line.kind != :returned)
+    invariant every job_id: Int, at: Moment {
+      returned_by(placed, job_id, at)
+        == returned_by(book[..index], job_id, at) + placed_by(book[..index], placings, job_id, at)
+    }
 
     if is_unplaced(movement) {
-      placed.append(split(movement, placings))
+      own = by_return.get(movement.entry_id) else []
+      prove own == placings.filter(placing => placing.return_id == movement.entry_id)
+      prove every job_id: Int {
+        placed_from(own, movement.entry_id, job_id)
+          == placed_from(placings, movement.entry_id, job_id)
+      }
+
+      placed.append(split(movement, own))
     } else {
       placed.push(movement)
     }

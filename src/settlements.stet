@@ -111,38 +111,29 @@ fn accept_draft(locked: LockedBooks, edit tx: Tx, accepted: Acceptance) -> Creat
   Created(added)
 }
 
-data TransferRow is Row {
-  settlement_id: Int,
-  crew_id: Int,
-  part: Text,
-  quantity: Int,
-  issue_id: Int,
-  build_id: Int,
-  recorded_by: Int,
-}
-
-data PlacingRow is Row { settlement_id: Int, crew_id: Int, placing: Placing }
-
+// Each table gets one statement, since the database reads a job's whole account to check each.
 fn record_moves(locked: LockedBooks, edit tx: Tx, settlement_id: Int, drafted: Moves) {
-  _ = tx.insert_all(
-    access.editable_transfers(locked),
-    drafted.transfers.map(transfer => TransferRow {
-      settlement_id,
-      crew_id: locked.books.crew_id,
-      part: transfer.issue.part,
-      quantity: transfer.quantity,
-      issue_id: transfer.issue.entry_id,
-      build_id: transfer.install.entry_id,
-      recorded_by: locked.books.user.id,
-    }),
-  )
+  (books, moved, placed) = (locked.books, drafted.transfers, drafted.placings)
+  tx.execute("""
+    insert into {access.editable_transfers(locked)}
+      (settlement_id, crew_id, part, quantity, issue_id, build_id, recorded_by)
+    select {settlement_id}, {books.crew_id},
+      unnest({moved.map(one => copy one.issue.part)}::text[]),
+      unnest({moved.map(one => Int(one.quantity))}::bigint[]),
+      unnest({moved.map(one => one.issue.entry_id)}::bigint[]),
+      unnest({moved.map(one => one.install.entry_id)}::bigint[]),
+      {books.user.id}
+    """)
 
-  _ = tx.insert_all(
-    access.editable_placings(locked),
-    drafted.placings.map(placing => {
-      PlacingRow { settlement_id, crew_id: locked.books.crew_id, placing }
-    }),
-  )
+  tx.execute("""
+    insert into {access.editable_placings(locked)}
+      (settlement_id, crew_id, part, quantity, return_id, job_id)
+    select {settlement_id}, {books.crew_id},
+      unnest({placed.map(one => copy one.part)}::text[]),
+      unnest({placed.map(one => Int(one.quantity))}::bigint[]),
+      unnest({placed.map(one => one.return_id)}::bigint[]),
+      unnest({placed.map(one => one.job_id)}::bigint[])
+    """)
 }
 
 // ## Reading

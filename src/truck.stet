@@ -1,7 +1,7 @@
 // A crew keeps every job's stock in one truck, so a job can lend a part that it needs later, if it
 // can borrow another by then. A *book* is one crew's movements of one part, on all of its jobs.
 import ./ledger { Amount, Movement }
-import ./lots { Lot, in_order }
+import ./lots { Lot, Pool, in_order }
 import ./placings { is_unplaced }
 
 // Parts of a slip, and the report or the truck return that takes them.
@@ -20,14 +20,14 @@ fn drawn_by(taker: Movement) -> Moment {
 
 // Takes each need in turn from the latest lots that it can, which leaves the most for the others.
 // Returns as much of each as it found.
-fn take_from(edit pool: List<Lot>, needs: [Lot]) -> List<Lot> {
-  proved require lots.is_oldest_first(pool)
+fn take_from(edit pool: Pool, needs: [Lot]) -> List<Lot> {
+  proved require lots.is_oldest_first(pool.lots())
 
-  claim lots.is_oldest_first(pool)
+  claim lots.is_oldest_first(pool.lots())
 
   var found = List<Lot>()
   for Lot { movement, quantity } in needs {
-    lacked = lots.use_up(edit pool, drawn_by(movement), quantity)
+    lacked = pool.use_up(drawn_by(movement), quantity)
     found.push(Lot { movement, quantity: quantity - lacked })
   }
 
@@ -45,7 +45,7 @@ fn accounts(book: [Movement]) -> List<List<Movement>> { ledger.by_job(book).valu
 
 // What the reports and the truck returns can't find, when all of the jobs' stock is pooled.
 pub fn shortfall(book: [Movement]) -> Int {
-  var pool = in_order(accounts(book).flat_map(account => kept(account)))
+  var pool = Pool { drawn: in_order(accounts(book).flat_map(account => kept(account))) }
   needs = lots.untransferred(book, :installed) + unplaced(book)
   needs.sum(need => need.quantity) - take_from(edit pool, needs).sum(found => found.quantity)
 }
@@ -109,9 +109,12 @@ pub fn share_out(spare: [Lot], own: [Share], needs: [Lot]) -> List<Share> {
     + own.map(Share { issue, taker, quantity } => Stock { issue, quantity, kept_for: taker })
 
   // Only what can be found once the jobs' own reports have theirs is asked for.
-  var pool = in_order(stock.map(parts => Lot { movement: parts.issue, quantity: parts.quantity }))
+  var pool = Pool {
+    drawn: in_order(stock.map(parts => Lot { movement: parts.issue, quantity: parts.quantity })),
+  }
+
   own_needs = in_order(own.map(share => Lot { movement: share.taker, quantity: share.quantity }))
-  _ = take_from(edit pool, own_needs.reversed())  // Lots come off the end of a list fastest.
+  _ = take_from(edit pool, own_needs)
   found = take_from(edit pool, needs)
 
   hand_out(

@@ -10,7 +10,10 @@ import ./entries
 import ./fields { Reason }
 
 pub fn add_routes(edit router: http.Router<Text>) {
-  router.change("POST /crews/:crew_id/entries/:entry_id/void", void_entry)
+  router.with(entries.time_to_sort, group => {
+    group.change("POST /crews/:crew_id/entries/:entry_id/void", void_entry)
+  })
+
   router.change("POST /crews/:crew_id/transfers/:transfer_id/void", void_transfer)
   router.change("POST /crews/:crew_id/settlements/:settlement_id/void", void_settlement)
 }
