@@ -3,6 +3,7 @@
 ## Open questions for the owner
 
 1. Should a truck return be refused if its parts are already written off for a later time? Draw 5 at 07:00, write them off at 11:00, and then enter a truck return of 5 for 10:00. Today it's taken, by rule 9, and the write-off stands. The crew stays open with 5 unplaced until one of the two is voided.
+2. Could one crew need over 100,000 transfers? Accepting such a draft can run out of time, with 503, so rule 18 holds only within README.md's limits.
 
 ## Rules that must always hold
 

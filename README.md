@@ -138,7 +138,7 @@ The search for a draft isn't proved. Its answer is checked on every call, and on
 
 ### Checked by the database
 
-These are checked at each commit, and aren't proved. A write that would break one is rolled back, whichever route made it.
+These are checked before each commit, and aren't proved. A write that would break one is rolled back, whichever route made it.
 
 - A slip or a report is entered once, and no more is built than planned.
 - A transfer's issue and report are one crew's, on two jobs, and in that order, which a correction can't change while the transfer is live. Live transfers take no more of a part than their slip issued, and bring no more than their report put up.
@@ -165,6 +165,23 @@ The database doesn't check that a substitute was approved, or that a return or a
 - That void paperwork is never loaded for a sum, so it can't use up a request's memory.
 - Requests that race or are retried, and that a large crew can be settled while other crews' paperwork of every kind is taken.
 
-test/typhoon.py runs the built server through 800 poles from eight clients at once, and then through the largest requests. With `POLES=300`, which makes 9,600 poles, the slowest request took about a second on four cores. One crew's books are summed in one request, which can run out of time from about 300,000 lines that aren't void, or 10,000 poles of 30 parts. Its proposals, its write-offs, its corrections and its lines' needs then get 500. Its statement, its returns and its drafts also sort the books, and have four times as long.
+## Limits and timings
 
-test/one_truck.py settles crews of 300 poles of 30 parts. Drafting took under 0.1 s. Accepting took at most 1.5 s and voiding 0.5 s, for a crew that drew everything on one slip and so needs about 6,800 transfers. Replacing a settlement of about 110,000 transfers took 17 s, and one of 225,000 ran out of time, with 503. Correcting a slip that a settlement rests on took about 0.1 s at 300 poles and 0.4 s at 2,000, and up to 1 s while other crews were being settled. A slip's corrections aren't paged, and 5,000 with the longest reasons read back in 0.1 s.
+These were measured on four cores, with the scripts in test/, two of which need psql.
+
+One crew's books are summed in one request. With 300,000 lines that aren't void, test/long_books.py got an answer from every route, whether a third of them were truck returns, job returns or write-offs. Statements, proposals and lines' needs took under 1 s, and drafts, returns, write-offs, corrections and voids of slips under 2.5 s. At 450,000 lines a line's needs can get 500, for want of CPU time, and at 600,000 drafts do.
+
+A settlement has to be recorded within a request's 30 s. Otherwise it gets 503, and the crew's list of settlements shows whether it was recorded. A settlement may need a transfer for each part of each pole, and a placing for each part of each truck return. So the limit is about 100,000 transfers, or 3,300 poles of 30 borrowed parts.
+
+| A settlement of | Drafting | Recording | Voiding |
+|-|-|-|-|
+| 6,800 transfers (test/one_truck.py) | 0.1 s | up to 2 s, even to replace one | 0.7 s |
+| 18,000 transfers (test/busy_warehouse.py) | 0.3 s | up to 5.5 s, even to replace one | 2 s |
+| 60,000 transfers | 0.4 s | up to 17 s, even to replace one | 6 s |
+| 100,000 transfers | 1.4 s | 24 s | 9 s |
+| 30,000 placings (test/many_returns.py) | 0.4 s | 3.6 s | |
+| 100,000 placings | 1.9 s | 11 s | under 0.2 s |
+
+Other crews' paperwork is taken meanwhile, though it may wait while the database checks the settlement's commit. That took up to 0.8 s at 18,000 transfers, and 2.6 s at 60,000.
+
+After 1,200 returns of 30 parts (108,000 lines), a return, a write-off, a correction or a void of a slip took under 0.5 s. test/typhoon.py runs 800 poles from eight clients at once, and then the largest requests. With `POLES=300`, which makes 9,600 poles, its slowest request took 0.7 s. A slip's corrections aren't paged, and 5,000 with the longest reasons read back in 0.1 s.
