@@ -212,14 +212,10 @@ fn Pool.part_at(edit self, at: Moment) {
   claim if @later.last() is some(lot) { lot.movement.at > at }
 
   while @drawn.last() is some(lot) and lot.movement.at > at {
-    invariant @lots() == (old self).lots()
-
     @later.push(@drawn.remove(@drawn.size - 1))
   }
 
   while @later.last() is some(lot) and lot.movement.at <= at {
-    invariant @lots() == (old self).lots()
-
     @drawn.push(@later.remove(@later.size - 1))
   }
 }

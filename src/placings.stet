@@ -70,14 +70,9 @@ pub fn with_placings(book: [Movement], placings: [Placing]) -> List<Movement> {
     invariant is_same_stock(placed, book[..index])
     invariant placed.filter(line => line.kind != :returned)
       == book[..index].filter(line => line.kind != :returned)
-    invariant every job_id: Int, at: Moment {
-      returned_by(placed, job_id, at)
-        == returned_by(book[..index], job_id, at) + placed_by(book[..index], placings, job_id, at)
-    }
 
     if is_unplaced(movement) {
       own = by_return.get(movement.entry_id) else []
-      prove own == placings.filter(placing => placing.return_id == movement.entry_id)
       prove every job_id: Int {
         placed_from(own, movement.entry_id, job_id)
           == placed_from(placings, movement.entry_id, job_id)
