@@ -1,10 +1,5 @@
 # Notes
 
-## Open questions for the owner
-
-1. Should a truck return be refused if its parts are already written off for a later time? Draw 5 at 07:00, write them off at 11:00, and then enter a truck return of 5 for 10:00. Today it's taken, by rule 9, and the write-off stands. The crew stays open with 5 unplaced until one of the two is voided.
-2. Could one crew need over 100,000 transfers? Accepting such a draft can run out of time, with 503, so rule 18 holds only within README.md's limits.
-
 ## Rules that must always hold
 
 1. Every part issued to a crew is installed, returned, transferred, written off or still charged to that crew, and is counted once.
@@ -15,7 +10,7 @@
 6. A crew leader sees only their own crew's books, and can't issue, return, transfer or write off stock.
 7. Paperwork is never lost, and only an issue slip's time is ever changed. Any other mistake is voided, and stays on record with who voided it and why.
 8. No crew is cleared on a return of new stock that it didn't have in hand at the time, in whatever order the paperwork came in.
-9. A return that the other rules allow, and that makes nothing more doubtful, is taken.
+9. A return that the other rules allow, and that makes nothing more doubtful, is taken. So a truck return is taken even if its parts are written off for a later time.
 10. A build report is never refused for want of stock.
 11. A settlement explains a pole only with parts that the same crew drew before it, and counts no part twice.
 12. A settlement is recorded whole, as drafted, or not at all, and is voided whole.

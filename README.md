@@ -171,7 +171,7 @@ These were measured on four cores, with the scripts in test/, two of which need 
 
 One crew's books are summed in one request. With 300,000 lines that aren't void, test/long_books.py got an answer from every route, whether a third of them were truck returns, job returns or write-offs. Statements, proposals and lines' needs took under 1 s, and drafts, returns, write-offs, corrections and voids of slips under 2.5 s. At 450,000 lines a line's needs can get 500, for want of CPU time, and at 600,000 drafts do.
 
-A settlement has to be recorded within a request's 30 s. Otherwise it gets 503, and the crew's list of settlements shows whether it was recorded. A settlement may need a transfer for each part of each pole, and a placing for each part of each truck return. So the limit is about 100,000 transfers, or 3,300 poles of 30 borrowed parts.
+A settlement is promised only within these limits. It has to be recorded within a request's 30 s. Otherwise it gets 503, and the crew's list of settlements shows whether it was recorded. A settlement may need a transfer for each part of each pole, and a placing for each part of each truck return. So the limit is about 100,000 transfers, or 3,300 poles of 30 borrowed parts.
 
 | A settlement of | Drafting | Recording | Voiding |
 |-|-|-|-|
