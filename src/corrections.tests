@@ -3,24 +3,10 @@ import tasks
 import time
 import server/scenarios { Reply }
 import server/test_db
-import ./scene { Storm, added, manager, new_crew, new_storm_of_bolts, with_server }
+import ./scene { Storm, added, bolts, manager, new_crew, new_storm_of_bolts, with_server }
 
 with scenarios
 with keys.Keys, keys.KeyChecks = scene.server_keys()
-
-fn bolts(count: Int) -> Text { json.object().put("BOLT", count).finish() }
-
-fn draw(storm: Storm, count: Int, job: Int, hour: Int) -> Int {
-  added(storm.issue("I-{job}-{hour}", job, hour, bolts(count)))
-}
-
-fn put_up(storm: Storm, count: Int, job: Int, hour: Int) -> Int {
-  added(storm.build(job, hour, json.object().put("B1", count).finish()))
-}
-
-fn hand_back(storm: Storm, count: Int, job: Int?, hour: Int) -> Int {
-  added(storm.give_back("R-{hour}", job, hour, bolts(count)))
-}
 
 fn read_entry(storm: Storm, id: Int) -> Reply { storm.crew.leader.get(storm.path("entries/{id}")) }
 
@@ -55,7 +41,7 @@ fn refusal(correct: fn() -> Reply) -> Text {
 test "a corrected slip keeps its id and number, and can then explain a pole" {
   with_server(() => {
     storm = new_storm_of_bolts()
-    (slip, report) = (draw(storm, 4, job: 1, hour: 19), put_up(storm, 4, job: 2, hour: 9))
+    (slip, report) = (storm.draw(4, job: 1, hour: 19), storm.put_up(4, job: 2, hour: 9))
     expect storm.proposals().json_at("proposals") == "[]"
     for id in [slip, report] { expect read_entry(storm, id).json_at("corrections") == "[]" }
 
@@ -63,11 +49,11 @@ test "a corrected slip keeps its id and number, and can then explain a pole" {
     expect storm.correct(slip, 7, "morning").status() == 204
     listed = storm.keeper.get(storm.path("entries"))
     expect listed.int_at("items.size") == 2 and listed.int_at("items.0.id") == slip
-    expect listed.text_at("items.0.slip") == "I-1-19" and hour_at(listed, "items.0.at") == 7
+    expect listed.text_at("items.0.slip") == "I-1-1-19" and hour_at(listed, "items.0.at") == 7
     expect not listed.contains("corrections")
 
     entry = read_entry(storm, slip)
-    expect history(storm, slip) == (7, [(19, 7)]) and entry.text_at("slip") == "I-1-19"
+    expect history(storm, slip) == (7, [(19, 7)]) and entry.text_at("slip") == "I-1-1-19"
     expect entry.text_at("corrections.0.reason") == "morning"
     expect entry.int_at("corrections.0.recorded_by") == 3
     expect entry.text_at("recorded_at").starts_with("2027-03-01T09:")
@@ -86,9 +72,9 @@ test "a corrected slip keeps its id and number, and can then explain a pole" {
 test "a slip that a return rests on can be corrected, though it can't be voided" {
   with_server(() => {
     storm = new_storm_of_bolts()
-    slip = draw(storm, 10, job: 1, hour: 19)
-    _ = put_up(storm, 4, job: 2, hour: 9)
-    _ = hand_back(storm, 6, job: 1, hour: 20)
+    slip = storm.draw(10, job: 1, hour: 19)
+    _ = storm.put_up(4, job: 2, hour: 9)
+    _ = storm.hand_back(6, job: 1, hour: 20)
     expect storm.void(storm.keeper, "entries/{slip}").text_at("code") == "in_use"
     expect storm.correct(slip, 7).status() == 204
 
@@ -103,7 +89,7 @@ test "a slip that a return rests on can be corrected, though it can't be voided"
 test "a slip can be corrected again and again under a live transfer" {
   with_server(() => {
     storm = new_storm_of_bolts()
-    (slip, report) = (draw(storm, 4, job: 1, hour: 7), put_up(storm, 4, job: 2, hour: 9))
+    (slip, report) = (storm.draw(4, job: 1, hour: 7), storm.put_up(4, job: 2, hour: 9))
     _ = added(storm.transfer("BOLT", 4, slip, report))
     expect storm.correct(slip, 6).status() == 204
     expect storm.correct_to(slip, "2027-02-28T06:30:00+08:00").status() == 204
@@ -120,8 +106,8 @@ test "a slip stays before each report that it lends to, until that transfer is v
   is_settled = each(false, true)
   with_server(() => {
     storm = new_storm_of_bolts()
-    slip = draw(storm, 4, job: 1, hour: 7)
-    reports = [11, 9].map(hour => put_up(storm, 2, job: 2, hour: hour))
+    slip = storm.draw(4, job: 1, hour: 7)
+    reports = [11, 9].map(hour => storm.put_up(2, job: 2, hour: hour))
     lent = if is_settled {
       "settlements/{added(storm.settle())}"
     } else {
@@ -144,11 +130,11 @@ test "a slip can be as late as its job's return or write-off, but no later" {
   is_lost = each(false, true)
   with_server(() => {
     storm = new_storm_of_bolts()
-    slip = draw(storm, 5, job: 1, hour: 7)
+    slip = storm.draw(5, job: 1, hour: 7)
     _ = if is_lost {
       added(storm.write_off("W-1", 1, 10, bolts(5)))
     } else {
-      hand_back(storm, 5, job: 1, hour: 10)
+      storm.hand_back(5, job: 1, hour: 10)
     }
 
     expect refusal(() => storm.correct(slip, 11)) == "409 in_use"
@@ -160,12 +146,12 @@ test "a slip can be as late as its job's return or write-off, but no later" {
 test "another slip can cover a return, but not with parts that it lent" {
   with_server(() => {
     storm = new_storm_of_bolts()
-    (first, second) = (draw(storm, 5, job: 1, hour: 6), draw(storm, 5, job: 1, hour: 7))
-    _ = hand_back(storm, 5, job: 1, hour: 10)
+    (first, second) = (storm.draw(5, job: 1, hour: 6), storm.draw(5, job: 1, hour: 7))
+    _ = storm.hand_back(5, job: 1, hour: 10)
     expect storm.correct(second, 11).status() == 204
     expect storm.correct(second, 7).status() == 204
 
-    _ = added(storm.transfer("BOLT", 1, first, put_up(storm, 1, job: 2, hour: 12)))
+    _ = added(storm.transfer("BOLT", 1, first, storm.put_up(1, job: 2, hour: 12)))
     expect refusal(() => storm.correct(second, 11)) == "409 in_use"
   })
 }
@@ -173,8 +159,8 @@ test "another slip can cover a return, but not with parts that it lent" {
 test "a correction may make a truck return doubtful, but may not uncover its placing" {
   with_server(() => {
     storm = new_storm_of_bolts()
-    slip = draw(storm, 5, job: 1, hour: 7)
-    _ = hand_back(storm, 5, job: none, hour: 10)
+    slip = storm.draw(5, job: 1, hour: 7)
+    _ = storm.hand_back(5, job: none, hour: 10)
     expect storm.correct(slip, 11).status() == 204
     expect storm.statement().json_at("doubtful_returns")
       == `[{"entry_id":2,"part":"BOLT","quantity":5}]`
@@ -194,8 +180,8 @@ test "a correction may make a truck return doubtful, but may not uncover its pla
 test "a correction outdates a draft, even if it's undone, and a settlement shows the new time" {
   with_server(() => {
     storm = new_storm_of_bolts()
-    slip = draw(storm, 4, job: 1, hour: 7)
-    _ = put_up(storm, 4, job: 2, hour: 9)
+    slip = storm.draw(4, job: 1, hour: 7)
+    _ = storm.put_up(4, job: 2, hour: 9)
     stale = storm.draft()
     for hour in [8, 7] {
       expect storm.correct(slip, hour).status() == 204
@@ -204,7 +190,7 @@ test "a correction outdates a draft, even if it's undone, and a settlement shows
 
     // Another crew's correction doesn't count.
     (draft, bravo) = (storm.draft(), Storm { ..storm, crew: new_crew("Bravo") })
-    expect bravo.correct(draw(bravo, 1, job: 2, hour: 7), 8).status() == 204
+    expect bravo.correct(bravo.draw(1, job: 2, hour: 7), 8).status() == 204
     settlement = storm.path("settlements/{added(storm.accept(draft))}")
     expect storm.correct(slip, 6).status() == 204
     expect hour_at(storm.keeper.get(settlement), "transfers.0.drawn_at") == 6
@@ -214,9 +200,9 @@ test "a correction outdates a draft, even if it's undone, and a settlement shows
 test "only a storekeeper corrects, only that crew's issue slip, and only to another past time" {
   with_server(() => {
     storm = new_storm_of_bolts()
-    slip = draw(storm, 5, job: 1, hour: 7)
-    (report, returned) = (put_up(storm, 2, job: 1, hour: 9), hand_back(storm, 3, job: 1, hour: 10))
-    _ = draw(storm, 1, job: 2, hour: 7)
+    slip = storm.draw(5, job: 1, hour: 7)
+    (report, returned) = (storm.put_up(2, job: 1, hour: 9), storm.hand_back(3, job: 1, hour: 10))
+    _ = storm.draw(1, job: 2, hour: 7)
     lost = added(storm.write_off("W-1", 2, 10, bolts(1)))
     bravo = Storm { ..storm, crew: new_crew("Bravo") }
 
@@ -247,7 +233,7 @@ test "only a storekeeper corrects, only that crew's issue slip, and only to anot
 test "a void slip keeps its corrections, and takes no more" {
   with_server(() => {
     storm = new_storm_of_bolts()
-    slip = draw(storm, 5, job: 1, hour: 7)
+    slip = storm.draw(5, job: 1, hour: 7)
     expect storm.correct(slip, 8).status() == 204
     expect storm.void(storm.keeper, "entries/{slip}").status() == 204
     expect read_entry(storm, slip).int_at("voided_by") == 3
@@ -261,7 +247,7 @@ test "a void slip keeps its corrections, and takes no more" {
 test "of corrections that are sent at once, each goes on from the last, and none is lost" {
   with_server(() => {
     storm = new_storm_of_bolts()
-    slip = draw(storm, 5, job: 1, hour: 7)
+    slip = storm.draw(5, job: 1, hour: 7)
     statuses = simulate(only: [], () => {
       tasks.map_index(3, index => storm.correct(slip, 8 + index).status())
     })
@@ -277,7 +263,7 @@ test "a slip can't be made later while something that needs it earlier is record
   rival = each("transfer", "settlement", "return")
   with_server(() => {
     storm = new_storm_of_bolts()
-    (slip, report) = (draw(storm, 4, job: 1, hour: 7), put_up(storm, 2, job: 2, hour: 9))
+    (slip, report) = (storm.draw(4, job: 1, hour: 7), storm.put_up(2, job: 2, hour: 9))
     draft = storm.draft()
     statuses = simulate(only: [], () => tasks.map_index(2, index => {
       if index == 0 { return storm.correct(slip, 11).status() }
@@ -295,8 +281,8 @@ test "two slips that each cover a return can't both leave it at once" {
   is_voided = each(false, true)
   with_server(() => {
     storm = new_storm_of_bolts()
-    slips = [6, 7].map(hour => draw(storm, 5, job: 1, hour: hour))
-    _ = hand_back(storm, 5, job: 1, hour: 10)
+    slips = [6, 7].map(hour => storm.draw(5, job: 1, hour: hour))
+    _ = storm.hand_back(5, job: 1, hour: 10)
     statuses = simulate(only: [], () => tasks.map_index(2, index => {
       if index == 0 and is_voided {
         return storm.void(storm.keeper, "entries/{slips[0]}").status()
@@ -312,7 +298,7 @@ test "two slips that each cover a return can't both leave it at once" {
 test "a time changes only with its record, whatever fails, and a retry records it once" {
   with_server(() => {
     storm = new_storm_of_bolts()
-    slip = draw(storm, 5, job: 1, hour: 7)
+    slip = storm.draw(5, job: 1, hour: 7)
     retrying = Storm { ..storm, keeper: storm.keeper.with_header("idempotency-key", "k") }
     reply = simulate(() => retrying.correct(slip, 8))
     seen = history(storm, slip)

@@ -57,8 +57,8 @@ test "the database keeps transfers within their slip and their report" {
   with_server(() => {
     storm = new_storm()
     small = added(storm.issue("I-1", 1, 8, `{"BOLT":2,"ARM":1}`))
-    large = added(storm.issue("I-2", 1, 7, `{"BOLT":10}`))
-    own = added(storm.issue("I-3", 2, 9, `{"BOLT":1}`))
+    large = storm.draw(10, job: 1, hour: 7)
+    own = storm.draw(1, job: 2, hour: 9)
     build = added(storm.build(2, 10, `{"A1":3}`))
 
     expect transfer("BOLT", 3, small, build).contains("transfer_within_its_slip")
@@ -81,7 +81,7 @@ test "the database keeps a live transfer from naming a void entry" {
   is_issue = each(true, false)
   with_server(() => {
     storm = new_storm()
-    issue = added(storm.issue("I-1", 1, 8, `{"BOLT":10}`))
+    issue = storm.draw(10, job: 1, hour: 8)
     build = added(storm.build(2, 10, `{"A1":3}`))
     entry = if is_issue { issue } else { build }
 
@@ -97,11 +97,11 @@ test "the database keeps returns, write-offs and transfers within what had been 
   with_server(() => {
     storm = new_storm()
     first = added(storm.issue("I-1", 1, 8, `{"BOLT":4,"PIN":9}`))
-    second = added(storm.issue("I-2", 1, 10, `{"BOLT":6}`))
+    second = storm.draw(6, job: 1, hour: 10)
     build = added(storm.build(2, 12, `{"A1":3}`))
 
     // Another job's bolts, another crew's and salvage don't count.
-    _ = added(storm.issue("I-3", 2, 1, `{"BOLT":9}`))
+    _ = storm.draw(9, job: 2, hour: 1)
     _ = added(Storm { ..storm, crew: new_crew("Bravo") }.issue("I-4", 1, 1, `{"BOLT":9}`))
     _ = added(storm.give_back("R-1", 1, 1, `{}`, salvaged: `{"BOLT":9}`))
 
@@ -149,10 +149,10 @@ fn void_settlement() -> Text {
 test "the database keeps placings within their truck return, and within what their job had drawn" {
   with_server(() => {
     storm = new_storm()
-    issue = added(storm.issue("I-1", 1, 8, `{"BOLT":4}`))
-    _ = added(storm.issue("I-2", 2, 8, `{"BOLT":9}`))
-    _ = added(storm.issue("I-3", 1, 11, `{"BOLT":9}`))
-    own = added(storm.give_back("R-1", 2, 9, `{"BOLT":1}`))
+    issue = storm.draw(4, job: 1, hour: 8)
+    _ = storm.draw(9, job: 2, hour: 8)
+    _ = storm.draw(9, job: 1, hour: 11)
+    own = storm.hand_back(1, job: 2, hour: 9)
     truck = added(storm.give_back("R-2", none, 10, `{"BOLT":5}`, salvaged: `{"BOLT":9}`))
     build = added(storm.build(2, 12, `{"A1":3}`))
 
@@ -177,7 +177,7 @@ test "the database keeps placings within their truck return, and within what the
 test "the database lets a settlement be voided only whole, and keeps it" {
   with_server(() => {
     storm = new_storm()
-    _ = added(storm.issue("I-1", 1, 8, `{"BOLT":4}`))
+    _ = storm.draw(4, job: 1, hour: 8)
     _ = added(storm.build(2, 12, `{"A1":3}`))
     id = added(storm.settle())
 
@@ -208,7 +208,7 @@ fn correct(id: Int, from: Int, to: Int) -> Text { set_time(id, to, recorded: (fr
 test "the database changes only a live slip's time, and only with a true record, which it keeps" {
   with_server(() => {
     storm = new_storm()
-    issue = added(storm.issue("I-1", 1, 8, `{"BOLT":4}`))
+    issue = storm.draw(4, job: 1, hour: 8)
     build = added(storm.build(2, 12, `{"A1":3}`))
     salvage = added(storm.give_back("R-1", 1, 12, `{}`, salvaged: `{"BOLT":9}`))
     unrecorded = "entry_is_only_voided_or_corrected"
@@ -234,9 +234,9 @@ test "the database changes only a live slip's time, and only with a true record,
 test "the database keeps a corrected slip before its transfers' reports, and in time for its credits" {
   with_server(() => {
     storm = new_storm()
-    issue = added(storm.issue("I-1", 1, 8, `{"BOLT":4}`))
+    issue = storm.draw(4, job: 1, hour: 8)
     build = added(storm.build(2, 10, `{"A1":3}`))
-    truck = added(storm.give_back("R-1", none, 9, `{"BOLT":1}`))
+    truck = storm.hand_back(1, job: none, hour: 9)
 
     expect transfer("BOLT", 1, issue, build) == "saved"
     expect correct(issue, 8, 10) == "23514: a value is invalid"  // The trigger's check_violation.
@@ -264,9 +264,9 @@ test "the database keeps credits backed against writes that overlap and take no 
 
   with_server(() => {
     storm = new_storm()
-    _ = added(storm.issue("I-1", 1, 8, `{"BOLT":4}`))
+    _ = storm.draw(4, job: 1, hour: 8)
     _ = added(storm.build(2, 10, `{"A1":2}`))
-    _ = added(storm.give_back("R-1", none, 9, `{"BOLT":1}`))
+    _ = storm.hand_back(1, job: none, hour: 9)
     expect add_settlement() == "saved"
     outcomes = simulate(only: [], () => tasks.map_index(2, index => {
       with db.Pool = db.new_pool(), db.Db = test_db.of_scene() {

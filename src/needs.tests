@@ -34,7 +34,7 @@ test "what crews hold for a line needn't be drawn, unless it's up on another job
   with_server(() => {
     storm = new_storm()
     bravo = Storm { ..storm, crew: new_crew("Bravo") }
-    issue = added(storm.issue("I-1", 1, 8, `{"BOLT":10}`))
+    issue = storm.draw(10, job: 1, hour: 8)
     _ = added(bravo.issue("I-2", 2, 8, `{"BOLT":1,"ARM":5,"POST":2}`))
     _ = added(bravo.give_back("R-1", 2, 9, `{}`, salvaged: `{"BOLT":50}`))
     expect need(storm, 0) == [1, 5, 0] and need(storm, 1) == [14, 11, 3]
@@ -47,7 +47,7 @@ test "what crews hold for a line needn't be drawn, unless it's up on another job
     _ = added(storm.engineer.post("/lines", `{"name":"Feeder 4"}`))
     job = added(storm.engineer.post("/lines/2/jobs", `{"number":"WO-3"}`))
     pole = added(storm.engineer.post("/jobs/{job}/poles", `{"tag":"Q-1","assemblies":{"A1":2}}`))
-    _ = added(bravo.issue("I-3", job, 8, `{"BOLT":100}`))
+    _ = bravo.draw(100, job: job, hour: 8)
     build = added(storm.build(pole, 10, `{"A1":2}`))
     expect need(storm, 1) == [14, 7, 7]
     _ = added(storm.transfer("BOLT", 4, issue, build))
@@ -58,7 +58,7 @@ test "what crews hold for a line needn't be drawn, unless it's up on another job
 test "parts that one crew drew and another put up are unexplained, and to_draw still counts on them" {
   with_server(() => {
     storm = new_storm_of_bolts(on_pole_1: 5, on_pole_2: 8)
-    _ = added(storm.issue("I-1", 1, 7, `{"BOLT":5}`))
+    _ = storm.draw(5, job: 1, hour: 7)
     _ = added(Storm { ..storm, crew: new_crew("Bravo") }.build(1, 9, `{"B1":5}`))
     expect need(storm, 0) == [8, 5, 3]
     expect storm.keeper.get("/lines/1/needs").int_at("parts.0.unexplained") == 5
@@ -71,8 +71,8 @@ test "parts that are proposed for transfer to a line aren't unexplained, whichev
     storm = new_storm_of_bolts(on_pole_1: 8, on_pole_2: 5)
     _ = added(storm.engineer.post("/lines", `{"name":"Feeder 4"}`))
     _ = added(storm.engineer.post("/lines/2/jobs", `{"number":"WO-3"}`))
-    _ = added(storm.issue("I-1", lender, 7, `{"BOLT":5}`))
-    _ = added(storm.build(2, 9, `{"B1":5}`))
+    _ = storm.draw(5, job: lender, hour: 7)
+    _ = storm.put_up(5, job: 2, hour: 9)
     expect need(storm, 0) == [8, 0, 8]
     expect storm.keeper.get("/lines/1/needs").int_at("parts.0.unexplained") == 0
   })

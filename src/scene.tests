@@ -159,6 +159,23 @@ pub fn Storm.build(self, pole: Int, at_hour: Int, assemblies: Str) -> Reply {
   @crew.leader.post(@path("builds"), report(pole, at_hour, assemblies))
 }
 
+pub fn bolts(count: Int) -> Text { json.object().put("BOLT", count).finish() }
+
+// These three enter paperwork for bolts, which has to be taken, and return its id. A slip's number
+// comes from its crew, its job and its hour.
+pub fn Storm.draw(self, count: Int, job: Int, hour: Int) -> Int {
+  added(@issue("I-{@crew.id}-{job}-{hour}", job, hour, bolts(count)))
+}
+
+pub fn Storm.hand_back(self, count: Int, job: Int?, hour: Int) -> Int {
+  added(@give_back("R-{@crew.id}-{job else 0}-{hour}", job, hour, bolts(count)))
+}
+
+// This is for `new_storm_of_bolts`, in which a job's pole has the job's id.
+pub fn Storm.put_up(self, count: Int, job: Int, hour: Int) -> Int {
+  added(@build(job, hour, json.object().put("B1", count).finish()))
+}
+
 pub fn Storm.transfer(self, part: Str, quantity: Int, issue_id: Int, build_id: Int) -> Reply {
   body = json.object().put("part", part).put("quantity", quantity)
   @engineer.post(

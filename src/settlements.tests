@@ -2,7 +2,7 @@ import keys
 import random { Rng }
 import tasks
 import server/scenarios { Reply }
-import ./scene { Storm, added, new_crew, with_server }
+import ./scene { Storm, added, bolts, new_crew, with_server }
 
 with scenarios
 with keys.Keys, keys.KeyChecks = scene.server_keys()
@@ -18,32 +18,22 @@ fn four_jobs() -> Storm {
   storm
 }
 
-fn bolts(count: Int) -> Text { json.object().put("BOLT", count).finish() }
-
-fn draw(storm: Storm, count: Int, job: Int, hour: Int) {
-  _ = added(storm.issue("I-{storm.crew.id}-{job}-{hour}", job, hour, bolts(count)))
-}
-
-fn put_up(storm: Storm, count: Int, job: Int, hour: Int) {
-  _ = added(storm.build(job, hour, json.object().put("B1", count).finish()))
-}
-
 // Job 1's bolts go up on job 2, and job 3's on job 1. These are entries 1 to 4.
 fn chain(last_count: Int = 2, last_hour: Int = 9) -> Storm {
   storm = four_jobs()
-  draw(storm, 2, job: 1, hour: 7)
-  put_up(storm, 2, job: 2, hour: 8)
-  draw(storm, last_count, job: 3, hour: last_hour)
-  put_up(storm, 2, job: 1, hour: 10)
+  _ = storm.draw(2, job: 1, hour: 7)
+  _ = storm.put_up(2, job: 2, hour: 8)
+  _ = storm.draw(last_count, job: 3, hour: last_hour)
+  _ = storm.put_up(2, job: 1, hour: 10)
   storm
 }
 
 // Jobs 1 and 2 have 4 and 3 bolts over, which come back on entry 4.
 fn leftovers() -> Storm {
   storm = four_jobs()
-  draw(storm, 4, job: 1, hour: 7)
-  draw(storm, 6, job: 2, hour: 8)
-  put_up(storm, 3, job: 2, hour: 9)
+  _ = storm.draw(4, job: 1, hour: 7)
+  _ = storm.draw(6, job: 2, hour: 8)
+  _ = storm.put_up(3, job: 2, hour: 9)
   _ = added(storm.give_back("R-1", none, 12, bolts(7), salvaged: bolts(2)))
   storm
 }
@@ -108,7 +98,7 @@ test "a draft moves nothing that was drawn at the moment of the build" {
 test "a pole that nothing explains doesn't stop the rest from being settled" {
   with_server(() => {
     storm = chain(last_count: 3)
-    put_up(storm, 1, job: 4, hour: 6)
+    _ = storm.put_up(1, job: 4, hour: 6)
     expect moves_in(storm.draft()) == ["2 from 1 to 2", "2 from 3 to 1"]
     _ = added(storm.settle())
     expect figures(storm, "charged") == [0, 0, 1, 0]
@@ -145,9 +135,9 @@ test "a truck return is placed on the jobs that had parts over" {
 test "a truck return that a late report makes doubtful isn't placed" {
   with_server(() => {
     storm = four_jobs()
-    for hour in [7, 13] { draw(storm, 5, job: 1, hour: hour) }
-    _ = added(storm.give_back("R-1", none, 11, bolts(5)))
-    put_up(storm, 5, job: 1, hour: 9)
+    for hour in [7, 13] { _ = storm.draw(5, job: 1, hour: hour) }
+    _ = storm.hand_back(5, job: none, hour: 11)
+    _ = storm.put_up(5, job: 1, hour: 9)
 
     statement = storm.statement()
     expect statement.json_at("unaccounted")
@@ -190,11 +180,11 @@ test "a settlement clears the crew, is only voided whole, and stays on record" {
 test "after a late report, a new settlement replaces the live one" {
   with_server(() => {
     storm = four_jobs()
-    draw(storm, 5, job: 1, hour: 7)
-    draw(storm, 5, job: 3, hour: 9)
-    _ = added(storm.give_back("R-1", none, 10, bolts(5)))
+    _ = storm.draw(5, job: 1, hour: 7)
+    _ = storm.draw(5, job: 3, hour: 9)
+    _ = storm.hand_back(5, job: none, hour: 10)
     _ = added(storm.settle())
-    put_up(storm, 5, job: 2, hour: 8)
+    _ = storm.put_up(5, job: 2, hour: 8)
     expect moves_in(storm.draft()) == ["5 from 1 to 2", "5 on 3"]
     _ = added(storm.settle())
     expect storm.is_cleared()
@@ -213,13 +203,13 @@ test "a draft is accepted once, by an engineer, while that crew's books haven't 
       expect Storm { ..storm, engineer: client }.accept(stale).status() == 403
     }
 
-    draw(storm, 1, job: 1, hour: 11)
+    _ = storm.draw(1, job: 1, hour: 11)
     expect storm.void(storm.keeper, "entries/5").status() == 204
     expect refusal(storm.accept(stale)) == "books_changed"
     expect count_of(storm, "settlements") == 0 and count_of(storm, "transfers") == 0
 
     draft = storm.draft()
-    draw(Storm { ..storm, crew: new_crew("Bravo") }, 1, job: 1, hour: 11)
+    _ = Storm { ..storm, crew: new_crew("Bravo") }.draw(1, job: 1, hour: 11)
     replies = simulate(only: [], () => tasks.map_index(2, _ => storm.accept(draft)))
     [won, lost] = replies.sorted_by(reply => reply.status()) else panic("there are two")
     expect won.status() == 201 and refusal(lost) == "books_changed"
@@ -257,7 +247,7 @@ test "a settlement can't be accepted while its parts are written off or its pape
 test "a settlement is recorded whole or not at all, whatever fails" {
   with_server(() => {
     storm = chain(last_count: 3)
-    _ = added(storm.give_back("R-1", none, 12, bolts(1)))
+    _ = storm.hand_back(1, job: none, hour: 12)
     (before, draft) = (storm.statement().body, storm.draft())
     reply = simulate(() => storm.accept(draft))
     if count_of(storm, "settlements") == 0 {
@@ -271,11 +261,11 @@ test "a settlement is recorded whole or not at all, whatever fails" {
 test "an empty draft replaces a settlement that late paperwork has made needless" {
   with_server(() => {
     storm = four_jobs()
-    draw(storm, 4, job: 1, hour: 7)
-    put_up(storm, 4, job: 2, hour: 9)
+    _ = storm.draw(4, job: 1, hour: 7)
+    _ = storm.put_up(4, job: 2, hour: 9)
     first = "settlements/{added(storm.settle())}"
-    draw(storm, 4, job: 2, hour: 8)
-    put_up(storm, 4, job: 1, hour: 10)
+    _ = storm.draw(4, job: 2, hour: 8)
+    _ = storm.put_up(4, job: 1, hour: 10)
     expect moves_in(storm.draft()).is_empty() and not storm.is_cleared()
     second = "settlements/{added(storm.settle())}"
     expect storm.is_cleared()
@@ -309,8 +299,8 @@ fn blocking(storm: Storm) -> List<Int> {
 test "a draft lists the accepted proposal that keeps it from clearing the crew" {
   with_server(() => {
     storm = chain()
-    draw(storm, 2, job: 3, hour: 11)
-    put_up(storm, 2, job: 4, hour: 12)
+    _ = storm.draw(2, job: 3, hour: 11)
+    _ = storm.put_up(2, job: 4, hour: 12)
     expect storm.draft().json_at("is_cleared") == "true" and blocking(storm).is_empty()
 
     [proposal] = proposals(storm) else panic("there's one")
@@ -338,10 +328,10 @@ test "a draft lists no transfer of a part that would be as short without it" {
       expect storm.engineer.put("/poles/{pole}/assemblies", plan).status() == 204
     }
 
-    draw(storm, 5, job: 1, hour: 7)
-    _ = added(storm.give_back("R-1", none, 8, bolts(5)))
-    draw(storm, 5, job: 3, hour: 9)
-    put_up(storm, 5, job: 2, hour: 10)
+    _ = storm.draw(5, job: 1, hour: 7)
+    _ = storm.hand_back(5, job: none, hour: 8)
+    _ = storm.draw(5, job: 3, hour: 9)
+    _ = storm.put_up(5, job: 2, hour: 10)
     _ = added(storm.build(3, 6, `{"N1":1}`))
     _ = added(storm.issue("N-1", 1, 7, `{"NUT":4}`))
     _ = added(storm.build(2, 9, `{"N1":4}`))
@@ -358,11 +348,11 @@ test "a draft lists no transfer of a part that would be as short without it" {
 test "a transfer that raises the shortfall is listed, even if a job's later slip clears the crew" {
   with_server(() => {
     storm = four_jobs()
-    draw(storm, 2, job: 1, hour: 7)
-    put_up(storm, 2, job: 2, hour: 10)
+    _ = storm.draw(2, job: 1, hour: 7)
+    _ = storm.put_up(2, job: 2, hour: 10)
     id = accept_proposal(storm, proposals(storm)[0])
-    put_up(storm, 2, job: 1, hour: 8)
-    draw(storm, 2, job: 1, hour: 9)
+    _ = storm.put_up(2, job: 1, hour: 8)
+    _ = storm.draw(2, job: 1, hour: 9)
     expect storm.is_cleared() and blocking(storm) == [id]
   })
 }
@@ -398,12 +388,10 @@ fn honest_papers(edit rng: Rng, jobs: Int, most: Int) -> List<Paper> {
 
 fn enter(storm: Storm, paper: Paper) {
   Paper { kind, count, job, hour } = paper
-  match kind {
-    :slip => draw(storm, count, job, hour)
-    :report => put_up(storm, count, job, hour)
-    :truck_return => {
-      _ = added(storm.give_back("R-{storm.crew.id}-{hour}", none, hour, bolts(count)))
-    }
+  _ = match kind {
+    :slip => storm.draw(count, job, hour)
+    :report => storm.put_up(count, job, hour)
+    :truck_return => storm.hand_back(count, none, hour)
   }
 }
 

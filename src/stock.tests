@@ -14,7 +14,7 @@ test "an issue is charged to its crew and its job" {
     expect storm.statement().body
       == `{"is_cleared":true,"unaccounted":[],"doubtful_returns":[],"accounts":[]}`
     id = added(storm.issue("I-1", 2, 8, `{"PIN":3,"BOLT":10}`))
-    _ = added(storm.issue("I-2", 1, 7, `{"BOLT":5}`))
+    _ = storm.draw(5, job: 1, hour: 7)
 
     statement = storm.statement()
     expect statement.json_at("is_cleared") == "false"
@@ -57,7 +57,7 @@ test "a slip that's entered twice at once is charged once, to one crew" {
 test "only a storekeeper issues, and a leader can't see another crew's books" {
   with_server(() => {
     (storm, bravo) = (new_storm(), new_crew("Bravo"))
-    id = added(storm.issue("I-1", 1, 8, `{"BOLT":4}`))
+    id = storm.draw(4, job: 1, hour: 8)
     for client in [storm.crew.leader, storm.engineer, scene.manager()] {
       expect client.post(storm.path("issues"), slip("I-2", 1, 8, `"parts":{"BOLT":1}`)).status()
         == 403
@@ -72,7 +72,7 @@ test "only a storekeeper issues, and a leader can't see another crew's books" {
 test "returns and write-offs clear a crew, and salvage doesn't" {
   with_server(() => {
     storm = new_storm()
-    _ = added(storm.issue("I-1", 1, 8, `{"BOLT":10}`))
+    _ = storm.draw(10, job: 1, hour: 8)
     _ = added(storm.give_back("R-1", 1, 9, `{}`, salvaged: `{"BOLT":25,"ARM":1}`))
     expect storm.owes("BOLT") == (10, 0) and storm.owes("ARM") == (0, 0)
 
@@ -104,7 +104,7 @@ test "a slip is refused whole if the crew didn't hold one of its parts" {
 test "the same parts can't be returned and written off at once" {
   with_server(() => {
     storm = new_storm()
-    _ = added(storm.issue("I-1", 1, 8, `{"BOLT":10}`))
+    _ = storm.draw(10, job: 1, hour: 8)
     statuses = tasks.map_index(3, index => {
       if index == 0 { return storm.write_off("W-1", 1, 9, `{"BOLT":6}`).status() }
       storm.give_back("R-{index}", 1, 9, `{"BOLT":6}`).status()
@@ -118,15 +118,15 @@ test "the same parts can't be returned and written off at once" {
 test "new stock can't come back at a time when the crew had put all of it up" {
   with_server(() => {
     storm = new_storm_of_bolts()
-    _ = added(storm.issue("I-1", 1, 7, `{"BOLT":5}`))
-    _ = added(storm.build(1, 9, `{"B1":5}`))
-    _ = added(storm.issue("I-2", 1, 13, `{"BOLT":5}`))
+    _ = storm.draw(5, job: 1, hour: 7)
+    _ = storm.put_up(5, job: 1, hour: 9)
+    _ = storm.draw(5, job: 1, hour: 13)
     expect conflict(storm.give_back("R-1", 1, 11, `{"BOLT":5}`)) == "not_in_hand new.BOLT"
 
     _ = added(storm.give_back("R-1", 1, 11, `{}`, salvaged: `{"BOLT":5}`))
     expect storm.owes("BOLT") == (5, 0)
 
-    _ = added(storm.give_back("R-2", 1, 13, `{"BOLT":5}`))
+    _ = storm.hand_back(5, job: 1, hour: 13)
     expect storm.statement().json_at("doubtful_returns") == "[]" and storm.is_cleared()
   })
 }
@@ -134,10 +134,10 @@ test "new stock can't come back at a time when the crew had put all of it up" {
 test "a crew isn't cleared on such a return if its report comes in last" {
   with_server(() => {
     storm = new_storm_of_bolts()
-    _ = added(storm.issue("I-1", 1, 7, `{"BOLT":5}`))
-    _ = added(storm.issue("I-2", 1, 13, `{"BOLT":5}`))
-    _ = added(storm.give_back("R-1", 1, 11, `{"BOLT":5}`))
-    _ = added(storm.build(1, 9, `{"B1":5}`))
+    _ = storm.draw(5, job: 1, hour: 7)
+    _ = storm.draw(5, job: 1, hour: 13)
+    _ = storm.hand_back(5, job: 1, hour: 11)
+    _ = storm.put_up(5, job: 1, hour: 9)
     expect not storm.is_cleared()
   })
 }
@@ -145,8 +145,8 @@ test "a crew isn't cleared on such a return if its report comes in last" {
 test "what's in hand is counted over all of a crew's jobs" {
   with_server(() => {
     storm = new_storm_of_bolts()
-    _ = added(storm.issue("I-1", 1, 7, `{"BOLT":5}`))
-    _ = added(storm.build(2, 9, `{"B1":3}`))
+    _ = storm.draw(5, job: 1, hour: 7)
+    _ = storm.put_up(3, job: 2, hour: 9)
     expect conflict(storm.give_back("R-1", 1, 11, `{"BOLT":6}`)) == "more_than_charged new.BOLT"
     expect conflict(storm.give_back("R-1", 1, 11, `{"BOLT":3}`)) == "not_in_hand new.BOLT"
     _ = added(storm.give_back("R-1", 1, 11, `{"BOLT":2}`))
@@ -158,7 +158,7 @@ test "a return that wasn't in hand is refused whole, and its other parts' refusa
     storm = new_storm_of_bolts()
     _ = added(storm.issue("I-1", 1, 7, `{"ARM":1,"BOLT":5}`))
     _ = added(storm.issue("I-2", 1, 13, `{"PIN":1}`))
-    _ = added(storm.build(2, 9, `{"B1":5}`))
+    _ = storm.put_up(5, job: 2, hour: 9)
     before = storm.statement().body
     for (new, refusal) in [
       (`{"ARM":1,"BOLT":1}`, "not_in_hand new.BOLT"),
@@ -175,11 +175,11 @@ test "a return that wasn't in hand is refused whole, and its other parts' refusa
 test "a late report makes a return doubtful, until the return is put right" {
   with_server(() => {
     storm = new_storm_of_bolts()
-    _ = added(storm.issue("I-1", 1, 7, `{"BOLT":5}`))
+    _ = storm.draw(5, job: 1, hour: 7)
     id = added(storm.give_back("R-1", 1, 11, `{"BOLT":5}`))
-    _ = added(storm.issue("I-2", 1, 13, `{"BOLT":5}`))
-    _ = added(storm.build(1, 9, `{"B1":3}`))
-    _ = added(storm.give_back("R-2", 1, 14, `{"BOLT":2}`))
+    _ = storm.draw(5, job: 1, hour: 13)
+    _ = storm.put_up(3, job: 1, hour: 9)
+    _ = storm.hand_back(2, job: 1, hour: 14)
     expect storm.statement().json_at("unaccounted") == "[]" and not storm.is_cleared()
     expect storm.statement().json_at("doubtful_returns")
       == `[{"entry_id":2,"part":"BOLT","quantity":3}]`
@@ -206,10 +206,10 @@ test "doubtful returns are listed by entry and then by part, whatever their time
 test "a return can't make a later one doubtful" {
   with_server(() => {
     storm = new_storm_of_bolts()
-    _ = added(storm.issue("I-1", 1, 7, `{"BOLT":10}`))
-    _ = added(storm.build(1, 9, `{"B1":5}`))
-    _ = added(storm.give_back("R-1", 1, 12, `{"BOLT":5}`))
-    _ = added(storm.issue("I-2", 1, 13, `{"BOLT":5}`))
+    _ = storm.draw(10, job: 1, hour: 7)
+    _ = storm.put_up(5, job: 1, hour: 9)
+    _ = storm.hand_back(5, job: 1, hour: 12)
+    _ = storm.draw(5, job: 1, hour: 13)
     expect conflict(storm.give_back("R-2", 1, 11, `{"BOLT":1}`)) == "not_in_hand new.BOLT"
   })
 }
@@ -217,9 +217,9 @@ test "a return can't make a later one doubtful" {
 test "a pole that was built with nothing in hand takes nothing from a later issue" {
   with_server(() => {
     storm = new_storm_of_bolts()
-    _ = added(storm.build(1, 6, `{"B1":5}`))
-    _ = added(storm.issue("I-1", 2, 7, `{"BOLT":3}`))
-    _ = added(storm.give_back("R-1", 2, 8, `{"BOLT":3}`))
+    _ = storm.put_up(5, job: 1, hour: 6)
+    _ = storm.draw(3, job: 2, hour: 7)
+    _ = storm.hand_back(3, job: 2, hour: 8)
     expect storm.statement().json_at("doubtful_returns") == "[]" and storm.owes("BOLT") == (0, 5)
   })
 }
@@ -227,9 +227,9 @@ test "a pole that was built with nothing in hand takes nothing from a later issu
 test "a write-off is taken even if the crew had nothing in hand" {
   with_server(() => {
     storm = new_storm_of_bolts()
-    _ = added(storm.issue("I-1", 1, 7, `{"BOLT":5}`))
-    _ = added(storm.build(1, 9, `{"B1":5}`))
-    _ = added(storm.issue("I-2", 1, 13, `{"BOLT":5}`))
+    _ = storm.draw(5, job: 1, hour: 7)
+    _ = storm.put_up(5, job: 1, hour: 9)
+    _ = storm.draw(5, job: 1, hour: 13)
     _ = added(storm.write_off("W-1", 1, 11, `{"BOLT":5}`))
     expect storm.is_cleared()
   })
@@ -238,9 +238,9 @@ test "a write-off is taken even if the crew had nothing in hand" {
 test "two jobs can't both return the crew's last parts at once" {
   with_server(() => {
     storm = new_storm_of_bolts()
-    for job in [1, 2] { _ = added(storm.issue("I-{job}", job, 7, `{"BOLT":5}`)) }
-    _ = added(storm.build(1, 9, `{"B1":5}`))
-    _ = added(storm.issue("I-3", 1, 13, `{"BOLT":5}`))
+    for job in [1, 2] { _ = storm.draw(5, job: job, hour: 7) }
+    _ = storm.put_up(5, job: 1, hour: 9)
+    _ = storm.draw(5, job: 1, hour: 13)
     statuses = simulate(only: [], () => {
       tasks.map_index(
         2,
@@ -256,9 +256,9 @@ test "two jobs can't both return the crew's last parts at once" {
 test "a truck return is limited only by what's in hand, and its new stock stays charged" {
   with_server(() => {
     storm = new_storm_of_bolts()
-    _ = added(storm.issue("I-1", 1, 7, `{"BOLT":4}`))
-    _ = added(storm.issue("I-2", 2, 8, `{"BOLT":6}`))
-    _ = added(storm.build(2, 9, `{"B1":3}`))
+    _ = storm.draw(4, job: 1, hour: 7)
+    _ = storm.draw(6, job: 2, hour: 8)
+    _ = storm.put_up(3, job: 2, hour: 9)
     expect conflict(storm.give_back("R-1", none, 12, `{"BOLT":8}`)) == "not_in_hand new.BOLT"
     id = added(storm.give_back("R-1", none, 12, `{"BOLT":7}`, salvaged: `{"BOLT":2}`))
     entry = storm.keeper.get(storm.path("entries/{id}"))
@@ -285,7 +285,7 @@ test "an issue or a write-off still has to name its job" {
 test "the same parts can't come back on a job's return and a truck return at once" {
   with_server(() => {
     storm = new_storm()
-    _ = added(storm.issue("I-1", 1, 7, `{"BOLT":5}`))
+    _ = storm.draw(5, job: 1, hour: 7)
     jobs: List<Int?> = [1, none, none]
     statuses = tasks.map_index(
       3,
@@ -298,8 +298,8 @@ test "the same parts can't come back on a job's return and a truck return at onc
 test "parts that came back on a truck return can't be written off too" {
   with_server(() => {
     storm = new_storm()
-    _ = added(storm.issue("I-1", 1, 7, `{"BOLT":5}`))
-    _ = added(storm.give_back("R-1", none, 10, `{"BOLT":3}`))
+    _ = storm.draw(5, job: 1, hour: 7)
+    _ = storm.hand_back(3, job: none, hour: 10)
     expect conflict(storm.write_off("W-1", 1, 11, `{"BOLT":6}`)) == "more_than_charged parts.BOLT"
     for parts in [`{"BOLT":5}`, `{"BOLT":3}`] {
       expect conflict(storm.write_off("W-1", 1, 11, parts)) == "already_returned parts.BOLT"
@@ -314,9 +314,9 @@ test "parts that came back on a truck return can't be written off too" {
 test "a job can write off parts that were drawn too late for a truck return" {
   with_server(() => {
     storm = new_storm()
-    _ = added(storm.issue("I-1", 1, 7, `{"BOLT":5}`))
-    _ = added(storm.issue("I-2", 2, 12, `{"BOLT":5}`))
-    _ = added(storm.give_back("R-1", none, 10, `{"BOLT":5}`))
+    _ = storm.draw(5, job: 1, hour: 7)
+    _ = storm.draw(5, job: 2, hour: 12)
+    _ = storm.hand_back(5, job: none, hour: 10)
     expect conflict(storm.write_off("W-1", 1, 13, `{"BOLT":5}`)) == "already_returned parts.BOLT"
     _ = added(storm.write_off("W-1", 2, 13, `{"BOLT":5}`))
     _ = added(storm.settle())
@@ -329,7 +329,7 @@ test "a write-off of returned parts is refused whole, and its other refusals com
     storm = new_storm()
     _ = added(storm.issue("I-1", 1, 7, `{"ARM":2,"BOLT":5}`))
     _ = added(storm.issue("I-2", 1, 13, `{"PIN":1}`))
-    _ = added(storm.give_back("R-1", none, 10, `{"BOLT":5}`))
+    _ = storm.hand_back(5, job: none, hour: 10)
     _ = added(storm.write_off("W-1", 1, 11, `{"ARM":1}`))
     before = storm.statement().body
     for (number, parts, refusal) in [
@@ -348,20 +348,20 @@ test "a write-off of returned parts is refused whole, and its other refusals com
 test "a write-off goes by the live settlement for what's unplaced, but not for the shortfall" {
   with_server(() => {
     storm = new_storm_of_bolts()
-    _ = added(storm.issue("I-1", 1, 7, `{"BOLT":4}`))
-    _ = added(storm.issue("I-2", 2, 9, `{"BOLT":2}`))
-    _ = added(storm.give_back("R-1", none, 10, `{"BOLT":2}`))
+    _ = storm.draw(4, job: 1, hour: 7)
+    _ = storm.draw(2, job: 2, hour: 9)
+    _ = storm.hand_back(2, job: none, hour: 10)
     expect storm.draft().int_at("placings.0.job_id") == 1
     _ = added(storm.settle())
 
     // A new draft could place R-1 on job 2, so job 1 has enough for this return and a write-off.
-    early = added(storm.give_back("R-2", none, 8, `{"BOLT":2}`))
+    early = storm.hand_back(2, job: none, hour: 8)
     _ = added(storm.write_off("W-1", 1, 11, `{"BOLT":2}`))
     expect conflict(storm.write_off("W-2", 2, 11, `{"BOLT":1}`)) == "already_returned parts.BOLT"
 
     // With nothing unplaced, a write-off may raise the shortfall.
     expect storm.void(storm.keeper, "entries/{early}").status() == 204
-    _ = added(storm.build(1, 8, `{"B1":2}`))
+    _ = storm.put_up(2, job: 1, hour: 8)
     _ = added(storm.write_off("W-2", 2, 11, `{"BOLT":1}`))
   })
 }
@@ -369,8 +369,8 @@ test "a write-off goes by the live settlement for what's unplaced, but not for t
 test "two jobs can't both write off, at once, the parts that a truck return could be from" {
   with_server(() => {
     storm = new_storm()
-    for job in [1, 2] { _ = added(storm.issue("I-{job}", job, 7, `{"BOLT":5}`)) }
-    _ = added(storm.give_back("R-1", none, 10, `{"BOLT":5}`))
+    for job in [1, 2] { _ = storm.draw(5, job: job, hour: 7) }
+    _ = storm.hand_back(5, job: none, hour: 10)
     statuses = simulate(only: [], () => {
       tasks.map_index(
         2,

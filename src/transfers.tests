@@ -40,9 +40,9 @@ test "parts that were drawn too late, or by another crew, or salvaged, can't be 
     bravo = Storm { ..storm, crew: new_crew("Bravo") }
     build = added(storm.build(2, 10, `{"A1":1}`))
     for source in [
-      added(storm.issue("I-1", 1, 10, `{"BOLT":9}`)),
-      added(storm.issue("I-2", 1, 11, `{"BOLT":9}`)),
-      added(bravo.issue("I-3", 1, 8, `{"BOLT":9}`)),
+      storm.draw(9, job: 1, hour: 10),
+      storm.draw(9, job: 1, hour: 11),
+      bravo.draw(9, job: 1, hour: 8),
       added(storm.give_back("R-1", 1, 8, `{}`, salvaged: `{"BOLT":9}`)),
     ] {
       for crew in [storm, bravo] {
@@ -56,7 +56,7 @@ test "parts that were drawn too late, or by another crew, or salvaged, can't be 
 test "a surplus isn't transferred twice, or transferred and returned, at once" {
   with_server(() => {
     storm = new_storm()
-    issue = added(storm.issue("I-1", 1, 8, `{"BOLT":2}`))
+    issue = storm.draw(2, job: 1, hour: 8)
     builds = [10, 11].map(hour => added(storm.build(2, hour, `{"A1":1}`)))
     statuses = tasks.map_index(3, index => {
       if index == 2 { return storm.give_back("R-1", 1, 12, `{"BOLT":2}`).status() }
@@ -71,8 +71,7 @@ test "a surplus isn't transferred twice, or transferred and returned, at once" {
 test "a retry doesn't transfer twice, even if a reply is lost" {
   with_server(() => {
     storm = new_storm()
-    (issue, build) =
-      (added(storm.issue("I-1", 1, 8, `{"BOLT":6}`)), added(storm.build(2, 10, `{"A1":3}`)))
+    (issue, build) = (storm.draw(6, job: 1, hour: 8), added(storm.build(2, 10, `{"A1":3}`)))
     retrying = Storm { ..storm, engineer: storm.engineer.with_header("idempotency-key", "k") }
     _ = simulate(only: [:lost_reply], () => retrying.transfer("BOLT", 2, issue, build))
     expect retrying.transfer("BOLT", 2, issue, build).status() == 201

@@ -26,7 +26,7 @@ test "a void slip stays on record, and its number can be entered again" {
 test "a void report gives back its parts and its place in the plan" {
   with_server(() => {
     storm = new_storm()
-    _ = added(storm.issue("I-1", 2, 8, `{"BOLT":6}`))
+    _ = storm.draw(6, job: 2, hour: 8)
     expect storm.void(storm.crew.leader, "entries/{added(storm.build(2, 10, `{"A1":3}`))}").status()
       == 204
     expect storm.owes("BOLT") == (6, 0)
@@ -38,10 +38,10 @@ test "a void report gives back its parts and its place in the plan" {
 test "an entry can't be voided while something else rests on it" {
   with_server(() => {
     storm = new_storm()
-    issue = added(storm.issue("I-1", 1, 8, `{"BOLT":10}`))
+    issue = storm.draw(10, job: 1, hour: 8)
     build = added(storm.build(2, 10, `{"A1":3}`))
     transfer = "transfers/{added(storm.transfer("BOLT", 6, issue, build))}"
-    returned = added(storm.give_back("R-1", 1, 11, `{"BOLT":4}`))
+    returned = storm.hand_back(4, job: 1, hour: 11)
 
     expect storm.void(storm.crew.leader, "entries/{build}").text_at("code") == "in_use"
     expect storm.void(storm.keeper, transfer).status() == 403
@@ -63,9 +63,9 @@ test "an entry can't be voided while something else rests on it" {
 test "the database itself refuses to lose paperwork, or to take a transfer that's out of order" {
   with_server(() => {
     storm = new_storm()
-    _ = added(storm.issue("I-1", 1, 8, `{"BOLT":10}`))
+    _ = storm.draw(10, job: 1, hour: 8)
     _ = added(storm.build(2, 10, `{"A1":3}`))
-    _ = added(storm.issue("I-2", 1, 10, `{"BOLT":10}`))
+    _ = storm.draw(10, job: 1, hour: 10)
     _ = added(storm.transfer("BOLT", 6, 1, 2))
 
     with db.Pool = db.new_pool(), db.Db = test_db.of_scene() {
