@@ -187,7 +187,7 @@ test "a leader can't tell what another crew drew, reused, borrowed, returned or 
   set_time_limit(5m)
   two_worlds.run(with_server, worlds => {
     alpha = new_storm()
-    bravo = Storm { ..alpha, crew: new_crew("Bravo") }
+    bravo = alpha.with_new_crew("Bravo")
     _ = worlds.secretly_either(
       owner: alpha.crew.leader,
       outsiders: [bravo.crew.leader],

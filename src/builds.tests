@@ -1,7 +1,7 @@
 import keys
 import tasks
 import server/scenarios
-import ./scene { Storm, added, new_crew, new_storm, report, with_server }
+import ./scene { added, new_storm, report, with_server }
 
 with scenarios
 with keys.Keys, keys.KeyChecks = scene.server_keys()
@@ -70,7 +70,7 @@ test "what's built stays within the pole's plan" {
 test "when two crews report the same work at once, only one is credited" {
   with_server(() => {
     storm = new_storm()
-    storms = [storm, Storm { ..storm, crew: new_crew("Bravo") }]
+    storms = [storm, storm.with_new_crew("Bravo")]
     expect tasks.map_index(2, index => storms[index].build(1, 10, `{"C1":1}`).status()).sorted()
       == [201, 409]
     expect storms.sum(one => one.owes("ARM").1) == 1
@@ -81,7 +81,7 @@ test "a report that loses its pole to another crew's, or to a change of plan, is
   is_replanned = each(false, true)
   with_server(() => {
     storm = new_storm()
-    storms = [storm, Storm { ..storm, crew: new_crew("Bravo") }]
+    storms = [storm, storm.with_new_crew("Bravo")]
     replies = simulate(only: [], () => tasks.map_index(2, index => {
       if index == 1 and is_replanned {
         return storm.engineer.put("/poles/1/assemblies", `{"assemblies":{}}`)

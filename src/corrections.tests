@@ -3,7 +3,9 @@ import tasks
 import time
 import server/scenarios { Reply }
 import server/test_db
-import ./scene { Storm, added, bolts, manager, new_crew, new_storm_of_bolts, with_server }
+import ./scene {
+  Storm, added, bad_field, bolts, conflict, manager, new_storm_of_bolts, with_server,
+}
 
 with scenarios
 with keys.Keys, keys.KeyChecks = scene.server_keys()
@@ -26,16 +28,12 @@ fn history(storm: Storm, id: Int) -> (Int, List<(Int, Int)>) {
   (hour_at(entry, "at"), corrections)
 }
 
-// Returns the status, and the code or the field, of a correction that has to change no row.
-fn refusal(correct: fn() -> Reply) -> Text {
+// Returns the reply to a request that has to change no row.
+fn without_effect(request: fn() -> Reply) -> Reply {
   before = test_db.read_rows()
-  reply = correct()
+  reply = request()
   expect test_db.read_rows() == before
-  match reply.status() {
-    400 => "400 {reply.text_at("field")}"
-    409 => "409 {reply.text_at("code")}"
-    else => "{reply.status()}"
-  }
+  reply
 }
 
 test "a corrected slip keeps its id and number, and can then explain a pole" {
@@ -115,7 +113,7 @@ test "a slip stays before each report that it lends to, until that transfer is v
     }
 
     for hour in [9, 10, 12] {
-      expect refusal(() => storm.correct(slip, hour)) == "409 in_use"
+      expect conflict(without_effect(() => storm.correct(slip, hour))) == "in_use"
     }
 
     expect storm.correct_to(slip, "2027-02-28T08:59:59.999999+08:00").status() == 204
@@ -137,7 +135,7 @@ test "a slip can be as late as its job's return or write-off, but no later" {
       storm.hand_back(5, job: 1, hour: 10)
     }
 
-    expect refusal(() => storm.correct(slip, 11)) == "409 in_use"
+    expect conflict(without_effect(() => storm.correct(slip, 11))) == "in_use"
     expect history(storm, slip) == (7, [])
     expect storm.correct(slip, 10).status() == 204 and storm.is_cleared()
   })
@@ -152,7 +150,7 @@ test "another slip can cover a return, but not with parts that it lent" {
     expect storm.correct(second, 7).status() == 204
 
     _ = added(storm.transfer("BOLT", 1, first, storm.put_up(1, job: 2, hour: 12)))
-    expect refusal(() => storm.correct(second, 11)) == "409 in_use"
+    expect conflict(without_effect(() => storm.correct(second, 11))) == "in_use"
   })
 }
 
@@ -171,7 +169,7 @@ test "a correction may make a truck return doubtful, but may not uncover its pla
       == `[{"return_id":2,"job_id":1,"part":"BOLT","quantity":5}]`
     _ = added(storm.settle())
     settlements = storm.keeper.get(storm.path("settlements")).body
-    expect refusal(() => storm.correct(slip, 11)) == "409 in_use"
+    expect conflict(without_effect(() => storm.correct(slip, 11))) == "in_use"
     expect storm.correct(slip, 6).status() == 204 and storm.is_cleared()
     expect storm.keeper.get(storm.path("settlements")).body == settlements
   })
@@ -189,7 +187,7 @@ test "a correction outdates a draft, even if it's undone, and a settlement shows
     }
 
     // Another crew's correction doesn't count.
-    (draft, bravo) = (storm.draft(), Storm { ..storm, crew: new_crew("Bravo") })
+    (draft, bravo) = (storm.draft(), storm.with_new_crew("Bravo"))
     expect bravo.correct(bravo.draw(1, job: 2, hour: 7), 8).status() == 204
     settlement = storm.path("settlements/{added(storm.accept(draft))}")
     expect storm.correct(slip, 6).status() == 204
@@ -204,26 +202,27 @@ test "only a storekeeper corrects, only that crew's issue slip, and only to anot
     (report, returned) = (storm.put_up(2, job: 1, hour: 9), storm.hand_back(3, job: 1, hour: 10))
     _ = storm.draw(1, job: 2, hour: 7)
     lost = added(storm.write_off("W-1", 2, 10, bolts(1)))
-    bravo = Storm { ..storm, crew: new_crew("Bravo") }
+    bravo = storm.with_new_crew("Bravo")
 
     for client in [storm.crew.leader, storm.engineer, manager()] {
       for id in [slip, report, lost] {
-        expect refusal(() => Storm { ..storm, keeper: client }.correct(id, 6)) == "403"
+        expect without_effect(() => Storm { ..storm, keeper: client }.correct(id, 6)).status()
+          == 403
       }
     }
 
-    expect refusal(() => bravo.correct(slip, 6)) == "404"
-    expect refusal(() => storm.correct(99, 6)) == "404"
+    expect without_effect(() => bravo.correct(slip, 6)).status() == 404
+    expect without_effect(() => storm.correct(99, 6)).status() == 404
     for id in [report, returned, lost] {
-      expect refusal(() => storm.correct(id, 8)) == "409 not_an_issue"
+      expect conflict(without_effect(() => storm.correct(id, 8))) == "not_an_issue"
     }
 
     for at in ["2027-03-02T07:00:00+08:00", scene.hour(7), "2027-02-27T23:00:00Z", "07:00"] {
-      expect refusal(() => storm.correct_to(slip, at)) == "400 at"
+      expect bad_field(without_effect(() => storm.correct_to(slip, at))) == "at"
     }
 
     for reason in ["", " ", "x".repeat(1_001)] {
-      expect refusal(() => storm.correct(slip, 6, reason)) == "400 reason"
+      expect bad_field(without_effect(() => storm.correct(slip, 6, reason))) == "reason"
     }
 
     expect history(storm, slip) == (7, [])
@@ -239,7 +238,7 @@ test "a void slip keeps its corrections, and takes no more" {
     expect read_entry(storm, slip).int_at("voided_by") == 3
     expect history(storm, slip) == (8, [(7, 8)])
     for hour in [8, 9] {
-      expect refusal(() => storm.correct(slip, hour)) == "409 already_void"
+      expect conflict(without_effect(() => storm.correct(slip, hour))) == "already_void"
     }
   })
 }

@@ -6,7 +6,7 @@ import tasks
 import server/db
 import server/scenarios
 import server/test_db
-import ./scene { Storm, added, new_crew, new_storm, with_server }
+import ./scene { added, new_storm, with_server }
 
 with scenarios
 with keys.Keys, keys.KeyChecks = scene.server_keys()
@@ -102,7 +102,7 @@ test "the database keeps returns, write-offs and transfers within what had been 
 
     // Another job's bolts, another crew's and salvage don't count.
     _ = storm.draw(9, job: 2, hour: 1)
-    _ = added(Storm { ..storm, crew: new_crew("Bravo") }.issue("I-4", 1, 1, `{"BOLT":9}`))
+    _ = added(storm.with_new_crew("Bravo").issue("I-4", 1, 1, `{"BOLT":9}`))
     _ = added(storm.give_back("R-1", 1, 1, `{}`, salvaged: `{"BOLT":9}`))
 
     expect credit(kind, 1, 7) == unbacked

@@ -8,7 +8,7 @@ import server/db
 import server/scenarios { Reply, kill, start }
 import server/test_db
 import ./model { Counts, Entry, Loan, Model, Paper, Placed, count, without_zeros }
-import ./scene { Storm, added, manager, new_crew, new_storm, with_server }
+import ./scene { Storm, added, manager, new_storm, with_server }
 
 with scenarios
 with keys.Keys, keys.KeyChecks = scene.server_keys()
@@ -67,7 +67,7 @@ fn new_run() -> Run {
   _ = added(alpha.engineer.post("/lines/2/jobs", `{"number":"WO-3"}`))
   _ = added(alpha.engineer.post("/jobs/3/poles", `{"tag":"P-1","assemblies":{"A1":1}}`))
 
-  var run = Run { storms: [alpha, Storm { ..alpha, crew: new_crew("Bravo") }], model: Model {} }
+  var run = Run { storms: [alpha, alpha.with_new_crew("Bravo")], model: Model {} }
   for job in model.jobs { run.replan(job, without_zeros([("A1", 12), ("C1", 6)])) }
   run
 }

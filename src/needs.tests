@@ -1,6 +1,6 @@
 import keys
 import server/scenarios
-import ./scene { Storm, added, new_crew, new_storm, new_storm_of_bolts, with_server }
+import ./scene { Storm, added, new_storm, new_storm_of_bolts, with_server }
 
 with scenarios
 with keys.Keys, keys.KeyChecks = scene.server_keys()
@@ -33,7 +33,7 @@ test "a line's needs fall as its poles are built" {
 test "what crews hold for a line needn't be drawn, unless it's up on another job's pole" {
   with_server(() => {
     storm = new_storm()
-    bravo = Storm { ..storm, crew: new_crew("Bravo") }
+    bravo = storm.with_new_crew("Bravo")
     issue = storm.draw(10, job: 1, hour: 8)
     _ = added(bravo.issue("I-2", 2, 8, `{"BOLT":1,"ARM":5,"POST":2}`))
     _ = added(bravo.give_back("R-1", 2, 9, `{}`, salvaged: `{"BOLT":50}`))
@@ -59,7 +59,7 @@ test "parts that one crew drew and another put up are unexplained, and to_draw s
   with_server(() => {
     storm = new_storm_of_bolts(on_pole_1: 5, on_pole_2: 8)
     _ = storm.draw(5, job: 1, hour: 7)
-    _ = added(Storm { ..storm, crew: new_crew("Bravo") }.build(1, 9, `{"B1":5}`))
+    _ = added(storm.with_new_crew("Bravo").build(1, 9, `{"B1":5}`))
     expect need(storm, 0) == [8, 5, 3]
     expect storm.keeper.get("/lines/1/needs").int_at("parts.0.unexplained") == 5
   })

@@ -40,10 +40,17 @@ pub fn added(reply: Reply) -> Int {
   reply.int_at("id")
 }
 
-// Returns the code and the field in a reply that has to be a 409.
+// Returns the code, and then any field, in a reply that has to be a 409.
 pub fn conflict(reply: Reply) -> Text {
   expect reply.status() == 409
-  "{reply.text_at("code")} {reply.text_at("field")}"
+  code = reply.text_at("code")
+  if reply.body.contains(`"field":`) { "{code} {reply.text_at("field")}" } else { code }
+}
+
+// Returns the field in a reply that has to be a 400.
+pub fn bad_field(reply: Reply) -> Text {
+  expect reply.status() == 400
+  reply.text_at("field")
 }
 
 pub data Crew { id: Int, leader: TestClient }
@@ -109,6 +116,9 @@ pub fn new_storm_of_bolts(on_pole_1: Int = 99, on_pole_2: Int = 99) -> Storm {
 
   storm
 }
+
+// Adds a crew that works on the same jobs, and returns the storm as that crew sees it.
+pub fn Storm.with_new_crew(self, name: Str) -> Storm { Storm { ..self, crew: new_crew(name) } }
 
 // An hour of the day before the scene begins.
 pub fn hour(number: Int) -> Text { "2027-02-28T{number.zero_pad(2)}:00:00+08:00" }

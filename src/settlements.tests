@@ -2,7 +2,7 @@ import keys
 import random { Rng }
 import tasks
 import server/scenarios { Reply }
-import ./scene { Storm, added, bolts, new_crew, with_server }
+import ./scene { Storm, added, bolts, conflict, new_crew, with_server }
 
 with scenarios
 with keys.Keys, keys.KeyChecks = scene.server_keys()
@@ -57,11 +57,6 @@ fn figures(storm: Storm, name: Str) -> List<Int> {
   )
 }
 
-fn refusal(reply: Reply) -> Text {
-  expect reply.status() == 409
-  reply.text_at("code")
-}
-
 fn count_of(storm: Storm, list: Str) -> Int {
   storm.keeper.get(storm.path(list)).int_at("items.size")
 }
@@ -79,8 +74,7 @@ test "a draft has a job both lend and borrow, which no single transfer may" {
         + `"to_job_id":2,"drawn_at":"2027-02-27T23:00:00.000Z","used_at":"2027-02-28T00:00:00.000Z"}`
     expect draft.json_at("unaccounted") == "[]" and draft.json_at("is_cleared") == "true"
     expect not storm.is_cleared()
-    expect Storm { ..storm, crew: scene.Crew { ..new_crew("Bravo"), id: 1 } }.draft().status()
-      == 404
+    expect new_crew("Bravo").leader.get(storm.path("draft-settlement")).status() == 404
   })
 }
 
@@ -91,7 +85,7 @@ test "a draft moves nothing that was drawn at the moment of the build" {
     expect moves_in(draft).is_empty() and draft.json_at("is_cleared") == "false"
     expect draft.json_at("unaccounted")
       == `[{"part":"BOLT","charged":2,"unexplained":2,"proposed":0,"unplaced":0}]`
-    expect refusal(storm.accept(draft)) == "nothing_to_settle"
+    expect conflict(storm.accept(draft)) == "nothing_to_settle"
   })
 }
 
@@ -122,7 +116,7 @@ test "a truck return is placed on the jobs that had parts over" {
       == draft.json_at("placings")
 
     for entry in [4, 1] {
-      expect refusal(storm.void(storm.keeper, "entries/{entry}")) == "in_use"
+      expect conflict(storm.void(storm.keeper, "entries/{entry}")) == "in_use"
     }
 
     expect storm.void(storm.engineer, "settlements/{id}").status() == 204
@@ -157,10 +151,10 @@ test "a settlement clears the crew, is only voided whole, and stays on record" {
     }
 
     for id in [1, 2] {
-      expect refusal(storm.void(storm.engineer, "transfers/{id}")) == "in_use"
+      expect conflict(storm.void(storm.engineer, "transfers/{id}")) == "in_use"
     }
 
-    expect refusal(storm.void(storm.keeper, "entries/3")) == "in_use"
+    expect conflict(storm.void(storm.keeper, "entries/3")) == "in_use"
 
     expect storm.void(storm.engineer, settlement).status() == 204
     expect figures(storm, "charged") == [0, 0, 2] and figures(storm, "unexplained") == [0, 2, 0]
@@ -172,8 +166,8 @@ test "a settlement clears the crew, is only voided whole, and stays on record" {
     voided = storm.crew.leader.get(storm.path(settlement))
     expect moves_in(voided) == ["2 from 1 to 2", "2 from 3 to 1"]
     expect voided.int_at("voided_by") == 2 and voided.text_at("void_reason") == "Misread the slip"
-    expect refusal(storm.void(storm.engineer, settlement)) == "already_void"
-    expect refusal(storm.void(storm.engineer, "transfers/1")) == "already_void"
+    expect conflict(storm.void(storm.engineer, settlement)) == "already_void"
+    expect conflict(storm.void(storm.engineer, "transfers/1")) == "already_void"
   })
 }
 
@@ -205,14 +199,14 @@ test "a draft is accepted once, by an engineer, while that crew's books haven't 
 
     _ = storm.draw(1, job: 1, hour: 11)
     expect storm.void(storm.keeper, "entries/5").status() == 204
-    expect refusal(storm.accept(stale)) == "books_changed"
+    expect conflict(storm.accept(stale)) == "books_changed"
     expect count_of(storm, "settlements") == 0 and count_of(storm, "transfers") == 0
 
     draft = storm.draft()
-    _ = Storm { ..storm, crew: new_crew("Bravo") }.draw(1, job: 1, hour: 11)
+    _ = storm.with_new_crew("Bravo").draw(1, job: 1, hour: 11)
     replies = simulate(only: [], () => tasks.map_index(2, _ => storm.accept(draft)))
     [won, lost] = replies.sorted_by(reply => reply.status()) else panic("there are two")
-    expect won.status() == 201 and refusal(lost) == "books_changed"
+    expect won.status() == 201 and conflict(lost) == "books_changed"
     expect count_of(storm, "settlements") == 1 and count_of(storm, "transfers") == 2
   })
 }
@@ -223,9 +217,9 @@ test "recording or voiding a settlement changes the version, even if it has only
     first = storm.draft()
     id = added(storm.accept(first))
     second = storm.draft()
-    expect refusal(storm.accept(first)) == "books_changed"
+    expect conflict(storm.accept(first)) == "books_changed"
     expect storm.void(storm.engineer, "settlements/{id}").status() == 204
-    for draft in [first, second] { expect refusal(storm.accept(draft)) == "books_changed" }
+    for draft in [first, second] { expect conflict(storm.accept(draft)) == "books_changed" }
   })
 }
 
@@ -278,7 +272,7 @@ test "an empty draft replaces a settlement that late paperwork has made needless
     live = storm.keeper.get(storm.path(second))
     expect moves_in(live).is_empty() and not live.body.contains("void")
     expect storm.void(storm.engineer, second).status() == 204
-    expect storm.is_cleared() and refusal(storm.settle()) == "nothing_to_settle"
+    expect storm.is_cleared() and conflict(storm.settle()) == "nothing_to_settle"
   })
 }
 
@@ -404,7 +398,7 @@ fn with_crews(count: Int, steps: fn(Storm)) {
         == 204
     }
 
-    for number in 0..count { steps(Storm { ..storm, crew: new_crew("Crew {number}") }) }
+    for number in 0..count { steps(storm.with_new_crew("Crew {number}")) }
   })
 }
 

@@ -1,9 +1,7 @@
 import keys
 import tasks
 import server/scenarios
-import ./scene {
-  Storm, added, conflict, new_crew, new_storm, new_storm_of_bolts, slip, with_server,
-}
+import ./scene { added, conflict, new_crew, new_storm, new_storm_of_bolts, slip, with_server }
 
 with scenarios
 with keys.Keys, keys.KeyChecks = scene.server_keys()
@@ -47,7 +45,7 @@ test "an issue names a real job, real parts and a time that has passed" {
 test "a slip that's entered twice at once is charged once, to one crew" {
   with_server(() => {
     storm = new_storm()
-    storms = [storm, Storm { ..storm, crew: new_crew("Bravo") }]
+    storms = [storm, storm.with_new_crew("Bravo")]
     statuses = tasks.map_index(2, index => storms[index].issue("I-1", 1, 8, `{"BOLT":4}`).status())
     expect statuses.sorted() == [201, 409]
     expect storms.sum(one => one.owes("BOLT").0) == 4

@@ -1,7 +1,7 @@
 import keys
 import tasks
 import server/scenarios
-import ./scene { Storm, added, new_crew, new_storm, with_server }
+import ./scene { Storm, added, new_storm, with_server }
 
 with scenarios
 with keys.Keys, keys.KeyChecks = scene.server_keys()
@@ -37,7 +37,7 @@ test "parts borrowed between jobs are proposed, and move once an engineer accept
 test "parts that were drawn too late, or by another crew, or salvaged, can't be transferred" {
   with_server(() => {
     storm = new_storm()
-    bravo = Storm { ..storm, crew: new_crew("Bravo") }
+    bravo = storm.with_new_crew("Bravo")
     build = added(storm.build(2, 10, `{"A1":1}`))
     for source in [
       storm.draw(9, job: 1, hour: 10),
