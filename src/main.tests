@@ -457,6 +457,25 @@ test "the server agrees with a plain list of paperwork" (actions: Actions) {
   with_server(() => { _ = play(opening + actions) })
 }
 
+// Plays each run on a new server: the `opening`, and then the actions of each random turn. Each of
+// `outcomes` has to be seen in some run, or the test has missed what it's for.
+fn play_at_random(
+  runs: Int,
+  turns: Int,
+  turn: fn(edit Rng) -> List<Action>,
+  outcomes: [Text],
+  opening: [Action] = [],
+) {
+  var rng = random.new(1), seen = Set<Text>()
+  for _ in 0..runs {
+    var actions = copy opening
+    for _ in 0..turns { actions.append(turn(edit rng)) }
+    with_server(() => seen.add_all(play(actions)))
+  }
+
+  for outcome in outcomes { expect seen.has(outcome) }
+}
+
 // Most generated actions are refused, and their runs are short. These are small enough to work.
 fn likely_action(edit rng: Rng) -> Action {
   place = Place { is_bravo: rng.chance(0.2), job: rng.between(1, 3), hour: rng.between(1, 4) }
@@ -489,21 +508,16 @@ fn small_bundle(edit rng: Rng) -> Bundle {
 
 test "the server agrees with the model through a long storm, in which each step is taken and refused" {
   set_time_limit(3m)
-  var rng = random.new(1), actions = List<Action>()
-  for _ in 0..300 { actions.push(likely_action(edit rng)) }
+  var outcomes: List<Text> = ["proposal 201", "void transfer 204"]
+  for what in ["give_back", "write_off", "build", "substitute", "reuse", "transfer"] {
+    outcomes.extend(["{what} 201", "{what} 409"])
+  }
 
-  with_server(() => {
-    seen = play(actions)
-    for what in ["give_back", "write_off", "build", "substitute", "reuse", "transfer"] {
-      expect seen.has("{what} 201") and seen.has("{what} 409")
-    }
+  for what in ["void issue", "void build", "replan"] {
+    outcomes.extend(["{what} 204", "{what} 409"])
+  }
 
-    for what in ["void issue", "void build", "replan"] {
-      expect seen.has("{what} 204") and seen.has("{what} 409")
-    }
-
-    expect seen.has("proposal 201") and seen.has("void transfer 204")
-  })
+  play_at_random(runs: 1, turns: 300, turn: rng => [likely_action(edit rng)], outcomes: outcomes)
 }
 
 // One crew's bolts, with so many voids that its stock stays low.
@@ -530,14 +544,9 @@ test "the server agrees with the model on a crew that keeps running out, whateve
   set_time_limit(3m)
 
   // Stock still piles up in a long run, so each of these starts with none.
-  var rng = random.new(1), seen = Set<Text>()
-  for _ in 0..10 {
-    var actions = List<Action>()
-    for _ in 0..40 { actions.push(action_on_low_stock(edit rng)) }
-    with_server(() => seen.add_all(play(actions)))
-  }
-
-  for outcome in ["give_back 201", "not_in_hand 409", "doubtful"] { expect seen.has(outcome) }
+  play_at_random(runs: 10, turns: 40, turn: rng => [action_on_low_stock(edit rng)], outcomes: [
+    "give_back 201", "not_in_hand 409", "doubtful",
+  ])
 }
 
 fn action_from_one_truck(edit rng: Rng) -> Action {
@@ -556,14 +565,7 @@ fn action_from_one_truck(edit rng: Rng) -> Action {
 
 test "the server agrees with the model as paperwork comes and goes around settlements" {
   set_time_limit(3m)
-  var rng = random.new(1), seen = Set<Text>()
-  for _ in 0..8 {
-    var actions = List<Action>()
-    for _ in 0..60 { actions.push(action_from_one_truck(edit rng)) }
-    with_server(() => seen.add_all(play(actions)))
-  }
-
-  for outcome in [
+  play_at_random(runs: 8, turns: 60, turn: rng => [action_from_one_truck(edit rng)], outcomes: [
     "settle 201",
     "settle 409",
     "replace 201",
@@ -572,27 +574,18 @@ test "the server agrees with the model as paperwork comes and goes around settle
     "void give_back 409",
     "proposal 201",
     "doubtful",
-  ] {
-    expect seen.has(outcome)
-  }
+  ])
+}
+
+fn turn_that_may_correct(edit rng: Rng) -> List<Action> {
+  action = action_from_one_truck(edit rng)
+  if not rng.chance(0.5) { return [action] }
+  [action, :correct_time(u8(rng.below(256)), rng.between(1, 4))]
 }
 
 test "the server agrees with the model as slips' times are corrected" {
   set_time_limit(3m)
-  var rng = random.new(1), seen = Set<Text>()
-  for _ in 0..8 {
-    var actions = List<Action>()
-    for _ in 0..40 {
-      actions.push(action_from_one_truck(edit rng))
-      if rng.chance(0.5) {
-        actions.push(:correct_time(u8(rng.below(256)), rng.between(1, 4)))
-      }
-    }
-
-    with_server(() => seen.add_all(play(actions)))
-  }
-
-  for outcome in [
+  play_at_random(runs: 8, turns: 40, turn: turn_that_may_correct, outcomes: [
     "earlier 204",
     "later 204",
     "same time 400",
@@ -601,9 +594,7 @@ test "the server agrees with the model as slips' times are corrected" {
     "drawn after credit 409",
     "replace 201",
     "doubtful",
-  ] {
-    expect seen.has(outcome)
-  }
+  ])
 }
 
 test "the server agrees with the model once proposals have lent parts that had come back" {
@@ -618,30 +609,26 @@ test "the server agrees with the model once proposals have lent parts that had c
     :accept_proposals(true),  // The pin's id comes between the bolts'.
   ]
 
-  var rng = random.new(1), seen = Set<Text>()
-  for _ in 0..8 {
-    var actions = copy opening
-    for _ in 0..15 { actions.push(action_from_one_truck(edit rng)) }
-    with_server(() => seen.add_all(play(actions)))
-  }
+  play_at_random(
+    runs: 8,
+    turns: 15,
+    turn: rng => [action_from_one_truck(edit rng)],
+    outcomes: ["several blocking", "settle 201"],
+    opening: opening,
+  )
+}
 
-  expect seen.has("several blocking") and seen.has("settle 201")
+fn turn_with_write_off(edit rng: Rng) -> List<Action> {
+  place = Place { is_bravo: false, job: rng.between(1, 3), hour: rng.between(2, 4) }
+  [action_from_one_truck(edit rng), :write_off(place, small_bundle(edit rng))]
 }
 
 test "the server agrees with the model as parts are written off around truck returns" {
   set_time_limit(3m)
-  var rng = random.new(1), seen = Set<Text>()
-  for _ in 0..8 {
-    var actions = List<Action>()
-    for _ in 0..25 {
-      place = Place { is_bravo: false, job: rng.between(1, 3), hour: rng.between(2, 4) }
-      actions.extend([action_from_one_truck(edit rng), :write_off(place, small_bundle(edit rng))])
-    }
-
-    with_server(() => seen.add_all(play(actions)))
-  }
-
-  for outcome in ["write_off 201", "write_off 409", "already_returned 409", "settle 201"] {
-    expect seen.has(outcome)
-  }
+  play_at_random(runs: 8, turns: 25, turn: turn_with_write_off, outcomes: [
+    "write_off 201",
+    "write_off 409",
+    "already_returned 409",
+    "settle 201",
+  ])
 }
