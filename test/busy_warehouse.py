@@ -5,7 +5,7 @@ import os
 import threading
 from concurrent.futures import ThreadPoolExecutor
 
-from client import add, server
+from client import add, minute, server
 from large_crews import Crew, Office
 
 POLES = int(os.environ.get("POLES", 600))
@@ -40,7 +40,7 @@ def every_kind_of_write(crew):
     """Has each route that writes a crew's books, and leaves the crew cleared."""
     job, other_job = crew.jobs
     slip, report = crew.draw(4, job), crew.report_pole(other_job)
-    crew.correct(slip, minutes=crew.minutes - 1.5)
+    crew.correct(slip, minute(crew.minutes - 1.5))
     transfer = add(crew.engineer, f"{crew.books}/transfers", part="PART-0", quantity=1, issue_id=slip, build_id=report)
     crew.void(crew.engineer, f"transfers/{transfer}")
     crew.void(crew.keeper, f"entries/{crew.draw(1, job)}")

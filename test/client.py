@@ -36,10 +36,10 @@ def minute(number):
     return time.strftime("%Y-%m-%dT%H:%M:%SZ", time.gmtime(1_700_000_000 + 60 * number))
 
 
-def in_time(request, *arguments):
+def in_time(request, *arguments, seconds=10):
     started = time.monotonic()
     reply = request(*arguments)
-    assert time.monotonic() - started < 10, (request.__name__, arguments)
+    assert time.monotonic() - started < seconds, (request.__name__, arguments)
     return reply
 
 

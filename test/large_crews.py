@@ -16,14 +16,14 @@ class Office:
 
 
 class Crew:
-    """A new crew, with two jobs on a line of its own. Each of its papers is a minute after the last."""
+    """A new crew, with its jobs on a line of its own. Each of its papers is a minute after the last."""
 
-    def __init__(self, office):
+    def __init__(self, office, jobs=2):
         self.engineer, self.keeper, name = office.engineer, office.keeper, str(next(numbers))
         self.id = add(ADMIN, "/crews", name=name, cooperative="BOHECO I")
         self.books, self.minutes = f"/crews/{self.id}", 0
         self.line = add(self.engineer, "/lines", name=name)
-        self.jobs = [add(self.engineer, f"/lines/{self.line}/jobs", number=f"WO-{name}-{job}") for job in (1, 2)]
+        self.jobs = [add(self.engineer, f"/lines/{self.line}/jobs", number=f"WO-{name}-{job}") for job in range(jobs)]
 
     def enter(self, token, route, **paper):
         self.minutes += 1
@@ -45,9 +45,9 @@ class Crew:
         pole = add(self.engineer, f"/jobs/{job}/poles", tag=f"P-{next(numbers)}", assemblies={"C1": 1})
         return self.enter(self.engineer, "builds", pole_id=pole, assemblies={"C1": 1})
 
-    def correct(self, slip, minutes):
-        correction = {"at": minute(minutes), "reason": "A wrong guess"}
-        call(self.keeper, "POST", f"{self.books}/entries/{slip}/correct-time", correction, 204)
+    def correct(self, slip, at, status=204):
+        correction = {"at": at, "reason": "A wrong guess"}
+        call(self.keeper, "POST", f"{self.books}/entries/{slip}/correct-time", correction, status)
 
     def void(self, token, what):
         call(token, "POST", f"{self.books}/{what}/void", {"reason": "A mistake"}, 204)
@@ -55,5 +55,8 @@ class Crew:
     def read(self, what):
         return call(self.engineer, "GET", f"{self.books}/{what}")
 
+    def accept(self, draft):
+        return add(self.engineer, f"{self.books}/settlements", version=draft["version"])
+
     def settle(self):
-        return add(self.engineer, f"{self.books}/settlements", version=self.read("draft-settlement")["version"])
+        return self.accept(self.read("draft-settlement"))

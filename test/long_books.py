@@ -39,7 +39,7 @@ def insert_rounds(crew, drawn_on, built_on, credit, credited_on):
 
 def use_every_route(crew, first_slip, minutes):
     job, one_of_each = crew.jobs[0], dict.fromkeys(parts, 1)
-    crew.correct(first_slip, minutes)
+    crew.correct(first_slip, minute(minutes))
     crew.void(crew.keeper, f"entries/{crew.draw(1, job, parts)}")
     crew.draw(3, job, parts)
     crew.slip(crew.keeper, "returns", job, new=one_of_each)

@@ -52,7 +52,7 @@ def amend_books(rounds, is_settled):
     if is_settled:
         crew.settle()
 
-    in_time(crew.correct, first, 0)
+    in_time(crew.correct, first, minute(0))
     in_time(crew.write_off, 1, job)
     in_time(crew.void, crew.keeper, f"entries/{last}")
     assert [row["charged"] for row in crew.read("statement")["unaccounted"]] == [99] * len(PARTS)
