@@ -1,6 +1,6 @@
 import keys
-import server/scenarios
-import ./scene { new_catalog, new_user, with_server }
+import server/scenarios { Reply, TestClient }
+import ./scene { bad_field, new_catalog, new_user, with_server }
 
 with scenarios
 with keys.Keys, keys.KeyChecks = scene.server_keys()
@@ -17,6 +17,21 @@ test "engineers keep the catalog, and everyone reads it" {
     expect engineer.post("/parts", `{"code":"bolt","name":"Again","unit":"pc"}`).status() == 400
     expect engineer.post("/assemblies", `{"code":"A1","name":"Again","parts":{"BOLT":1}}`).status()
       == 409
+  })
+}
+
+fn post_part(engineer: TestClient, code: Str, name: Str) -> Reply {
+  body = json.object().put("code", code).put("name", name).put("unit", "pc")
+  engineer.post("/parts", body.finish())
+}
+
+test "a code has up to 40 characters and doesn't begin with a dash, and a name has up to 100" {
+  with_server(() => {
+    engineer = new_user("Ely", "engineer")
+    expect post_part(engineer, "A".repeat(40), "ñ".repeat(100)).status() == 201
+    expect bad_field(post_part(engineer, "A".repeat(41), "Nut")) == "code"
+    expect bad_field(post_part(engineer, "-NUT", "Nut")) == "code"
+    expect bad_field(post_part(engineer, "NUT", "ñ".repeat(101))) == "name"
   })
 }
 

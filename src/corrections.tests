@@ -195,6 +195,40 @@ test "a correction outdates a draft, even if it's undone, and a settlement shows
   })
 }
 
+test "a slip can move past its own job's pole, and only the next settlement reopens the crew" {
+  with_server(() => {
+    storm = new_storm_of_bolts()
+    slips = [7, 10].map(hour => storm.draw(4, job: 1, hour: hour))
+    _ = storm.put_up(4, job: 2, hour: 9)
+    _ = storm.put_up(4, job: 1, hour: 11)
+    _ = added(storm.settle())
+    expect storm.correct(slips[1], 12).status() == 204 and storm.is_cleared()
+
+    draft = storm.draft()
+    open = `[{"part":"BOLT","charged":4,"unexplained":4,"proposed":0,"unplaced":0}]`
+    expect draft.json_at("transfers") == "[]" and draft.json_at("placings") == "[]"
+    expect draft.json_at("unaccounted") == open
+    _ = added(storm.accept(draft))
+    expect storm.statement().json_at("unaccounted") == open
+  })
+}
+
+test "a void settlement shows a slip's new time, even if that's after the pole that it explained" {
+  with_server(() => {
+    storm = new_storm_of_bolts()
+    slip = storm.draw(4, job: 1, hour: 7)
+    _ = storm.put_up(4, job: 2, hour: 9)
+    settlement = "settlements/{added(storm.settle())}"
+    expect storm.void(storm.engineer, settlement).status() == 204
+    expect storm.correct(slip, 10).status() == 204
+
+    voided = storm.keeper.get(storm.path(settlement))
+    expect hour_at(voided, "transfers.0.drawn_at") == 10
+    expect hour_at(voided, "transfers.0.used_at") == 9
+    expect storm.proposals().json_at("proposals") == "[]"
+  })
+}
+
 test "only a storekeeper corrects, only that crew's issue slip, and only to another past time" {
   with_server(() => {
     storm = new_storm_of_bolts()

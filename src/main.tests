@@ -1,17 +1,31 @@
-// Tests the whole server against the plain model in model.tests.
+// Tests the whole server, mostly against the plain model in model.tests.
 import json { Json }
 import keys
 import random { Rng }
 import sql
 import time
 import server/db
-import server/scenarios { Reply, kill, start }
+import server/scenarios { Reply, anonymous, kill, start }
 import server/test_db
 import ./model { Counts, Entry, Loan, Model, Paper, Placed, count, without_zeros }
-import ./scene { Storm, added, manager, new_storm, with_server }
+import ./scene { Storm, added, manager, new_storm, new_user, with_server }
 
 with scenarios
 with keys.Keys, keys.KeyChecks = scene.server_keys()
+
+test "a body has up to 64 KiB" {
+  with_server(() => {
+    (engineer, body) = (new_user("Ely", "engineer"), `{"name":"Feeder 3"}`)
+    expect engineer.post("/lines", body.pad_end(65_536)).status() == 201
+    expect engineer.post("/lines", body.pad_end(65_537)).status() == 413
+  })
+}
+
+test "the health check needs no token" {
+  with_server(() => { expect anonymous().get("/healthz").status() == 200 })
+}
+
+// ## Against the model
 
 type Job = Int where 1 <= it <= 3
 type Hour = Int where 1 <= it <= 4

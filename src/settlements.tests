@@ -141,6 +141,42 @@ test "a truck return that a late report makes doubtful isn't placed" {
   })
 }
 
+test "a truck return is taken though its parts are written off later, and placed once that's void" {
+  with_server(() => {
+    storm = four_jobs()
+    _ = storm.draw(5, job: 1, hour: 7)
+    lost = added(storm.write_off("W-1", 1, 11, bolts(5)))
+    _ = storm.hand_back(5, job: none, hour: 10)
+
+    statement = storm.statement()
+    expect statement.json_at("unaccounted")
+      == `[{"part":"BOLT","charged":0,"unexplained":0,"proposed":0,"unplaced":5}]`
+    expect statement.json_at("doubtful_returns") == "[]" and not storm.is_cleared()
+    expect conflict(storm.settle()) == "nothing_to_settle"
+
+    expect storm.void(scene.manager(), "entries/{lost}").status() == 204
+    expect moves_in(storm.draft()) == ["5 on 1"]
+    _ = added(storm.settle())
+    expect storm.is_cleared()
+  })
+}
+
+test "a draft explains a pole before it places a truck return, even an earlier one" {
+  with_server(() => {
+    storm = four_jobs()
+    _ = storm.draw(5, job: 1, hour: 7)
+    _ = storm.hand_back(5, job: none, hour: 8)
+    _ = storm.put_up(5, job: 2, hour: 10)
+    expect moves_in(storm.draft()) == ["5 from 1 to 2"] and blocking(storm).is_empty()
+    _ = added(storm.settle())
+
+    statement = storm.statement()
+    expect statement.json_at("unaccounted")
+      == `[{"part":"BOLT","charged":0,"unexplained":0,"proposed":0,"unplaced":5}]`
+    expect statement.json_at("doubtful_returns") == "[]"
+  })
+}
+
 test "a settlement clears the crew, is only voided whole, and stays on record" {
   with_server(() => {
     storm = chain()

@@ -2,7 +2,7 @@ import keys
 import server/db
 import server/scenarios
 import server/test_db
-import ./scene { added, new_storm, with_server }
+import ./scene { added, new_storm, new_storm_of_bolts, report, with_server }
 
 with scenarios
 with keys.Keys, keys.KeyChecks = scene.server_keys()
@@ -32,6 +32,23 @@ test "a void report gives back its parts and its place in the plan" {
     expect storm.owes("BOLT") == (6, 0)
     _ = added(storm.build(2, 10, `{"A1":2}`))
     expect storm.keeper.get("/jobs/2/poles").json_at("items.0.built") == `{"A1":2}`
+  })
+}
+
+test "a leader can void an engineer's report, which then shows who did each" {
+  with_server(() => {
+    storm = new_storm_of_bolts()
+    _ = storm.draw(5, job: 1, hour: 7)
+    with_reused = report(1, 9, `{"B1":5},"reused":{"BOLT":3}`)
+    entry = "entries/{added(storm.engineer.post(storm.path("builds"), with_reused))}"
+    expect storm.owes("BOLT") == (3, 0)
+
+    expect storm.void(storm.crew.leader, entry).status() == 204
+    _ = storm.put_up(5, job: 1, hour: 9)
+    expect storm.is_cleared()
+
+    (voided, engineer_id, leader_id) = (storm.keeper.get(storm.path(entry)), 2, 4)
+    expect voided.int_at("recorded_by") == engineer_id and voided.int_at("voided_by") == leader_id
   })
 }
 
