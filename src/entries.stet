@@ -6,12 +6,12 @@ import sql { Row }
 import server/db { Page, Tx }
 import server/http
 import server/verbs { Verbs }
-import ./access { Books, EntryKind, LiveMovement, LockedBooks }
+import ./access { Books, EntryKind, LockedBooks }
 import ./bills { Substitution, Tally }
 import ./fields { Added, Paging }
 import ./in_hand
 import ./ledger { Amount, Kind, Movement }
-import ./placings { Placing, with_placings }
+import ./loading
 import ./plan { Job }
 import ./truck
 
@@ -19,10 +19,6 @@ pub fn add_routes(edit router: http.Router<Text>) {
   router.query("GET /crews/:crew_id/entries", list_entries)
   router.query("GET /crews/:crew_id/entries/:entry_id", show_entry)
 }
-
-// For a route that puts a crew's books in order of time, besides adding them up. With the usual
-// 250 ms, it would give up on books that the other routes can still read.
-pub const time_to_sort = http.Options { cpu: 2s }
 
 // ## Recording
 
@@ -89,7 +85,7 @@ fn check_credits(books: Books, edit tx: Tx, entry_id: Int, new: NewEntry, items:
   if credits.is_empty() { return }
 
   // If the job's account refuses any of the parts, that's the reason that's given.
-  by_part = books_by_part(books, edit tx, credits.map(credit => copy credit.part))
+  by_part = loading.books_by_part(books, edit tx, credits.map(credit => copy credit.part))
   for credit in credits { check_charged(by_part.get(credit.part) else [], credit) }
   for credit in credits { check_in_hand(by_part.get(credit.part) else [], credit) }
 
@@ -132,7 +128,7 @@ fn check_in_hand(book: [Movement], credit: Movement) {
 // Unplaced stock is still charged, so its job's account alone would let it be written off.
 fn check_not_returned(books: Books, edit tx: Tx, losses: [Movement]) {
   if losses.is_empty() { return }
-  by_part = unsettled_books(books, edit tx, losses.map(loss => copy loss.part))
+  by_part = loading.unsettled_books(books, edit tx, losses.map(loss => copy loss.part))
   for loss in losses {
     book = by_part[loss.part]
     if truck.shortfall(book + [loss]) > truck.shortfall(book) {
@@ -147,73 +143,11 @@ fn check_not_returned(books: Books, edit tx: Tx, losses: [Movement]) {
 
 // ## Reading
 
-data Transferred is Row { part: Text, issue_id: Int, build_id: Int, quantity: Amount }
-
-// All that the ledger counts for a crew, by part and in order of their codes. It's for every part,
-// unless `only` lists some.
-pub fn books_by_part(books: Books, edit tx: Tx, only: [Text]? = none) -> Map<Text, List<Movement>> {
-  var by_part = load_books(books, edit tx, access.transfers(books), only)
-  live = tx.all<Placing>("select * from {access.live_placings(books)}")
-  for part, placed in live.group_by(placing => copy placing.part) {
-    if edit by_part.get(part) is some(book) { book = with_placings(book, placed) }
-  }
-
-  by_part
-}
-
-// The same, as if the crew's live settlement were void.
-pub fn unsettled_books(
-  books: Books,
-  edit tx: Tx,
-  only: [Text]? = none,
-) -> Map<Text, List<Movement>> {
-  load_books(books, edit tx, access.transfers(books).where("settlement_id is null"), only)
-}
-
-fn load_books(
-  books: Books,
-  edit tx: Tx,
-  take transfers: sql.Rows<access.Transfers>,
-  only: [Text]?,
-) -> Map<Text, List<Movement>> {
-  if only is some(parts) { transfers = transfers.where("part = any({parts})") }
-  transferred =
-    by_movement(tx.all<Transferred>("select * from {transfers} where voided_at is null"))
-  lines = tx.all<LiveMovement>("select * from {access.live_movements(books, only)} order by part")
-
-  var by_part = Map<Text, List<Movement>>()
-  for LiveMovement { entry_id, job_id, at, part, kind, quantity } in lines {
-    by_part.get_or_insert(part, []).push(Movement {
-      entry_id,
-      crew_id: books.crew_id,
-      job_id,
-      part,
-      kind,
-      at,
-      quantity,
-      transferred: transferred.get((copy part, entry_id, kind)) else 0,
-    })
-  }
-
-  by_part
-}
-
-// Each transfer counts at both of its ends.
-fn by_movement(transfers: [Transferred]) -> Map<(Text, Int, Kind), Int> {
-  var totals = Map<(Text, Int, Kind), Int>()
-  for Transferred { part, issue_id, build_id, quantity } in transfers {
-    totals.get_or_insert((copy part, issue_id, :issued), 0) += quantity
-    totals.get_or_insert((copy part, build_id, :installed), 0) += quantity
-  }
-
-  totals
-}
-
 // Whether a job's returns, write-offs and placings of a slip's parts are covered, now that the slip
 // has been voided or corrected.
 pub fn are_credits_backed(books: Books, edit tx: Tx, issue_id: Int, job_id: Int?) -> Bool {
   parts = tx.all<Text>("select part from {access.movements_in(books, issue_id)}")
-  books_by_part(books, edit tx, parts).all((_, book) => {
+  loading.books_by_part(books, edit tx, parts).all((_, book) => {
     ledger.are_credits_backed(book.filter(movement => movement.job_id == job_id))
   })
 }

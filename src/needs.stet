@@ -12,8 +12,8 @@ import ./access { User }
 import ./bills { Approval, Tally, count_of }
 import ./borrowing { Transfer, borrowed, lent, surplus }
 import ./catalog
-import ./entries
 import ./ledger { Movement }
+import ./loading
 import ./plan { Line }
 
 pub fn add_routes(edit router: http.Router<Text>) {
@@ -109,7 +109,7 @@ fn totals_on_jobs(user: User, edit tx: Tx, job_ids: [Int], parts: [Text]) -> Tot
   jobs = Set.of(job_ids.map(id => some(id)))
   var totals = Totals {}
   for books in access.books_on_jobs(user, edit tx, job_ids) {
-    add_crew(edit totals, entries.books_by_part(books, edit tx, parts), jobs)
+    add_crew(edit totals, loading.books_by_part(books, edit tx, parts), jobs)
   }
 
   totals

@@ -9,9 +9,9 @@ import server/http { Created }
 import server/row
 import server/verbs { Verbs }
 import ./access { Books, LockedBooks }
-import ./entries
 import ./fields { Added, Paging }
 import ./ledger { Movement }
+import ./loading
 import ./moves { Moves, settled }
 import ./placings { Placing }
 import ./settling
@@ -21,7 +21,7 @@ import ./truck
 import ./voids
 
 pub fn add_routes(edit router: http.Router<Text>) {
-  router.with(entries.time_to_sort, group => {
+  router.with(loading.more_cpu_time, group => {
     group.query("GET /crews/:crew_id/draft-settlement", show_draft)
     group.change("POST /crews/:crew_id/settlements", accept_draft)
   })
@@ -44,7 +44,7 @@ data Draft is Json {
 fn show_draft(books: Books, edit tx: Tx) -> Draft {
   var moved = List<Proposal>(), placed = List<Placing>(), after = Map<Text, List<Movement>>()
   var blocked_parts = List<Text>()
-  for part, book in entries.unsettled_books(books, edit tx) {
+  for part, book in loading.unsettled_books(books, edit tx) {
     drafted = settling.draft(book)
     moved.append(drafted.transfers.map(proposal_of))
     placed.extend(drafted.placings)
@@ -91,7 +91,7 @@ fn accept_draft(locked: LockedBooks, edit tx: Tx, accepted: Acceptance) -> Creat
   }
 
   var all = Moves { transfers: [], placings: [] }
-  for _, book in entries.unsettled_books(books, edit tx) {
+  for _, book in loading.unsettled_books(books, edit tx) {
     drafted = settling.draft(book)
     all.transfers.extend(drafted.transfers)
     all.placings.extend(drafted.placings)

@@ -6,12 +6,12 @@ import server/http
 import server/verbs { Verbs }
 import ./access { Books }
 import ./borrowing { surplus }
-import ./entries
 import ./in_hand { Doubtful, had_all_it_returned }
 import ./ledger { Balance, Movement, by_job, effect }
+import ./loading
 
 pub fn add_routes(edit router: http.Router<Text>) {
-  router.with(entries.time_to_sort, group => {
+  router.with(loading.more_cpu_time, group => {
     group.query("GET /crews/:crew_id/statement", show_statement)
   })
 }
@@ -31,7 +31,7 @@ pub data Unaccounted { part: Text, charged: Int, unexplained: Int, proposed: Int
 data Account { job_id: Int?, part: Text, balance: format.Flat<Balance> }
 
 fn show_statement(books: Books, edit tx: Tx) -> Statement {
-  statement_of(entries.books_by_part(books, edit tx))
+  statement_of(loading.books_by_part(books, edit tx))
 }
 
 // No job has any of the part over, none is short of it, and none of it is returned on no job.

@@ -7,10 +7,11 @@ import ./access { LockedBooks }
 import ./catalog
 import ./entries { NewEntry, items_of }
 import ./fields { Added, Code, Parts, Reason }
+import ./loading
 
 pub fn add_routes(edit router: http.Router<Text>) {
   router.change("POST /crews/:crew_id/issues", record_issue)
-  router.with(entries.time_to_sort, group => {
+  router.with(loading.more_cpu_time, group => {
     group.change("POST /crews/:crew_id/returns", record_return)
     group.change("POST /crews/:crew_id/write-offs", record_write_off)
   })

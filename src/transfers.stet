@@ -9,9 +9,9 @@ import server/row
 import server/verbs { Verbs }
 import ./access { Books, LockedBooks }
 import ./borrowing
-import ./entries
 import ./fields { Added, Code, Paging }
 import ./ledger { Amount }
+import ./loading
 
 pub fn add_routes(edit router: http.Router<Text>) {
   router.query("GET /crews/:crew_id/proposals", list_proposals)
@@ -48,7 +48,7 @@ data Proposals is Json { proposals: List<Proposal> }
 
 fn list_proposals(books: Books, edit tx: Tx) -> Proposals {
   var proposals = List<Proposal>()
-  for _, book in entries.books_by_part(books, edit tx) {
+  for _, book in loading.books_by_part(books, edit tx) {
     proposals.append(borrowing.propose(book).map(proposal_of))
   }
 
@@ -62,7 +62,7 @@ data NewTransfer is Json { part: Code, quantity: Moved, issue_id: Int, build_id:
 // The engineer may take less than was proposed, or name another slip that has parts to spare.
 fn accept_transfer(locked: LockedBooks, edit tx: Tx, new: NewTransfer) -> Created<Added> {
   transfers = access.editable_transfers(locked)
-  by_part = entries.books_by_part(locked.books, edit tx, [Text(new.part)])
+  by_part = loading.books_by_part(locked.books, edit tx, [Text(new.part)])
   largest = borrowing.largest_transfer(by_part.get(new.part) else [], new.issue_id, new.build_id)
     else fail error.conflict(
       "that slip has no surplus that explains a deficit in that report",

@@ -8,9 +8,10 @@ import server/verbs { Verbs }
 import ./access { Books, EntryKind, LockedBooks }
 import ./entries
 import ./fields { Reason }
+import ./loading
 
 pub fn add_routes(edit router: http.Router<Text>) {
-  router.with(entries.time_to_sort, group => {
+  router.with(loading.more_cpu_time, group => {
     group.change("POST /crews/:crew_id/entries/:entry_id/void", void_entry)
   })
 
