@@ -8,9 +8,10 @@ import server/verbs { Verbs }
 import ./access { Books, LockedBooks }
 import ./bills { Substitution, Tally }
 import ./catalog
-import ./entries { Item, NewEntry }
+import ./entries { Item }
 import ./fields { Added, Assemblies, Parts }
 import ./ledger { Kind }
+import ./recording { NewEntry }
 
 pub fn add_routes(edit router: http.Router<Text>) {
   router.change("POST /crews/:crew_id/builds", record_build)
@@ -41,7 +42,7 @@ fn record_build(locked: LockedBooks, edit tx: Tx, report: Report) -> Created<Add
 
   items = parts_used(books, edit tx, report)
   new = NewEntry { kind: :build_report, job_id, at: report.at, pole_id: report.pole_id }
-  entry = entries.record(locked, edit tx, new, items)
+  entry = recording.record(locked, edit tx, new, items)
 
   _ = tx.insert_all(work, report.assemblies.map((assembly, count) => {
     WorkRow { entry_id: entry.id, crew_id: books.crew_id, pole_id: report.pole_id, assembly, count }
@@ -82,7 +83,7 @@ fn parts_used(books: Books, edit tx: Tx, report: Report) -> List<Item> {
     fail refuse(e)
   }
 
-  items_in(:installed, new) + entries.items_of(:reused, report.reused)
+  items_in(:installed, new) + recording.items_of(:reused, report.reused)
 }
 
 fn items_in(kind: Kind, parts: Tally) -> List<Item> {

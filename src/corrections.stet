@@ -6,7 +6,7 @@ import server/db { Tx }
 import server/http
 import server/verbs { Verbs }
 import ./access { Books, EntryKind, LockedBooks }
-import ./entries
+import ./credits
 import ./fields { Reason }
 import ./loading
 import ./voids
@@ -30,12 +30,12 @@ fn correct_time(locked: LockedBooks, edit tx: Tx, entry_id: Int, new: NewTime) {
   }
 
   if entry.voided_at is not none { fail voids.already_void() }
-  entries.check_not_in_future(new.at)
+  fields.check_not_in_future(new.at)
   if new.at == entry.at { fail fields.invalid("at", "is the slip's time already") }
 
   check_still_drawn_before_use(books, edit tx, entry_id, new.at)
   tx.must_change("update {slips} set at = {new.at} where id = {entry_id}")
-  if not entries.are_credits_backed(books, edit tx, entry_id, entry.job_id) {
+  if not credits.are_still_covered(books, edit tx, entry_id, entry.job_id) {
     fail error.conflict(
       "a return, a write-off or a placing on its job would come before its parts were drawn",
       code: "in_use",

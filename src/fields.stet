@@ -53,6 +53,10 @@ pub type Parts = Map<Code, Quantity> where it.size <= 200, "can have at most 200
 pub type Assemblies = Map<Code, Count> where it.size <= 50, "can have at most 50 assemblies"
 pub type Count = Int where 1 <= it <= 1_000
 
+pub fn check_not_in_future(at: Moment) {
+  if at > Clock.now() { fail invalid("at", "is in the future") }
+}
+
 pub fn taken(field: Str) -> error.Error {
   error.with_field(error.conflict("is already in use", code: "already_exists"), field)
 }

@@ -5,9 +5,9 @@ import server/http { Created }
 import server/verbs { Verbs }
 import ./access { LockedBooks }
 import ./catalog
-import ./entries { NewEntry, items_of }
 import ./fields { Added, Code, Parts, Reason }
 import ./loading
+import ./recording { NewEntry, items_of }
 
 pub fn add_routes(edit router: http.Router<Text>) {
   router.change("POST /crews/:crew_id/issues", record_issue)
@@ -22,7 +22,7 @@ data Issue is Json { slip: Code, job_id: Int, at: Moment, parts: Parts }
 fn record_issue(locked: LockedBooks, edit tx: Tx, issue: Issue) -> Created<Added> {
   catalog.check_parts(locked.books.user, edit tx, "parts", issue.parts.keys())
   entry = NewEntry { kind: :issue_slip, job_id: issue.job_id, at: issue.at, slip: issue.slip }
-  Created(entries.record(locked, edit tx, entry, items_of(:issued, issue.parts)))
+  Created(recording.record(locked, edit tx, entry, items_of(:issued, issue.parts)))
 }
 
 // There's no plain `parts`, so the storekeeper has to say which are new stock.
@@ -39,7 +39,7 @@ fn record_return(locked: LockedBooks, edit tx: Tx, given: Return) -> Created<Add
   catalog.check_parts(locked.books.user, edit tx, "salvaged", given.salvaged.keys())
   entry = NewEntry { kind: :return_slip, job_id: given.job_id, at: given.at, slip: given.slip }
   items = items_of(:returned, given.new) + items_of(:salvaged, given.salvaged)
-  Created(entries.record(locked, edit tx, entry, items))
+  Created(recording.record(locked, edit tx, entry, items))
 }
 
 data WriteOff is Json { slip: Code, job_id: Int, at: Moment, parts: Parts, reason: Reason }
@@ -54,5 +54,5 @@ fn record_write_off(locked: LockedBooks, edit tx: Tx, loss: WriteOff) -> Created
     reason: loss.reason,
   }
 
-  Created(entries.record(locked, edit tx, entry, items_of(:written_off, loss.parts)))
+  Created(recording.record(locked, edit tx, entry, items_of(:written_off, loss.parts)))
 }

@@ -6,7 +6,7 @@ import server/db { Tx }
 import server/http
 import server/verbs { Verbs }
 import ./access { Books, EntryKind, LockedBooks }
-import ./entries
+import ./credits
 import ./fields { Reason }
 import ./loading
 
@@ -63,7 +63,7 @@ fn check_in_no_settlement(settlement_id: Int?) {
 }
 
 fn check_credits_still_backed(books: Books, edit tx: Tx, voided: Entry) {
-  if not entries.are_credits_backed(books, edit tx, voided.id, voided.job_id) {
+  if not credits.are_still_covered(books, edit tx, voided.id, voided.job_id) {
     fail error.conflict(
       "void the returns and write-offs of its parts first, and any settlement that places them",
       code: "in_use",
