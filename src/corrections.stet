@@ -1,12 +1,12 @@
 // An issue slip's time can be corrected in place. Each time that it has had stays on record.
 import error
 import json { Json }
-import sql { Row }
 import server/db { Tx }
 import server/http
 import server/verbs { Verbs }
-import ./access { Books, EntryKind, LockedBooks }
+import ./access { Books, LockedBooks }
 import ./credits
+import ./entries
 import ./fields { Reason }
 import ./loading
 import ./voids
@@ -19,12 +19,10 @@ pub fn add_routes(edit router: http.Router<Text>) {
 
 data NewTime is Json { at: Moment, reason: Reason }
 
-data Entry is Row { id: Int, kind: EntryKind, job_id: Int?, at: Moment, voided_at: Moment? }
-
 fn correct_time(locked: LockedBooks, edit tx: Tx, entry_id: Int, new: NewTime) {
   books = locked.books
   slips = access.editable_entries(locked, :issue_slip)
-  entry = error.found(tx.find<Entry>(access.entries(books), entry_id))
+  entry = entries.find(books, edit tx, entry_id)
   if entry.kind is not :issue_slip {
     fail error.conflict("only an issue slip's time can be corrected", code: "not_an_issue")
   }
@@ -35,7 +33,7 @@ fn correct_time(locked: LockedBooks, edit tx: Tx, entry_id: Int, new: NewTime) {
 
   check_still_drawn_before_use(books, edit tx, entry_id, new.at)
   tx.must_change("update {slips} set at = {new.at} where id = {entry_id}")
-  if not credits.are_still_covered(books, edit tx, entry_id, entry.job_id) {
+  if not credits.are_still_covered(books, edit tx, entry) {
     fail error.conflict(
       "a return, a write-off or a placing on its job would come before its parts were drawn",
       code: "in_use",

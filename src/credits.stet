@@ -3,6 +3,7 @@
 import error
 import server/db { Tx }
 import ./access { Books }
+import ./entries { Entry }
 import ./in_hand
 import ./ledger { Movement }
 import ./loading
@@ -36,10 +37,10 @@ pub fn check_write_off(books: Books, edit tx: Tx, lost: [Movement]) {
 
 // Whether a job's returns, write-offs and placings of a slip's parts are covered, now that the slip
 // has been voided or corrected.
-pub fn are_still_covered(books: Books, edit tx: Tx, issue_id: Int, job_id: Int?) -> Bool {
-  parts = tx.all<Text>("select part from {access.movements_in(books, issue_id)}")
+pub fn are_still_covered(books: Books, edit tx: Tx, slip: Entry) -> Bool {
+  parts = tx.all<Text>("select part from {access.movements_in(books, slip.id)}")
   loading.books_by_part(books, edit tx, parts)
-    .all((_, book) => { ledger.are_credits_backed(on_job(book, job_id)) })
+    .all((_, book) => { ledger.are_credits_backed(on_job(book, slip.job_id)) })
 }
 
 fn parts_of(lines: [Movement]) -> List<Text> { lines.map(line => copy line.part) }

@@ -17,7 +17,7 @@ pub fn add_routes(edit router: http.Router<Text>) {
   router.query("GET /crews/:crew_id/entries/:entry_id", show_entry)
 }
 
-data Entry is Json, Row {
+pub data Entry is Json, Row {
   id: Int,
   kind: EntryKind,
   job_id: Int?,
@@ -34,6 +34,11 @@ data Entry is Json, Row {
 
 // One line of an entry.
 pub data Item is Json, Row { part: Text, kind: Kind, quantity: Amount }
+
+// Fails with 404 unless the entry is this crew's.
+pub fn find(books: Books, edit tx: Tx, entry_id: Int) -> Entry {
+  error.found(tx.find<Entry>(access.entries(books), entry_id))
+}
 
 fn list_entries(books: Books, edit tx: Tx, paging: Paging) -> Page<Entry> {
   tx.page<Entry>(access.entries(books), "id", paging.page())
@@ -63,7 +68,7 @@ data EntryInFull is Json {
 }
 
 fn show_entry(books: Books, edit tx: Tx, entry_id: Int) -> EntryInFull {
-  entry = error.found(tx.find<Entry>(access.entries(books), entry_id))
+  entry = find(books, edit tx, entry_id)
   built = tx.all<Built>(
     "select * from {access.work(books)} where entry_id = {entry_id} order by assembly"
   )

@@ -10,7 +10,8 @@ import ./placings { Placing, with_placings }
 // and a line's needs go without this, and README.md's limits were measured that way.
 pub const more_cpu_time = http.Options { cpu: 2s }
 
-data Transferred is Row { part: Text, issue_id: Int, build_id: Int, quantity: Amount }
+// A crew can have 100,000 transfers, so this has only the columns that the sums need.
+data TransferQuantity is Row { part: Text, issue_id: Int, build_id: Int, quantity: Amount }
 
 // All that the ledger counts for a crew, by part and in order of their codes. It's for every part,
 // unless `only` lists some.
@@ -41,7 +42,7 @@ fn load_books(
 ) -> Map<Text, List<Movement>> {
   if only is some(parts) { transfers = transfers.where("part = any({parts})") }
   transferred =
-    by_movement(tx.all<Transferred>("select * from {transfers} where voided_at is null"))
+    by_movement(tx.all<TransferQuantity>("select * from {transfers} where voided_at is null"))
   lines = tx.all<LiveMovement>("select * from {access.live_movements(books, only)} order by part")
 
   var by_part = Map<Text, List<Movement>>()
@@ -62,9 +63,9 @@ fn load_books(
 }
 
 // Each transfer counts at both of its ends.
-fn by_movement(transfers: [Transferred]) -> Map<(Text, Int, Kind), Int> {
+fn by_movement(transfers: [TransferQuantity]) -> Map<(Text, Int, Kind), Int> {
   var totals = Map<(Text, Int, Kind), Int>()
-  for Transferred { part, issue_id, build_id, quantity } in transfers {
+  for TransferQuantity { part, issue_id, build_id, quantity } in transfers {
     totals.get_or_insert((copy part, issue_id, :issued), 0) += quantity
     totals.get_or_insert((copy part, build_id, :installed), 0) += quantity
   }

@@ -16,7 +16,7 @@ import ./moves { Moves, settled }
 import ./placings { Placing }
 import ./settling
 import ./statements { Unaccounted }
-import ./transfers { Proposal, proposal_of }
+import ./transfers { Proposal, TransferRow, proposal_of }
 import ./truck
 import ./voids
 
@@ -151,20 +151,21 @@ fn list_settlements(books: Books, edit tx: Tx, paging: Paging) -> Page<Settlemen
   tx.page<Settlement>(access.settlements(books), "id", paging.page())
 }
 
-// A transfer as it was drafted, with its place in the crew's list.
-data Recorded is Json {
-  accepted: format.Flat<transfers.Accepted>,
+// A transfer on record, with the jobs and the times that its slip and its report have now.
+data TransferInFull is Json {
+  transfer: format.Flat<TransferRow>,
   from_job_id: Int?,
   to_job_id: Int?,
   drawn_at: Moment,
   used_at: Moment,
 }
 
+// A transfer's slip or report. A settlement can name thousands, so this has only what's shown.
 data End is Row { id: Int, job_id: Int?, at: Moment }
 
 data SettlementInFull is Json {
   settlement: format.Flat<Settlement>,
-  transfers: List<Recorded>,
+  transfers: List<TransferInFull>,
   placings: List<Placing>,
 }
 
@@ -180,8 +181,8 @@ fn show_settlement(books: Books, edit tx: Tx, settlement_id: Int) -> SettlementI
   }
 }
 
-fn transfers_in(books: Books, edit tx: Tx, settlement_id: Int) -> List<Recorded> {
-  rows = tx.all<transfers.Accepted>(
+fn transfers_in(books: Books, edit tx: Tx, settlement_id: Int) -> List<TransferInFull> {
+  rows = tx.all<TransferRow>(
     "select * from {access.transfers(books)} where settlement_id = {settlement_id} order by id"
   )
   named = Set.of(rows.flat_map(one => [one.issue_id, one.build_id])).keys()
@@ -190,8 +191,8 @@ fn transfers_in(books: Books, edit tx: Tx, settlement_id: Int) -> List<Recorded>
     end => (end.id, end),
   )
 
-  rows.map(one => Recorded {
-    accepted: format.Flat(one),
+  rows.map(one => TransferInFull {
+    transfer: format.Flat(one),
     from_job_id: ends[one.issue_id].job_id,
     to_job_id: ends[one.build_id].job_id,
     drawn_at: ends[one.issue_id].at,

@@ -19,6 +19,7 @@ pub fn add_routes(edit router: http.Router<Text>) {
   router.query("GET /crews/:crew_id/transfers", list_transfers)
 }
 
+// A transfer that isn't on record yet, as the proposals or a draft show it.
 pub data Proposal is Json {
   part: Text,
   quantity: Int,
@@ -84,7 +85,8 @@ fn accept_transfer(locked: LockedBooks, edit tx: Tx, new: NewTransfer) -> Create
     """)))
 }
 
-pub data Accepted is Json, Row {
+// A transfer that's on record, whether it's single or a settlement's, live or void.
+pub data TransferRow is Json, Row {
   id: Int,
   part: Text,
   quantity: Int,
@@ -98,6 +100,6 @@ pub data Accepted is Json, Row {
   void_reason: Text?,
 }
 
-fn list_transfers(books: Books, edit tx: Tx, paging: Paging) -> Page<Accepted> {
-  tx.page<Accepted>(access.transfers(books), "id", paging.page())
+fn list_transfers(books: Books, edit tx: Tx, paging: Paging) -> Page<TransferRow> {
+  tx.page<TransferRow>(access.transfers(books), "id", paging.page())
 }

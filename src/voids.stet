@@ -5,10 +5,12 @@ import sql { Row }
 import server/db { Tx }
 import server/http
 import server/verbs { Verbs }
-import ./access { Books, EntryKind, LockedBooks }
+import ./access { Books, LockedBooks }
 import ./credits
+import ./entries
 import ./fields { Reason }
 import ./loading
+import ./transfers { TransferRow }
 
 pub fn add_routes(edit router: http.Router<Text>) {
   router.with(loading.more_cpu_time, group => {
@@ -21,12 +23,10 @@ pub fn add_routes(edit router: http.Router<Text>) {
 
 data Why is Json { reason: Reason }
 
-data Entry is Row { id: Int, kind: EntryKind, job_id: Int?, voided_at: Moment? }
-
 // Whoever may record an entry of its kind may void it.
 fn void_entry(locked: LockedBooks, edit tx: Tx, entry_id: Int, why: Why) {
   books = locked.books
-  entry = error.found(tx.find<Entry>(access.entries(books), entry_id))
+  entry = entries.find(books, edit tx, entry_id)
   editable = access.editable_entries(locked, entry.kind)
   if entry.voided_at is not none { fail already_void() }
 
@@ -36,15 +36,20 @@ fn void_entry(locked: LockedBooks, edit tx: Tx, entry_id: Int, why: Why) {
     where id = {entry_id}
     """)
 
-  if entry.kind is :issue_slip { check_credits_still_backed(books, edit tx, entry) }
+  if entry.kind is :issue_slip and not credits.are_still_covered(books, edit tx, entry) {
+    fail error.conflict(
+      "void the returns and write-offs of its parts first, and any settlement that places them",
+      code: "in_use",
+    )
+  }
 }
 
 fn check_not_named(books: Books, edit tx: Tx, entry_id: Int) {
-  transfer = tx.one<Transfer>("""
+  transfer = tx.one<TransferRow>("""
     select * from {access.transfers(books)}
     where {entry_id} in (issue_id, build_id) and voided_at is null order by id limit 1
     """)
-  if transfer is some(Transfer { id, settlement_id, .. }) {
+  if transfer is some(TransferRow { id, settlement_id, .. }) {
     check_in_no_settlement(settlement_id)
     fail error.conflict("void transfer {id} first", code: "in_use")
   }
@@ -62,20 +67,9 @@ fn check_in_no_settlement(settlement_id: Int?) {
   }
 }
 
-fn check_credits_still_backed(books: Books, edit tx: Tx, voided: Entry) {
-  if not credits.are_still_covered(books, edit tx, voided.id, voided.job_id) {
-    fail error.conflict(
-      "void the returns and write-offs of its parts first, and any settlement that places them",
-      code: "in_use",
-    )
-  }
-}
-
-data Transfer is Row { id: Int, settlement_id: Int?, voided_at: Moment? }
-
 fn void_transfer(locked: LockedBooks, edit tx: Tx, transfer_id: Int, why: Why) {
   transfers = access.editable_transfers(locked)
-  transfer = error.found(tx.find<Transfer>(transfers, transfer_id))
+  transfer = error.found(tx.find<TransferRow>(transfers, transfer_id))
   if transfer.voided_at is not none { fail already_void() }
   check_in_no_settlement(transfer.settlement_id)
 
