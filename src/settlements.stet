@@ -28,6 +28,7 @@ pub fn add_routes(edit router: http.Router<Text>) {
 
   router.query("GET /crews/:crew_id/settlements", list_settlements)
   router.query("GET /crews/:crew_id/settlements/:settlement_id", show_settlement)
+  router.change("POST /crews/:crew_id/settlements/:settlement_id/void", void_settlement)
 }
 
 // ## Drafts
@@ -97,11 +98,12 @@ fn accept_draft(locked: LockedBooks, edit tx: Tx, accepted: Acceptance) -> Creat
     all.placings.extend(drafted.placings)
   }
 
-  is_replacement = voids.void_live_settlement(locked, edit tx, "replaced")
-  if all.transfers.is_empty() and all.placings.is_empty() and not is_replacement {
+  live_id = tx.one<Int>("select id from {settlements} where voided_at is null")
+  if all.transfers.is_empty() and all.placings.is_empty() and live_id is none {
     fail error.conflict("the draft has no transfers or placings", code: "nothing_to_settle")
   }
 
+  if live_id is some(id) { void_whole(locked, edit tx, id, "replaced") }
   added = row.required(tx.execute_one<Added>("""
     insert into {settlements} (crew_id, recorded_by) values ({books.crew_id}, {books.user.id})
     returning id
@@ -134,6 +136,23 @@ fn record_moves(locked: LockedBooks, edit tx: Tx, settlement_id: Int, drafted: M
       unnest({placed.map(one => one.return_id)}::bigint[]),
       unnest({placed.map(one => one.job_id)}::bigint[])
     """)
+}
+
+// ## Voiding
+
+// This only gives parts back to their slips, so nothing can rest on it.
+fn void_settlement(locked: LockedBooks, edit tx: Tx, settlement_id: Int, why: voids.Why) {
+  settlement = error.found(tx.find<Settlement>(access.editable_settlements(locked), settlement_id))
+  if settlement.voided_at is not none { fail voids.already_void() }
+  void_whole(locked, edit tx, settlement_id, why.reason)
+}
+
+// Its placings need no mark, since they're void when it is.
+fn void_whole(locked: LockedBooks, edit tx: Tx, id: Int, reason: Str) {
+  settlement = access.editable_settlements(locked).where("id = {id}")
+  its_transfers = access.editable_transfers(locked).where("settlement_id = {id}")
+  voids.mark_void(settlement, edit tx, locked.books.user, reason)
+  voids.mark_void(its_transfers, edit tx, locked.books.user, reason)
 }
 
 // ## Reading

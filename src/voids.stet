@@ -1,11 +1,12 @@
 // Mistakes are voided and entered again. What's void no longer counts, but stays on record.
+// settlements.stet voids a settlement, since it also does that to replace one.
 import error
 import json { Json }
-import sql { Row }
+import sql
 import server/db { Tx }
 import server/http
 import server/verbs { Verbs }
-import ./access { Books, LockedBooks }
+import ./access { Books, Editable, LockedBooks, User }
 import ./credits
 import ./entries
 import ./fields { Reason }
@@ -18,10 +19,9 @@ pub fn add_routes(edit router: http.Router<Text>) {
   })
 
   router.change("POST /crews/:crew_id/transfers/:transfer_id/void", void_transfer)
-  router.change("POST /crews/:crew_id/settlements/:settlement_id/void", void_settlement)
 }
 
-data Why is Json { reason: Reason }
+pub data Why is Json { reason: Reason }
 
 // Whoever may record an entry of its kind may void it.
 fn void_entry(locked: LockedBooks, edit tx: Tx, entry_id: Int, why: Why) {
@@ -31,11 +31,7 @@ fn void_entry(locked: LockedBooks, edit tx: Tx, entry_id: Int, why: Why) {
   if entry.voided_at is not none { fail already_void() }
 
   check_not_named(books, edit tx, entry_id)
-  tx.must_change("""
-    update {editable} set voided_by = {books.user.id}, voided_at = now(), void_reason = {why.reason}
-    where id = {entry_id}
-    """)
-
+  mark_void(editable.where("id = {entry_id}"), edit tx, books.user, why.reason)
   if entry.kind is :issue_slip and not credits.are_still_covered(books, edit tx, entry) {
     fail error.conflict(
       "void the returns and write-offs of its parts first, and any settlement that places them",
@@ -72,38 +68,11 @@ fn void_transfer(locked: LockedBooks, edit tx: Tx, transfer_id: Int, why: Why) {
   transfer = error.found(tx.find<TransferRow>(transfers, transfer_id))
   if transfer.voided_at is not none { fail already_void() }
   check_in_no_settlement(transfer.settlement_id)
-
-  tx.must_change("""
-    update {transfers} set voided_by = {locked.books.user.id}, voided_at = now(), void_reason = {why.reason}
-    where id = {transfer_id}
-    """)
+  mark_void(transfers.where("id = {transfer_id}"), edit tx, locked.books.user, why.reason)
 }
 
-data Settlement is Row { id: Int, voided_at: Moment? }
-
-// This only gives parts back to their slips, so nothing can rest on it.
-fn void_settlement(locked: LockedBooks, edit tx: Tx, settlement_id: Int, why: Why) {
-  settlement = error.found(tx.find<Settlement>(access.editable_settlements(locked), settlement_id))
-  if settlement.voided_at is not none { fail already_void() }
-  _ = void_live_settlement(locked, edit tx, why.reason)
-}
-
-// Returns whether the crew had one.
-pub fn void_live_settlement(locked: LockedBooks, edit tx: Tx, reason: Str) -> Bool {
-  settlement_id = tx.execute_one<Int>("""
-    update {access.editable_settlements(locked)}
-    set voided_by = {locked.books.user.id}, voided_at = now(), void_reason = {reason}
-    where voided_at is null returning id
-    """)
-    else return false
-
-  _ = tx.execute("""
-    update {access.editable_transfers(locked)}
-    set voided_by = {locked.books.user.id}, voided_at = now(), void_reason = {reason}
-    where settlement_id = {settlement_id}
-    """)
-
-  true
+pub fn mark_void<T: sql.Named>(rows: Editable<T>, edit tx: Tx, user: User, reason: Str) {
+  tx.execute("update {rows} set voided_by = {user.id}, voided_at = now(), void_reason = {reason}")
 }
 
 pub fn already_void() -> error.Error { error.conflict("it's void already", code: "already_void") }
