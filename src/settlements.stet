@@ -33,7 +33,24 @@ pub fn add_routes(edit router: http.Router<Text>) {
 
 // ## Drafts
 
-data Draft is Json {
+data Draft { transfers: List<Proposal> = [], placings: List<Placing> = [] }
+
+// What's shown and what's recorded both come from here, so a settlement is recorded as drafted.
+// `on_part` gets each part with its book and its moves, which are too large to keep.
+fn draft_of(books: Books, edit tx: Tx, on_part: fn(Str, [Movement], Moves)) -> Draft {
+  var draft = Draft {}
+  for part, book in loading.unsettled_books(books, edit tx) {
+    drafted = settling.draft(book)
+    draft.transfers.append(drafted.transfers.map(proposal_of))
+    draft.placings.extend(drafted.placings)
+    on_part(part, book, drafted)
+  }
+
+  draft
+}
+
+// A draft, and what would come of accepting it.
+data DraftInFull is Json {
   version: Text,
   transfers: List<Proposal>,
   placings: List<Placing>,
@@ -42,22 +59,18 @@ data Draft is Json {
   blocking_transfers: List<Int>,
 }
 
-fn show_draft(books: Books, edit tx: Tx) -> Draft {
-  var moved = List<Proposal>(), placed = List<Placing>(), after = Map<Text, List<Movement>>()
-  var blocked_parts = List<Text>()
-  for part, book in loading.unsettled_books(books, edit tx) {
-    drafted = settling.draft(book)
-    moved.append(drafted.transfers.map(proposal_of))
-    placed.extend(drafted.placings)
+fn show_draft(books: Books, edit tx: Tx) -> DraftInFull {
+  var after = Map<Text, List<Movement>>(), blocked_parts = List<Text>()
+  draft = draft_of(books, edit tx, (part, book, drafted) => {
     after[part] = settled(book, drafted)
     if truck.is_blocked_by_transfers(book) { blocked_parts.push(part) }
-  }
+  })
 
   statement = statements.statement_of(after)
-  Draft {
+  DraftInFull {
     version: version_of(books, edit tx),
-    transfers: moved,
-    placings: placed,
+    transfers: take draft.transfers,
+    placings: take draft.placings,
     unaccounted: statement.unaccounted,
     is_cleared: statement.is_cleared,
     blocking_transfers: tx.all<Int>("""
@@ -91,15 +104,9 @@ fn accept_draft(locked: LockedBooks, edit tx: Tx, accepted: Acceptance) -> Creat
     fail error.conflict("the crew's books have changed since that draft", code: "books_changed")
   }
 
-  var all = Moves { transfers: [], placings: [] }
-  for _, book in loading.unsettled_books(books, edit tx) {
-    drafted = settling.draft(book)
-    all.transfers.extend(drafted.transfers)
-    all.placings.extend(drafted.placings)
-  }
-
+  draft = draft_of(books, edit tx, (_, _, _) => {})
   live_id = tx.one<Int>("select id from {settlements} where voided_at is null")
-  if all.transfers.is_empty() and all.placings.is_empty() and live_id is none {
+  if draft.transfers.is_empty() and draft.placings.is_empty() and live_id is none {
     fail error.conflict("the draft has no transfers or placings", code: "nothing_to_settle")
   }
 
@@ -109,21 +116,21 @@ fn accept_draft(locked: LockedBooks, edit tx: Tx, accepted: Acceptance) -> Creat
     returning id
     """))
 
-  record_moves(locked, edit tx, added.id, all)
+  record_moves(locked, edit tx, added.id, draft)
   Created(added)
 }
 
 // Each table gets one statement, since the database reads a job's whole account to check each.
-fn record_moves(locked: LockedBooks, edit tx: Tx, settlement_id: Int, drafted: Moves) {
-  (books, moved, placed) = (locked.books, drafted.transfers, drafted.placings)
+fn record_moves(locked: LockedBooks, edit tx: Tx, settlement_id: Int, draft: Draft) {
+  (books, moved, placed) = (locked.books, draft.transfers, draft.placings)
   tx.execute("""
     insert into {access.editable_transfers(locked)}
       (settlement_id, crew_id, part, quantity, issue_id, build_id, recorded_by)
     select {settlement_id}, {books.crew_id},
-      unnest({moved.map(one => copy one.issue.part)}::text[]),
-      unnest({moved.map(one => Int(one.quantity))}::bigint[]),
-      unnest({moved.map(one => one.issue.entry_id)}::bigint[]),
-      unnest({moved.map(one => one.install.entry_id)}::bigint[]),
+      unnest({moved.map(one => copy one.part)}::text[]),
+      unnest({moved.map(one => one.quantity)}::bigint[]),
+      unnest({moved.map(one => one.issue_id)}::bigint[]),
+      unnest({moved.map(one => one.build_id)}::bigint[]),
       {books.user.id}
     """)
 
