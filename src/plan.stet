@@ -5,7 +5,7 @@ import sql { Row }
 import server/db { Page, Tx }
 import server/http { Created }
 import server/verbs { Verbs }
-import ./access { User }
+import ./access { Editable, Tasks, User }
 import ./catalog
 import ./fields { Added, Assemblies, Code, Name, Paging, name_key }
 
@@ -68,14 +68,14 @@ fn list_jobs(user: User, edit tx: Tx, line_id: Int, paging: Paging) -> Page<Job>
 data NewPole is Json { tag: Code, assemblies: Assemblies }
 
 fn add_pole(user: User, edit tx: Tx, job_id: Int, new: NewPole) -> Created<Added> {
-  poles = access.editable_poles(user)
+  (poles, tasks) = (access.editable_poles(user), access.editable_tasks(user))
   job = error.found(tx.find<Job>(access.jobs(user), job_id))
   added = tx.execute_one<Added>("""
     insert into {poles} (job_id, tag) values ({job.id}, {new.tag})
     on conflict do nothing returning id
     """)
   pole = added else fail fields.taken("tag")
-  save_plan(user, edit tx, pole.id, new.assemblies)
+  save_plan(user, edit tx, tasks, pole.id, new.assemblies)
   Created(pole)
 }
 
@@ -84,14 +84,20 @@ data NewPlan is Json { assemblies: Assemblies }
 // A pole that was listed by mistake gets an empty plan. The database refuses a plan that has less
 // than was built.
 fn replan_pole(user: User, edit tx: Tx, pole_id: Int, new: NewPlan) {
-  pole = error.found(tx.find_for_update<Added>(access.editable_poles(user), pole_id))
-  save_plan(user, edit tx, pole.id, new.assemblies)
+  tasks = access.editable_tasks(user)
+  _ = error.found(access.lock_pole(user, edit tx, pole_id))
+  save_plan(user, edit tx, tasks, pole_id, new.assemblies)
 }
 
 // A task that's dropped keeps its row, with a count of 0, since voided reports may name it.
-fn save_plan(user: User, edit tx: Tx, pole_id: Int, assemblies: Assemblies) {
+fn save_plan(
+  user: User,
+  edit tx: Tx,
+  tasks: Editable<Tasks>,
+  pole_id: Int,
+  assemblies: Assemblies,
+) {
   catalog.check_assemblies(user, edit tx, "assemblies", assemblies.keys())
-  tasks = access.editable_tasks(user)
   tx.execute("update {tasks} set planned = 0 where pole_id = {pole_id}")
   for assembly, count in assemblies {
     tx.execute("""

@@ -40,3 +40,11 @@ test "a new plan replaces a pole's last one" {
     }
   })
 }
+
+test "a new plan is refused for its sender's role before its pole is looked up" {
+  with_server(() => {
+    (storm, plan) = (new_storm(), `{"assemblies":{"A1":1}}`)
+    expect storm.keeper.put("/poles/9/assemblies", plan).status() == 403
+    expect storm.engineer.put("/poles/9/assemblies", plan).status() == 404
+  })
+}
