@@ -1,8 +1,10 @@
-// Finds where one job's surplus explains another's deficit. A *book* here is one crew's movements
-// of one part, on all of its jobs.
+// Finds where one job's surplus explains another's deficit.
 part lemmas/borrowing
 
-import ./ledger { Amount, Kind, Movement, credited_by, drawn_by, effect, is_backed }
+import ./ledger {
+  Amount, Kind, Movement, account_of, credited_by, drawn_by, effect, held_at, is_backed,
+  is_never_short_by_over, surplus,
+}
 import ./lots {
   Lines, Lot, are_from, in_order, is_among, is_oldest_first, lines_of_entry, lots_of_entry, margin,
   none_is_empty, parts_by, parts_in, total, untransferred_in,
@@ -34,22 +36,6 @@ pub spec fn is_drawn_before_use(transfer: Transfer, book: [Movement]) -> Bool {
     and drawn.part == used.part
     and drawn.job_id != used.job_id
     and drawn.at < used.at
-}
-
-pub spec fn account_of(book: [Movement], job_id: Int?) -> [Movement] {
-  book.filter(movement => movement.job_id == job_id)
-}
-
-// What a job has over, or if that's negative, what it's short.
-pub spec fn surplus(book: [Movement], job_id: Int?) -> Int { account_of(book, job_id).sum(effect) }
-
-// The same, as it stood at one moment.
-pub spec fn held_at(account: [Movement], at: Moment) -> Int {
-  account.sum(movement => if movement.at <= at { effect(movement) } else { 0 })
-}
-
-pub spec fn is_never_short_by_over(account: [Movement], most: Int) -> Bool {
-  most >= 0 and every at: Moment { held_at(account, at) >= -most }
 }
 
 // The job can do without this many of the parts that it had drawn by `at`. Its returns and
@@ -349,7 +335,7 @@ pub fn loose_ends(book: [Movement]) -> LooseEnds {
   claim every job_id: Int? { are_ends_of_job(result, account_of(book, job_id), job_id) }
 
   var all = LooseEnds { spare: [], short: [] }
-  accounts = book.group_by(movement => movement.job_id)
+  accounts = ledger.by_job(book)
   spec var done = List<Int?>()
   for job_id, account in accounts {
     invariant every other: Int? {

@@ -1,5 +1,4 @@
-// What new stock a crew had in hand when it made each return. A *book* is one crew's movements of
-// one part, on all of its jobs.
+// What new stock a crew had in hand when it made each return.
 part lemmas/in_hand
 
 import json { Json }

@@ -1,5 +1,9 @@
-// What a crew is charged with, worked out from its paperwork. An *account* here is the movements of
-// one part, on one job, by one crew. Nothing depends on the order in which they were recorded.
+// What a crew is charged with, worked out from its paperwork, and the terms that all of the sums
+// share. Nothing here depends on the order in which the paperwork was recorded.
+//
+// A *book* is one crew's movements of one part, on all of its jobs. An *account* is a book's
+// movements on one job. Truck returns make up the account with no job, apart from what a settlement
+// has placed.
 import json { Json }
 import sql { Row }
 
@@ -39,11 +43,13 @@ pub data Balance {
 
 pub Balance is Json
 
+pub spec fn account_of(book: [Movement], job_id: Int?) -> [Movement] {
+  book.filter(movement => movement.job_id == job_id)
+}
+
 pub fn by_job(book: [Movement]) -> Map<Int?, List<Movement>> {
   claim every movement in book { result.has(movement.job_id) }
-  claim every job_id, account in result {
-    account == book.filter(movement => movement.job_id == job_id)
-  }
+  claim every job_id, account in result { account == account_of(book, job_id) }
 
   book.group_by(movement => movement.job_id)
 }
@@ -64,6 +70,18 @@ pub spec fn effect(movement: Movement) -> Int {
     :returned | :written_off => -movement.quantity
     :reused | :salvaged => 0
   }
+}
+
+// What a job has over, or if that's negative, what it's short.
+pub spec fn surplus(book: [Movement], job_id: Int?) -> Int { account_of(book, job_id).sum(effect) }
+
+// The same, as it stood at one moment.
+pub spec fn held_at(account: [Movement], at: Moment) -> Int {
+  account.sum(movement => if movement.at <= at { effect(movement) } else { 0 })
+}
+
+pub spec fn is_never_short_by_over(account: [Movement], most: Int) -> Bool {
+  most >= 0 and every at: Moment { held_at(account, at) >= -most }
 }
 
 // How many parts the account's lines of one kind list, and how many of those were transferred.

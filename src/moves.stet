@@ -1,7 +1,6 @@
-// What a settlement's transfers and placings do to a book, and which ones are allowed. A *book* is
-// one crew's movements of one part, on all of its jobs.
-import ./borrowing { Transfer, account_of, held_at, is_drawn_before_use, is_never_short_by_over }
-import ./ledger { Kind, Movement, effect, is_backed }
+// What a settlement's transfers and placings do to a book, and which ones are allowed.
+import ./borrowing { Transfer, is_drawn_before_use }
+import ./ledger { Kind, Movement, account_of, effect, held_at, is_backed, is_never_short_by_over }
 import ./placings { Placing, with_placings }
 
 pub data Moves { transfers: List<Transfer>, placings: List<Placing> }

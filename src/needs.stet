@@ -10,9 +10,9 @@ import server/row
 import server/verbs { Verbs }
 import ./access { User }
 import ./bills { Approval, Tally, count_of }
-import ./borrowing { Transfer, borrowed, lent, surplus }
+import ./borrowing { Transfer, borrowed, lent }
 import ./catalog
-import ./ledger { Movement }
+import ./ledger { Movement, account_of, surplus }
 import ./loading
 import ./plan { Line }
 
@@ -167,7 +167,7 @@ fn after_proposals(book: [Movement], jobs: Set<Int?>) -> (Int, Int) {
   // One crew's figure never hides another's.
   claim 0 <= result.1 <= unexplained_on(book, jobs.keys())
 
-  accounts = book.group_by(movement => movement.job_id)
+  accounts = ledger.by_job(book)
   var charged = 0, unexplained = 0
   spec var done = List<Int?>()
   for job_id, account in accounts {
@@ -178,7 +178,7 @@ fn after_proposals(book: [Movement], jobs: Set<Int?>) -> (Int, Int) {
     invariant charged == charged_so_far(book, jobs.keys(), done)
     invariant unexplained == unexplained_so_far(book, jobs.keys(), done)
 
-    prove account == book.filter(movement => movement.job_id == job_id)
+    prove account == account_of(book, job_id)
     proof one_more_job(book, jobs.keys(), done, job_id)
     if jobs.has(job_id) {
       balance = ledger.balance(account)

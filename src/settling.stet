@@ -1,5 +1,4 @@
-// What a settlement holds for one part. A *book* is one crew's movements of that part, on all of
-// its jobs, with no settlement counted.
+// Works out what a settlement holds for one part, from a book that counts no settlement.
 import ./borrowing { Transfer }
 import ./ledger { Movement }
 import ./lots

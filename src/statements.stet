@@ -5,9 +5,9 @@ import server/db { Tx }
 import server/http
 import server/verbs { Verbs }
 import ./access { Books }
-import ./borrowing { surplus }
+import ./borrowing
 import ./in_hand { Doubtful, had_all_it_returned }
-import ./ledger { Balance, Movement, by_job, effect }
+import ./ledger { Balance, Movement, by_job, effect, surplus }
 import ./loading
 
 pub fn add_routes(edit router: http.Router<Text>) {

@@ -1,5 +1,5 @@
 // A crew keeps every job's stock in one truck, so a job can lend a part that it needs later, if it
-// can borrow another by then. A *book* is one crew's movements of one part, on all of its jobs.
+// can borrow another by then.
 import ./ledger { Amount, Movement }
 import ./lots { Lot, Pool, in_order }
 import ./placings { is_unplaced }
