@@ -129,9 +129,14 @@ fn worst_shortage(account: [Movement]) -> Int {
   worst
 }
 
+// The same as the spec function `effect`, which stays separate because it checks this code.
 fn change_from(movement: Movement) -> Int {
   claim result == effect(movement)
 
-  balance = ledger.balance([movement])
-  balance.charged - balance.unexplained
+  match movement.kind {
+    :issued => movement.quantity - movement.transferred
+    :installed => movement.transferred - movement.quantity
+    :returned | :written_off => -movement.quantity
+    :reused | :salvaged => 0
+  }
 }

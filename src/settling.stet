@@ -61,7 +61,8 @@ fn placings_of(shares: [Share]) -> List<Placing> {
     .sorted_by(placing => (placing.return_id, placing.job_id))
 }
 
-// What's unexplained or unplaced.
+// What's unexplained or unplaced. Nothing is issued to the account with no job, so its deficit is
+// just the new stock on truck returns that isn't placed.
 fn left_open(book: [Movement]) -> Int {
   ledger.by_job(book).values().sum(account => ledger.balance(account).unexplained)
 }

@@ -105,6 +105,7 @@ fn add_accounts(edit accounts: List<Account>, part: Str, book: [Movement]) -> (I
     prove account.sum(effect) == surplus(book, job_id)
     charged += balance.charged
     if job_id is none {
+      // This account has returns but no issues, so its deficit is all that's unplaced.
       unplaced += balance.unexplained
       add_truck_salvage(edit accounts, part, account)
     } else {

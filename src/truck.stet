@@ -13,8 +13,9 @@ pub fn unplaced(book: [Movement]) -> List<Lot> {
   lots.untransferred(book.filter(is_unplaced), :returned)
 }
 
-// A report takes what was drawn before it, and a truck return what was drawn by then.
-fn drawn_by(taker: Movement) -> Moment {
+// The last moment at which a taker's parts can have been drawn. A report takes what was drawn
+// before it, and a truck return what was drawn by then. Times are kept to the microsecond.
+fn draw_deadline(taker: Movement) -> Moment {
   if taker.kind is :installed { taker.at - 1us } else { taker.at }
 }
 
@@ -27,7 +28,7 @@ fn take_from(edit pool: Pool, needs: [Lot]) -> List<Lot> {
 
   var found = List<Lot>()
   for Lot { movement, quantity } in needs {
-    lacked = pool.use_up(drawn_by(movement), quantity)
+    lacked = pool.use_up(draw_deadline(movement), quantity)
     found.push(Lot { movement, quantity: quantity - lacked })
   }
 
@@ -128,8 +129,8 @@ pub fn share_out(spare: [Lot], own: [Share], needs: [Lot]) -> List<Share> {
 fn hand_out(stock: [Stock], takers: [Movement], take wanted: Map<Int, Int>) -> List<Share> {
   var undrawn = stock.sorted_by(parts => parts.issue.at).reversed()
   var on_truck = Heap<Stock>(), shares = List<Share>()
-  for taker in takers.sorted_by(taker => (drawn_by(taker), taker.entry_id)) {
-    while undrawn.last() is some(next) and next.issue.at <= drawn_by(taker) {
+  for taker in takers.sorted_by(taker => (draw_deadline(taker), taker.entry_id)) {
+    while undrawn.last() is some(next) and next.issue.at <= draw_deadline(taker) {
       on_truck.push(undrawn.remove(undrawn.size - 1), goes_before)
     }
 
