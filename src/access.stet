@@ -20,7 +20,7 @@ pub type Role = crew_leader | storekeeper | engineer | manager
 pub Role is Json
 pub Role is Row
 
-// The first migration adds this account, which is a manager's.
+// The migration create_account adds this account, which is a manager's.
 const admin_id = 1
 
 data Account is Row { id: Int, role: Role, crew_id: Int? }

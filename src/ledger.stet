@@ -228,11 +228,6 @@ pub type Refusal = more_than_charged(Int) | not_yet_drawn
 // Why `new` can't be added to its account, if it can't. An install is never refused for want of
 // stock, since its issue slip may come later.
 pub fn refusal(account: [Movement], new: Movement) -> Refusal? {
-  // Nobody is credited with parts that they don't hold.
-  claim if result is none and new.kind is :returned | :written_off {
-    account.sum(effect) + effect(new) >= 0 or new.quantity == 0
-  }
-
   // A credit is allowed just if the crew is charged with that many, and had drawn them in time.
   claim if new.kind is :returned | :written_off {
     (result is none) == (new.quantity <= max(account.sum(effect), 0) and is_backed(account + [new]))

@@ -220,7 +220,8 @@ fn Pool.part_at(edit self, at: Moment) {
   }
 }
 
-// Like `use_up`.
+// Takes `wanted` parts from the latest lots that were drawn by `at`, and returns how many it
+// lacked. The later lots are set aside first, so that those it empties come off the end of a list.
 pub fn Pool.use_up(edit self, at: Moment, wanted: Amount) -> Amount {
   proved require is_oldest_first(@lots())
 
@@ -233,8 +234,7 @@ pub fn Pool.use_up(edit self, at: Moment, wanted: Amount) -> Amount {
   use_up(edit @drawn, at, wanted)
 }
 
-// Takes `wanted` parts from the latest lots that were drawn by `at`, and returns how many it
-// lacked.
+// The same on a plain list, where removing a lot shifts all of the later ones.
 fn use_up(edit in_hand: List<Lot>, at: Moment, wanted: Amount) -> Amount {
   proved require is_oldest_first(in_hand)
 

@@ -83,7 +83,7 @@ fn needs_of(needed: Tally, totals: Totals, approvals: [Approval]) -> List<Need> 
       and need.unexplained == count_of(totals.unexplained, need.part)
   }
 
-  // Drawing `to_draw` finishes the line, and drawing any less doesn't.
+  // `to_draw` is the least that makes up what's needed, if crews hold all that they're taken to.
   claim every need in result {
     need.to_draw >= 0 and need.with_crews + need.to_draw >= need.needed
   }
