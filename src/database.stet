@@ -1,4 +1,50 @@
-// The tables. `stet test` checks every statement in the program against them.
+// The tables and their rules. `stet test` checks every statement in the program against them.
+//
+// The steps below are a history, and some undo earlier ones. So this lists the rules that are in
+// force, apart from plain keys and checks on a single row. When you add or end a rule, update the
+// list, and mark the step that you've overtaken.
+//
+// ## Rules from db_rules, each defined by the step of its name
+//
+//   Table         Rules
+//   task          built_within_plan
+//   entry         entry_is_only_voided_or_corrected, entry_is_kept,
+//                 void_entry_is_in_no_live_transfer, void_entry_is_in_no_placing
+//   movement      movement_is_final, movement_is_kept
+//   work          work_is_final, work_is_kept
+//   substitution  substitution_is_final, substitution_is_kept
+//   correction    correction_times_a_live_slip, correction_is_final, correction_is_kept
+//   transfer      drawn_before_use, transfer_joins_live_entries_of_two_jobs,
+//                 transfer_within_its_slip, transfer_within_its_report,
+//                 transfer_is_only_voided, transfer_stays_with_its_settlement, transfer_is_kept
+//   settlement    settlement_is_only_voided_whole, settlement_is_kept
+//   placement     placing_within_its_truck_return, placing_is_final, placing_is_kept
+//
+// ## Unique indexes on what isn't void
+//
+//   Index                                   Defined by the step
+//   slip_entered_once, report_entered_once  add_voids
+//   one_live_settlement                     create_settlement
+//
+// ## Triggers
+//
+// credits_are_backed: At no moment have a job's returns, placings and write-offs of a part come to
+// more than it had drawn and not lent. The test itself is check_account, in placings_are_backed,
+// and five triggers lead to it.
+//
+//   After                     Trigger defined by            Function, and the step that defines it
+//   new movements             credits_are_checked_together  check_added_credits, the same
+//   an update of a slip       credits_are_backed            check_credits, placings_are_backed
+//   a single transfer         placings_are_backed           check_credits, the same
+//   a settlement's transfers  placings_are_backed           check_settled_credits, the same
+//   a settlement's placings   placings_are_backed           check_settled_credits, the same
+//
+// corrected_slip_is_drawn_before_use: A slip stays earlier than the reports of its live transfers.
+// The step of that name defines it.
+//
+// lock_crew: The writes that those two rules check take turns, crew by crew. The step
+// checked_writes_lock_their_crew defines it.
+
 import server/db
 import server/db_rules
 import server/idempotency_sql
@@ -78,6 +124,9 @@ pub Migrations is db.Schema {
           primary key (pole_id, assembly))
         """,
     ),
+
+    // Partly in force: add_voids replaces the index slip_entered_once, and allow_truck_returns
+    // lets job_id be null.
     db.step(
       "create_entries",
       """
@@ -109,6 +158,8 @@ pub Migrations is db.Schema {
         alter table entry add reason text
         """,
     ),
+
+    // Partly in force: add_voids replaces the index report_entered_once.
     db.step(
       "create_work",
       """
@@ -137,6 +188,8 @@ pub Migrations is db.Schema {
         create index substitution_by_entry on substitution (entry_id)
         """,
     ),
+
+    // No longer in force: built_within_plan replaces it, and leaves out void reports.
     db_rules.always(
       "built_as_planned",
       "task",
@@ -146,6 +199,8 @@ pub Migrations is db.Schema {
         """,
       message: "more of an assembly would be reported built than the pole's plan has",
     ),
+
+    // Partly in force: index_for_settlements replaces the last two indexes.
     db.step(
       "create_transfer",
       """
@@ -203,6 +258,8 @@ pub Migrations is db.Schema {
         """,
       message: "more of an assembly would be reported built than the pole's plan has",
     ),
+
+    // No longer in force: entry_is_only_voided_or_corrected replaces it.
     db_rules.on_update(
       "entry_is_only_voided",
       "entry",
@@ -266,8 +323,8 @@ pub Migrations is db.Schema {
         """,
     ),
 
-    // These keep a live transfer from naming a void entry, whichever comes second. An `always`
-    // would be checked for each new entry too.
+    // This and void_entry_is_in_no_live_transfer keep a live transfer from naming a void entry,
+    // whichever comes second. An `always` would be checked for each new entry too.
     db_rules.on_insert(
       "transfer_joins_live_entries_of_two_jobs",
       "transfer",
@@ -276,6 +333,8 @@ pub Migrations is db.Schema {
           <> (select job_id from entry where id = new.build_id and voided_at is null)
         """,
     ),
+
+    // No longer in force: void_entry_is_in_no_live_transfer replaces it.
     db_rules.on_update(
       "void_entry_is_in_no_transfer",
       "entry",
@@ -285,9 +344,11 @@ pub Migrations is db.Schema {
         """,
     ),
 
-    // At no moment has a job returned or written off more of a part than it had drawn and not lent.
     // A step from db_rules would cost every line of every report something, so these triggers wait
-    // for the three writes that can break it. They rely on lock_crew, below.
+    // for the writes that can break the rule. They rely on lock_crew.
+    //
+    // Partly in force: only the trigger on entry is left. placings_are_backed replaces the function
+    // and the trigger on transfer, and credits_are_checked_together the trigger on movement.
     db.step(
       "credits_are_backed",
       """
@@ -441,6 +502,9 @@ pub Migrations is db.Schema {
 
     // credits_are_backed now counts placings as returns. A settlement has thousands of rows, so
     // those are checked once for each statement, and not for each row.
+    //
+    // This is the check_credits that's in force. Its branch for movement no longer runs, since
+    // credits_are_checked_together gives that table another function.
     db.step(
       "placings_are_backed",
       """
