@@ -1,52 +1,89 @@
 # Storm Repair Material Closeout
 
-An HTTP service, on Postgres, that matches the materials issued to visiting line crews against the poles that they rebuilt. Engineers list the damage, storekeepers record issues and returns, and crew leaders report what they built, often days after the fact. The service expands assemblies into parts, proposes transfers where one job's surplus explains another's deficit, settles a crew that kept every job's stock in one truck, and shows what each line still needs and what each crew hasn't accounted for.
+After a typhoon, visiting line crews draw a power cooperative's materials in a hurry, and sort out the paperwork days later. This HTTP service, on Postgres, matches what each crew drew against the poles that it rebuilt. Its main job is to *close out* a crew, which means showing where every part went. It also shows what each line still needs.
 
-NOTES.md has the open questions and the finer rules.
+NOTES.md has the rules that must always hold, and the finer ones that aren't here.
+
+## The trade's words
+
+- A *line* is a power line. Its repair is divided into *jobs*, or work orders, and each job has damaged *poles*.
+- A *part* is one kind of material, such as a bolt. An *assembly* is a standard set of parts, and a pole's *plan* lists the assemblies that it needs. A *substitute* is a part that's approved to stand in for another.
+- A crew *draws* parts from the warehouse for a job, and a storekeeper records that on an *issue slip*.
+- A crew's leader makes a *build report* of the assemblies that the crew *put up* on a pole.
+- A *return* hands parts back. A crew often keeps every job's stock in one truck, so it may make a *truck return*, which names no job.
+- *New stock* came from the warehouse. Old parts from the damaged line are *salvaged* if they're handed in, or *reused* if they go back up.
+- A manager's *write-off* relieves a crew of parts that were lost.
+- Each slip or report is an *entry*, and all of a crew's paperwork is its *books*. Paperwork that's wrong is *voided*, so that it stays on record but no longer counts. The rest is *live*.
+- A crew is *charged* with a job's surplus, which it drew and hasn't accounted for. A job's deficit is *unexplained*: the parts were put up, but no slip or transfer covers them.
+- A *transfer* records that one job *lent* parts and another *borrowed* them. The service *proposes* transfers, and one that an engineer accepts by itself is a *single transfer*.
+- A *placing* says which job some of a truck return's new stock came from. Until it has one, that stock is *unplaced*.
+- A *settlement* records all of the transfers and placings that a crew needs at once. The service works out a *draft* of it, for an engineer to accept.
+- A crew's *statement* shows what it hasn't accounted for. The crew is *cleared* when nothing is left open.
 
 ## Running it
 
-Build it with `stet build`, and give it an empty database on Postgres 14 or later. It creates its own tables, and listens on `HOST` and `PORT`, or 127.0.0.1:8080. `ADMIN_TOKEN` signs in the first manager.
+Build it with `stet build`, and give it an empty database on Postgres 14 or later. It creates its own tables, and listens on `HOST` and `PORT`, or 127.0.0.1:8080. `ADMIN_TOKEN` signs in the first manager. For a trial, this starts it in the background, on a development database that the installed Postgres keeps:
 
-    export ADMIN_TOKEN=$(openssl rand -hex 16)
-    DATABASE_URL=postgres://closeout@localhost/closeout tmp/main
+```sh
+stet build
+export ADMIN_TOKEN=$(openssl rand -hex 16)
+kit/bin/with-database tmp/main 2> server.log &
+```
 
-Any number of copies can share the database. Stop those of an older build first, since they may not take the same locks.
+To use a database of your own, run `DATABASE_URL=postgres://closeout@localhost/closeout tmp/main` in place of the last line. Any number of copies can share the database. Stop those of an older build first, since they may not take the same locks.
 
-For a trial, `kit/bin/with-database tmp/main` runs it on a development database.
+## An example: closing out a crew
 
-## An example
-
-A crew draws ten bolts for job 1, and uses two of them on job 2. This needs curl, jq and the same `ADMIN_TOKEN`.
+A crew draws ten bolts for job 1. It puts up four on job 1 and two on job 2, and hands back the other four from its truck, along with five old ones. Run this in the same shell, once the server prints `ready 8080`. It needs curl and jq, and the ids in it assume an empty database.
 
 ```sh
 call() { curl -sS "127.0.0.1:8080$2" -H "Authorization: Bearer $1" ${3:+--json "$3"}; echo; }
 account() { call $ADMIN_TOKEN /accounts "$1" | jq -r .token; }
 
+# A manager adds the crew and the accounts.
 call $ADMIN_TOKEN /crews '{"name":"Alpha","cooperative":"BOHECO I"}'
 ENGINEER=$(account '{"name":"Ely","role":"engineer"}')
 KEEPER=$(account '{"name":"Sol","role":"storekeeper"}')
 LEADER=$(account '{"name":"Lito","role":"crew_leader","crew_id":1}')
 
+# An engineer lists the damage.
 call $ENGINEER /parts '{"code":"BOLT","name":"Machine bolt, 5/8 x 10 in","unit":"pc"}'
 call $ENGINEER /assemblies '{"code":"A1","name":"Single-phase tangent","parts":{"BOLT":2}}'
 call $ENGINEER /lines '{"name":"Feeder 3"}'
 call $ENGINEER /lines/1/jobs '{"number":"WO-1"}'
 call $ENGINEER /lines/1/jobs '{"number":"WO-2"}'
-call $ENGINEER /jobs/2/poles '{"tag":"P-17","assemblies":{"A1":2}}'
+call $ENGINEER /jobs/1/poles '{"tag":"P-16","assemblies":{"A1":2}}'
+call $ENGINEER /jobs/2/poles '{"tag":"P-17","assemblies":{"A1":1}}'
+call $ENGINEER /lines/1/needs | jq '.parts[0].to_draw'
+# 6
 
+# The paperwork comes in. The return names no job, so it's a truck return.
 call $KEEPER /crews/1/issues '{"slip":"MCT-1","job_id":1,"at":"2026-11-20T07:00:00+08:00","parts":{"BOLT":10}}'
-call $LEADER /crews/1/builds '{"pole_id":1,"at":"2026-11-20T15:00:00+08:00","assemblies":{"A1":1}}'
-call $LEADER /crews/1/proposals      # 2 bolts, from job 1 to job 2
-call $ENGINEER /crews/1/transfers '{"part":"BOLT","quantity":2,"issue_id":1,"build_id":2}'
-call $KEEPER /crews/1/returns '{"slip":"MRT-1","job_id":1,"at":"2026-11-21T09:00:00+08:00","new":{"BOLT":7},"salvaged":{"BOLT":5}}'
-call $LEADER /crews/1/statement      # 1 bolt is still charged
-call $ENGINEER /lines/1/needs        # 2 are needed, the crew has 1, so 1 is left to draw
+call $LEADER /crews/1/builds '{"pole_id":1,"at":"2026-11-20T10:00:00+08:00","assemblies":{"A1":2}}'
+call $LEADER /crews/1/builds '{"pole_id":2,"at":"2026-11-20T15:00:00+08:00","assemblies":{"A1":1}}'
+call $KEEPER /crews/1/returns '{"slip":"MRT-1","at":"2026-11-21T09:00:00+08:00","new":{"BOLT":4},"salvaged":{"BOLT":5}}'
+
+# Job 1 has six bolts over, job 2 is two short, and four came back on no job.
+call $LEADER /crews/1/statement | jq -c .unaccounted
+# [{"part":"BOLT","charged":6,"unexplained":2,"proposed":2,"unplaced":4}]
+
+# The draft transfers two bolts to job 2, and places the truck return on job 1.
+DRAFT=$(call $ENGINEER /crews/1/draft-settlement)
+echo "$DRAFT" | jq -c '(.transfers[] | {quantity, from_job_id, to_job_id}), .placings[]'
+# {"quantity":2,"from_job_id":1,"to_job_id":2}
+# {"return_id":4,"job_id":1,"part":"BOLT","quantity":4}
+
+# The engineer accepts it, which clears the crew.
+call $ENGINEER /crews/1/settlements "$(echo "$DRAFT" | jq -c '{version}')"
+call $LEADER /crews/1/statement | jq .is_cleared
+# true
 ```
 
 ## The API
 
-Requests carry a bearer token and JSON. `parts`, `new`, `salvaged` and `reused` map a part's code to a quantity, and `assemblies` maps an assembly's code to a count. `at` is when it happened, in RFC 3339. A member with a `?` may be left out.
+Requests carry a bearer token and JSON. `parts`, `new`, `salvaged` and `reused` map a part's code to a quantity, and `assemblies` maps an assembly's code to a count. `at` is when it happened, in RFC 3339. A member with a `?` may be left out. "The office" is every role but crew leaders.
+
+A list comes as `{items, next}`, with up to 100 items, or a smaller `?limit=`. Pass `next` as `?after=` for the following page. A refusal is `{error, code?, field?}`, with 400 for a bad request and 409 for one that the books don't allow. Send an `Idempotency-Key` header to retry a write safely.
 
 | Write | Who | Body |
 |-|-|-|
@@ -83,25 +120,53 @@ Requests carry a bearer token and JSON. `parts`, `new`, `salvaged` and `reused` 
 | `/accounts` | manager | The accounts |
 | `/healthz` | no token needed | That it's up |
 
-"The office" is every role but crew leaders. In a statement, `charged` is a job's surplus, and `unexplained` is its deficit: parts that were put up but that no issue or transfer covers.
+### 1. Listing the crews and the damage
 
-New stock on a return is *doubtful* if the crew didn't have it in hand at the time, over all its jobs, so it may be salvage. A return that would make more of a part doubtful gets 409 `not_in_hand`. A late report, a write-off, a void or a correction can still make a recorded return doubtful. `doubtful_returns` lists those as `{entry_id, part, quantity}`, by entry and then part, and the crew isn't cleared while there are any. To put it right, correct the slip's time, or void whichever paper was wrong and enter it again.
+Case and extra spaces are ignored when the names of crews, cooperatives and lines, or units, are compared. So "alpha " gets 409 `already_exists` if its cooperative has an "Alpha", as does a second line of one name, and a part in "Pc" can stand in for one in "pc".
 
-A *correction* changes only an issue slip's time, and the slip is then shown and counted at the new time everywhere. Its `corrections` lists each `{from, to, reason, recorded_by, recorded_at}`, oldest first. Any other kind of entry gets 409 `not_an_issue`, a void slip gets 409 `already_void`, and a time that's in the future or unchanged gets 400. A later time gets 409 `in_use` if one of the slip's live transfers would no longer be drawn before its report, or if a return, a write-off or a placing on its job would come before its parts were drawn.
+### 2. Seeing what to draw
 
-A *truck return* names no job, and is limited only by what was in hand. Its salvage shows in an account with no `job_id`. Its new stock is `unplaced`, and stays charged, until a settlement places it on jobs. The crew isn't cleared until then. While the statement shows any of a part unplaced, a write-off that would raise that part's shortfall, as a draft works it out, gets 409 `already_returned`, with a field such as `parts.BOLT`. Any other refusal, of any of its parts, comes first, and write-offs on record stand.
+In a line's needs, `with_crews` is what's charged on the line's jobs, less what's proposed for transfer from them, and `to_draw` is the rest of what's `needed`. The needs count live settlements and ignore drafts. So `with_crews` includes unplaced stock, although that's back in the warehouse, and `to_draw` may be too low until it's placed.
 
-A *settlement* records all of a crew's transfers and placings at once, and lets a job both lend and borrow. A placing is `{return_id, job_id, part, quantity}`, and counts as returned on that job at the return's time. An engineer reads the draft and sends back its `version`. That gets 409 `books_changed` if anything in the crew's books was recorded, corrected or voided since, or else `nothing_to_settle` if the draft is empty and the crew has no live settlement. After late paperwork, accept a new draft, which replaces the live settlement even if it's empty. A settlement's transfers are listed among the crew's, with `settlement_id`. Voiding one alone gets 409 `in_use`, as does voiding an entry that the settlement names, or a slip that its placings need. The settlement itself can always be voided.
+Their `unexplained` is what's unexplained on the line's jobs, over all crews, less what's proposed for transfer to them. `to_draw` may be too low by that many too, since they may be parts that another crew is still taken to hold.
 
-A single transfer can keep a draft from clearing its crew, by taking a slip that an earlier pole or truck return needs. A part's *shortfall* is what its reports and truck returns can't find among the crew's slips (NOTES.md says just how). If that would be lower with all of the part's live single transfers void, `blocking_transfers` lists all of their ids, even harmless ones, in ascending order. The engineer decides whether to void them and read a new draft.
+### 3. Taking returns and write-offs
 
-A line's needs count live settlements and ignore drafts. So `with_crews` includes unplaced stock, although that's back in the warehouse, and `to_draw` may be too low until it's placed.
+A job's return of new stock, or a write-off, can't be for more than the crew is now charged with on that job.
 
-In a line's needs, `unexplained` is what's unexplained on the line's jobs, over all crews, less what's proposed for transfer to them. `to_draw` may be too low by that many, since they may be parts that another crew is still taken to hold.
+Whatever a return lists as new, beyond what the crew had in hand at the time over all its jobs, is *doubtful*, since it may be salvage. A return that would make more of a part doubtful, on itself or on another return, gets 409 `not_in_hand`.
 
-Case and extra spaces are ignored when the names of crews, cooperatives and lines, or units, are compared. So "alpha " gets 409 `already_exists` if its cooperative has an "Alpha", and a part in "Pc" can stand in for one in "pc".
+A truck return is limited only by what was in hand. Its salvage shows in an account with no `job_id`. Its new stock is `unplaced`, and stays charged, until a settlement places it on jobs.
 
-A list comes as `{items, next}`. Pass `next` as `?after=` for the following page. A refusal is `{error, code?, field?}`, with 400 for a bad request and 409 for one that the books don't allow. Send an `Idempotency-Key` header to retry a write safely.
+A part's *shortfall* is what its reports and truck returns can't find among the crew's slips (NOTES.md says just how). While the statement shows any of a part unplaced, a write-off that would raise its shortfall gets 409 `already_returned`, with a field such as `parts.BOLT`. Write-offs that are already on record stand.
+
+Any other refusal, of any of a slip's parts, comes before `not_in_hand` or `already_returned`.
+
+### 4. Reading the statement
+
+A crew is cleared when nothing is `charged` or `unexplained` on any of its jobs, nothing is `unplaced`, and none of its returns is doubtful, however old. Nothing is locked then, so late paperwork can reopen it.
+
+A late report, a write-off, a void or a correction is never refused for making a recorded return doubtful. `doubtful_returns` lists such returns as `{entry_id, part, quantity}`, by entry and then part.
+
+### 5. Putting mistakes right
+
+To put right a doubtful return, or any other mistake, correct the issue slip's time, or void whichever paper was wrong and enter it again.
+
+A *correction* changes only an issue slip's time, and the slip is then shown and counted at the new time everywhere, even in a void settlement. Its `corrections` lists each `{from, to, reason, recorded_by, recorded_at}`, oldest first. Any other kind of entry gets 409 `not_an_issue`, a void slip gets 409 `already_void`, and a time that's in the future or unchanged gets 400. An earlier time is otherwise always taken. A later one gets 409 `in_use` just if one of the slip's live transfers would no longer be drawn before its report, or if its job's returns, write-offs and placings would no longer be covered by what it had drawn by then and not lent.
+
+### 6. Settling
+
+An engineer can accept proposals one at a time, but a settlement does it all at once, and also lets a job both lend and borrow. The engineer reads the draft and sends back its `version`. That gets 409 `books_changed` if anything in the crew's books, even a settlement, was recorded, corrected or voided since, or else `nothing_to_settle` if the draft is empty and the crew has no live settlement.
+
+A settlement's transfers are listed among the crew's, with `settlement_id`. A placing is `{return_id, job_id, part, quantity}`, and counts as returned on that job at the return's time.
+
+A single transfer can keep a draft from clearing its crew, by taking a slip that an earlier pole or truck return needs. If a part's shortfall would be lower with all of its live single transfers void, `blocking_transfers` lists all of their ids, even harmless ones, in ascending order. The engineer decides whether to void them and read a new draft.
+
+### 7. After settling
+
+After late paperwork, accept a new draft. It's worked out as if the live settlement were void, and replaces it even if it's empty.
+
+The settlement itself can always be voided. Voiding one of its transfers alone gets 409 `in_use`, as does voiding an entry that it names, or a slip that its placings need.
 
 ## What the books take on trust
 
@@ -163,11 +228,14 @@ The database doesn't check that a substitute was approved, or that a return or a
 - Who may see and do what. One test gives a crew two different sets of books, and finds no difference in any reply to another crew's leader. A leader can still see how much of each pole is built, and can tell from the gaps in ids how many entries, transfers and settlements other crews have.
 - That a token ends when it's replaced or revoked. A request that had already begun can still be saved for a few seconds afterward.
 - That void paperwork is never loaded for a sum, so it can't use up a request's memory.
+- That lists come in pages, and the limits on a body, a code and a name.
 - Requests that race or are retried, and that a large crew can be settled while other crews' paperwork of every kind is taken.
 
 ## Limits and timings
 
-These were measured on four cores, with the scripts in test/, two of which need psql.
+A request's body is at most 64 KiB. A list in one has at most 200 parts, of up to 1,000,000 each, or 200 substitutions, or 50 assemblies, of up to 1,000 each. Quantities are whole numbers of a part's unit. A name has up to 100 characters, and a reason 1,000. Codes, job numbers, pole tags and slip numbers are 1 to 40 capital letters, digits, dashes or dots, and begin with a letter or a digit.
+
+The rest were measured on four cores, with the scripts in test/, two of which need psql.
 
 One crew's books are summed in one request. With 300,000 lines that aren't void, test/long_books.py got an answer from every route, whether a third of them were truck returns, job returns or write-offs. Statements, proposals and lines' needs took under 1 s, and drafts, returns, write-offs, corrections and voids of slips under 2.5 s. At 450,000 lines a line's needs can get 500, for want of CPU time, and at 600,000 drafts do.
 
