@@ -1,5 +1,6 @@
-// A plain model of the books, written from NOTES.md, which main.tests compares the server with. It
-// calls none of the server's code, and follows parts one by one where that's simplest.
+// A plain model of the books, written from README.md and NOTES.md, which main.tests compares the
+// server with. It calls none of the server's code, and follows parts one by one where that's
+// simplest.
 import json { Json }
 
 pub type Counts = Map<Text, Int>
