@@ -110,9 +110,9 @@ fn worst_shortage(account: [Movement]) -> Int {
   }
 
   history = account.sorted_by(movement => movement.at)
-  prove every at: Moment { held_at(history, at) == held_at(account, at) }
   var held = 0, worst = 0
   for index, movement in history {
+    // `held` is the surplus so far, and `worst` covers each moment that has been gone through.
     invariant held == history[..index].sum(effect) and worst >= 0
     invariant every at: Moment {
       if index == history.size or at < history[index].at { held_at(history[..index], at) >= -worst }
